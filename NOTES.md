@@ -1,0 +1,21 @@
+# Notes
+
+## Open questions about the spec
+- **Is a gap counted in days or in hours?** The spec says "a few days later", so it's counted in
+  calendar days. A test on Monday afternoon can be read on Thursday morning, which is under 72
+  hours. If a test has a tolerance in hours, the vet has to check the printed times.
+- **Which jobs give way when they don't all fit?** The spec gives no priorities, so every job counts
+  the same, and a pair counts as one job. Booking one more job is worth any number of crossings.
+- **How long may she stay?** With no limit, the fewest crossings would be one stay that lasts all
+  year. So she has to give the most nights that a stay may have, and her working hours.
+
+## Rules that must always hold
+1. The first half of a paired job is never booked without its follow-up at the required gap.
+2. Every stay begins and ends with a real sailing: one that the season of its date runs on that
+   weekday, and that isn't canceled.
+3. A stay's work fits the time ashore: each visit gets its full duration, in working hours, after the
+   ferry lands and before it leaves.
+4. Each job is booked once or listed, and never both.
+5. A job is only booked inside its due window.
+6. The vet is never in two places at once, and is never kept on the island for more nights than she
+   allows, or on a day when she's away.
