@@ -1,0 +1,38 @@
+// Days and times as the ferry's timetable gives them: by the local clock, with no time zone.
+import time
+
+pub type Day = time.DayNumber
+
+// A time of day, in minutes since midnight.
+pub type Minute = Int where 0 <= it < 24 * 60
+
+// A run of days, which includes both of its ends.
+pub data Period { first: Day, last: Day } where first <= last
+
+// A part of one day. Something else may start at the minute when it ends.
+pub data Hours { from: Minute, until: Minute } where from < until
+
+pub table Weekday | label: Str {
+  mon             | "Mon"
+  tue             | "Tue"
+  wed             | "Wed"
+  thu             | "Thu"
+  fri             | "Fri"
+  sat             | "Sat"
+  sun             | "Sun"
+}
+
+pub fn Period.has(self, day: Int) -> Bool { @first <= day <= @last }
+
+pub fn weekday(day: Day) -> Weekday {
+  // Day 0 is January 1, 1970, which was a Thursday.
+  Weekday.all[(day + 3).floor_mod(7)]
+}
+
+pub fn day_text(day: Day) -> Text { "{weekday(day).label} {time.Date.from_day_number(day)}" }
+
+fn minute_text(minute: Minute) -> Text { "{(minute / 60).zero_pad(2)}:{(minute % 60).zero_pad(2)}" }
+
+Hours is Shown {
+  fn text(self) -> Text { "{minute_text(@from)}-{minute_text(@until)}" }
+}

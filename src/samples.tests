@@ -1,0 +1,38 @@
+// Values that the tests of several modules share.
+import time
+import ./dates { Day, Hours, Period }
+import ./timetable { Season, Service, Timetable }
+
+pub fn day(date: Str) -> Day {
+  (time.Date.parse(date) else panic("not a date")).day_number()
+}
+
+pub fn period(first: Str, last: Str) -> Period { Period { first: day(first), last: day(last) } }
+pub fn hours(from: Int, until: Int) -> Hours { Hours { from: from * 60, until: until * 60 } }
+
+// Summer's last day is a Monday, and winter's first is a Tuesday, so both have sailings.
+pub fn summer() -> Season {
+  Season {
+    name: "summer",
+    period: period("2027-10-11", "2027-10-25"),
+    services: [
+      Service { direction: :out, weekdays: [:mon, :thu], hours: hours(7, 9) },
+      Service { direction: :back, weekdays: [:mon, :thu], hours: hours(16, 18) },
+    ],
+  }
+}
+
+pub fn winter() -> Season {
+  Season {
+    name: "winter",
+    period: period("2027-10-26", "2027-11-07"),
+    services: [
+      Service { direction: :out, weekdays: [:tue], hours: hours(10, 12) },
+      Service { direction: :back, weekdays: [:wed], hours: hours(13, 15) },
+    ],
+  }
+}
+
+pub fn autumn_timetable() -> Timetable {
+  Timetable.new([summer(), winter()], canceled: [period("2027-10-14", "2027-10-14")])
+}
