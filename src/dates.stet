@@ -1,7 +1,8 @@
 // Days and times as the ferry's timetable gives them: by the local clock, with no time zone.
 import time
 
-pub type Day = time.DayNumber
+// Days since January 1, 1970. The range is that of Python's dates, which is the years 1 to 9999.
+pub type Day = Int where -719_162 <= it <= 2_932_896
 
 // A time of day, in minutes since midnight.
 pub type Minute = Int where 0 <= it < 24 * 60
@@ -29,7 +30,9 @@ pub fn weekday(day: Day) -> Weekday {
   Weekday.all[(day + 3).floor_mod(7)]
 }
 
-pub fn day_text(day: Day) -> Text { "{weekday(day).label} {time.Date.from_day_number(day)}" }
+pub fn date(day: Day) -> time.Date { time.Date.from_day_number(day) }
+
+pub fn day_text(day: Day) -> Text { "{weekday(day).label} {date(day)}" }
 
 fn minute_text(minute: Minute) -> Text { "{(minute / 60).zero_pad(2)}:{(minute % 60).zero_pad(2)}" }
 
