@@ -36,3 +36,14 @@ pub fn winter() -> Season {
 pub fn autumn_timetable() -> Timetable {
   Timetable.new([summer(), winter()], canceled: [period("2027-10-14", "2027-10-14")])
 }
+
+// `autumn_timetable`, as the vet would write it.
+pub const autumn_lines = """
+  season summer, 2027-10-11 to 2027-10-25
+    out mon thu, 07:00 to 09:00
+    back mon thu, 16:00 to 18:00
+  season winter, 2027-10-26 to 2027-11-07
+    out tue, 10:00 to 12:00
+    back wed, 13:00 to 15:00
+  no-ferry 2027-10-14
+  """
