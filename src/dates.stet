@@ -4,6 +4,9 @@ import time
 // Days since January 1, 1970. The range is that of Python's dates, which is the years 1 to 9999.
 pub type Day = Int where -719_162 <= it <= 2_932_896
 
+// A number of days, up to the length of the whole calendar.
+pub type DayCount = Int where 0 <= it <= 2_932_896 + 719_162
+
 // A time of day, in minutes since midnight.
 pub type Minute = Int where 0 <= it < 24 * 60
 

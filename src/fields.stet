@@ -1,6 +1,7 @@
 // Reads the values that a line of the vet's file is made of.
 import time
-import ./dates { Day, Hours, Minute, Period, Weekday }
+import ./dates { Day, DayCount, Hours, Minute, Period, Weekday }
+import ./request { Gap, Minutes }
 
 pub data BadLine { message: Text }
 
@@ -12,6 +13,12 @@ pub fn expected(what: Str, found: Str) -> BadLine {
 pub fn split_last(text: Str, form: Str) -> (Str, Str) {
   (before, some(after)) = text.cut_last(',') else fail BadLine { message: "expected \"{form}\"" }
   (before.trim(), after.trim())
+}
+
+pub fn split_in_three(text: Str, form: Str) -> (Str, Str, Str) {
+  (front, third) = split_last(text, form)
+  (first, second) = split_last(front, form)
+  (first, second, third)
 }
 
 pub fn name(text: Str) -> Text {
@@ -70,4 +77,35 @@ pub fn weekdays(text: Str) -> List<Weekday> {
   text.words().map(word => {
     Weekday.from_name(word.lower_ascii()) else fail expected("a weekday such as mon", word)
   })
+}
+
+pub fn duration(text: Str) -> Minutes {
+  parse_duration(text) else fail expected("a duration such as 45m or 2h30m", text)
+}
+
+fn parse_duration(text: Str) -> Minutes? {
+  micros = (try time.parse_duration(text)).micros()
+  if micros % 1m.micros() == 0 { Minutes.of(micros / 1m.micros()) } else { none }
+}
+
+pub fn day_count(text: Str) -> DayCount {
+  parse_day_count(text) else fail expected("a whole number such as 3", text)
+}
+
+fn parse_day_count(text: Str) -> DayCount? { DayCount.of(try text.parse_digits(10)) }
+
+pub fn gap(text: Str) -> Gap {
+  (from, to) = gap_ends(text) else fail expected(`"N days later" or "N to M days later"`, text)
+  least = day_count(from)
+  most = day_count(to)
+  if least == 0 {
+    fail BadLine { message: "a follow-up has to be at least 1 day later" }
+  }
+
+  if most < least { fail BadLine { message: "{most} is less than {least}" } }
+  Gap { least, most }
+}
+
+fn gap_ends(text: Str) -> (Str, Str)? {
+  ends(try (text.strip_suffix("days later") else text.strip_suffix("day later")))
 }

@@ -1,6 +1,7 @@
 // Reads the vet's file, in which each line begins with a keyword. README.md describes it.
-import ./dates { Period }
+import ./dates { DayCount, Hours, Period, Weekday }
 import ./fields { BadLine }
+import ./request { FollowUp, Job, Request, Vet }
 import ./timetable { Direction, Season, Service, Timetable }
 
 // `line` is none for a mistake in the file as a whole.
@@ -13,9 +14,23 @@ BadFile is Shown {
 }
 
 // What the lines so far have said.
-type Reader { seasons: List<Season> = [], canceled: List<Period> = [] }
+type Reader {
+  seasons: List<Season> = [],
+  canceled: List<Period> = [],
+  work: (List<Weekday>, Hours)? = none,
+  max_nights: DayCount? = none,
+  away: List<Period> = [],
+  jobs: List<Job> = [],
+  job_names: Set<Text> = Set(),
+  previous_keyword: Text = "",
+}
 
 pub fn read_timetable(text: Str) -> Timetable { read_lines(text).timetable() }
+
+pub fn read_request(text: Str) -> Request {
+  reader = read_lines(text)
+  Request { ferry: reader.timetable(), vet: reader.vet(), jobs: reader.jobs }
+}
 
 fn read_lines(text: Str) -> Reader {
   var reader = Reader {}
@@ -37,8 +52,16 @@ fn Reader.add_line(edit self, keyword: Str, rest: Str) {
     "out" => @add_service(:out, rest)
     "back" => @add_service(:back, rest)
     "no-ferry" => @canceled.push(fields.period(rest))
-    else => fail fields.expected("season, out, back or no-ferry", keyword)
+    "work" => @set_work(rest)
+    "nights" => @set_nights(rest)
+    "away" => @away.push(fields.period(rest))
+    "job" => @add_job(rest)
+    "then" => @add_follow_up(rest)
+    else =>
+      fail fields.expected("season, out, back, no-ferry, work, nights, away, job or then", keyword)
   }
+
+  @previous_keyword = keyword
 }
 
 fn Reader.add_season(edit self, text: Str) {
@@ -54,6 +77,60 @@ fn Reader.add_service(edit self, direction: Direction, text: Str) {
     weekdays: fields.weekdays(weekdays),
     hours: fields.hours(hours),
   })
+}
+
+fn Reader.set_work(edit self, text: Str) {
+  if @work is not none { fail BadLine { message: "there's already a work line" } }
+  (weekdays, hours) = fields.split_last(text, "work WEEKDAYS, HH:MM to HH:MM")
+  @work = (fields.weekdays(weekdays), fields.hours(hours))
+}
+
+fn Reader.set_nights(edit self, text: Str) {
+  if @max_nights is not none { fail BadLine { message: "there's already a nights line" } }
+  @max_nights = fields.day_count(text)
+}
+
+fn Reader.add_job(edit self, text: Str) {
+  (name, duration, window) = fields.split_in_three(text, "job NAME, DURATION, DATE to DATE")
+
+  // The plan tells jobs apart only by their names.
+  if @job_names.has(name) {
+    fail BadLine { message: "there's already a job named {name}" }
+  }
+
+  @job_names.add(name)
+  @jobs.push(Job {
+    name: fields.name(name),
+    minutes: fields.duration(duration),
+    window: fields.period(window),
+  })
+}
+
+// A `then` anywhere else might be meant for a job that was deleted, so it isn't given to an earlier
+// one.
+fn Reader.add_follow_up(edit self, text: Str) {
+  if @previous_keyword != "job" {
+    fail BadLine {
+      message: "a follow-up has to be directly below its job, which can have just one",
+    }
+  }
+
+  (name, duration, gap) = fields.split_in_three(text, "then NAME, DURATION, N days later")
+  @jobs[@jobs.size - 1].follow_up = FollowUp {
+    name: fields.name(name),
+    minutes: fields.duration(duration),
+    gap: fields.gap(gap),
+  }
+}
+
+fn Reader.vet(self) -> Vet {
+  (weekdays, hours) = @work else fail missing_line("work mon tue wed thu fri, 08:00 to 18:00")
+  max_nights = @max_nights else fail missing_line("nights 3")
+  Vet { weekdays, hours, max_nights, away: @away }
+}
+
+fn missing_line(example: Str) -> BadFile {
+  BadFile { line: none, message: "the file needs a line such as \"{example}\"" }
 }
 
 fn Reader.timetable(self) -> Timetable {

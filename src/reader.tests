@@ -1,8 +1,9 @@
-import ./samples { autumn_lines, autumn_timetable }
+import ./request { Gap }
+import ./samples { autumn_lines, autumn_timetable, hours, period }
 
 // Returns what's wrong with a file that has these lines after the seven of the timetable.
 fn mistake_in(lines: Str) -> Text {
-  _ = read_timetable("{autumn_lines}\n{lines}") catch e { return "{e}" }
+  _ = read_request("{autumn_lines}\n{lines}") catch e { return "{e}" }
   "nothing"
 }
 
@@ -47,4 +48,67 @@ test "a slip at a season's boundary is reported with its day" {
   expect mistake_in("season spring, 2027-11-09 to 2027-12-01")
     == "Mon 2027-11-08 is in no season, between winter and spring"
   expect read_timetable("") fails BadFile { line: none, message: "there's no season" }
+}
+
+test "the vet's terms and her jobs are read" {
+  lines = """
+    work mon sat, 08:00 to 18:00
+    nights 2
+    away 2027-10-20 to 2027-10-22
+    job Hill Farm, lower herd, 2h30m, 2027-10-11 to 2027-10-31
+      # A comment doesn't part a job from its follow-up.
+      then reading, 45m, 3 to 4 days later
+    job Croft #2, 1.5h, 2027-10-18
+    """
+
+  asked = read_request("{autumn_lines}\n{lines}")
+  away = period("2027-10-20", "2027-10-22")
+  expect asked.vet
+    == Vet { weekdays: [:mon, :sat], hours: hours(8, 18), max_nights: 2, away: [away] }
+  expect asked.jobs == [
+    Job {
+      name: "Hill Farm, lower herd",
+      minutes: 150,
+      window: period("2027-10-11", "2027-10-31"),
+      follow_up: FollowUp { name: "reading", minutes: 45, gap: Gap { least: 3, most: 4 } },
+    },
+    Job { name: "Croft #2", minutes: 90, window: period("2027-10-18", "2027-10-18") },
+  ]
+}
+
+expect fields.gap("1 day later") == Gap { least: 1, most: 1 }
+
+test "a mistake in a job is reported with its line" {
+  (line, message) = each(
+    ("job B, 2027-10-11", `expected "job NAME, DURATION, DATE to DATE"`),
+    ("job A, 2h, 2027-10-12", "there's already a job named A"),
+    ("job B, 0m, 2027-10-11", `expected a duration such as 45m or 2h30m, but found "0m"`),
+    ("job B, 90s, 2027-10-11", `expected a duration such as 45m or 2h30m, but found "90s"`),
+    ("job B, 90, 2027-10-11", `expected a duration such as 45m or 2h30m, but found "90"`),
+    (
+      "then b, 1h, 72 hours later",
+      `expected "N days later" or "N to M days later", but found "72 hours later"`,
+    ),
+    ("then b, 1h, 0 days later", "a follow-up has to be at least 1 day later"),
+    ("then b, 1h, 4 to 3 days later", "3 is less than 4"),
+    ("then b, 1h, 9999999 days later", `expected a whole number such as 3, but found "9999999"`),
+    ("nights -1", `expected a whole number such as 3, but found "-1"`),
+  )
+
+  expect mistake_in("job A, 1h, 2027-10-11\n{line}") == "line 9: {message}"
+}
+
+test "a follow-up is refused unless it's directly below a job" {
+  between = each("then a, 1h, 2 days later", "away 2027-10-11")
+  expect mistake_in("job A, 1h, 2027-10-11\n{between}\nthen b, 1h, 3 days later")
+    == "line 10: a follow-up has to be directly below its job, which can have just one"
+}
+
+test "the working hours and the nights are each given exactly once" {
+  work = "work mon, 08:00 to 18:00"
+  expect mistake_in("{work}\nnights 0") == "nothing"
+  expect mistake_in(work) == `the file needs a line such as "nights 3"`
+  expect mistake_in("nights 0").starts_with(`the file needs a line such as "work`)
+  expect mistake_in("{work}\n{work}") == "line 9: there's already a work line"
+  expect mistake_in("nights 0\nnights 1") == "line 9: there's already a nights line"
 }
