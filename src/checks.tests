@@ -2,7 +2,7 @@
 import ./dates { Hours }
 import ./draft { Part, Unplaced }
 import ./reader
-import ./samples { autumn_lines, day, hours, period }
+import ./samples { autumn_lines, hours, october, period }
 import ./timetable { Direction, Sailing }
 
 fn sample_request() -> Request {
@@ -18,8 +18,6 @@ fn sample_request() -> Request {
 
   reader.read_request("{autumn_lines}\n{lines}")
 }
-
-fn october(date: Int) -> Int { day("2027-10-{date}") }
 
 fn sailing(direction: Direction, date: Int, from: Int) -> Sailing {
   Sailing { direction, day: october(date), hours: hours(from, from + 2) }

@@ -28,6 +28,10 @@ pub table Weekday | label: Str {
 
 pub fn Period.has(self, day: Int) -> Bool { @first <= day <= @last }
 
+pub fn Period.size(self) -> Int { @last - @first + 1 }
+
+pub fn Hours.minutes(self) -> Int { @until - @from }
+
 pub fn weekday(day: Day) -> Weekday {
   // Day 0 is January 1, 1970, which was a Thursday.
   Weekday.all[(day + 3).floor_mod(7)]

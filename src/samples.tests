@@ -1,6 +1,10 @@
 // Values that the tests of several modules share.
 import time
 import ./dates { Day, Hours, Period }
+import ./reader
+import ./request { Request }
+import ./sailings
+import ./shore { Shore }
 import ./timetable { Season, Service, Timetable }
 
 pub fn day(date: Str) -> Day {
@@ -47,3 +51,13 @@ pub const autumn_lines = """
     back wed, 13:00 to 15:00
   no-ferry 2027-10-14
   """
+
+pub fn october(date: Int) -> Day { day("2027-10-{date}") }
+
+// The autumn timetable with these lines, for a vet who works from 08:00 to 18:00 on all but
+// Sundays.
+pub fn autumn_request(lines: Str) -> Request {
+  reader.read_request("{autumn_lines}\nwork mon tue wed thu fri sat, 08:00 to 18:00\n{lines}")
+}
+
+pub fn shore_for(asked: Request) -> Shore { Shore.new(asked, sailings.expand(asked.ferry)) }

@@ -1,0 +1,65 @@
+// What each day of the timetable offers the vet: its boats, and her working time on the island.
+import ./dates { Day, DayCount, Hours, Period }
+import ./request { Request }
+import ./timetable { Sailing }
+
+pub data ShoreDay {
+  is_away: Bool = false,
+  work: Hours?,                  // none on her days off
+  boat_out: Hours? = none,       // the one that lands first
+  boats_back: List<Hours> = [],  // in the order that they leave
+}
+
+pub type Shore {
+  pub readonly period: Period,
+  pub readonly max_nights: DayCount,
+  days: List<ShoreDay>,
+}
+
+// The sailings have to be those of the request's timetable, in the order that they leave.
+pub fn Shore.new(asked: Request, sailings: [Sailing]) -> Shore {
+  period = asked.ferry.period()
+  vet = asked.vet
+  var days = List.filled_by(period.size(), offset => {
+    day = period.first + offset
+    ShoreDay {
+      is_away: vet.away.any(away => away.has(day)),
+      work: if vet.works_on(day) { vet.hours } else { none },
+    }
+  })
+
+  for sailing in sailings { days[sailing.day - period.first].add_boat(sailing) }
+  Shore { period, max_nights: vet.max_nights, days }
+}
+
+pub fn Shore.on(self, day: Day) -> read ShoreDay { @days[day - @period.first] }
+
+fn ShoreDay.add_boat(edit self, sailing: Sailing) {
+  match sailing.direction {
+    :out => {
+      if @boat_out is some(other) and other.until <= sailing.hours.until { return }
+      @boat_out = sailing.hours
+    }
+    :back => @boats_back.push(sailing.hours)
+  }
+}
+
+// Returns when she can work, if she arrives on this day, leaves on it, or does both or neither.
+pub fn ShoreDay.working_hours(self, arrives: Bool, leaves: Bool) -> Hours? {
+  if @is_away { return none }
+
+  work = try @work
+  from = if arrives { max(work.from, (try @boat_out).until) } else { work.from }
+  until = if leaves { min(work.until, (try @boats_back.last()).from) } else { work.until }
+  if from < until { Hours { from, until } } else { none }
+}
+
+// Returns whether the day has the boats that she needs, and time for this much work, which may
+// be 0.
+pub fn ShoreDay.allows(self, minutes: Int, arrives: Bool, leaves: Bool) -> Bool {
+  if @is_away or (arrives and @boat_out is none) or (leaves and @boats_back.is_empty()) {
+    return false
+  }
+
+  minutes == 0 or (@working_hours(arrives, leaves) is some(hours) and minutes <= hours.minutes())
+}
