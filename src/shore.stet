@@ -63,3 +63,8 @@ pub fn ShoreDay.allows(self, minutes: Int, arrives: Bool, leaves: Bool) -> Bool 
 
   minutes == 0 or (@working_hours(arrives, leaves) is some(hours) and minutes <= hours.minutes())
 }
+
+// Returns the time that she has if she's on the island all day.
+pub fn ShoreDay.most_minutes(self) -> Int {
+  if @working_hours(arrives: false, leaves: false) is some(hours) { hours.minutes() } else { 0 }
+}

@@ -1,0 +1,68 @@
+import ./samples { autumn_request, october, shore_for }
+
+fn empty_diary(nights: Int) -> Diary { Diary.new(shore_for(autumn_request("nights {nights}"))) }
+
+fn stay(first: Int, last: Int) -> Period { Period { first: october(first), last: october(last) } }
+
+test "a stay grows and shrinks with its work" {
+  var diary = empty_diary(nights: 3)
+  expect diary.add_work(october(18), 60) and diary.stays == [stay(18, 18)]
+  expect diary.add_work(october(21), 60) and diary.stays == [stay(18, 21)]
+  expect diary.cost == Cost { stays: 1, nights: 3 }
+
+  diary.remove_work(october(18), 60)
+  expect diary.stays == [stay(21, 21)] and diary.cost == Cost { stays: 1, nights: 0 }
+}
+
+test "work that doesn't fit changes nothing" {
+  var diary = empty_diary(nights: 0)
+  expect diary.add_work(october(18), 400)
+
+  before = copy diary
+  expect not diary.add_work(october(18), each(21, Int.max_value()))
+  expect diary == before
+}
+
+type Nights = Int where 0 <= it <= 8
+type Offset = Int where 0 <= it < 28
+type WholeHours = Int where 1 <= it <= 10
+type Step = add(Offset, WholeHours) | remove(u8)
+
+fn Diary.has_time_for_all_work(self) -> Bool {
+  every day in @shore.period.first..=@shore.period.last {
+    match @stay_on(day) {
+      some(stay) => @shore.on(day).allows(@work_on(day), stay.first == day, stay.last == day)
+      none => @work_on(day) == 0
+    }
+  }
+}
+
+test "the stays always fit the work, and every step can be undone" (
+  nights: Nights,
+  steps: List<Step>,
+) {
+  var diary = empty_diary(nights), added = List<(Day, Int)>(), past = List<Diary>()
+  for step in steps {
+    past.push(diary)
+    match step {
+      :add(offset, hours) => {
+        day = diary.shore.period.first + offset
+        if diary.add_work(day, hours * 60) { added.push((day, hours * 60)) }
+      }
+      :remove(choice) => if not added.is_empty() {
+        (day, minutes) = added.remove(Int(choice) % added.size)
+        diary.remove_work(day, minutes)
+      }
+    }
+
+    stays = diary.stays
+    expect diary.has_time_for_all_work()
+    expect every i in 1..stays.size { stays[i - 1].last < stays[i].first }
+    expect diary.cost == Cost { stays: stays.size, nights: stays.sum(each => each.size() - 1) }
+  }
+
+  for earlier in past.reversed() {
+    diary.undo_to(earlier.mark())
+    expect diary == earlier
+  }
+}
