@@ -30,6 +30,13 @@ pub fn Period.has(self, day: Int) -> Bool { @first <= day <= @last }
 
 pub fn Period.size(self) -> Int { @last - @first + 1 }
 
+// Returns those of its days that are from `first` through `last`, in order.
+pub fn Period.days_between(self, first: Int, last: Int) -> List<Day> {
+  var days = List<Day>()
+  for day in max(first, @first)..=min(last, @last) { days.push(day) }
+  days
+}
+
 pub fn Hours.minutes(self) -> Int { @until - @from }
 
 pub fn weekday(day: Day) -> Weekday {

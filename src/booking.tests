@@ -1,0 +1,59 @@
+import ./samples { autumn_request, october, shore_for }
+
+// Books the jobs in the order of their lines.
+fn book_all(lines: Str) -> (List<Booking?>, Diary) {
+  asked = autumn_request(lines)
+  var diary = Diary.new(shore_for(asked))
+  bookings = asked.jobs.map(job => book(edit diary, job, due_days(diary, job)))
+  (bookings, diary)
+}
+
+fn obstacle_to(lines: Str) -> Reason? {
+  asked = autumn_request("nights 1\n{lines}")
+  var diary = Diary.new(shore_for(asked))
+  obstacle(edit diary, asked.vet, asked.jobs[0])
+}
+
+test "a job joins a stay that's already being made" {
+  (bookings, diary) =
+    book_all("nights 3\njob A, 2h, 2027-10-21\njob B, 2h, 2027-10-01 to 2027-10-31")
+  expect bookings[1] == Booking { first: october(21), follow_up: none }
+  expect diary.cost == Cost { stays: 1, nights: 0 }
+}
+
+test "a test isn't done on a day whose reading would have no ferry" {
+  lines = "nights 0\njob A, 2h, 2027-10-11 to 2027-10-25\nthen read, 1h, 3 days later"
+  expect book_all(lines).0 == [Booking { first: october(18), follow_up: october(21) }]
+}
+
+test "a follow-up takes the cheapest day of its gap" {
+  lines = "nights 0\njob A, 1h, 2027-10-25\njob B, 1h, 2027-10-11\nthen b, 1h, 7 to 14 days later"
+  expect book_all(lines).0[1] == Booking { first: october(11), follow_up: october(25) }
+}
+
+test "a pair whose follow-up has no room leaves no trace" {
+  lines = "nights 0\njob A, 7h, 2027-10-21\njob B, 1h, 2027-10-18\nthen b, 1h, 3 days later"
+  (bookings, diary) = book_all(lines)
+  expect bookings[1] is none and diary.cost == Cost { stays: 1, nights: 0 }
+}
+
+test "canceling a pair frees both of its days" {
+  lines = "nights 0\njob A, 1h, 2027-10-18\nthen a, 2h, 3 days later"
+  var diary = book_all(lines).1
+  cancel(edit diary, autumn_request(lines).jobs[0], Booking {
+    first: october(18),
+    follow_up: october(21),
+  })
+
+  expect diary.stays.is_empty()
+}
+
+test "each obstacle is named" {
+  expect obstacle_to("job A, 7h, 2027-10-18") is none
+  expect obstacle_to("job A, 10h1m, 2027-10-18") == :too_long
+  expect obstacle_to("job A, 1h, 2027-10-18\nthen a, 11h, 3 days later") == :too_long
+  expect obstacle_to("job A, 1h, 2027-11-08 to 9999-12-31") == :outside_timetable
+  expect obstacle_to("job A, 1h, 2027-10-12 to 2027-10-17") == :no_stay
+  expect obstacle_to("job A, 1h, 2027-10-11\nthen a, 1h, 3 days later") == :no_follow_up
+  expect obstacle_to("job A, 1h, 2027-11-02\nthen a, 1h, 7 to 3652058 days later") == :no_follow_up
+}
