@@ -1,0 +1,15 @@
+// The whole way from a request to a checked plan.
+import ./itinerary
+import ./plan { Plan }
+import ./request { Request }
+import ./sailings
+import ./search
+import ./shore { Shore }
+
+pub fn make_plan(asked: Request) -> Plan {
+  claim if succeeds { identical(result.asked, asked) }
+
+  island = Shore.new(asked, sailings.expand(asked.ferry))
+  draft = itinerary.lay_out(asked.jobs, island, search.find(asked, island))
+  Plan.checked(asked, draft) else panic("the search's plan breaks a rule, so it isn't shown")
+}

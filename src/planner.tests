@@ -1,0 +1,36 @@
+import ./draft { Draft, Unplaced }
+import ./islands { random_request }
+import ./samples { autumn_request, hours, october }
+
+fn planned(lines: Str) -> Draft { make_plan(autumn_request(lines)).draft }
+
+expect planned("nights 3") == Draft { stays: [], unplaced: [] }
+
+test "visits follow each other from the landing, in the order of the file" {
+  [stay] = planned("nights 0\njob A, 2h, 2027-10-18\njob B, 1h, 2027-10-12 to 2027-10-21").stays
+    else panic("one trip does both")
+
+  expect stay.visits.map(visit => (visit.job, visit.day, visit.hours))
+    == [(0, october(18), hours(9, 11)), (1, october(18), hours(11, 12))]
+}
+
+test "she takes the first boat back that her work allows" {
+  (duration, leaves) = each(("3h", 12), ("3h1m", 16))
+  stays = planned(
+    "back mon, 12:00 to 14:00\nnights 0\njob A, {duration}, 2027-11-01\nout mon, 07:00 to 09:00\nback mon, 16:00 to 18:00"
+  ).stays
+  expect stays.map(stay => stay.back.hours) == [hours(leaves, leaves + 2)]
+}
+
+test "of two jobs that need the same hours, one is listed" {
+  made = planned("nights 0\njob A, 4h, 2027-10-18\njob B, 4h, 2027-10-18")
+  expect made.visits().size == 1 and made.unplaced is [Unplaced { reason: :crowded_out, .. }]
+}
+
+type JobCount = Int where 0 <= it <= 25
+
+// `make_plan` panics if the search's plan fails the checks.
+test "the search always finds a sound plan" (seed: u64, job_count: JobCount) {
+  made = make_plan(random_request(seed, job_count)).draft
+  expect made.visits().count(visit => visit.part is :first) + made.unplaced.size == job_count
+}
