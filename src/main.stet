@@ -2,10 +2,12 @@
 import cli
 import io
 import system
+import ./planner
 import ./reader { BadFile }
 import ./report
 import ./sailings { WrongCalendar }
 
+const exit_some_unplaced: u8 = 1
 const exit_bad_input: u8 = 2
 const exit_failed: u8 = 3
 
@@ -13,6 +15,7 @@ const exit_failed: u8 = 3
 data Options { command: Command }
 
 type Command =
+  | plan(file: cli.File)      // plan the trips for a file's jobs
   | sailings(file: cli.File)  // list the sailings that a file's timetable gives
 
 Options is cli.Cli { command as "COMMAND" }
@@ -23,6 +26,12 @@ fn print(text: Str) {
   io.write_stdout(text) catch cause { fail LostOutput { cause } }
 }
 
+fn print_plan(file: cli.File) -> u8 {
+  made = planner.make_plan(reader.read_request(io.read_text(file.path())))
+  print(report.plan_text(made))
+  if made.draft.unplaced.is_empty() { 0 } else { exit_some_unplaced }
+}
+
 fn list_sailings(file: cli.File) -> u8 {
   ferry = reader.read_timetable(io.read_text(file.path()))
   print(report.sailings_text(sailings.expand(ferry)))
@@ -31,6 +40,7 @@ fn list_sailings(file: cli.File) -> u8 {
 
 fn run(command: Command) -> u8 {
   match command {
+    :plan(file) => print_plan(file)
     :sailings(file) => list_sailings(file)
   }
 }

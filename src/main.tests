@@ -33,3 +33,49 @@ test "a missing file is reported" with scenarios {
   stderr = "vetcross: \"other\": no such file or folder\n"
   expect_run("sailings other", "", CommandResult { exit_code: 2, stderr })
 }
+
+fn with_terms(jobs: Str) -> Text {
+  "{autumn_lines}\nwork mon tue wed thu fri, 08:00 to 18:00\nnights 1\n{jobs}"
+}
+
+test "the itineraries are printed, and then the jobs that weren't placed" with scenarios {
+  jobs = """
+    job Kilbride test, 3h, 2027-10-11 to 2027-10-24
+      then reading, 2h, 3 days later
+    job Hill Farm test, 1h, 2027-10-25
+      then reading, 1h, 3 days later
+    job Croft dehorning, 1h30m, 2027-10-19 to 2027-10-22
+    job Ardmore scanning, 4h, 2027-10-27
+    """
+
+  stdout = """
+    Day trip
+      Mon 2027-10-18  07:00-09:00  Ferry out
+      Mon 2027-10-18  09:00-12:00  Kilbride test (reading on Thu 2027-10-21)
+      Mon 2027-10-18  16:00-18:00  Ferry back
+
+    Day trip
+      Thu 2027-10-21  07:00-09:00  Ferry out
+      Thu 2027-10-21  09:00-11:00  Kilbride test: reading (follows Mon 2027-10-18)
+      Thu 2027-10-21  11:00-12:30  Croft dehorning
+      Thu 2027-10-21  16:00-18:00  Ferry back
+
+    Stay of 1 night
+      Tue 2027-10-26  10:00-12:00  Ferry out
+      Wed 2027-10-27  08:00-12:00  Ardmore scanning
+      Wed 2027-10-27  13:00-15:00  Ferry back
+
+    Not placed
+      Hill Farm test: no possible stay fits its follow-up at the required gap
+
+    3 of 4 jobs booked, with 6 crossings and 1 night on the island.
+
+    """
+
+  expect_run("plan in", with_terms(jobs), CommandResult { exit_code: 1, stdout })
+}
+
+test "the exit code is 0 if no job is left over" with scenarios {
+  stdout = "0 of 0 jobs booked, with 0 crossings and 0 nights on the island.\n"
+  expect_run("plan in", with_terms(""), CommandResult { stdout })
+}

@@ -1,6 +1,8 @@
 import ./draft { Draft, Unplaced }
 import ./islands { random_request }
-import ./samples { autumn_request, hours, october }
+import ./reader
+import ./report
+import ./samples { autumn_lines, autumn_request, hours, october }
 
 fn planned(lines: Str) -> Draft { make_plan(autumn_request(lines)).draft }
 
@@ -33,4 +35,24 @@ type JobCount = Int where 0 <= it <= 25
 test "the search always finds a sound plan" (seed: u64, job_count: JobCount) {
   made = make_plan(random_request(seed, job_count)).draft
   expect made.visits().count(visit => visit.part is :first) + made.unplaced.size == job_count
+}
+
+test "a damaged file is refused or planned, and never causes a panic" (
+  position: u16,
+  new_byte: u8?,
+) {
+  lines = """
+    work mon thu, 08:00 to 18:00
+    nights 3
+    away 2027-10-12
+    job A, 1h30m, 2027-10-11 to 2027-10-25
+    then a, 45m, 3 to 4 days later
+    """
+
+  var bytes = copy "{autumn_lines}\n{lines}".bytes
+  at = Int(position) % bytes.size
+  if new_byte is some(byte) { bytes[at] = byte } else { bytes.truncate(at) }
+
+  asked = reader.read_request(bytes.utf8_lossy()) catch _ { return }
+  expect report.plan_text(make_plan(asked)).ends_with("on the island.\n")
 }
