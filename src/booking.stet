@@ -1,6 +1,6 @@
 // Puts one job into a diary. Both halves of a pair go in together, or neither does.
 import ./cover { Cost }
-import ./dates { Day }
+import ./dates { Day, Period }
 import ./diary { Diary }
 import ./draft { Reason }
 import ./request { Job, Vet }
@@ -8,6 +8,10 @@ import ./request { Job, Vet }
 pub data Booking { first: Day, follow_up: Day? }
 
 data Offer { booking: Booking, cost: Cost }
+
+pub fn Booking.has_visit_in(self, period: Period) -> Bool {
+  period.has(@first) or (@follow_up is some(day) and period.has(day))
+}
 
 // Returns the days of the job's window that the timetable covers, in order.
 pub fn due_days(diary: Diary, job: Job) -> List<Day> {

@@ -8,7 +8,8 @@ pub type Diary {
   pub readonly shore: Shore,
   pub readonly stays: List<Period> = [],  // in order
   pub readonly cost: Cost = Cost {},
-  work: List<Int>,  // for each day of the timetable
+  pub readonly effort: Int = 0,  // roughly the steps taken so far, which an undo doesn't give back
+  work: List<Int>,               // for each day of the timetable
   history: List<Change> = [],
 }
 
@@ -27,6 +28,7 @@ pub fn Diary.new(take shore: Shore) -> Diary {
 // Returns false, and changes nothing, if no stay has time for it. The day has to be in the
 // timetable.
 pub fn Diary.add_work(edit self, day: Day, minutes: Int) -> Bool {
+  @effort += 1
   on_day = @shore.on(day)
   if minutes > on_day.most_minutes() - @work_on(day) { return false }
 
@@ -89,6 +91,7 @@ fn Diary.choose_stays_around(edit self, day: Day) -> Bool {
   if from > 0 { first = max(first, @stays[from - 1].last + 1) }
   if until < @stays.size { last = min(last, @stays[until].first - 1) }
 
+  @effort += (last - first + 1) * (min(reach, last - first) + 1)
   work = @work[first - timetable.first..last + 1 - timetable.first]
   stays = cover.cheapest_stays(@shore, Period { first, last }, work) else return false
   @history.push(:replaced_stays(from, from + stays.size, copy @stays[from..until]))

@@ -1,5 +1,6 @@
 import ./draft { Draft, Unplaced }
 import ./islands { random_request }
+import ./model
 import ./reader
 import ./report
 import ./samples { autumn_lines, autumn_request, hours, october }
@@ -55,4 +56,27 @@ test "a damaged file is refused or planned, and never causes a panic" (
 
   asked = reader.read_request(bytes.utf8_lossy()) catch _ { return }
   expect report.plan_text(make_plan(asked)).ends_with("on the island.\n")
+}
+
+fn score(asked: Request) -> model.Score {
+  made = make_plan(asked).draft
+  (made.unplaced.size, 2 * made.stays.size, made.stays.sum(stay => stay.nights()))
+}
+
+test "a job on its own is booked if it can be, in the best way" (seed: u64) {
+  asked = random_request(seed, job_count: 1)
+  expect score(asked) == model.best_score(asked)
+}
+
+// The search doesn't promise the best plan for every request, so these are a fixed sample.
+test "small requests get the best possible plan" {
+  for seed in 0..300 {
+    asked = random_request(u64(seed), job_count: 5)
+    expect (seed, score(asked)) == (seed, model.best_score(asked))
+  }
+}
+
+test "a request always gets the same plan" {
+  asked = random_request(1, job_count: 12)
+  expect make_plan(asked).draft == make_plan(asked).draft
 }

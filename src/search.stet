@@ -1,18 +1,30 @@
 // Chooses the day of each visit. It tries to book the most jobs, then to make the fewest crossings,
 // and then to spend the fewest nights. It doesn't always find the best plan.
+import random { Rng }
 import ./booking { Booking }
+import ./cover { Cost }
 import ./dates { Day, Period }
 import ./diary { Diary }
 import ./draft { Reason }
 import ./request { Job, Request }
 import ./shore { Shore }
 
+// The search stops after so many rounds or so much effort, and never by the clock, so that a file
+// always gets the same plan.
+const rounds_per_job = 500
+const max_effort = 1_000_000_000
+const seed: u64 = 1
+
+// How much one round takes apart, and how many waiting jobs it tries to fit in.
+const max_stays_cleared = 3
+const max_waiting_tried = 4
+
 pub type Outcome = booked(Booking) | listed(Reason)
 
 // `outcomes` has one for each job.
 pub data Schedule { stays: List<Period>, outcomes: List<Outcome> }
 
-type Search { jobs: [Job], diary: Diary, outcomes: List<Outcome> }
+type Search { jobs: [Job], diary: Diary, outcomes: List<Outcome>, effort_outside_diary: Int = 0 }
 
 pub fn find(asked: Request, shore: Shore) -> Schedule {
   var diary = Diary.new(shore)
@@ -21,6 +33,9 @@ pub fn find(asked: Request, shore: Shore) -> Schedule {
   })
 
   var search = Search { jobs: asked.jobs, diary, outcomes }
+  hopeful = search.waiting()
+  search.book_waiting()
+  search.improve(hopeful)
   search.book_waiting()
   Schedule { stays: search.diary.stays, outcomes: search.outcomes }
 }
@@ -42,6 +57,88 @@ fn Search.book_waiting(edit self) {
     @book(id, booking.due_days(@diary, @jobs[id]))
     @diary.keep_changes()
   }
+}
+
+// Keeps a round that's no better, too, since moving among equal plans is what finds the savings.
+fn Search.improve(edit self, hopeful: [Size]) {
+  var rng = random.new(seed)
+  effort_before = @effort()
+  for _ in 0..rounds_per_job * hopeful.size {
+    if @effort() - effort_before > max_effort { break }
+
+    start = @diary.mark()
+    score = @score()
+    outcomes = copy @outcomes
+    @rebook_around(hopeful[rng.below(hopeful.size)], edit rng)
+    if @score() > score {
+      @diary.undo_to(start)
+      @outcomes = outcomes
+    }
+
+    @diary.keep_changes()
+  }
+}
+
+fn Search.effort(self) -> Int { @diary.effort + @effort_outside_diary }
+
+// Lower is better.
+fn Search.score(self) -> (Int, Cost) {
+  (@outcomes.count(outcome => outcome is :listed(_)), @diary.cost)
+}
+
+// Picks a day when this job is due, cancels the work near it, and books that again in a random
+// order.
+fn Search.rebook_around(edit self, leader: Size, edit rng: Rng) {
+  day = rng.choice(booking.due_days(@diary, @jobs[leader]))
+    else panic("a hopeful job has a due day")
+  area = @area_around(day, edit rng)
+  @effort_outside_diary += @jobs.size
+
+  waiting = @waiting().filter(id => id != leader and could_use(@jobs[id], area))
+  var ids = rng.sample(waiting, min(waiting.size, max_waiting_tried))
+  for id in 0..@jobs.size {
+    if id != leader and @outcomes[id] is :booked(made) and made.has_visit_in(area) { ids.push(id) }
+  }
+
+  @cancel(leader)
+  for id in ids { @cancel(id) }
+
+  // A day that isn't the cheapest for one job may be the only one that several can share.
+  if rng.chance(0.5) { @book(leader, [day]) }
+  if @outcomes[leader] is :listed(_) { ids.push(leader) }
+
+  rng.shuffle(edit ids)
+  for id in ids {
+    var days = booking.due_days(@diary, @jobs[id])
+    rng.shuffle(edit days)
+    @effort_outside_diary += days.size
+    @book(id, days)
+  }
+}
+
+// Returns a period that holds the day, and a few of the stays on one side of it or both.
+fn Search.area_around(self, day: Day, edit rng: Rng) -> Period {
+  stays = @diary.stays
+  count = rng.between(1, max_stays_cleared)
+  from = max(stays.partition_point(stay => stay.last < day) - rng.between(0, count), 0)
+
+  var first = day, last = day
+  for stay in stays[from..].first_items(count) {
+    first = min(first, stay.first)
+    last = max(last, stay.last)
+  }
+
+  Period { first, last }
+}
+
+fn could_use(job: Job, area: Period) -> Bool {
+  job.window.first <= area.last and area.first <= job.window.last + (job.follow_up?.gap.most else 0)
+}
+
+fn Search.cancel(edit self, id: Size) {
+  :booked(made) = @outcomes[id] else return
+  booking.cancel(edit @diary, @jobs[id], made)
+  @outcomes[id] = :listed(:crowded_out)
 }
 
 fn Search.book(edit self, id: Size, days: [Day]) {

@@ -1,0 +1,104 @@
+// Finds the best possible score by trying every way to book the jobs. It's written from the spec,
+// and uses none of the planner's code.
+import ./dates
+import ./islands { last_day }
+import ./request { Job, Request }
+import ./timetable { Sailing }
+
+// Jobs not placed, crossings and nights. Lower is better.
+pub type Score = (Int, Int, Int)
+
+// `room` has the working minutes of each day, from `first` on.
+data Trip { first: Int, room: List<Int> }
+
+pub fn best_score(asked: Request) -> Score {
+  var work = List.filled(last_day + 1, 0)
+  best_from(asked.jobs, every_trip(asked), edit work) else panic("she can always stay at home")
+}
+
+fn every_sailing(asked: Request) -> List<Sailing> {
+  var sailings = List<Sailing>()
+  for day in 0..=last_day {
+    for service in asked.ferry.seasons.flat_map(season => season.services) {
+      sailing = Sailing { direction: service.direction, day, hours: service.hours }
+      if asked.ferry.is_real(sailing) { sailings.push(sailing) }
+    }
+  }
+
+  sailings
+}
+
+// They're in order of their first days.
+fn every_trip(asked: Request) -> List<Trip> {
+  vet = asked.vet
+  sailings = every_sailing(asked)
+  var trips = List<Trip>()
+  for out in sailings.filter(sailing => sailing.direction is :out) {
+    for back in sailings.filter(sailing => sailing.direction is :back) {
+      if not (0 <= back.day - out.day <= vet.max_nights) { continue }
+      if vet.away.any(away => away.first <= back.day and out.day <= away.last) { continue }
+
+      room = List.filled_by(back.day - out.day + 1, night => {
+        day = out.day + night
+        from = max(day * 1440 + vet.hours.from, out.day * 1440 + out.hours.until)
+        until = min(day * 1440 + vet.hours.until, back.day * 1440 + back.hours.from)
+        if vet.weekdays.has(dates.weekday(day)) { max(until - from, 0) } else { 0 }
+      })
+
+      trips.push_unique(Trip { first: out.day, room })
+    }
+  }
+
+  trips
+}
+
+// Returns each way to do the job, as a list of (day, minutes).
+fn ways_to_do(job: Job) -> List<List<(Int, Int)>> {
+  var ways = List<List<(Int, Int)>>()
+  for day in job.window.first..=job.window.last {
+    match job.follow_up {
+      none => ways.push([(day, job.minutes)])
+      some(later) => for gap in later.gap.least..=later.gap.most {
+        ways.push([(day, job.minutes), (day + gap, later.minutes)])
+      }
+    }
+  }
+
+  ways.filter(way => way.all(((day, _)) => 0 <= day <= last_day))
+}
+
+fn best_from(jobs: [Job], trips: [Trip], edit work: List<Int>) -> Score? {
+  travel = try least_travel(trips, work)
+  job = jobs.first() else return travel
+
+  without = try best_from(jobs[1..], trips, edit work)
+  var best = (without.0 + 1, without.1, without.2)
+  for way in ways_to_do(job) {
+    for (day, minutes) in way { work[day] += minutes }
+    if best_from(jobs[1..], trips, edit work) is some(score) and score < best { best = score }
+    for (day, minutes) in way { work[day] -= minutes }
+  }
+
+  best
+}
+
+// Works backward, so that `from_day[d]` is the least travel for the work on day d and later.
+fn least_travel(trips: [Trip], work: [Int]) -> Score? {
+  var from_day = List<Score?>.filled(last_day + 2, none), untried = trips.size
+  from_day[last_day + 1] = (0, 0, 0)
+  for day in reverse 0..last_day + 1 {
+    if work[day] == 0 { from_day[day] = from_day[day + 1] }
+    while untried > 0 and trips[untried - 1].first == day {
+      untried -= 1
+      room = trips[untried].room
+      if any night, minutes in room { work[day + night] > minutes } { continue }
+
+      (_, crossings, nights) = from_day[day + room.size] else continue
+      score = (0, crossings + 2, nights + room.size - 1)
+      if from_day[day] is some(best) and best <= score { continue }
+      from_day[day] = score
+    }
+  }
+
+  from_day[0]
+}
