@@ -25,6 +25,12 @@ test "she takes the first boat back that her work allows" {
   expect stays.map(stay => stay.back.hours) == [hours(leaves, leaves + 2)]
 }
 
+test "a job is done early in its window if that costs nothing" {
+  last = each(18..=31)
+  made = planned("nights 3\njob A, 1h, 2027-10-12 to 2027-10-{last}")
+  expect made.visits().map(visit => visit.day) == [october(18)]
+}
+
 test "of two jobs that need the same hours, one is listed" {
   made = planned("nights 0\njob A, 4h, 2027-10-18\njob B, 4h, 2027-10-18")
   expect made.visits().size == 1 and made.unplaced is [Unplaced { reason: :crowded_out, .. }]

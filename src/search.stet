@@ -36,6 +36,7 @@ pub fn find(asked: Request, shore: Shore) -> Schedule {
   hopeful = search.waiting()
   search.book_waiting()
   search.improve(hopeful)
+  search.bring_forward(hopeful)
   search.book_waiting()
   Schedule { stays: search.diary.stays, outcomes: search.outcomes }
 }
@@ -73,6 +74,23 @@ fn Search.improve(edit self, hopeful: [Size]) {
     if @score() > score {
       @diary.undo_to(start)
       @outcomes = outcomes
+    }
+
+    @diary.keep_changes()
+  }
+}
+
+// Moves each job to an earlier day if that costs nothing, to leave some slack for bad weather.
+fn Search.bring_forward(edit self, hopeful: [Size]) {
+  for id in hopeful {
+    :booked(made) = @outcomes[id] else continue
+    start = @diary.mark()
+    cost = @diary.cost
+    @cancel(id)
+    @book(id, booking.due_days(@diary, @jobs[id]))
+    if @outcomes[id] is :listed(_) or @diary.cost > cost {
+      @diary.undo_to(start)
+      @outcomes[id] = :booked(made)
     }
 
     @diary.keep_changes()
