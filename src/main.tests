@@ -79,3 +79,13 @@ test "the exit code is 0 if no job is left over" with scenarios {
   stdout = "0 of 0 jobs booked, with 0 crossings and 0 nights on the island.\n"
   expect_run("plan in", with_terms(""), CommandResult { stdout })
 }
+
+const example: [u8] = embed "../examples/autumn.txt"
+
+test "the README's example takes four crossings" with scenarios {
+  scenarios.run(main, autostart: false, () => {
+    write_file("in", example)
+    summary = run_command("plan in").stdout.lines().last()
+    expect summary == "4 of 5 jobs booked, with 4 crossings and 3 nights on the island."
+  })
+}
