@@ -15,6 +15,11 @@ pub type Timetable { pub readonly seasons: List<Season>, pub readonly canceled: 
   // Each season starts on the day after the one before it ends.
   claim every i in 1..@seasons.size { @seasons[i].period.first == @seasons[i - 1].period.last + 1 }
 
+  // So no day is in two seasons.
+  claim every j, later in @seasons {
+    every i in 0..j { @seasons[i].period.last < later.period.first }
+  }
+
 pub type BadSeasons =
   | no_seasons
   | overlap(earlier: Text, later: Text, day: Day)
@@ -59,6 +64,20 @@ pub fn Timetable.period(self) -> Period {
 pub fn Timetable.is_canceled(self, day: Day) -> Bool { @canceled.any(period => period.has(day)) }
 
 pub fn Timetable.is_real(self, sailing: Sailing) -> Bool {
+  claim if result {
+    every period in @canceled { sailing.day < period.first or period.last < sailing.day }
+  }
+
+  claim if result {
+    any season in @seasons {
+      season.period.first <= sailing.day <= season.period.last and any service in season.services {
+        service.direction == sailing.direction
+          and service.hours == sailing.hours
+          and service.weekdays.has(dates.weekday(sailing.day))
+      }
+    }
+  }
+
   not @is_canceled(sailing.day) and @seasons.any(season => {
     season.period.has(sailing.day) and season.services.any(service => service.makes(sailing))
   })
