@@ -19,3 +19,19 @@
 5. A job is only booked inside its due window.
 6. The vet is never in two places at once, and is never kept on the island for more nights than she
    allows, or on a day when she's away.
+
+## Other rules that a user would notice
+- A job's window is for its first visit. The follow-up may fall after it, but has to be inside the
+  timetable's seasons.
+- A job has at most one follow-up, which is at least one day later.
+- A visit isn't split across days, so one that's longer than a working day is listed.
+- A day's visits are in the order of the file, with no break between them, and no time is allowed for
+  boarding. To leave some, give an earlier time on the `back` line.
+- She takes the boat that lands first on her first day, and the first boat back that her work allows.
+- A job is moved earlier in its window if it can be moved by itself with no more crossings or nights.
+- A sailing lands on the day that it leaves, and working hours end by 23:59. Times are by the local
+  clock, and the clock changes in spring and autumn are ignored.
+- A time with no ferry between two seasons is written as a season with no sailings, or as `no-ferry`.
+- Two jobs can't have the same name. A name may have commas, but no control characters.
+- Only the first mistake in a file is reported.
+- `sailings` doesn't need the `work` and `nights` lines.
