@@ -28,7 +28,7 @@
 - A day's visits are in the order of the file, with no break between them, and no time is allowed for
   boarding. To leave some, give an earlier time on the `back` line.
 - She takes the boat that lands first on her first day, and the first boat back that her work allows.
-- A job is moved earlier in its window if it can be moved by itself with no more crossings or nights.
+- At the end, each job in turn is moved earlier in its window if that adds no crossings or nights.
 - A sailing lands on the day that it leaves, and working hours end by 23:59. Times are by the local
   clock, and the clock changes in spring and autumn are ignored.
 - A time with no ferry between two seasons is written as a season with no sailings, or as `no-ferry`.

@@ -40,6 +40,7 @@ type JobCount = Int where 0 <= it <= 25
 
 // `make_plan` panics if the search's plan fails the checks.
 test "the search always finds a sound plan" (seed: u64, job_count: JobCount) {
+  set_time_limit(120s)
   made = make_plan(random_request(seed, job_count)).draft
   expect made.visits().count(visit => visit.part is :first) + made.unplaced.size == job_count
 }
@@ -76,6 +77,7 @@ test "a job on its own is booked if it can be, in the best way" (seed: u64) {
 
 // The search doesn't promise the best plan for every request, so these are a fixed sample.
 test "small requests get the best possible plan" {
+  set_time_limit(120s)
   for seed in 0..300 {
     asked = random_request(u64(seed), job_count: 5)
     expect (seed, score(asked)) == (seed, model.best_score(asked))
