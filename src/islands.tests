@@ -1,12 +1,13 @@
-// Small random requests, which cover three weeks and two seasons.
+// Random requests.
 import random { Rng }
-import ./dates { Period, Weekday }
+import ./dates { Hours, Period, Weekday }
 import ./request { FollowUp, Gap, Job, Request, Vet }
 import ./samples { hours }
 import ./timetable { Direction, Season, Service, Timetable }
 
-pub const last_day = 20
+const last_day = 20
 
+// A small request, which covers three weeks and two seasons.
 pub fn random_request(seed: u64, job_count: Int) -> Request {
   var rng = random.new(seed)
   change = rng.between(1, last_day)
@@ -58,5 +59,108 @@ fn random_job(edit rng: Rng, id: Int) -> Job {
     minutes: 30 * rng.between(1, 14),
     window: random_period(edit rng, longest: 10),
     follow_up: if rng.chance(0.4) { follow_up } else { none },
+  }
+}
+
+// A request of any shape that a file can give: up to ten weeks anywhere in the calendar, with times
+// to the minute, and anything from no boats to several a day.
+pub fn odd_request(seed: u64, job_count: Int) -> Request {
+  var rng = random.new(seed)
+  length = rng.between(1, 70)
+  first = match rng.below(8) {
+    0 => earliest_day
+    1 => latest_day - length + 1
+    else => rng.between(earliest_day, latest_day - length + 1)
+  }
+
+  period = Period { first, last: first + length - 1 }
+  seasons = odd_seasons(edit rng, period)
+  ferry = Timetable.new(seasons, odd_days_off(edit rng, period)) catch _ { panic("they meet") }
+  vet = Vet {
+    weekdays: odd_weekdays(edit rng, share: 0.9),
+    hours: if rng.chance(0.8) {
+      odd_hours(edit rng, 6, 9, 8)
+    } else {
+      odd_hours(edit rng, 0, 23, 1)
+    },
+    max_nights: if rng.chance(0.95) { rng.between(0, 8) } else { latest_day - earliest_day },
+    away: odd_days_off(edit rng, period),
+  }
+
+  Request { ferry, vet, jobs: List.filled_by(job_count, id => odd_job(edit rng, id, period)) }
+}
+
+const earliest_day = -719_162
+const latest_day = 2_932_896
+
+fn odd_seasons(edit rng: Rng, period: Period) -> List<Season> {
+  share = 0.1 + 0.6 * rng.float()
+  var seasons = List<Season>(), first: Int = period.first
+  while first <= period.last {
+    last = min(first + rng.below(50), period.last)
+    services = List.filled_by(rng.below(8), index => Service {
+      direction: if index % 2 == 0 { :out } else { :back },
+      weekdays: odd_weekdays(edit rng, share),
+      hours: short_crossing(edit rng),
+    })
+
+    seasons.push(Season { name: "from day {first}", period: Period { first, last }, services })
+    first = last + 1
+  }
+
+  rng.shuffle(edit seasons)
+  seasons
+}
+
+// There's always one, as in a file.
+fn odd_weekdays(edit rng: Rng, share: F64) -> List<Weekday> {
+  Weekday.all.filter(_ => rng.chance(share)) + [Weekday.all[rng.below(7)]]
+}
+
+// Most are on the hour or a minute off it, so that work often just fits, or just doesn't.
+fn odd_minutes(edit rng: Rng, least_hours: Int, most_hours: Int) -> Int {
+  offset = if rng.chance(0.8) { rng.between(-1, 1) } else { rng.below(60) }
+  60 * rng.between(least_hours, most_hours) + offset
+}
+
+fn hours_in_one_day(from: Int, minutes: Int) -> Hours {
+  start = from.clamp(0, 24 * 60 - 2)
+  Hours { from: start, until: (start + minutes).clamp(start + 1, 24 * 60 - 1) }
+}
+
+fn odd_hours(edit rng: Rng, earliest_start: Int, latest_start: Int, least_hours: Int) -> Hours {
+  from = odd_minutes(edit rng, earliest_start, latest_start)
+  hours_in_one_day(from, odd_minutes(edit rng, least_hours, 14))
+}
+
+fn short_crossing(edit rng: Rng) -> Hours {
+  from = if rng.chance(0.8) { odd_minutes(edit rng, 6, 18) } else { odd_minutes(edit rng, 0, 24) }
+  hours_in_one_day(from, odd_minutes(edit rng, 0, 3))
+}
+
+// They're in no order, and may overlap.
+fn odd_days_off(edit rng: Rng, period: Period) -> List<Period> {
+  List.filled_by(rng.below(4), _ => odd_period(edit rng, period, longest: 4))
+}
+
+// It may stick out of `around`, or miss it.
+fn odd_period(edit rng: Rng, around: Period, longest: Int) -> Period {
+  first = rng.between(around.first - 3, around.last + 1).clamp(earliest_day, latest_day)
+  Period { first, last: min(first + rng.below(longest), latest_day) }
+}
+
+fn odd_job(edit rng: Rng, id: Int, period: Period) -> Job {
+  least = if rng.chance(0.8) { rng.between(1, 8) } else { rng.between(9, 30) }
+  follow_up = FollowUp {
+    name: "follow-up",
+    minutes: max(odd_minutes(edit rng, 0, 9), 1),
+    gap: Gap { least, most: if rng.chance(0.6) { least } else { least + rng.below(8) } },
+  }
+
+  Job {
+    name: "job {id}",
+    minutes: max(odd_minutes(edit rng, 0, 9), 1),
+    window: odd_period(edit rng, period, longest: if rng.chance(0.5) { 3 } else { 20 }),
+    follow_up: if rng.chance(0.5) { follow_up } else { none },
   }
 }

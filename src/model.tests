@@ -1,24 +1,27 @@
 // Finds the best possible score by trying every way to book the jobs. It's written from the spec,
 // and uses none of the planner's code.
-import ./dates
-import ./islands { last_day }
+import ./dates { Period }
 import ./request { Job, Request }
 import ./timetable { Sailing }
 
 // Jobs not placed, crossings and nights. Lower is better.
 pub type Score = (Int, Int, Int)
 
-// `room` has the working minutes of each day, from `first` on.
+// `room` has the working minutes of each day, from `first` on. Here and in `work`, days are counted
+// from the timetable's first.
 data Trip { first: Int, room: List<Int> }
 
 pub fn best_score(asked: Request) -> Score {
-  var work = List.filled(last_day + 1, 0)
-  best_from(asked.jobs, every_trip(asked), edit work) else panic("she can always stay at home")
+  period = asked.ferry.period()
+  var work = List.filled(period.size(), 0)
+  best_from(asked.jobs, period, every_trip(asked), edit work)
+    else panic("she can always stay at home")
 }
 
 fn every_sailing(asked: Request) -> List<Sailing> {
   var sailings = List<Sailing>()
-  for day in 0..=last_day {
+  period = asked.ferry.period()
+  for day in period.first..=period.last {
     for service in asked.ferry.seasons.flat_map(season => season.services) {
       sailing = Sailing { direction: service.direction, day, hours: service.hours }
       if asked.ferry.is_real(sailing) { sailings.push(sailing) }
@@ -45,7 +48,7 @@ fn every_trip(asked: Request) -> List<Trip> {
         if vet.weekdays.has(dates.weekday(day)) { max(until - from, 0) } else { 0 }
       })
 
-      trips.push_unique(Trip { first: out.day, room })
+      trips.push_unique(Trip { first: out.day - asked.ferry.period().first, room })
     }
   }
 
@@ -53,9 +56,10 @@ fn every_trip(asked: Request) -> List<Trip> {
 }
 
 // Returns each way to do the job, as a list of (day, minutes).
-fn ways_to_do(job: Job) -> List<List<(Int, Int)>> {
+fn ways_to_do(job: Job, period: Period) -> List<List<(Int, Int)>> {
   var ways = List<List<(Int, Int)>>()
-  for day in job.window.first..=job.window.last {
+  for due in job.window.first..=job.window.last {
+    day = due - period.first
     match job.follow_up {
       none => ways.push([(day, job.minutes)])
       some(later) => for gap in later.gap.least..=later.gap.most {
@@ -64,18 +68,21 @@ fn ways_to_do(job: Job) -> List<List<(Int, Int)>> {
     }
   }
 
-  ways.filter(way => way.all(((day, _)) => 0 <= day <= last_day))
+  ways.filter(way => way.all(((day, _)) => 0 <= day < period.size()))
 }
 
-fn best_from(jobs: [Job], trips: [Trip], edit work: List<Int>) -> Score? {
+fn best_from(jobs: [Job], period: Period, trips: [Trip], edit work: List<Int>) -> Score? {
   travel = try least_travel(trips, work)
   job = jobs.first() else return travel
 
-  without = try best_from(jobs[1..], trips, edit work)
+  without = try best_from(jobs[1..], period, trips, edit work)
   var best = (without.0 + 1, without.1, without.2)
-  for way in ways_to_do(job) {
+  for way in ways_to_do(job, period) {
     for (day, minutes) in way { work[day] += minutes }
-    if best_from(jobs[1..], trips, edit work) is some(score) and score < best { best = score }
+    if best_from(jobs[1..], period, trips, edit work) is some(score) and score < best {
+      best = score
+    }
+
     for (day, minutes) in way { work[day] -= minutes }
   }
 
@@ -84,9 +91,9 @@ fn best_from(jobs: [Job], trips: [Trip], edit work: List<Int>) -> Score? {
 
 // Works backward, so that `from_day[d]` is the least travel for the work on day d and later.
 fn least_travel(trips: [Trip], work: [Int]) -> Score? {
-  var from_day = List<Score?>.filled(last_day + 2, none), untried = trips.size
-  from_day[last_day + 1] = (0, 0, 0)
-  for day in reverse 0..last_day + 1 {
+  var from_day = List<Score?>.filled(work.size + 1, none), untried = trips.size
+  from_day[work.size] = (0, 0, 0)
+  for day in reverse 0..work.size {
     if work[day] == 0 { from_day[day] = from_day[day + 1] }
     while untried > 0 and trips[untried - 1].first == day {
       untried -= 1

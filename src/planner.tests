@@ -1,5 +1,5 @@
 import ./draft { Draft, Unplaced }
-import ./islands { random_request }
+import ./islands { odd_request, random_request }
 import ./model
 import ./reader
 import ./report
@@ -42,6 +42,12 @@ type JobCount = Int where 0 <= it <= 25
 test "the search always finds a sound plan" (seed: u64, job_count: JobCount) {
   set_time_limit(120s)
   made = make_plan(random_request(seed, job_count)).draft
+  expect made.visits().count(visit => visit.part is :first) + made.unplaced.size == job_count
+}
+
+test "the search finds a sound plan for odd requests too" (seed: u64, job_count: JobCount) {
+  set_time_limit(120s)
+  made = make_plan(odd_request(seed, job_count)).draft
   expect made.visits().count(visit => visit.part is :first) + made.unplaced.size == job_count
 }
 
