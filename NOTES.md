@@ -19,6 +19,8 @@
 5. A job is only booked inside its due window.
 6. The vet is never in two places at once, and is never kept on the island for more nights than she
    allows, or on a day when she's away.
+7. A job is only listed if it can't be added to the plan, on any stays, while the booked visits keep
+   their days. The reason beside it is true.
 
 ## Other rules that a user would notice
 - A job's window is for its first visit. The follow-up may fall after it, but has to be inside the

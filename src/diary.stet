@@ -25,8 +25,8 @@ pub fn Diary.new(take shore: Shore) -> Diary {
   Diary { shore, work }
 }
 
-// Returns false, and changes nothing, if no stay has time for it. The day has to be in the
-// timetable.
+// Returns false, and changes nothing, if no choice of stays has time for it beside the other work.
+// The day has to be in the timetable.
 pub fn Diary.add_work(edit self, day: Day, minutes: Int) -> Bool {
   @effort += 1
   on_day = @shore.on(day)
@@ -37,7 +37,7 @@ pub fn Diary.add_work(edit self, day: Day, minutes: Int) -> Bool {
 
   before = @mark()
   @change_work(day, minutes)
-  if fits or @choose_stays_around(day) { return true }
+  if fits or @make_room(day) { return true }
 
   @undo_to(before)
   false
@@ -47,7 +47,7 @@ pub fn Diary.remove_work(edit self, day: Day, minutes: Int) {
   require minutes <= @work_on(day)
 
   @change_work(day, -minutes)
-  if not @choose_stays_around(day) {
+  if not @choose_stays_around(day, @shore.max_nights) {
     panic("the stays that had time for more work have time for less")
   }
 }
@@ -78,25 +78,58 @@ fn Diary.change_work(edit self, day: Day, minutes: Int) {
   @history.push(:added_work(day, minutes))
 }
 
-// Chooses again the stays that a stay on this day could touch. Leaving the others alone keeps a
-// change as quick in a long diary as in a short one, though it can miss a saving that would move
-// them all.
-fn Diary.choose_stays_around(edit self, day: Day) -> Bool {
-  reach = @shore.max_nights
+// Starts with the stays that a stay on this day could touch. Moving one of those can push the next
+// along, so it looks further until the work fits, or is known not to.
+fn Diary.make_room(edit self, day: Day) -> Bool {
+  var reach: Int = @shore.max_nights
+  while not @choose_stays_around(day, reach) {
+    if not @could_fit_alone(day, reach - @shore.max_nights) { return false }
+    reach = 2 * reach + 1
+  }
+
+  true
+}
+
+// Returns whether there would be stays for the work within `reach` of the day, if there were no
+// other.
+fn Diary.could_fit_alone(edit self, day: Day, reach: Int) -> Bool {
+  period = @days_around(day, reach)
+  work = List.filled_by(period.size(), offset => {
+    if (period.first + offset - day).abs() <= reach { @work_on(period.first + offset) } else { 0 }
+  })
+
+  @count_effort(period)
+  cover.cheapest_stays(@shore, period, work) is not none
+}
+
+// Chooses again the stays within `reach` of the day. Leaving the others alone keeps a change as
+// quick in a long diary as in a short one, though it can miss a saving that would move them all.
+fn Diary.choose_stays_around(edit self, day: Day, reach: Int) -> Bool {
   from = @stays.partition_point(stay => stay.last < day - reach)
   until = @stays.partition_point(stay => stay.first <= day + reach)
 
-  timetable = @shore.period
-  var first = max(day - 2 * reach, timetable.first), last = min(day + 2 * reach, timetable.last)
-  if from > 0 { first = max(first, @stays[from - 1].last + 1) }
-  if until < @stays.size { last = min(last, @stays[until].first - 1) }
+  var period = @days_around(day, reach)
+  if from > 0 { period.first = max(period.first, @stays[from - 1].last + 1) }
+  if until < @stays.size { period.last = min(period.last, @stays[until].first - 1) }
 
-  @effort += (last - first + 1) * (min(reach, last - first) + 1)
-  work = @work[first - timetable.first..last + 1 - timetable.first]
-  stays = cover.cheapest_stays(@shore, Period { first, last }, work) else return false
+  @count_effort(period)
+  work = @work[period.first - @shore.period.first..period.last + 1 - @shore.period.first]
+  stays = cover.cheapest_stays(@shore, period, work) else return false
   @history.push(:replaced_stays(from, from + stays.size, copy @stays[from..until]))
   @replace_stays(from, until, stays)
   true
+}
+
+// Returns the days that a stay could have, if it's within `reach` of this one.
+fn Diary.days_around(self, day: Day, reach: Int) -> Period {
+  Period {
+    first: max(day - reach - @shore.max_nights, @shore.period.first),
+    last: min(day + reach + @shore.max_nights, @shore.period.last),
+  }
+}
+
+fn Diary.count_effort(edit self, period: Period) {
+  @effort += period.size() * min(@shore.max_nights + 1, period.size())
 }
 
 fn Diary.replace_stays(edit self, from: Size, until: Size, take stays: List<Period>) {

@@ -1,3 +1,6 @@
+import random
+import ./islands { tight_request }
+import ./model
 import ./samples { autumn_request, october, shore_for }
 
 fn empty_diary(nights: Int) -> Diary { Diary.new(shore_for(autumn_request("nights {nights}"))) }
@@ -64,5 +67,18 @@ test "the stays always fit the work, and every step can be undone" (
   for earlier in past.reversed() {
     diary.undo_to(earlier.mark())
     expect diary == Diary { ..earlier, effort: diary.effort }
+  }
+}
+
+test "work is only refused if no stays at all would have time for it" (seed: u64) {
+  asked = tight_request(seed, job_count: 0)
+  var diary = Diary.new(shore_for(asked)), rng = random.new(seed)
+  for _ in 0..20 {
+    offset = rng.below(diary.work.size)
+    minutes = 60 * rng.between(2, 7)
+    var wanted = copy diary.work
+    wanted[offset] += minutes
+    expect diary.add_work(diary.shore.period.first + offset, minutes)
+      == model.has_stays_for(asked, wanted)
   }
 }

@@ -164,3 +164,47 @@ fn odd_job(edit rng: Rng, id: Int, period: Period) -> Job {
     follow_up: if rng.chance(0.5) { follow_up } else { none },
   }
 }
+
+// The ferry runs daily, but a day trip has too little time for most visits and the windows are
+// short. So the stays are packed end to end, and moving one can mean moving a whole run of them.
+pub fn tight_request(seed: u64, job_count: Int) -> Request {
+  var rng = random.new(seed)
+  period = Period { first: 0, last: rng.between(6, last_day) }
+  services = [
+    Service { direction: :out, weekdays: Weekday.all, hours: hours(10, 12) },
+    Service { direction: :back, weekdays: Weekday.all, hours: hours(13, 15) },
+  ]
+
+  ferry = Timetable.new(
+    [Season { name: "daily", period, services }],
+    some_days_off(edit rng),
+  ) catch _ {
+    panic("there's one season")
+  }
+
+  vet = Vet {
+    weekdays: Weekday.all,
+    hours: hours(8, 18),
+    max_nights: rng.between(1, 3),
+    away: some_days_off(edit rng),
+  }
+
+  jobs = List.filled_by(job_count, id => {
+    first = rng.between(period.first, period.last)
+    gap = rng.between(1, 6)
+    follow_up = FollowUp {
+      name: "follow-up",
+      minutes: 60 * rng.between(2, 7),
+      gap: Gap { least: gap, most: gap },
+    }
+
+    Job {
+      name: "job {id}",
+      minutes: 60 * rng.between(2, 7),
+      window: Period { first, last: first + rng.below(2) },
+      follow_up: if rng.chance(0.5) { follow_up } else { none },
+    }
+  })
+
+  Request { ferry, vet, jobs }
+}

@@ -1,6 +1,7 @@
-// Finds the best possible score by trying every way to book the jobs. It's written from the spec,
-// and uses none of the planner's code.
+// Finds the best possible score, or why a job can't be booked, by trying every way to book the
+// jobs. It's written from the spec, and uses none of the planner's code.
 import ./dates { Period }
+import ./draft { Draft, Reason }
 import ./request { Job, Request }
 import ./timetable { Sailing }
 
@@ -16,6 +17,51 @@ pub fn best_score(asked: Request) -> Score {
   var work = List.filled(period.size(), 0)
   best_from(asked.jobs, period, every_trip(asked), edit work)
     else panic("she can always stay at home")
+}
+
+// Returns the reason to give for each job that the draft lists. That's none for a job that could be
+// added, on any stays, with the draft's visits left on their days.
+pub fn reasons(asked: Request, made: Draft) -> List<Reason?> {
+  period = asked.ferry.period()
+  trips = every_trip(asked)
+  no_work = List.filled(period.size(), 0)
+  var booked_work = copy no_work
+  for stay in made.stays {
+    for visit in stay.visits {
+      booked_work[visit.day - period.first] += visit.hours.until - visit.hours.from
+    }
+  }
+
+  working_day = asked.vet.hours.until - asked.vet.hours.from
+  made.unplaced.map(listed => {
+    job = asked.jobs[listed.job]
+    if job.minutes > working_day or (job.follow_up?.minutes else 0) > working_day {
+      some(Reason.too_long)
+    } else if job.window.last < period.first or period.last < job.window.first {
+      some(Reason.outside_timetable)
+    } else if not can_add(Job { ..job, follow_up: none }, period, trips, no_work) {
+      some(Reason.no_stay)
+    } else if not can_add(job, period, trips, no_work) {
+      some(Reason.no_follow_up)
+    } else if not can_add(job, period, trips, booked_work) {
+      some(Reason.crowded_out)
+    } else {
+      none
+    }
+  })
+}
+
+// `work` has the minutes for each day of the timetable.
+pub fn has_stays_for(asked: Request, work: [Int]) -> Bool {
+  least_travel(every_trip(asked), work) is not none
+}
+
+fn can_add(job: Job, period: Period, trips: [Trip], work: [Int]) -> Bool {
+  ways_to_do(job, period).any(way => {
+    var more = copy work
+    for (day, minutes) in way { more[day] += minutes }
+    least_travel(trips, more) is not none
+  })
 }
 
 fn every_sailing(asked: Request) -> List<Sailing> {

@@ -1,5 +1,5 @@
 import ./draft { Draft, Unplaced }
-import ./islands { odd_request, random_request }
+import ./islands { odd_request, random_request, tight_request }
 import ./model
 import ./reader
 import ./report
@@ -88,6 +88,45 @@ test "small requests get the best possible plan" {
     asked = random_request(u64(seed), job_count: 5)
     expect (seed, score(asked)) == (seed, model.best_score(asked))
   }
+}
+
+fn expect_true_reasons(asked: Request) {
+  made = make_plan(asked).draft
+  expect made.unplaced.map(listed => some(listed.reason)) == model.reasons(asked, made)
+}
+
+type FewJobs = Int where 1 <= it <= 12
+
+test "a job is only listed if it can't be added, and with the true reason" (
+  seed: u64,
+  job_count: FewJobs,
+) {
+  set_time_limit(120s)
+  expect_true_reasons(odd_request(seed, job_count))
+  expect_true_reasons(tight_request(seed, job_count))
+}
+
+// Each of these once listed a job with a false reason, or one that could have been added.
+test "a job isn't listed because a run of stays would have to move" {
+  seed = each(9, 98, 363, 383, 518, 592, 719)
+  expect_true_reasons(tight_request(u64(seed), job_count: 12))
+}
+
+test "a test's stay moves a day earlier, to leave a night for its reading" {
+  file = """
+    season daily, 2027-10-04 to 2027-10-31
+      out mon tue wed thu fri sat sun, 10:00 to 12:00
+      back mon tue wed thu fri sat sun, 13:00 to 15:00
+    work mon tue wed thu fri, 08:00 to 18:00
+    nights 1
+    away 2027-10-15
+    job test, 4h, 2027-10-12
+      then reading, 4h, 2 days later
+    """
+
+  stays = make_plan(reader.read_request(file)).draft.stays
+  expect stays.map(stay => (stay.out.day, stay.back.day))
+    == [(october(11), october(12)), (october(13), october(14))]
 }
 
 test "a request always gets the same plan" {
