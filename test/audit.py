@@ -1,0 +1,116 @@
+"""Runs the built program on a request, and checks every line that it prints against the rules."""
+import os
+import re
+import subprocess
+import tempfile
+from collections import Counter
+from datetime import date
+from typing import NamedTuple
+
+from vet_file import WEEKDAYS, Hours, Period, hours
+
+
+class Entry(NamedTuple):
+    day: date
+    hours: Hours
+    what: str
+
+
+class Score(NamedTuple):
+    booked: int
+    crossings: int
+    nights: int
+
+
+def audited_score(request):
+    with tempfile.NamedTemporaryFile("w", dir=".") as file:
+        file.write("\n".join(request.lines()))
+        file.flush()
+        run = subprocess.run([os.environ["PROGRAM"], "plan", file.name], capture_output=True, text=True)
+
+    assert run.stderr == "", run.stderr
+    *trips, [summary] = [section.splitlines() for section in run.stdout.split("\n\n")]
+    not_placed = trips.pop()[1:] if trips and trips[-1][0] == "Not placed" else []
+    listed = [re.fullmatch(r"  (.+): (.+)", line).groups() for line in not_placed]
+    stays = [[parse_entry(line) for line in lines] for _, *lines in trips]
+    visits = [visit for stay in stays for visit in stay[1:-1]]
+
+    for (title, *_), stay in zip(trips, stays):
+        check_stay(request, title, stay)
+    check_order(stays)
+    check_jobs(request.jobs, visits, [name for name, _ in listed])
+
+    score = Score(len(request.jobs) - len(listed), 2 * len(stays), sum(map(nights_of, stays)))
+    assert summary == (
+        f"{score.booked:,} of {counted(len(request.jobs), 'job')} booked, with "
+        f"{counted(score.crossings, 'crossing')} and {counted(score.nights, 'night')} on the island."
+    ), summary
+    assert run.returncode == (1 if listed else 0), run.returncode
+    return score
+
+
+def counted(number, noun):
+    return f"{number:,} {noun}{'' if number == 1 else 's'}"
+
+
+def day_text(day):
+    return f"{WEEKDAYS[day.weekday()].title()} {day}"
+
+
+def parse_entry(line):
+    label, day, starts, ends, what = re.fullmatch(r"  (\w+) (\S+)  (\d\d:\d\d)-(\d\d:\d\d)  (.+)", line).groups()
+    entry = Entry(date.fromisoformat(day), hours(starts, ends), what)
+    assert f"{label} {day}" == day_text(entry.day), line
+    return entry
+
+
+def nights_of(stay):
+    return (stay[-1].day - stay[0].day).days
+
+
+def check_stay(request, title, stay):
+    out, *visits, back = stay
+    for sailing, direction in [(out, "out"), (back, "back")]:
+        assert sailing.what == f"Ferry {direction}", sailing
+        assert sailing.hours in request.boats(direction, sailing.day), sailing
+
+    nights = nights_of(stay)
+    assert title == (f"Stay of {counted(nights, 'night')}" if nights else "Day trip"), (title, out)
+    assert visits and nights <= request.max_nights, out
+    assert not any(map(request.is_away, Period(out.day, back.day).days())), out
+    for visit in visits:
+        assert request.works_on(visit.day), visit
+        assert request.work_hours.starts <= visit.hours.starts, visit
+        assert visit.hours.ends <= request.work_hours.ends, visit
+
+
+def check_order(stays):
+    entries = [entry for stay in stays for entry in stay]
+    for earlier, later in zip(entries, entries[1:]):
+        assert (earlier.day, earlier.hours.ends) <= (later.day, later.hours.starts), (earlier, later)
+    for earlier, later in zip(stays, stays[1:]):
+        assert earlier[-1].day < later[0].day, later[0]
+
+
+def check_jobs(jobs, visits, listed):
+    names = [visit.what.split(" (")[0] for visit in visits]
+    expected = Counter(list(jobs))
+    expected.update(f"{name}: reading" for name, job in jobs.items() if job.reading and name not in listed)
+    assert Counter(names + listed) == expected
+
+    by_name = dict(zip(names, visits))
+    for name in jobs.keys() - set(listed):
+        job, visit = jobs[name], by_name[name]
+        assert job.window.has(visit.day), visit
+        assert visit.hours.ends - visit.hours.starts == job.minutes, visit
+        if job.reading:
+            check_pair(name, job, visit, by_name[f"{name}: reading"])
+        else:
+            assert visit.what == name, visit
+
+
+def check_pair(name, job, visit, reading):
+    assert job.reading.least <= (reading.day - visit.day).days <= job.reading.most, reading
+    assert reading.hours.ends - reading.hours.starts == job.reading.minutes, reading
+    assert visit.what == f"{name} (reading on {day_text(reading.day)})", visit
+    assert reading.what == f"{name}: reading (follows {day_text(visit.day)})", reading
