@@ -7,6 +7,7 @@ from collections import Counter
 from datetime import date
 from typing import NamedTuple
 
+from reasons import Island
 from vet_file import WEEKDAYS, Hours, Period, hours
 
 
@@ -39,6 +40,7 @@ def audited_score(request):
         check_stay(request, title, stay)
     check_order(stays)
     check_jobs(request.jobs, visits, [name for name, _ in listed])
+    check_reasons(request, visits, listed)
 
     score = Score(len(request.jobs) - len(listed), 2 * len(stays), sum(map(nights_of, stays)))
     assert summary == (
@@ -114,3 +116,14 @@ def check_pair(name, job, visit, reading):
     assert reading.hours.ends - reading.hours.starts == job.reading.minutes, reading
     assert visit.what == f"{name} (reading on {day_text(reading.day)})", visit
     assert reading.what == f"{name}: reading (follows {day_text(visit.day)})", reading
+
+
+def check_reasons(request, visits, listed):
+    booked_work = Counter()
+    for visit in visits:
+        booked_work[visit.day] += visit.hours.ends - visit.hours.starts
+
+    island = Island(request)
+    for name, printed in listed:
+        expected = island.reason(request.jobs[name], booked_work)
+        assert printed == expected, (name, printed, expected or "it could be added")
