@@ -9,6 +9,10 @@ pub data WrongCalendar { season: Text }
 
 // Returns every sailing, in the order that they leave.
 pub fn expand(ferry: Timetable) -> List<Sailing> {
+  claim if succeeds {
+    every sailing in result { ferry.is_real(sailing) }
+  }
+
   var sailings = List<Sailing>()
   for season in ferry.seasons {
     for service in season.services {

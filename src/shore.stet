@@ -15,9 +15,41 @@ pub type Shore {
   pub readonly max_nights: DayCount,
   days: List<ShoreDay>,
 }
+  claim @days.size == @period.last - @period.first + 1
+
+// Each of its boats is a real sailing, and its days off, hours and nights are the vet's.
+pub spec fn Shore.is_true_to(self, asked: Request) -> Bool {
+  @max_nights == asked.vet.max_nights
+    and every day in @period.first..=@period.last { @on(day).is_true_to(asked, day) }
+}
+
+pub spec fn ShoreDay.is_true_to(self, asked: Request, day: Day) -> Bool {
+  @is_away == asked.vet.away.any(away => away.has(day))
+    and (if @work is some(hours) { hours == asked.vet.hours and asked.vet.works_on(day) })
+    and (if @boat_out is some(hours) {
+      asked.ferry.is_real(Sailing { direction: :out, day, hours })
+    })
+    and every hours in @boats_back {
+      asked.ferry.is_real(Sailing { direction: :back, day, hours })
+    }
+}
+
+// The most work that this day of a stay can have, or -1 if she can't be there at all.
+pub spec fn Shore.room(self, day: Int, arrives: Bool, leaves: Bool) -> Int {
+  if not (@period.first <= day <= @period.last) { return -1 }
+  @days[day - @period.first].room(arrives, leaves)
+}
+
+pub spec fn ShoreDay.room(self, arrives: Bool, leaves: Bool) -> Int {
+  if @is_away or (arrives and @boat_out is none) or (leaves and @boats_back.size == 0) { return -1 }
+  if @working_hours(arrives, leaves) is some(hours) { hours.until - hours.from } else { 0 }
+}
 
 // The sailings have to be those of the request's timetable, in the order that they leave.
 pub fn Shore.new(asked: Request, sailings: [Sailing]) -> Shore {
+  proved require every sailing in sailings { asked.ferry.is_real(sailing) }
+  claim result.is_true_to(asked)
+
   period = asked.ferry.period()
   vet = asked.vet
   var days = List.filled_by(period.size(), offset => {
@@ -28,7 +60,15 @@ pub fn Shore.new(asked: Request, sailings: [Sailing]) -> Shore {
     }
   })
 
-  for sailing in sailings { days[sailing.day - period.first].add_boat(sailing) }
+  for sailing in sailings {
+    invariant days.size == period.size()
+    invariant every day in period.first..=period.last {
+      days[day - period.first].is_true_to(asked, day)
+    }
+
+    days[sailing.day - period.first].add_boat(sailing)
+  }
+
   Shore { period, max_nights: vet.max_nights, days }
 }
 
@@ -57,6 +97,8 @@ pub fn ShoreDay.working_hours(self, arrives: Bool, leaves: Bool) -> Hours? {
 // Returns whether the day has the boats that she needs, and time for this much work, which may
 // be 0.
 pub fn ShoreDay.allows(self, minutes: Int, arrives: Bool, leaves: Bool) -> Bool {
+  claim if minutes >= 0 { result == (minutes <= @room(arrives, leaves)) }
+
   if @is_away or (arrives and @boat_out is none) or (leaves and @boats_back.is_empty()) {
     return false
   }
