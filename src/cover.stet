@@ -15,20 +15,73 @@ pub fn Cost.minus(self, stay: Period) -> Cost {
   Cost { stays: @stays - 1, nights: @nights - (stay.last - stay.first) }
 }
 
+// The stays are in order with no day in common, each suits its work, and no work is left out. Here
+// and below, `work` has the minutes for each day from `origin` on.
+pub spec fn covers(shore: Shore, stays: [Period], origin: Int, work: [Int]) -> Bool {
+  are_in_order(stays)
+    and (every stay in stays { suits(shore, stay.first, stay.last, origin, work) })
+    and every day in origin..origin + work.size {
+      work[day - origin] == 0 or is_in_a_stay(stays, day)
+    }
+}
+
+pub spec fn is_in_a_stay(stays: [Period], day: Int) -> Bool {
+  any stay in stays { stay.first <= day <= stay.last }
+}
+
+pub spec fn are_in_order(stays: [Period]) -> Bool {
+  every j, later in stays {
+    every i in 0..j { stays[i].last < later.first }
+  }
+}
+
+// A stay on these days has time for their work, and there is some.
+pub spec fn suits(shore: Shore, first: Int, last: Int, origin: Int, work: [Int]) -> Bool {
+  has_time(shore, first, last, origin, work)
+    and any day in first..last + 1 { work[day - origin] > 0 }
+}
+
+pub spec fn has_time(shore: Shore, first: Int, last: Int, origin: Int, work: [Int]) -> Bool {
+  origin <= first <= last < origin + work.size
+    and last - first <= shore.max_nights
+    and every day in first..last + 1 {
+      work[day - origin] <= shore.room(day, arrives: day == first, leaves: day == last)
+    }
+}
+
 // The best way to do the work up to some day, and be home by its end. `came_on` is set if its last
 // stay ends on that day.
 data Way { cost: Cost, came_on: Day? = none }
 
-// Returns stays inside `period`, in order and with no day in common, that have time for the work.
-// `work` has the minutes for each day of `period`.
+// A way for the first `days` days ends with a stay that suits its work, or with a day at home.
+spec fn ends_well(shore: Shore, way: Way?, days: Int, origin: Int, work: [Int]) -> Bool {
+  found = way else return true
+  match found.came_on {
+    some(first) => suits(shore, first, origin + days - 1, origin, work)
+    none => 1 <= days <= work.size and work[days - 1] == 0
+  }
+}
+
 pub fn cheapest_stays(shore: Shore, period: Period, work: [Int]) -> List<Period>? {
   require work.size == period.size()
+  proved require every minutes in work { minutes >= 0 }
+  claim if result is some(stays) { covers(shore, stays, period.first, work) }
 
   // `ways[n]` is for the first n days.
   var ways = List<Way?>()
   ways.reserve(work.size + 1)
   ways.push(Way { cost: Cost {} })
   for done in 0..work.size {
+    invariant ways.size == done + 1
+    invariant every days in 1..done + 1 { ends_well(shore, ways[days], days, period.first, work) }
+
+    // Days with no work need no more stays, which is why a stay with no work is never the best.
+    invariant every idle_from in 0..done + 1 {
+      if ways[idle_from] is some(earlier) and every i in idle_from..done { work[i] == 0 } {
+        ways[done] is some(now) and now.cost.stays <= earlier.cost.stays
+      }
+    }
+
     var best = cheapest_way_home(shore, period.first, work[..done + 1], ways)
     if work[done] == 0 and ways[done] is some(at_home) and is_better(at_home.cost, best) {
       best = Way { cost: at_home.cost }
@@ -39,6 +92,19 @@ pub fn cheapest_stays(shore: Shore, period: Period, work: [Int]) -> List<Period>
 
   var stays = List<Period>(), last: Int = period.last
   while last >= period.first {
+    invariant period.first - 1 <= last <= period.last
+    invariant every stay in stays {
+      last < stay.first and suits(shore, stay.first, stay.last, period.first, work)
+    }
+
+    invariant every j, earlier in stays {
+      every i in 0..j { earlier.last < stays[i].first }
+    }
+
+    invariant every day in last + 1..period.last + 1 {
+      work[day - period.first] == 0 or is_in_a_stay(stays, day)
+    }
+
     if (try ways[last + 1 - period.first]).came_on is some(first) {
       stays.push(Period { first, last })
       last = first
@@ -53,6 +119,15 @@ pub fn cheapest_stays(shore: Shore, period: Period, work: [Int]) -> List<Period>
 
 // Tries each stay that ends on the last day of `work`, whose first day is `origin`.
 fn cheapest_way_home(shore: Shore, origin: Day, work: [Int], ways: [Way?]) -> Way? {
+  proved require every minutes in work { minutes >= 0 }
+  claim if result is some(way) {
+    way.came_on is some(first)
+      and has_time(shore, first, origin + work.size - 1, origin, work)
+      and first - origin < ways.size
+      and ways[first - origin] is some(before)
+      and way.cost.stays == before.cost.stays + 1
+  }
+
   last = origin + work.size - 1
   if not shore.on(last).allows(work[last - origin], arrives: false, leaves: true) { return none }
 

@@ -1,5 +1,7 @@
 // The search's scratch pad: the minutes of work on each day, and stays that have time for them. The
 // stays follow the work as it's added and removed, and every change can be undone.
+part proofs/diary
+
 import ./cover { Cost }
 import ./dates { Day, Period }
 import ./shore { Shore }
@@ -12,15 +14,43 @@ pub type Diary {
   work: List<Int>,               // for each day of the timetable
   history: List<Change> = [],
 }
+  claim @work.size == @shore.period.last - @shore.period.first + 1
 
 type Change =
   | added_work(day: Day, minutes: Int)
   | replaced_stays(from: Size, until: Size, earlier: List<Period>)
 
 // A point in a diary's history.
-pub type Mark { changes: Size }
+pub type Mark { pub readonly changes: Size }
+
+// What an undo puts back.
+pub spec data Page { work: List<Int>, stays: List<Period> }
+
+pub spec fn Diary.page(self) -> Page { Page { work: @work, stays: @stays } }
+
+pub spec fn Diary.minutes_on(self, day: Int) -> Int { @work.get(day - @shore.period.first) else 0 }
+
+// Its stays have time for all of its work, and none is idle.
+pub spec fn Diary.is_sound(self) -> Bool {
+  (every minutes in @work { minutes >= 0 })
+    and cover.covers(@shore, @stays, @shore.period.first, @work)
+}
+
+// An undo can still reach `earlier`, and every point that `earlier` could reach.
+pub spec fn Diary.follows(self, earlier: Diary) -> Bool {
+  identical(@shore, earlier.shore)
+    and @history.size >= earlier.history.size
+    and every size in 0..earlier.history.size + 1 { @page_at(size) == earlier.page_at(size) }
+}
+
+spec fn Diary.page_at(self, size: Int) -> Page {
+  rewound(@page(), @history, size, @shore.period.first)
+}
 
 pub fn Diary.new(take shore: Shore) -> Diary {
+  claim result.is_sound() and identical(result.shore, old shore)
+  claim every day: Day { result.minutes_on(day) == 0 }
+
   work = List.filled(shore.period.size(), 0)
   Diary { shore, work }
 }
@@ -28,6 +58,13 @@ pub fn Diary.new(take shore: Shore) -> Diary {
 // Returns false, and changes nothing, if no choice of stays has time for it beside the other work.
 // The day has to be in the timetable.
 pub fn Diary.add_work(edit self, day: Day, minutes: Int) -> Bool {
+  proved require @is_sound() and minutes > 0
+  claim @is_sound() and @follows(old self)
+  claim if result { @shore.period.has(day) } else { @page() == old @page() }
+  claim every other: Day {
+    @minutes_on(other) == old @minutes_on(other) + if result and other == day { minutes } else { 0 }
+  }
+
   @effort += 1
   on_day = @shore.on(day)
   if minutes > on_day.most_minutes() - @work_on(day) { return false }
@@ -45,6 +82,11 @@ pub fn Diary.add_work(edit self, day: Day, minutes: Int) -> Bool {
 
 pub fn Diary.remove_work(edit self, day: Day, minutes: Int) {
   require minutes <= @work_on(day)
+  proved require @is_sound()
+  claim @is_sound() and @follows(old self)
+  claim every other: Day {
+    @minutes_on(other) == old @minutes_on(other) - if other == day { minutes } else { 0 }
+  }
 
   @change_work(day, -minutes)
   if not @choose_stays_around(day, @shore.max_nights) {
@@ -55,7 +97,11 @@ pub fn Diary.remove_work(edit self, day: Day, minutes: Int) {
 pub fn Diary.mark(self) -> Mark { Mark { changes: @history.size } }
 
 pub fn Diary.undo_to(edit self, mark: Mark) {
+  claim (old self).follows(self) and @history.size == min(mark.changes, old @history.size)
+
   while @history.size > mark.changes and @history.pop() is some(change) {
+    invariant (old self).follows(self) and @history.size >= min(mark.changes, old @history.size)
+
     match take change {
       :added_work(day, minutes) => @work[day - @shore.period.first] -= minutes
       :replaced_stays(from, until, earlier) => @replace_stays(from, until, earlier)
@@ -74,6 +120,9 @@ fn Diary.stay_on(self, day: Day) -> Period? {
 }
 
 fn Diary.change_work(edit self, day: Day, minutes: Int) {
+  claim @follows(old self) and @stays == old @stays and @shore.period.has(day)
+  claim @work == (old @work).with_item_at(day - @shore.period.first, old @minutes_on(day) + minutes)
+
   @work[day - @shore.period.first] += minutes
   @history.push(:added_work(day, minutes))
 }
@@ -81,8 +130,14 @@ fn Diary.change_work(edit self, day: Day, minutes: Int) {
 // Starts with the stays that a stay on this day could touch. Moving one of those can push the next
 // along, so it looks further until the work fits, or is known not to.
 fn Diary.make_room(edit self, day: Day) -> Bool {
+  proved require @is_sound_but_for(day) and @shore.period.has(day)
+  claim @follows(old self) and @work == old @work
+  claim if result { @is_sound() }
+
   var reach: Int = @shore.max_nights
   while not @choose_stays_around(day, reach) {
+    invariant reach >= 0 and @follows(old self) and @page() == old @page()
+
     if not @could_fit_alone(day, reach - @shore.max_nights) { return false }
     reach = 2 * reach + 1
   }
@@ -93,6 +148,9 @@ fn Diary.make_room(edit self, day: Day) -> Bool {
 // Returns whether there would be stays for the work within `reach` of the day, if there were no
 // other.
 fn Diary.could_fit_alone(edit self, day: Day, reach: Int) -> Bool {
+  proved require every minutes in @work { minutes >= 0 }
+  claim identical(self, Diary { ..old self, effort: @effort })
+
   period = @days_around(day, reach)
   work = List.filled_by(period.size(), offset => {
     if (period.first + offset - day).abs() <= reach { @work_on(period.first + offset) } else { 0 }
@@ -105,6 +163,10 @@ fn Diary.could_fit_alone(edit self, day: Day, reach: Int) -> Bool {
 // Chooses again the stays within `reach` of the day. Leaving the others alone keeps a change as
 // quick in a long diary as in a short one, though it can miss a saving that would move them all.
 fn Diary.choose_stays_around(edit self, day: Day, reach: Int) -> Bool {
+  proved require @is_sound_but_for(day) and @shore.period.has(day) and reach >= 0
+  claim @follows(old self) and @work == old @work
+  claim if result { @is_sound() } else { @stays == old @stays }
+
   from = @stays.partition_point(stay => stay.last < day - reach)
   until = @stays.partition_point(stay => stay.first <= day + reach)
 
@@ -115,6 +177,7 @@ fn Diary.choose_stays_around(edit self, day: Day, reach: Int) -> Bool {
   @count_effort(period)
   work = @work[period.first - @shore.period.first..period.last + 1 - @shore.period.first]
   stays = cover.cheapest_stays(@shore, period, work) else return false
+  proof replacing_mends(self, day, from, until, period, stays)
   @history.push(:replaced_stays(from, from + stays.size, copy @stays[from..until]))
   @replace_stays(from, until, stays)
   true
@@ -133,6 +196,10 @@ fn Diary.count_effort(edit self, period: Period) {
 }
 
 fn Diary.replace_stays(edit self, from: Size, until: Size, take stays: List<Period>) {
+  claim from <= until <= old @stays.size
+  claim @stays == (old @stays)[..from] + old stays + (old @stays)[until..]
+  claim identical(self, Diary { ..old self, stays: @stays, cost: @cost })
+
   for stay in @stays[from..until] { @cost = @cost.minus(stay) }
   for stay in stays { @cost = @cost.plus(stay) }
   @stays.replace_range(from, until, stays)

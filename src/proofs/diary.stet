@@ -1,0 +1,77 @@
+// Why choosing a few stays again leaves the whole diary sound.
+part of diary
+
+// All is well but for the work on this day, which has just changed.
+spec fn Diary.is_sound_but_for(self, changed: Int) -> Bool {
+  origin = @shore.period.first
+  (every minutes in @work { minutes >= 0 })
+    and cover.are_in_order(@stays)
+    and (every stay in @stays {
+      origin <= stay.first
+        and stay.last < origin + @work.size
+        and stay.last - stay.first <= @shore.max_nights
+        and (stay.has(changed) or cover.suits(@shore, stay.first, stay.last, origin, @work))
+    })
+    and every day in origin..origin + @work.size {
+      day == changed or @work[day - origin] == 0 or cover.is_in_a_stay(@stays, day)
+    }
+}
+
+// `period` has the changed day and the stays `from..until`, and no day of any other stay.
+spec fn Diary.can_replace(self, changed: Int, from: Int, until: Int, period: Period) -> Bool {
+  0 <= from <= until <= @stays.size
+    and @shore.period.first <= period.first <= changed <= period.last <= @shore.period.last
+    and (every i in 0..from { @stays[i].last < period.first })
+    and (every i in from..until {
+      period.first <= @stays[i].first and @stays[i].last <= period.last
+    })
+    and every i in until..@stays.size { period.last < @stays[i].first }
+}
+
+proof fn replacing_mends(
+  diary: Diary,
+  changed: Int,
+  from: Int,
+  until: Int,
+  period: Period,
+  stays: [Period],
+) {
+  spec origin = diary.shore.period.first
+
+  require diary.is_sound_but_for(changed), diary.can_replace(changed, from, until, period)
+  require cover.covers(
+    diary.shore,
+    stays,
+    period.first,
+    diary.work[period.first - origin..period.last + 1 - origin],
+  )
+
+  claim cover.covers(
+    diary.shore,
+    diary.stays[..from] + stays + diary.stays[until..],
+    origin,
+    diary.work,
+  )
+}
+
+// Returns the page as it was when the history had only `size` changes.
+spec fn rewound(page: Page, history: [Change], size: Int, origin: Int) -> Page {
+  decreases history.size
+
+  last = history.last() else return page
+  if history.size <= size { return page }
+  rewound(undone(page, last, origin), history[..history.size - 1], size, origin)
+}
+
+spec fn undone(page: Page, change: Change, origin: Int) -> Page {
+  match change {
+    :added_work(day, minutes) => {
+      work = page.work.get(day - origin) else return page
+      Page { ..page, work: page.work.with_item_at(day - origin, work - minutes) }
+    }
+    :replaced_stays(from, until, earlier) => {
+      if not (from <= until <= page.stays.size) { return page }
+      Page { ..page, stays: page.stays[..from] + earlier + page.stays[until..] }
+    }
+  }
+}
