@@ -9,17 +9,48 @@ pub data Booking { first: Day, follow_up: Day? }
 
 data Offer { booking: Booking, cost: Cost }
 
+// Its first visit is due, and it has a follow-up at the required gap just if the job needs one.
+pub spec fn Booking.is_right_for(self, job: Job, timetable: Period) -> Bool {
+  job.window.has(@first) and timetable.has(@first) and @has_right_follow_up(job, timetable)
+}
+
+spec fn Booking.has_right_follow_up(self, job: Job, timetable: Period) -> Bool {
+  follow_up = job.follow_up else return @follow_up is none
+  @follow_up is some(day) and timetable.has(day) and follow_up.gap.allows(day - @first)
+}
+
+pub spec fn Booking.minutes_on(self, job: Job, day: Int) -> Int {
+  first = if @first == day { job.minutes } else { 0 }
+  first
+    + if @follow_up is some(later) and later == day and job.follow_up is some(follow_up) {
+      follow_up.minutes
+    } else {
+      0
+    }
+}
+
 pub fn Booking.has_visit_in(self, period: Period) -> Bool {
   period.has(@first) or (@follow_up is some(day) and period.has(day))
 }
 
 // Returns the days of the job's window that the timetable covers, in order.
 pub fn due_days(diary: Diary, job: Job) -> List<Day> {
+  claim every day in result { job.window.has(day) }
+
   diary.shore.period.days_between(job.window.first, job.window.last)
 }
 
 // Books the job on whichever of `days` adds least to the cost, or on the first of those that tie.
 pub fn book(edit diary: Diary, job: Job, days: [Day]) -> Booking? {
+  proved require diary.is_sound() and every day in days { job.window.has(day) }
+  claim diary.is_sound() and diary.follows(old diary)
+  claim if result is some(made) { made.is_right_for(job, diary.shore.period) }
+  claim every day: Day {
+    diary.minutes_on(day)
+      == old diary.minutes_on(day)
+        + if result is some(made) { made.minutes_on(job, day) } else { 0 }
+  }
+
   booking = try cheapest(edit diary, job, days)
   add(edit diary, booking.first, job.minutes)
   if booking.follow_up is some(day) and job.follow_up is some(follow_up) {
@@ -30,6 +61,12 @@ pub fn book(edit diary: Diary, job: Job, days: [Day]) -> Booking? {
 }
 
 pub fn cancel(edit diary: Diary, job: Job, booking: Booking) {
+  proved require diary.is_sound()
+  claim diary.is_sound() and diary.follows(old diary)
+  claim every day: Day {
+    diary.minutes_on(day) == old diary.minutes_on(day) - booking.minutes_on(job, day)
+  }
+
   diary.remove_work(booking.first, job.minutes)
   if booking.follow_up is some(day) and job.follow_up is some(follow_up) {
     diary.remove_work(day, follow_up.minutes)
@@ -39,6 +76,8 @@ pub fn cancel(edit diary: Diary, job: Job, booking: Booking) {
 // Returns why the job couldn't be booked even if it were the only one. The diary is left empty.
 pub fn obstacle(edit diary: Diary, vet: Vet, job: Job) -> Reason? {
   require diary.stays.is_empty()
+  proved require diary.is_sound()
+  claim diary.is_back_at(old diary)
 
   days = due_days(diary, job)
   if max(job.minutes, job.follow_up?.minutes else 0) > vet.hours.minutes() { return :too_long }
@@ -49,19 +88,37 @@ pub fn obstacle(edit diary: Diary, vet: Vet, job: Job) -> Reason? {
 }
 
 fn can_book(edit diary: Diary, job: Job, days: [Day]) -> Bool {
-  days.any(day => cheapest(edit diary, job, [day]) is not none)
+  proved require diary.is_sound()
+  claim diary.is_back_at(old diary)
+
+  days.any(day => {
+    invariant diary.is_back_at(old diary)
+
+    cheapest(edit diary, job, [day]) is not none
+  })
 }
 
-fn add(edit diary: Diary, day: Day, minutes: Int) {
+inline fn add(edit diary: Diary, day: Day, minutes: Int) {
   if not diary.add_work(day, minutes) { panic("work that fitted when it was tried fits again") }
 }
 
 // Tries each day, and leaves the diary as it was.
 fn cheapest(edit diary: Diary, job: Job, days: [Day]) -> Booking? {
+  proved require diary.is_sound()
+  claim diary.is_back_at(old diary)
+  claim if result is some(made) {
+    days.has(made.first) and made.has_right_follow_up(job, diary.shore.period)
+  }
+
   start = diary.mark()
   cost_before = diary.cost
   var best: Offer? = none
   for first in days {
+    invariant diary.is_back_at(old diary)
+    invariant if best is some(offer) {
+      days.has(offer.booking.first) and offer.booking.has_right_follow_up(job, diary.shore.period)
+    }
+
     if not diary.add_work(first, job.minutes) { continue }
 
     if beats(diary.cost, best) and complete(edit diary, job, first) is some(offer) {
@@ -77,6 +134,12 @@ fn cheapest(edit diary: Diary, job: Job, days: [Day]) -> Booking? {
 
 // Finds the best day for the follow-up of a job whose first visit is already in the diary.
 fn complete(edit diary: Diary, job: Job, first: Day) -> Offer? {
+  proved require diary.is_sound()
+  claim diary.is_back_at(old diary)
+  claim if result is some(offer) {
+    offer.booking.first == first and offer.booking.has_right_follow_up(job, diary.shore.period)
+  }
+
   cost_before = diary.cost
   follow_up = job.follow_up
     else return Offer { booking: Booking { first, follow_up: none }, cost: cost_before }
@@ -85,6 +148,11 @@ fn complete(edit diary: Diary, job: Job, first: Day) -> Offer? {
   gap = follow_up.gap
   var best: Offer? = none
   for day in diary.shore.period.days_between(first + gap.least, first + gap.most) {
+    invariant diary.is_back_at(old diary)
+    invariant if best is some(offer) {
+      offer.booking.first == first and offer.booking.has_right_follow_up(job, diary.shore.period)
+    }
+
     if not diary.add_work(day, follow_up.minutes) { continue }
 
     if beats(diary.cost, best) {

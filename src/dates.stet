@@ -32,6 +32,8 @@ pub fn Period.size(self) -> Int { @last - @first + 1 }
 
 // Returns those of its days that are from `first` through `last`, in order.
 pub fn Period.days_between(self, first: Int, last: Int) -> List<Day> {
+  claim every day in result { first <= day <= last and @has(day) }
+
   var days = List<Day>()
   for day in max(first, @first)..=min(last, @last) { days.push(day) }
   days

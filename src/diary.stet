@@ -43,6 +43,10 @@ pub spec fn Diary.follows(self, earlier: Diary) -> Bool {
     and every size in 0..earlier.history.size + 1 { @page_at(size) == earlier.page_at(size) }
 }
 
+pub spec fn Diary.is_back_at(self, earlier: Diary) -> Bool {
+  @follows(earlier) and @page() == earlier.page()
+}
+
 spec fn Diary.page_at(self, size: Int) -> Page {
   rewound(@page(), @history, size, @shore.period.first)
 }
@@ -97,7 +101,10 @@ pub fn Diary.remove_work(edit self, day: Day, minutes: Int) {
 pub fn Diary.mark(self) -> Mark { Mark { changes: @history.size } }
 
 pub fn Diary.undo_to(edit self, mark: Mark) {
-  claim (old self).follows(self) and @history.size == min(mark.changes, old @history.size)
+  claim identical(@shore, old @shore)
+  claim every earlier: Diary {
+    if (old self).follows(earlier) and earlier.mark() == mark { @is_back_at(earlier) }
+  }
 
   while @history.size > mark.changes and @history.pop() is some(change) {
     invariant (old self).follows(self) and @history.size >= min(mark.changes, old @history.size)

@@ -1,5 +1,7 @@
 // Chooses the day of each visit. It tries to book the most jobs, then to make the fewest crossings,
 // and then to spend the fewest nights. It doesn't always find the best plan.
+part proofs/search
+
 import random { Rng }
 import ./booking { Booking }
 import ./cover { Cost }
@@ -26,11 +28,51 @@ pub data Schedule { stays: List<Period>, outcomes: List<Outcome> }
 
 type Search { jobs: [Job], diary: Diary, outcomes: List<Outcome>, effort_outside_diary: Int = 0 }
 
+// Each booking is right for its job, and the stays have time for them all.
+pub spec fn Schedule.is_workable(self, jobs: [Job], shore: Shore) -> Bool {
+  work = range_list(shore.period.first, shore.period.last + 1)
+    .map(day => minutes_booked(jobs, @outcomes, day))
+  are_right_for(jobs, @outcomes, shore.period)
+    and cover.covers(shore, @stays, shore.period.first, work)
+}
+
+pub spec fn are_right_for(jobs: [Job], outcomes: [Outcome], timetable: Period) -> Bool {
+  outcomes.size == jobs.size and every id, outcome in outcomes {
+    if outcome is :booked(made) { made.is_right_for(jobs[id], timetable) }
+  }
+}
+
+pub spec fn minutes_booked(jobs: [Job], outcomes: [Outcome], day: Int) -> Int {
+  range_list(0, min(jobs.size, outcomes.size)).sum(id => outcomes[id].minutes_on(jobs[id], day))
+}
+
+pub spec fn Outcome.minutes_on(self, job: Job, day: Int) -> Int {
+  if self is :booked(made) { made.minutes_on(job, day) } else { 0 }
+}
+
+// The diary holds just the work of the jobs that are booked.
+spec fn Search.is_sound(self) -> Bool {
+  @diary.is_sound() and are_right_for(@jobs, @outcomes, @diary.shore.period) and every day: Day {
+    @diary.minutes_on(day) == minutes_booked(@jobs, @outcomes, day)
+  }
+}
+
+spec fn Search.continues(self, earlier: Search) -> Bool {
+  @is_sound() and identical(@jobs, earlier.jobs) and identical(@diary.shore, earlier.diary.shore)
+}
+
 pub fn find(asked: Request, shore: Shore) -> Schedule {
+  claim result.is_workable(asked.jobs, shore)
+
   var diary = Diary.new(shore)
-  outcomes = asked.jobs.map(job => {
-    Outcome.listed(booking.obstacle(edit diary, asked.vet, job) else Reason.crowded_out)
-  })
+  var outcomes = List<Outcome>()
+  for id, job in asked.jobs {
+    invariant outcomes.size == id and every outcome in outcomes { outcome is :listed(_) }
+    invariant diary.is_sound() and identical(diary.shore, shore)
+    invariant every day: Day { diary.minutes_on(day) == 0 }
+
+    outcomes.push(:listed(booking.obstacle(edit diary, asked.vet, job) else Reason.crowded_out))
+  }
 
   var search = Search { jobs: asked.jobs, diary, outcomes }
   hopeful = search.waiting()
@@ -54,7 +96,12 @@ fn Search.waiting(self) -> List<Size> {
 // Takes the windows that open last first, and books each job as early as it can. That's the day
 // that the most of the remaining windows share.
 fn Search.book_waiting(edit self) {
+  proved require @is_sound()
+  claim @continues(old self)
+
   for id in @waiting().sorted_by(id => -@jobs[id].window.first) {
+    invariant @continues(old self)
+
     @book(id, booking.due_days(@diary, @jobs[id]))
     @diary.keep_changes()
   }
@@ -62,18 +109,25 @@ fn Search.book_waiting(edit self) {
 
 // Keeps a round that's no better, too, since moving among equal plans is what finds the savings.
 fn Search.improve(edit self, hopeful: [Size]) {
+  proved require @is_sound()
+  claim @continues(old self)
+
   var rng = random.new(seed)
   effort_before = @effort()
   for _ in 0..rounds_per_job * hopeful.size {
+    invariant @continues(old self)
+
     if @effort() - effort_before > max_effort { break }
 
     start = @diary.mark()
     score = @score()
+    spec before = self
     outcomes = copy @outcomes
     @rebook_around(hopeful[rng.below(hopeful.size)], edit rng)
     if @score() > score {
       @diary.undo_to(start)
       @outcomes = outcomes
+      prove @diary.is_back_at(before.diary)
     }
 
     @diary.keep_changes()
@@ -82,15 +136,23 @@ fn Search.improve(edit self, hopeful: [Size]) {
 
 // Moves each job to an earlier day if that costs nothing, to leave some slack for bad weather.
 fn Search.bring_forward(edit self, hopeful: [Size]) {
+  proved require @is_sound()
+  claim @continues(old self)
+
   for id in hopeful {
+    invariant @continues(old self)
+
     :booked(made) = @outcomes[id] else continue
     start = @diary.mark()
     cost = @diary.cost
+    spec before = self
     @cancel(id)
     @book(id, booking.due_days(@diary, @jobs[id]))
     if @outcomes[id] is :listed(_) or @diary.cost > cost {
       @diary.undo_to(start)
       @outcomes[id] = :booked(made)
+      prove @diary.is_back_at(before.diary)
+      prove identical(@outcomes, before.outcomes)
     }
 
     @diary.keep_changes()
@@ -107,6 +169,9 @@ fn Search.score(self) -> (Int, Cost) {
 // Picks a day when this job is due, cancels the work near it, and books that again in a random
 // order.
 fn Search.rebook_around(edit self, leader: Size, edit rng: Rng) {
+  proved require @is_sound()
+  claim @continues(old self) and @diary.follows(old @diary)
+
   day = rng.choice(booking.due_days(@diary, @jobs[leader]))
     else panic("a hopeful job has a due day")
   area = @area_around(day, edit rng)
@@ -119,7 +184,11 @@ fn Search.rebook_around(edit self, leader: Size, edit rng: Rng) {
   }
 
   @cancel(leader)
-  for id in ids { @cancel(id) }
+  for id in ids {
+    invariant @continues(old self) and @diary.follows(old @diary)
+
+    @cancel(id)
+  }
 
   // A day that isn't the cheapest for one job may be the only one that several can share.
   if rng.chance(0.5) { @book(leader, [day]) }
@@ -127,6 +196,8 @@ fn Search.rebook_around(edit self, leader: Size, edit rng: Rng) {
 
   rng.shuffle(edit ids)
   for id in ids {
+    invariant @continues(old self) and @diary.follows(old @diary)
+
     var days = booking.due_days(@diary, @jobs[id])
     rng.shuffle(edit days)
     @effort_outside_diary += days.size
@@ -154,11 +225,25 @@ fn could_use(job: Job, area: Period) -> Bool {
 }
 
 fn Search.cancel(edit self, id: Size) {
+  proved require @is_sound()
+  claim @continues(old self) and @diary.follows(old @diary)
+  claim @outcomes == (old @outcomes).with_item_at(id, @outcomes[id])
+
   :booked(made) = @outcomes[id] else return
   booking.cancel(edit @diary, @jobs[id], made)
+  proof total_follows_outcome(@jobs, @outcomes, id, :listed(:crowded_out))
   @outcomes[id] = :listed(:crowded_out)
 }
 
+// A job that's already booked stays as it is.
 fn Search.book(edit self, id: Size, days: [Day]) {
-  if booking.book(edit @diary, @jobs[id], days) is some(made) { @outcomes[id] = :booked(made) }
+  proved require @is_sound()
+  proved require every day in days { id < @jobs.size and @jobs[id].window.has(day) }
+  claim @continues(old self) and @diary.follows(old @diary)
+  claim @outcomes == (old @outcomes).with_item_at(id, @outcomes[id])
+
+  if @outcomes[id] is :booked(_) { return }
+  made = booking.book(edit @diary, @jobs[id], days) else return
+  proof total_follows_outcome(@jobs, @outcomes, id, :booked(made))
+  @outcomes[id] = :booked(made)
 }
