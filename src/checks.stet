@@ -11,7 +11,7 @@ pub fn is_sound(asked: Request, draft: Draft) -> Bool {
     and accounts_for_jobs(asked.jobs, draft)
 }
 
-fn is_sound_stay(asked: Request, stay: Stay) -> Bool {
+pub fn is_sound_stay(asked: Request, stay: Stay) -> Bool {
   visits = stay.visits
   has_real_sailings(asked.ferry, stay)
     and suits_vet(asked.vet, stay)
@@ -67,7 +67,7 @@ fn accounts_for_jobs(jobs: [Job], draft: Draft) -> Bool {
 }
 
 // `visits` are the job's own, in order.
-fn accounts_for_job(job: Job, visits: [Visit], times_listed: Int) -> Bool {
+pub fn accounts_for_job(job: Job, visits: [Visit], times_listed: Int) -> Bool {
   match visits {
     [] => times_listed == 1
     [only] => times_listed == 0 and only.part is :first and job.follow_up is none

@@ -1,46 +1,98 @@
 // Turns a schedule's days into sailings and times of day.
+part proofs/itinerary
+
+import ./checks
+import ./cover
 import ./dates { Day, Hours, Period }
 import ./draft { Draft, Part, Stay, Unplaced, Visit }
-import ./request { Job, Minutes }
-import ./search { Schedule }
+import ./request { Job, Minutes, Request }
+import ./search { Outcome, Schedule }
 import ./shore { Shore }
 import ./timetable { Sailing }
 
 // A visit that has a day, but no time yet.
 data Call { job: Size, part: Part, minutes: Minutes }
 
-pub fn lay_out(jobs: [Job], shore: Shore, schedule: Schedule) -> Draft {
-  var calls = Map<Day, List<Call>>(), unplaced = List<Unplaced>()
+type Calls = Map<Day, List<Call>>
+
+pub fn lay_out(asked: Request, shore: Shore, schedule: Schedule) -> Draft {
+  proved require shore.is_true_to(asked) and schedule.is_workable(asked.jobs, shore)
+  claim if result.visits() returns _ { checks.is_sound(asked, result) }
+
+  calls = calls_by_day(asked.jobs, schedule.outcomes)
+  prove every days in schedule.stays { has_time_for(shore, days, calls) } by {
+    stay_has_time(asked.jobs, shore, schedule, calls, days)
+  }
+
+  var stays = List<Stay>()
+  for at, days in schedule.stays {
+    invariant stays.size == at
+    invariant every i, stay in stays { is_laid_out(stay, shore, schedule.stays[i], calls) }
+
+    stays.push(lay_out_stay(shore, days, calls))
+  }
+
+  made = Draft { stays, unplaced: unplaced(schedule.outcomes) }
+  prove if made.visits() returns _ { checks.is_sound(asked, made) } by {
+    draft_is_sound(asked, shore, schedule, calls, made)
+  }
+
+  made
+}
+
+fn calls_by_day(jobs: [Job], outcomes: [Outcome]) -> Calls {
+  proved require has_whole_pairs(jobs, outcomes)
+  claim are_calls_for(result, jobs, outcomes, jobs.size)
+
+  var calls = Calls()
   for id, job in jobs {
-    match schedule.outcomes[id] {
-      :listed(reason) => unplaced.push(Unplaced { job: id, reason })
-      :booked(booking) => {
-        calls.get_or_insert(booking.first, [])
-          .push(Call { job: id, part: :first, minutes: job.minutes })
-        if booking.follow_up is some(day) and job.follow_up is some(follow_up) {
-          call = Call { job: id, part: :follow_up, minutes: follow_up.minutes }
-          calls.get_or_insert(day, []).push(call)
-        }
-      }
+    invariant are_calls_for(calls, jobs, outcomes, id)
+
+    :booked(booking) = outcomes[id] else continue
+    add_call(edit calls, booking.first, Call { job: id, part: :first, minutes: job.minutes })
+    if booking.follow_up is some(day) and job.follow_up is some(follow_up) {
+      add_call(edit calls, day, Call { job: id, part: :follow_up, minutes: follow_up.minutes })
     }
   }
 
-  Draft { stays: schedule.stays.map(days => lay_out_stay(shore, days, calls)), unplaced }
+  calls
 }
 
-fn lay_out_stay(shore: Shore, days: Period, calls: Map<Day, List<Call>>) -> Stay {
+fn add_call(edit calls: Calls, day: Day, call: Call) {
+  claim calls_on(calls, day) == calls_on(old calls, day) + [call]
+  claim every other: Day {
+    other == day or calls_on(calls, other) == calls_on(old calls, other)
+  }
+
+  calls.get_or_insert(day, []).push(call)
+}
+
+fn unplaced(outcomes: [Outcome]) -> List<Unplaced> {
+  claim lists_just(result, outcomes, outcomes.size)
+
+  var listed = List<Unplaced>()
+  for id, outcome in outcomes {
+    invariant lists_just(listed, outcomes, id)
+
+    if outcome is :listed(reason) { listed.push(Unplaced { job: id, reason }) }
+  }
+
+  listed
+}
+
+fn lay_out_stay(shore: Shore, days: Period, calls: Calls) -> Stay {
+  proved require has_time_for(shore, days, calls)
+  claim is_laid_out(result, shore, days, calls)
+
   var visits = List<Visit>()
-  for day in days.first..=days.last {
+  for day in days.first..days.last + 1 {
+    invariant are_visits_before(day, visits, shore, days, calls)
+
     todays = calls.get(day) else continue
     hours = shore.on(day).working_hours(arrives: day == days.first, leaves: day == days.last)
       else panic("work is only booked on a day that has time for it")
 
-    var from = hours.from
-    for call in todays {
-      until = from + call.minutes
-      visits.push(Visit { job: call.job, part: call.part, day, hours: Hours { from, until } })
-      from = until
-    }
+    visits.append(one_after_another(todays, day, hours))
   }
 
   free_from = if visits.last() is some(last) and last.day == days.last {
@@ -58,4 +110,21 @@ fn lay_out_stay(shore: Shore, days: Period, calls: Map<Day, List<Call>>) -> Stay
     back: Sailing { direction: :back, day: days.last, hours: back },
     visits,
   }
+}
+
+fn one_after_another(calls: [Call], day: Day, hours: Hours) -> List<Visit> {
+  proved require minutes_of(calls) <= hours.until - hours.from
+  claim result.size == calls.size and fill(result, calls, day, hours.from, hours.until)
+
+  var visits = List<Visit>(), from = hours.from
+  for at, call in calls {
+    invariant visits.size == at and from == hours.from + minutes_of(calls[..at])
+    invariant fill(visits, calls, day, hours.from, from)
+
+    until = from + call.minutes
+    visits.push(Visit { job: call.job, part: call.part, day, hours: Hours { from, until } })
+    from = until
+  }
+
+  visits
 }

@@ -9,7 +9,12 @@ import ./shore { Shore }
 pub fn make_plan(asked: Request) -> Plan {
   claim if succeeds { identical(result.asked, asked) }
 
+  // The search's draft always passes the check, so long as its visits fit in one list.
+  claim every Plan.checked(_, proposed) returned checked {
+    if proposed.visits() returns _ { checked is not none }
+  }
+
   island = Shore.new(asked, sailings.expand(asked.ferry))
-  draft = itinerary.lay_out(asked.jobs, island, search.find(asked, island))
+  draft = itinerary.lay_out(asked, island, search.find(asked, island))
   Plan.checked(asked, draft) else panic("the search's plan breaks a rule, so it isn't shown")
 }
