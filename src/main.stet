@@ -2,6 +2,7 @@
 import cli
 import io
 import system
+import ./layout
 import ./planner
 import ./reader { BadFile }
 import ./report
@@ -27,6 +28,15 @@ fn print(text: Str) {
 }
 
 fn print_plan(file: cli.File) -> u8 {
+  // All that's printed is a checked plan for the request that was read.
+  claim if succeeds {
+    last reader.read_request returned asked
+      and last planner.make_plan returned made
+      and identical(made.asked, asked)
+      and io.printed() == layout.whole_plan(made)
+      and result == if made.draft.unplaced.size == 0 { 0 } else { 1 }
+  }
+
   made = planner.make_plan(reader.read_request(io.read_text(file.path())))
   print(report.plan_text(made))
   if made.draft.unplaced.is_empty() { 0 } else { exit_some_unplaced }

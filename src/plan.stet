@@ -7,7 +7,7 @@ import ./request { Job, Request }
 
 pub type Plan { pub readonly asked: Request, pub readonly draft: Draft }
   // **Pairs stay whole.**
-  claim every id, job in @asked.jobs { keeps_pair_whole(@draft.visits(), id, job) }
+  claim every id, job in @asked.jobs { keeps_pair_whole(visits_of(@draft), id, job) }
 
   // **Real sailings.**
   claim every stay in @draft.stays {
@@ -39,7 +39,7 @@ pub type Plan { pub readonly asked: Request, pub readonly draft: Draft }
 
   // **Each job is booked once or listed.**
   claim every id in 0..@asked.jobs.size {
-    times_booked(@draft.visits(), id, :first) + @draft.unplaced.count(each => each.job == id) == 1
+    times_booked(visits_of(@draft), id, :first) + @draft.unplaced.count(each => each.job == id) == 1
   }
 
   claim every each in @draft.unplaced { each.job < @asked.jobs.size }
@@ -58,6 +58,8 @@ pub type Plan { pub readonly asked: Request, pub readonly draft: Draft }
         every away in @asked.vet.away { not (away.first <= day <= away.last) }
       }
   }
+
+pub spec fn visits_of(draft: Draft) -> [Visit] { draft.stays.flat_map(stay => stay.visits) }
 
 spec fn instant(day: Int, minute: Int) -> Int { day * 24 * 60 + minute }
 spec fn lands(stay: Stay) -> Int { instant(stay.out.day, stay.out.hours.until) }
@@ -106,14 +108,14 @@ pub fn Plan.checked(take asked: Request, take draft: Draft) -> Plan? {
 
   if not checks.is_sound(asked, draft) { return none }
 
-  prove every id, job in asked.jobs { keeps_pair_whole(draft.visits(), id, job) } by {
-    own_visits_decide(draft.visits(), id)
+  prove every id, job in asked.jobs { keeps_pair_whole(visits_of(draft), id, job) } by {
+    own_visits_decide(visits_of(draft), id)
   }
 
   prove every id in 0..asked.jobs.size {
-    times_booked(draft.visits(), id, :first) + draft.unplaced.count(each => each.job == id) == 1
+    times_booked(visits_of(draft), id, :first) + draft.unplaced.count(each => each.job == id) == 1
   } by {
-    own_visits_decide(draft.visits(), id)
+    own_visits_decide(visits_of(draft), id)
   }
 
   Plan { asked, draft }

@@ -1,8 +1,10 @@
 // The text that the commands print.
+part proofs/report
+
 import ./dates { Day, Hours }
-import ./draft { Part, Stay, Visit }
-import ./plan { Plan }
-import ./request { Job }
+import ./draft { Part, Stay, Unplaced, Visit }
+import ./layout
+import ./plan { Plan, visits_of }
 import ./timetable { Sailing }
 
 // The day of each booked part of each job.
@@ -13,22 +15,49 @@ pub fn sailings_text(sailings: [Sailing]) -> Text {
 }
 
 pub fn plan_text(made: Plan) -> Text {
+  claim result == layout.whole_plan(made)
+
   days = Map.of(made.draft.visits(), visit => ((visit.job, visit.part), visit.day))
-  var sections = made.draft.stays.map(stay => stay_section(stay, made.asked.jobs, days))
+  prove has_days_of(days, made) by { parts_are_booked_once(made) }
+
+  var sections = made.draft.stays.map(stay => stay_section(made, stay, days))
+  prove sections.flat_map(each => each.bytes + "\n".bytes)
+      == made.draft.stays.flat_map(stay => layout.itinerary(made, stay) + "\n".bytes) by {
+    flat_map_same(
+      sections,
+      each => each.bytes + "\n".bytes,
+      made.draft.stays,
+      stay => layout.itinerary(made, stay) + "\n".bytes,
+    )
+  }
+
   if not made.draft.unplaced.is_empty() { sections.push(unplaced_section(made)) }
-  sections.push(summary(made))
+  totals = summary(made)
+  proof blank_lines(sections, totals)
+  sections.push(totals)
   sections.join("\n")
 }
 
 fn section(title: Str, lines: [Text]) -> Text {
+  claim result == title.bytes + "\n".bytes + lines.flat_map(line => layout.indented(line))
+
   "{title}\n" + lines.map(line => "  {line}\n").join("")
 }
 
-fn stay_section(stay: Stay, jobs: [Job], days: VisitDays) -> Text {
+fn stay_section(made: Plan, stay: Stay, days: VisitDays) -> Text {
+  proved require made.draft.stays.has(stay) and has_days_of(days, made)
+  claim result == layout.itinerary(made, stay)
+
   title = if stay.nights() == 0 { "Day trip" } else { "Stay of {stay.nights().with_noun("night")}" }
   var lines: List<Text> = [sailing_line(stay.out)]
-  for visit in stay.visits {
-    lines.push(timed_line(visit.day, visit.hours, describe(visit, jobs[visit.job], days)))
+  for at, visit in stay.visits {
+    invariant lines.flat_map(line => layout.indented(line))
+      == layout.indented(layout.entry(stay.out.day, stay.out.hours, "Ferry out"))
+        + stay.visits[..at].flat_map(
+          each => layout.indented(layout.entry(each.day, each.hours, layout.work(made, each)))
+        )
+
+    lines.push(timed_line(visit.day, visit.hours, describe(made, visit, days)))
   }
 
   lines.push(sailing_line(stay.back))
@@ -36,8 +65,13 @@ fn stay_section(stay: Stay, jobs: [Job], days: VisitDays) -> Text {
 }
 
 // Each half of a pair names the other's day, since moving one of them means moving both.
-fn describe(visit: Visit, job: Job, days: VisitDays) -> Text {
+fn describe(made: Plan, visit: Visit, days: VisitDays) -> Text {
+  proved require visits_of(made.draft).has(visit) and has_days_of(days, made)
+  claim result == layout.work(made, visit)
+
+  job = made.asked.jobs[visit.job]
   follow_up = job.follow_up else return job.name
+  proof has_other_half(made, visit)
   first = days.get((visit.job, :first)) else panic("a plan's pairs are whole")
   second = days.get((visit.job, :follow_up)) else panic("a plan's pairs are whole")
   match visit.part {
@@ -47,12 +81,17 @@ fn describe(visit: Visit, job: Job, days: VisitDays) -> Text {
 }
 
 fn unplaced_section(made: Plan) -> Text {
+  claim result == layout.not_placed(made)
+
   lines =
     made.draft.unplaced.map(each => "{made.asked.jobs[each.job].name}: {each.reason.explanation}")
   section("Not placed", lines)
 }
 
 fn summary(made: Plan) -> Text {
+  claim result == layout.totals(made)
+
+  proof totals_add_up(made)
   job_count = made.asked.jobs.size
   booked = (job_count - made.draft.unplaced.size).with_commas()
   crossings = (2 * made.draft.stays.size).with_noun("crossing")
@@ -61,9 +100,17 @@ fn summary(made: Plan) -> Text {
 }
 
 fn sailing_line(sailing: Sailing) -> Text {
+  claim result == layout.entry(
+    sailing.day,
+    sailing.hours,
+    if sailing.direction is :out { "Ferry out" } else { "Ferry back" },
+  )
+
   timed_line(sailing.day, sailing.hours, "Ferry {sailing.direction.name}")
 }
 
 fn timed_line(day: Day, hours: Hours, what: Str) -> Text {
+  claim result == layout.entry(day, hours, what)
+
   "{dates.day_text(day)}  {hours}  {what}"
 }

@@ -1,0 +1,89 @@
+// Why the report's shortcuts give what layout.stet asks for.
+part of report
+
+spec fn has_days_of(days: VisitDays, made: Plan) -> Bool {
+  every visit in visits_of(made.draft) { days.get((visit.job, visit.part)) == visit.day }
+}
+
+// So a job and a part are enough to look a day up by.
+proof fn parts_are_booked_once(made: Plan) {
+  spec visits = visits_of(made.draft)
+
+  claim every one in visits {
+    every other in visits {
+      if one.job == other.job and one.part == other.part { one.day == other.day }
+    }
+  } by {
+    prove one.job < made.asked.jobs.size
+    prove visits.count(visit => visit.job == one.job and visit.part == :first) <= 1
+    prove visits.count(visit => visit.job == one.job and visit.part == :follow_up) <= 1
+    only_one(visits, one.job, :first)
+    only_one(visits, one.job, :follow_up)
+  }
+}
+
+proof fn only_one(visits: [Visit], id: Int, part: Part) {
+  require visits.count(visit => visit.job == id and visit.part == part) <= 1
+  claim every i, one in visits {
+    every j, other in visits {
+      if one.job == id and one.part == part and other.job == id and other.part == part { i == j }
+    }
+  }
+}
+
+proof fn has_other_half(made: Plan, visit: Visit) {
+  spec visits = visits_of(made.draft)
+
+  require visits.has(visit), visit.job < made.asked.jobs.size
+  require made.asked.jobs[visit.job].follow_up is not none
+
+  claim any other in visits { other.job == visit.job and other.part != visit.part }
+
+  prove visits.count(each => each.job == visit.job and each.part == :first)
+    == visits.count(each => each.job == visit.job and each.part == :follow_up)
+  prove visits.count(each => each.job == visit.job and each.part == :first) > 0
+}
+
+// Each of the first `count` jobs adds one to the first visits or to the listed jobs.
+proof fn jobs_add_up(visits: [Visit], listed: [Unplaced], count: Int) {
+  require count >= 0
+  require every id in 0..count {
+    visits.count(visit => visit.job == id and visit.part == :first)
+        + listed.count(each => each.job == id)
+      == 1
+  }
+
+  claim visits.count(visit => visit.job < count and visit.part == :first)
+      + listed.count(each => each.job < count)
+    == count
+
+  if count > 0 {
+    spec id = count - 1
+    jobs_add_up(visits, listed, id)
+    prove visits.count(visit => visit.job < count and visit.part == :first)
+      == visits.count(visit => visit.job < id and visit.part == :first)
+        + visits.count(visit => visit.job == id and visit.part == :first)
+    prove listed.count(each => each.job < count)
+      == listed.count(each => each.job < id) + listed.count(each => each.job == id)
+  }
+}
+
+proof fn totals_add_up(made: Plan) {
+  spec visits = visits_of(made.draft)
+  spec listed = made.draft.unplaced
+  spec count = made.asked.jobs.size
+
+  claim visits.count(visit => visit.part is :first) == count - listed.size
+
+  jobs_add_up(visits, listed, count)
+  prove every visit in visits { visit.job < count }
+  prove visits.count(visit => visit.job < count and visit.part == :first)
+    == visits.count(visit => visit.part is :first)
+  prove listed.count(each => each.job < count) == listed.size
+}
+
+// A blank line between sections is the same as one after each but the last.
+proof fn blank_lines(sections: [Text], last: Text) {
+  claim (sections + [last]).join("\n")
+    == sections.flat_map(each => each.bytes + "\n".bytes) + last.bytes
+}
