@@ -1,4 +1,6 @@
 // Finds the cheapest stays for work whose days are already chosen.
+part proofs/cover
+
 import ./dates { Day, Period }
 import ./shore { Shore }
 
@@ -15,14 +17,20 @@ pub fn Cost.minus(self, stay: Period) -> Cost {
   Cost { stays: @stays - 1, nights: @nights - (stay.last - stay.first) }
 }
 
-// The stays are in order with no day in common, each suits its work, and no work is left out. Here
-// and below, `work` has the minutes for each day from `origin` on.
-pub spec fn covers(shore: Shore, stays: [Period], origin: Int, work: [Int]) -> Bool {
+// The stays are in order with no day in common, each has time for its work, and no work is left
+// out. Here and below, `work` has the minutes for each day from `origin` on.
+pub spec fn have_time(shore: Shore, stays: [Period], origin: Int, work: [Int]) -> Bool {
   are_in_order(stays)
-    and (every stay in stays { suits(shore, stay.first, stay.last, origin, work) })
+    and (every stay in stays { has_time(shore, stay.first, stay.last, origin, work) })
     and every day in origin..origin + work.size {
       work[day - origin] == 0 or is_in_a_stay(stays, day)
     }
+}
+
+// They have time for the work, and none is idle.
+pub spec fn covers(shore: Shore, stays: [Period], origin: Int, work: [Int]) -> Bool {
+  have_time(shore, stays, origin, work)
+    and every stay in stays { suits(shore, stay.first, stay.last, origin, work) }
 }
 
 pub spec fn is_in_a_stay(stays: [Period], day: Int) -> Bool {
@@ -53,27 +61,22 @@ pub spec fn has_time(shore: Shore, first: Int, last: Int, origin: Int, work: [In
 // stay ends on that day.
 data Way { cost: Cost, came_on: Day? = none }
 
-// A way for the first `days` days ends with a stay that suits its work, or with a day at home.
-spec fn ends_well(shore: Shore, way: Way?, days: Int, origin: Int, work: [Int]) -> Bool {
-  found = way else return true
-  match found.came_on {
-    some(first) => suits(shore, first, origin + days - 1, origin, work)
-    none => 1 <= days <= work.size and work[days - 1] == 0
-  }
-}
-
+// `work` has the minutes for each day of `period`.
 pub fn cheapest_stays(shore: Shore, period: Period, work: [Int]) -> List<Period>? {
   require work.size == period.size()
   proved require every minutes in work { minutes >= 0 }
   claim if result is some(stays) { covers(shore, stays, period.first, work) }
+  claim every stays: List<Period> {
+    if have_time(shore, stays, period.first, work) { result is not none }
+  }
 
   // `ways[n]` is for the first n days.
   var ways = List<Way?>()
   ways.reserve(work.size + 1)
   ways.push(Way { cost: Cost {} })
   for done in 0..work.size {
-    invariant ways.size == done + 1
-    invariant every days in 1..done + 1 { ends_well(shore, ways[days], days, period.first, work) }
+    invariant ways.size == done + 1 and misses_nothing(shore, ways, period.first, work)
+    invariant every days in 1..done + 1 { ends_well(shore, ways, days, period.first, work) }
 
     // Days with no work need no more stays, which is why a stay with no work is never the best.
     invariant every idle_from in 0..done + 1 {
@@ -90,9 +93,16 @@ pub fn cheapest_stays(shore: Shore, period: Period, work: [Int]) -> List<Period>
     ways.push(best)
   }
 
+  prove every others: List<Period> {
+    if have_time(shore, others, period.first, work) { ways[work.size] is not none }
+  } by {
+    reaches(shore, ways, others, period.first, work, work.size)
+  }
+
   var stays = List<Period>(), last: Int = period.last
   while last >= period.first {
     invariant period.first - 1 <= last <= period.last
+    invariant ways[work.size] is none or ways[last + 1 - period.first] is not none
     invariant every stay in stays {
       last < stay.first and suits(shore, stay.first, stay.last, period.first, work)
     }
@@ -126,6 +136,13 @@ fn cheapest_way_home(shore: Shore, origin: Day, work: [Int], ways: [Way?]) -> Wa
       and first - origin < ways.size
       and ways[first - origin] is some(before)
       and way.cost.stays == before.cost.stays + 1
+  }
+
+  claim every first in origin..origin + min(work.size, ways.size) {
+    if ways[first - origin] is not none
+        and has_time(shore, first, origin + work.size - 1, origin, work) {
+      result is not none
+    }
   }
 
   last = origin + work.size - 1

@@ -36,6 +36,18 @@ pub spec fn Diary.is_sound(self) -> Bool {
     and cover.covers(@shore, @stays, @shore.period.first, @work)
 }
 
+// These stays would have time for its work, and for so much more on this day.
+pub spec fn Diary.would_fit(self, stays: [Period], day: Day, minutes: Int) -> Bool {
+  origin = @shore.period.first
+  @shore.period.has(day)
+    and cover.have_time(
+      @shore,
+      stays,
+      origin,
+      @work.with_item_at(day - origin, @minutes_on(day) + minutes),
+    )
+}
+
 // An undo can still reach `earlier`, and every point that `earlier` could reach.
 pub spec fn Diary.follows(self, earlier: Diary) -> Bool {
   identical(@shore, earlier.shore)
@@ -65,6 +77,10 @@ pub fn Diary.add_work(edit self, day: Day, minutes: Int) -> Bool {
   proved require @is_sound() and minutes > 0
   claim @is_sound() and @follows(old self)
   claim if result { @shore.period.has(day) } else { @page() == old @page() }
+  claim every stays: List<Period> {
+    if (old self).would_fit(stays, day, minutes) { result }
+  }
+
   claim every other: Day {
     @minutes_on(other) == old @minutes_on(other) + if result and other == day { minutes } else { 0 }
   }
@@ -140,10 +156,13 @@ fn Diary.make_room(edit self, day: Day) -> Bool {
   proved require @is_sound_but_for(day) and @shore.period.has(day)
   claim @follows(old self) and @work == old @work
   claim if result { @is_sound() }
+  claim every stays: List<Period> {
+    if cover.have_time(@shore, stays, @shore.period.first, @work) { result }
+  }
 
   var reach: Int = @shore.max_nights
   while not @choose_stays_around(day, reach) {
-    invariant reach >= 0 and @follows(old self) and @page() == old @page()
+    invariant reach >= @shore.max_nights and @follows(old self) and @page() == old @page()
 
     if not @could_fit_alone(day, reach - @shore.max_nights) { return false }
     reach = 2 * reach + 1
@@ -155,8 +174,11 @@ fn Diary.make_room(edit self, day: Day) -> Bool {
 // Returns whether there would be stays for the work within `reach` of the day, if there were no
 // other.
 fn Diary.could_fit_alone(edit self, day: Day, reach: Int) -> Bool {
-  proved require every minutes in @work { minutes >= 0 }
+  proved require (every minutes in @work { minutes >= 0 }) and @shore.period.has(day) and reach >= 0
   claim identical(self, Diary { ..old self, effort: @effort })
+  claim every stays: List<Period> {
+    if cover.have_time(@shore, stays, @shore.period.first, @work) { result }
+  }
 
   period = @days_around(day, reach)
   work = List.filled_by(period.size(), offset => {
@@ -164,7 +186,14 @@ fn Diary.could_fit_alone(edit self, day: Day, reach: Int) -> Bool {
   })
 
   @count_effort(period)
-  cover.cheapest_stays(@shore, period, work) is not none
+  found = cover.cheapest_stays(@shore, period, work)
+  prove every stays: List<Period> {
+    if cover.have_time(@shore, stays, @shore.period.first, @work) { found is not none }
+  } by {
+    near_stays_have_time(self, stays, day, reach, period, work)
+  }
+
+  found is not none
 }
 
 // Chooses again the stays within `reach` of the day. Leaving the others alone keeps a change as

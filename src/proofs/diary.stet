@@ -75,3 +75,31 @@ spec fn undone(page: Page, change: Change, origin: Int) -> Page {
     }
   }
 }
+
+// If some stays have time for all of the work, those near a day have time for the work near it.
+proof fn near_stays_have_time(
+  diary: Diary,
+  stays: List<Period>,
+  day: Day,
+  reach: Int,
+  period: Period,
+  work: [Int],
+) {
+  require (every minutes in diary.work { minutes >= 0 }), reach >= 0, diary.shore.period.has(day)
+  require cover.have_time(diary.shore, stays, diary.shore.period.first, diary.work)
+  require period.first == max(day - reach - diary.shore.max_nights, diary.shore.period.first)
+  require period.last == min(day + reach + diary.shore.max_nights, diary.shore.period.last)
+  require work.size == period.size()
+  require every each in period.first..period.last + 1 {
+    work[each - period.first]
+      == if day - reach <= each <= day + reach { diary.minutes_on(each) } else { 0 }
+  }
+
+  spec near = stays.filter(stay => day - reach <= stay.last and stay.first <= day + reach)
+  claim cover.have_time(diary.shore, near, period.first, work)
+
+  prove cover.are_in_order(near)
+  prove every stay in near {
+    cover.has_time(diary.shore, stay.first, stay.last, period.first, work)
+  }
+}
