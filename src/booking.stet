@@ -1,13 +1,14 @@
 // Puts one job into a diary. Both halves of a pair go in together, or neither does.
 import ./cover { Cost }
 import ./dates { Day, Period }
-import ./diary { Diary }
+import ./diary { Diary, less_work_fits }
 import ./draft { Reason }
 import ./request { Job, Vet }
 
 pub data Booking { first: Day, follow_up: Day? }
 
-data Offer { booking: Booking, cost: Cost }
+// `tried` is the diary as it was with the booking in it, which shows that it fits.
+data Offer { booking: Booking, cost: Cost, tried: ProofOnly<Diary> }
 
 // Its first visit is due, and it has a follow-up at the required gap just if the job needs one.
 pub spec fn Booking.is_right_for(self, job: Job, timetable: Period) -> Bool {
@@ -26,6 +27,20 @@ pub spec fn Booking.minutes_on(self, job: Job, day: Int) -> Int {
       follow_up.minutes
     } else {
       0
+    }
+}
+
+// Its follow-up is right, and it was tried in this diary. That `already` has so many minutes of its
+// first visit.
+spec fn Offer.is_good(self, diary: Diary, job: Job, already: Int) -> Bool {
+  @booking.has_right_follow_up(job, diary.shore.period)
+    and @tried.is_sound()
+    and identical(@tried.shore, diary.shore)
+    and every day: Day {
+      @tried.minutes_on(day)
+        == diary.minutes_on(day)
+          + @booking.minutes_on(job, day)
+          - if day == @booking.first { already } else { 0 }
     }
 }
 
@@ -51,9 +66,11 @@ pub fn book(edit diary: Diary, job: Job, days: [Day]) -> Booking? {
         + if result is some(made) { made.minutes_on(job, day) } else { 0 }
   }
 
-  booking = try cheapest(edit diary, job, days)
+  Offer { booking, tried, .. } = try cheapest(edit diary, job, days)
+  proof less_work_fits(diary, tried, booking.first, job.minutes)
   add(edit diary, booking.first, job.minutes)
   if booking.follow_up is some(day) and job.follow_up is some(follow_up) {
+    proof less_work_fits(diary, tried, day, follow_up.minutes)
     add(edit diary, day, follow_up.minutes)
   }
 
@@ -99,15 +116,19 @@ fn can_book(edit diary: Diary, job: Job, days: [Day]) -> Bool {
 }
 
 inline fn add(edit diary: Diary, day: Day, minutes: Int) {
+  proved require any stays: List<Period> { diary.would_fit(stays, day, minutes) }
+  proved require diary.is_sound() and minutes > 0
+  claim every Diary.add_work(_, _, _) returned is_added { is_added }
+
   if not diary.add_work(day, minutes) { panic("work that fitted when it was tried fits again") }
 }
 
 // Tries each day, and leaves the diary as it was.
-fn cheapest(edit diary: Diary, job: Job, days: [Day]) -> Booking? {
+fn cheapest(edit diary: Diary, job: Job, days: [Day]) -> Offer? {
   proved require diary.is_sound()
   claim diary.is_back_at(old diary)
-  claim if result is some(made) {
-    days.has(made.first) and made.has_right_follow_up(job, diary.shore.period)
+  claim if result is some(offer) {
+    days.has(offer.booking.first) and offer.is_good(old diary, job, already: 0)
   }
 
   start = diary.mark()
@@ -116,7 +137,7 @@ fn cheapest(edit diary: Diary, job: Job, days: [Day]) -> Booking? {
   for first in days {
     invariant diary.is_back_at(old diary)
     invariant if best is some(offer) {
-      days.has(offer.booking.first) and offer.booking.has_right_follow_up(job, diary.shore.period)
+      days.has(offer.booking.first) and offer.is_good(old diary, job, already: 0)
     }
 
     if not diary.add_work(first, job.minutes) { continue }
@@ -129,7 +150,7 @@ fn cheapest(edit diary: Diary, job: Job, days: [Day]) -> Booking? {
     if not beats(cost_before, best) { break }  // It's free, so there's no need to look further.
   }
 
-  best?.booking
+  best
 }
 
 // Finds the best day for the follow-up of a job whose first visit is already in the diary.
@@ -137,12 +158,15 @@ fn complete(edit diary: Diary, job: Job, first: Day) -> Offer? {
   proved require diary.is_sound()
   claim diary.is_back_at(old diary)
   claim if result is some(offer) {
-    offer.booking.first == first and offer.booking.has_right_follow_up(job, diary.shore.period)
+    offer.booking.first == first and offer.is_good(old diary, job, already: job.minutes)
   }
 
   cost_before = diary.cost
-  follow_up = job.follow_up
-    else return Offer { booking: Booking { first, follow_up: none }, cost: cost_before }
+  follow_up = job.follow_up else return Offer {
+    booking: Booking { first, follow_up: none },
+    cost: cost_before,
+    tried: proof_only(diary),
+  }
 
   start = diary.mark()
   gap = follow_up.gap
@@ -150,13 +174,17 @@ fn complete(edit diary: Diary, job: Job, first: Day) -> Offer? {
   for day in diary.shore.period.days_between(first + gap.least, first + gap.most) {
     invariant diary.is_back_at(old diary)
     invariant if best is some(offer) {
-      offer.booking.first == first and offer.booking.has_right_follow_up(job, diary.shore.period)
+      offer.booking.first == first and offer.is_good(old diary, job, already: job.minutes)
     }
 
     if not diary.add_work(day, follow_up.minutes) { continue }
 
     if beats(diary.cost, best) {
-      best = Offer { booking: Booking { first, follow_up: day }, cost: diary.cost }
+      best = Offer {
+        booking: Booking { first, follow_up: day },
+        cost: diary.cost,
+        tried: proof_only(diary),
+      }
     }
 
     diary.undo_to(start)

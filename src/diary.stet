@@ -102,8 +102,9 @@ pub fn Diary.add_work(edit self, day: Day, minutes: Int) -> Bool {
 
 pub fn Diary.remove_work(edit self, day: Day, minutes: Int) {
   require minutes <= @work_on(day)
-  proved require @is_sound()
+  proved require @is_sound() and minutes > 0
   claim @is_sound() and @follows(old self)
+  claim every Diary.choose_stays_around(_, _, _) returned is_chosen { is_chosen }
   claim every other: Day {
     @minutes_on(other) == old @minutes_on(other) - if other == day { minutes } else { 0 }
   }
@@ -202,6 +203,7 @@ fn Diary.choose_stays_around(edit self, day: Day, reach: Int) -> Bool {
   proved require @is_sound_but_for(day) and @shore.period.has(day) and reach >= 0
   claim @follows(old self) and @work == old @work
   claim if result { @is_sound() } else { @stays == old @stays }
+  claim if cover.have_time(@shore, old @stays, @shore.period.first, @work) { result }
 
   from = @stays.partition_point(stay => stay.last < day - reach)
   until = @stays.partition_point(stay => stay.first <= day + reach)
@@ -212,6 +214,7 @@ fn Diary.choose_stays_around(edit self, day: Day, reach: Int) -> Bool {
 
   @count_effort(period)
   work = @work[period.first - @shore.period.first..period.last + 1 - @shore.period.first]
+  proof replaced_stays_have_time(self, day, from, until, period)
   stays = cover.cheapest_stays(@shore, period, work) else return false
   proof replacing_mends(self, day, from, until, period, stays)
   @history.push(:replaced_stays(from, from + stays.size, copy @stays[from..until]))

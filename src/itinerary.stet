@@ -42,11 +42,11 @@ pub fn lay_out(asked: Request, shore: Shore, schedule: Schedule) -> Draft {
 
 fn calls_by_day(jobs: [Job], outcomes: [Outcome]) -> Calls {
   proved require has_whole_pairs(jobs, outcomes)
-  claim are_calls_for(result, jobs, outcomes, jobs.size)
+  claim are_calls_for(result, jobs, outcomes, jobs.size) and has_no_empty_day(result)
 
   var calls = Calls()
   for id, job in jobs {
-    invariant are_calls_for(calls, jobs, outcomes, id)
+    invariant are_calls_for(calls, jobs, outcomes, id) and has_no_empty_day(calls)
 
     :booked(booking) = outcomes[id] else continue
     add_call(edit calls, booking.first, Call { job: id, part: :first, minutes: job.minutes })
@@ -60,6 +60,7 @@ fn calls_by_day(jobs: [Job], outcomes: [Outcome]) -> Calls {
 
 fn add_call(edit calls: Calls, day: Day, call: Call) {
   claim calls_on(calls, day) == calls_on(old calls, day) + [call]
+  claim if has_no_empty_day(old calls) { has_no_empty_day(calls) }
   claim every other: Day {
     other == day or calls_on(calls, other) == calls_on(old calls, other)
   }
@@ -81,14 +82,16 @@ fn unplaced(outcomes: [Outcome]) -> List<Unplaced> {
 }
 
 fn lay_out_stay(shore: Shore, days: Period, calls: Calls) -> Stay {
-  proved require has_time_for(shore, days, calls)
+  proved require has_time_for(shore, days, calls) and has_no_empty_day(calls)
   claim is_laid_out(result, shore, days, calls)
+  claim never panics
 
   var visits = List<Visit>()
   for day in days.first..days.last + 1 {
     invariant are_visits_before(day, visits, shore, days, calls)
 
     todays = calls.get(day) else continue
+    prove minutes_of(todays) > 0
     hours = shore.on(day).working_hours(arrives: day == days.first, leaves: day == days.last)
       else panic("work is only booked on a day that has time for it")
 

@@ -103,3 +103,36 @@ proof fn near_stays_have_time(
     cover.has_time(diary.shore, stay.first, stay.last, period.first, work)
   }
 }
+
+// If the stays have time for the work, so do those that are about to be replaced, for their part of
+// it.
+proof fn replaced_stays_have_time(
+  diary: Diary,
+  changed: Int,
+  from: Int,
+  until: Int,
+  period: Period,
+) {
+  spec origin = diary.shore.period.first
+  spec work = diary.work[period.first - origin..period.last + 1 - origin]
+
+  require diary.can_replace(changed, from, until, period)
+
+  claim if cover.have_time(diary.shore, diary.stays, origin, diary.work) {
+    cover.have_time(diary.shore, diary.stays[from..until], period.first, work)
+  }
+}
+
+pub proof fn less_work_fits(diary: Diary, fuller: Diary, day: Day, minutes: Int) {
+  require diary.is_sound(), fuller.is_sound(), identical(diary.shore, fuller.shore), minutes > 0
+  require every each: Day {
+    diary.minutes_on(each) + (if each == day { minutes } else { 0 }) <= fuller.minutes_on(each)
+  }
+
+  claim diary.would_fit(fuller.stays, day, minutes)
+
+  prove diary.minutes_on(day) + minutes <= fuller.minutes_on(day)
+  prove every each in diary.shore.period.first..diary.shore.period.last + 1 {
+    diary.minutes_on(each) <= fuller.minutes_on(each)
+  }
+}

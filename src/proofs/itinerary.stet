@@ -3,6 +3,10 @@ part of itinerary
 
 spec fn calls_on(calls: Calls, day: Day) -> [Call] { calls.get(day) else [] }
 
+spec fn has_no_empty_day(calls: Calls) -> Bool {
+  every _, todays in calls { todays.size > 0 }
+}
+
 spec fn minutes_of(calls: [Call]) -> Int { calls.sum(call => call.minutes) }
 
 spec fn has_whole_pairs(jobs: [Job], outcomes: [Outcome]) -> Bool {
