@@ -108,11 +108,7 @@ fn can_book(edit diary: Diary, job: Job, days: [Day]) -> Bool {
   proved require diary.is_sound()
   claim diary.is_back_at(old diary)
 
-  days.any(day => {
-    invariant diary.is_back_at(old diary)
-
-    cheapest(edit diary, job, [day]) is not none
-  })
+  days.any(day => cheapest(edit diary, job, [day]) is not none)
 }
 
 inline fn add(edit diary: Diary, day: Day, minutes: Int) {
@@ -136,9 +132,6 @@ fn cheapest(edit diary: Diary, job: Job, days: [Day]) -> Offer? {
   var best: Offer? = none
   for first in days {
     invariant diary.is_back_at(old diary)
-    invariant if best is some(offer) {
-      days.has(offer.booking.first) and offer.is_good(old diary, job, already: 0)
-    }
 
     if not diary.add_work(first, job.minutes) { continue }
 

@@ -101,7 +101,6 @@ pub fn cheapest_stays(shore: Shore, period: Period, work: [Int]) -> List<Period>
 
   var stays = List<Period>(), last: Int = period.last
   while last >= period.first {
-    invariant period.first - 1 <= last <= period.last
     invariant ways[work.size] is none or ways[last + 1 - period.first] is not none
     invariant every stay in stays {
       last < stay.first and suits(shore, stay.first, stay.last, period.first, work)

@@ -27,7 +27,6 @@ pub fn lay_out(asked: Request, shore: Shore, schedule: Schedule) -> Draft {
   var stays = List<Stay>()
   for at, days in schedule.stays {
     invariant stays.size == at
-    invariant every i, stay in stays { is_laid_out(stay, shore, schedule.stays[i], calls) }
 
     stays.push(lay_out_stay(shore, days, calls))
   }
@@ -73,8 +72,6 @@ fn unplaced(outcomes: [Outcome]) -> List<Unplaced> {
 
   var listed = List<Unplaced>()
   for id, outcome in outcomes {
-    invariant lists_just(listed, outcomes, id)
-
     if outcome is :listed(reason) { listed.push(Unplaced { job: id, reason }) }
   }
 

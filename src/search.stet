@@ -100,8 +100,6 @@ fn Search.book_waiting(edit self) {
   claim @continues(old self)
 
   for id in @waiting().sorted_by(id => -@jobs[id].window.first) {
-    invariant @continues(old self)
-
     @book(id, booking.due_days(@diary, @jobs[id]))
     @diary.keep_changes()
   }
@@ -121,13 +119,11 @@ fn Search.improve(edit self, hopeful: [Size]) {
 
     start = @diary.mark()
     score = @score()
-    spec before = self
     outcomes = copy @outcomes
     @rebook_around(hopeful[rng.below(hopeful.size)], edit rng)
     if @score() > score {
       @diary.undo_to(start)
       @outcomes = outcomes
-      prove @diary.is_back_at(before.diary)
     }
 
     @diary.keep_changes()
@@ -152,7 +148,6 @@ fn Search.bring_forward(edit self, hopeful: [Size]) {
       @diary.undo_to(start)
       @outcomes[id] = :booked(made)
       prove @diary.is_back_at(before.diary)
-      prove identical(@outcomes, before.outcomes)
     }
 
     @diary.keep_changes()
@@ -184,11 +179,7 @@ fn Search.rebook_around(edit self, leader: Size, edit rng: Rng) {
   }
 
   @cancel(leader)
-  for id in ids {
-    invariant @continues(old self) and @diary.follows(old @diary)
-
-    @cancel(id)
-  }
+  for id in ids { @cancel(id) }
 
   // A day that isn't the cheapest for one job may be the only one that several can share.
   if rng.chance(0.5) { @book(leader, [day]) }

@@ -60,14 +60,7 @@ pub fn Shore.new(asked: Request, sailings: [Sailing]) -> Shore {
     }
   })
 
-  for sailing in sailings {
-    invariant days.size == period.size()
-    invariant every day in period.first..=period.last {
-      days[day - period.first].is_true_to(asked, day)
-    }
-
-    days[sailing.day - period.first].add_boat(sailing)
-  }
+  for sailing in sailings { days[sailing.day - period.first].add_boat(sailing) }
 
   Shore { period, max_nights: vet.max_nights, days }
 }

@@ -97,11 +97,6 @@ proof fn near_stays_have_time(
 
   spec near = stays.filter(stay => day - reach <= stay.last and stay.first <= day + reach)
   claim cover.have_time(diary.shore, near, period.first, work)
-
-  prove cover.are_in_order(near)
-  prove every stay in near {
-    cover.has_time(diary.shore, stay.first, stay.last, period.first, work)
-  }
 }
 
 // If the stays have time for the work, so do those that are about to be replaced, for their part of
@@ -130,9 +125,4 @@ pub proof fn less_work_fits(diary: Diary, fuller: Diary, day: Day, minutes: Int)
   }
 
   claim diary.would_fit(fuller.stays, day, minutes)
-
-  prove diary.minutes_on(day) + minutes <= fuller.minutes_on(day)
-  prove every each in diary.shore.period.first..diary.shore.period.last + 1 {
-    diary.minutes_on(each) <= fuller.minutes_on(each)
-  }
 }

@@ -236,7 +236,6 @@ proof fn stay_is_sound(
     shore.period.has(day) and shore.on(day).is_true_to(asked, day) and not shore.on(day).is_away
   }
 
-  prove asked.ferry.is_real(stay.out) and asked.ferry.is_real(stay.back)
   prove every away in asked.vet.away { away.last < days.first or days.last < away.first } by {
     prove if away.first <= days.last and days.first <= away.last {
       shore.on(max(away.first, days.first)).is_away
@@ -297,7 +296,6 @@ proof fn booking_is_visited(
   }
 
   if day_of(schedule.outcomes[id], part) is some(day) {
-    prove minutes_of(calls_on(calls, day)) > 0
     prove cover.is_in_a_stay(schedule.stays, day)
     prove any stay in stays {
       any visit in stay.visits { visit.job == id and visit.part == part }
@@ -331,15 +329,5 @@ proof fn own_visits_are_whole(
     every i in 0..j { own[i].day < later.day }
   }
 
-  prove every visit in own { day_of(outcome, visit.part) == visit.day }
-  prove if day_of(outcome, :first) is not none {
-    any visit in own { visit.part is :first }
-  }
-
-  prove if day_of(outcome, :follow_up) is not none {
-    any visit in own { visit.part is :follow_up }
-  }
-
   if own.size >= 2 { prove own[0].day < own[1].day }
-  if own.size >= 3 { prove own[1].day < own[2].day }
 }

@@ -15,8 +15,8 @@ proof fn parts_are_booked_once(made: Plan) {
     }
   } by {
     prove one.job < made.asked.jobs.size
-    prove visits.count(visit => visit.job == one.job and visit.part == :first) <= 1
-    prove visits.count(visit => visit.job == one.job and visit.part == :follow_up) <= 1
+
+    // A job has at most one first visit, and no more follow-ups than that.
     only_one(visits, one.job, :first)
     only_one(visits, one.job, :follow_up)
   }
@@ -38,10 +38,6 @@ proof fn has_other_half(made: Plan, visit: Visit) {
   require made.asked.jobs[visit.job].follow_up is not none
 
   claim any other in visits { other.job == visit.job and other.part != visit.part }
-
-  prove visits.count(each => each.job == visit.job and each.part == :first)
-    == visits.count(each => each.job == visit.job and each.part == :follow_up)
-  prove visits.count(each => each.job == visit.job and each.part == :first) > 0
 }
 
 // Each of the first `count` jobs adds one to the first visits or to the listed jobs.
@@ -63,8 +59,6 @@ proof fn jobs_add_up(visits: [Visit], listed: [Unplaced], count: Int) {
     prove visits.count(visit => visit.job < count and visit.part == :first)
       == visits.count(visit => visit.job < id and visit.part == :first)
         + visits.count(visit => visit.job == id and visit.part == :first)
-    prove listed.count(each => each.job < count)
-      == listed.count(each => each.job < id) + listed.count(each => each.job == id)
   }
 }
 
@@ -76,10 +70,6 @@ proof fn totals_add_up(made: Plan) {
   claim visits.count(visit => visit.part is :first) == count - listed.size
 
   jobs_add_up(visits, listed, count)
-  prove every visit in visits { visit.job < count }
-  prove visits.count(visit => visit.job < count and visit.part == :first)
-    == visits.count(visit => visit.part is :first)
-  prove listed.count(each => each.job < count) == listed.size
 }
 
 // A blank line between sections is the same as one after each but the last.
