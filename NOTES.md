@@ -27,6 +27,8 @@
   timetable's seasons.
 - A job has at most one follow-up, which is at least one day later.
 - A visit isn't split across days, so one that's longer than a working day is listed.
+- If several reasons fit a listed job, it gets the first of these: a visit that's too long, a window
+  outside the timetable, no stay for its first visit, no stay for its follow-up, and no room.
 - A day's visits are in the order of the file, with no break between them, and no time is allowed for
   boarding. To leave some, give an earlier time on the `back` line.
 - She takes the boat that lands first on her first day, and the first boat back that her work allows.

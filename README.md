@@ -40,7 +40,7 @@ line, and 3 if the output was lost or Python gave wrong dates.
 
 It tries first to book the most jobs, then to make the fewest crossings, and then to spend the fewest
 nights. The search is a heuristic, so a better plan may exist. A file always gets the same plan, and a
-year's work takes up to about five seconds.
+year's work takes a few seconds, or up to about ten if it's overbooked.
 
 ## The file
 [examples/autumn.txt](examples/autumn.txt) is a whole one. A line that begins with `#` is a comment,
@@ -62,9 +62,8 @@ and indenting is optional. A range of dates includes both ends, and can be a sin
 printed times.
 
 ## What's proved, checked and tested
-Every plan is **checked on every run**, before it's printed. If the search ever made one that failed,
-the program would stop with a panic and print no plan. It's **proved** (src/plan.stet) that in any
-plan that passes the check:
+### Proved
+In every plan (src/plan.stet):
 
 - The first half of a pair is booked only with exactly one follow-up, at the required gap, and a
   follow-up is never booked alone.
@@ -75,14 +74,40 @@ plan that passes the check:
 - A stay's visits never overlap, and no two stays share a day.
 - Every stay has some work, keeps to the limit on nights, and touches no `away` day.
 
-It's also proved that a timetable's seasons meet exactly, so that no day is in two. Python's dates are
-checked on every run, for any that's outside its season, on the wrong weekday, repeated or missing.
+And also:
 
-These are **only tested**:
+- Whatever the request, the search's plan passes the check of those rules (src/planner.stet).
+- Unless it fails, the `plan` command prints just that plan, as src/layout.stet lays it out: each stay's
+  title, sailings and visits, the other half's date in brackets, the listed jobs and the totals. It then
+  gives the exit code 0 if no job is listed, and 1 otherwise.
+- When the search tries a visit on a day, it only finds no room if no choice of stays, on the boats that
+  it was given, has time for that visit and the others (src/diary.stet).
+- A timetable's seasons meet exactly, so that no day is in two.
 
-- Reading the file, working out a date's weekday, and printing the plan. A script checks the rules
-  again on the printed text of a plan for 1,500 jobs.
-- That the search's plans pass the check, on generated requests.
-- That jobs get booked at all, with few crossings, and that the reason given for a listed job is right.
-  The search matches a brute-force model on generated requests with one job, and on a fixed sample of
-  300 with five.
+### Where the proofs stop
+- They start once the command line and the file have been read. They take a date's weekday, and the
+  spelling of a date or a time, as given.
+- They're about runs that finish. It isn't proved that the search ends, or that the program never
+  panics or runs out of memory.
+- A plan that listed every job would keep the rules above. That jobs get booked, with few crossings, and
+  that a listed job's reason is true, are only tested.
+
+### Checked on every run
+- Python's dates, for any that's outside its season, on the wrong weekday, repeated or missing.
+- The plan, before it's printed. That check is proved to pass, and is kept so that the rules don't depend
+  on the search's proof.
+
+### Only tested
+- **Reading the file,** weekdays, the spelling of dates and times, and what `sailings` prints. The scripts
+  also check every line that's printed for 14 files of 30 to 1,500 jobs, with their own calendar
+  (test/audit.py). All but one have `no-ferry` and `away` days.
+- **Listed jobs.** Each reason is compared with a brute-force model, on generated requests and on those
+  14 files. So is that a job with no room can't be added, on any stays, while the booked visits keep their
+  days. Moving other visits might still make room for it.
+- **Few crossings.** The search matches a brute-force model on generated requests with one job, and on a
+  fixed sample of 300 with five. On four years of 30 to 150 jobs that are built around a known plan, it
+  makes the fewest crossings possible, with no more nights than that plan. Eight random years of that
+  size, and two overbooked files, have limits on jobs, crossings and nights that come from the search's
+  own results. Those catch it getting worse, but don't show how near it is to the best.
+- **That it doesn't panic,** on generated requests of up to 25 jobs and ten weeks, with times to the
+  minute, and on damaged files.
