@@ -112,3 +112,16 @@ test "the working hours and the nights are each given exactly once" {
   expect mistake_in("{work}\n{work}") == "line 9: there's already a work line"
   expect mistake_in("nights 0\nnights 1") == "line 9: there's already a nights line"
 }
+
+test "a follow-up isn't given to the job above one that's commented out" {
+  expect mistake_in("job A, 1h, 2027-10-11\n# job B, 2h, 2027-10-18\nthen b, 1h, 3 days later")
+    == "line 10: this follow-up is below a job that's commented out"
+}
+
+test "a sailing isn't given to the season above one that's commented out" {
+  file = autumn_lines.replace("season winter", "# season winter")
+  expect read_timetable(file) fails BadFile {
+    line: 5,
+    message: "this sailing is below a season that's commented out",
+  }
+}
