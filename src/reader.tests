@@ -125,3 +125,57 @@ test "a sailing isn't given to the season above one that's commented out" {
     message: "this sailing is below a season that's commented out",
   }
 }
+
+// Each is a job or a season, and the lines that belong to it.
+const blocks = """
+  season a, 2027-10-01 to 2027-10-10
+    out mon, 07:00 to 09:00
+
+  season b, 2027-10-11 to 2027-10-20
+    out tue, 08:00 to 10:00
+    back tue, 16:00 to 18:00
+
+  season c, 2027-10-21 to 2027-10-31
+    back wed, 13:00 to 15:00
+
+  job A, 1h, 2027-10-04
+
+  job Hill Farm, lower herd, 2h, 2027-10-12
+    then reading, 1h, 3 days later
+
+  job C, 3h, 2027-10-19
+    then booster, 30m, 21 to 28 days later
+  """
+
+// Returns none if they're refused.
+fn seasons_and_jobs(lines: Str) -> (List<Season>, List<Job>)? {
+  reader = read_lines(lines) catch _ { return none }
+  (reader.seasons, reader.jobs)
+}
+
+test "whichever lines are commented out, each of the rest stays with its own job or season" (
+  choices: [Bool; 12],
+) {
+  mark = each("#", "# ", "  ##\t")
+  var file = "", at = 0, has_orphan = false
+  var seasons = List<Season>(), jobs = List<Job>()
+  for block in blocks.split_text("\n\n") {
+    is_heading_kept = choices[at]
+    var kept = ""
+    for line in block.lines() {
+      file.add(if choices[at] { "{line}\n" } else { "{mark}{line}\n" })
+      if choices[at] { kept.add("{line}\n") }
+      at += 1
+    }
+
+    if is_heading_kept {
+      alone = read_lines(kept)
+      seasons.append(alone.seasons)
+      jobs.append(alone.jobs)
+    } else if not kept.is_empty() {
+      has_orphan = true
+    }
+  }
+
+  expect seasons_and_jobs(file) == if has_orphan { none } else { some((seasons, jobs)) }
+}
