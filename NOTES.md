@@ -37,5 +37,7 @@
   clock, and the clock changes in spring and autumn are ignored.
 - A time with no ferry between two seasons is written as a season with no sailings, or as `no-ferry`.
 - Two jobs can't have the same name. A name may have commas, but no control characters.
+- If a `season` or a `job` line is commented out, the sailings or the follow-up below it are refused. A
+  comment counts as such a line if it begins with that word and has a comma.
 - Only the first mistake in a file is reported.
 - `sailings` doesn't need the `work` and `nights` lines.

@@ -23,6 +23,8 @@ type Reader {
   jobs: List<Job> = [],
   job_names: Set<Text> = Set(),
   previous_keyword: Text = "",
+  is_season_commented_out: Bool = false,
+  is_job_commented_out: Bool = false,
 }
 
 pub fn read_timetable(text: Str) -> Timetable { read_lines(text).timetable() }
@@ -35,18 +37,20 @@ pub fn read_request(text: Str) -> Request {
 fn read_lines(text: Str) -> Reader {
   var reader = Reader {}
   for index, line in text.trim_prefix("\u{feff}").lines() {
-    keyword = line.words().first() else continue
-    if keyword.starts_with("#") { continue }
-
-    reader.add_line(keyword, line.trim().trim_prefix(keyword).trim()) catch e {
-      fail BadFile { line: index + 1, message: e.message }
-    }
+    reader.add_line(line.trim()) catch e { fail BadFile { line: index + 1, message: e.message } }
   }
 
   reader
 }
 
-fn Reader.add_line(edit self, keyword: Str, rest: Str) {
+fn Reader.add_line(edit self, line: Str) {
+  keyword = line.words().first() else return
+  if keyword.starts_with("#") {
+    @add_comment(line)
+    return
+  }
+
+  rest = line.trim_prefix(keyword).trim()
   match keyword {
     "season" => @add_season(rest)
     "out" => @add_service(:out, rest)
@@ -64,12 +68,29 @@ fn Reader.add_line(edit self, keyword: Str, rest: Str) {
   @previous_keyword = keyword
 }
 
+const comment_marks = ascii_set("# \t")
+
+// The lines below a season or a job that's commented out mustn't go to the one above it. Both kinds
+// of line have a comma, which tells them from most notes that begin with the same word.
+fn Reader.add_comment(edit self, line: Str) {
+  if not line.has(',') { return }
+
+  keyword = line.trim_chars(comment_marks).words().first()
+  if keyword == "season" { @is_season_commented_out = true }
+  if keyword == "job" { @is_job_commented_out = true }
+}
+
 fn Reader.add_season(edit self, text: Str) {
   (name, period) = fields.split_last(text, "season NAME, DATE to DATE")
   @seasons.push(Season { name: fields.name(name), period: fields.period(period), services: [] })
+  @is_season_commented_out = false
 }
 
 fn Reader.add_service(edit self, direction: Direction, text: Str) {
+  if @is_season_commented_out {
+    fail BadLine { message: "this sailing is below a season that's commented out" }
+  }
+
   edit season = @seasons.last() else fail BadLine { message: "a sailing has to be below a season" }
   (weekdays, hours) = fields.split_last(text, "{direction.name} WEEKDAYS, HH:MM to HH:MM")
   season.services.push(Service {
@@ -104,11 +125,17 @@ fn Reader.add_job(edit self, text: Str) {
     minutes: fields.duration(duration),
     window: fields.period(window),
   })
+
+  @is_job_commented_out = false
 }
 
 // A `then` anywhere else might be meant for a job that was deleted, so it isn't given to an earlier
 // one.
 fn Reader.add_follow_up(edit self, text: Str) {
+  if @is_job_commented_out {
+    fail BadLine { message: "this follow-up is below a job that's commented out" }
+  }
+
   if @previous_keyword != "job" {
     fail BadLine {
       message: "a follow-up has to be directly below its job, which can have just one",

@@ -126,6 +126,18 @@ test "a sailing isn't given to the season above one that's commented out" {
   }
 }
 
+test "a note that only begins with the word job or season is just a comment" {
+  lines = """
+    # season ends early this year
+    out fri, 07:00 to 09:00
+    job A, 1h, 2027-10-11
+    # job needs the crush
+    then a, 1h, 3 days later
+    """
+
+  expect mistake_in("work mon, 08:00 to 18:00\nnights 0\n{lines}") == "nothing"
+}
+
 // Each is a job or a season, and the lines that belong to it.
 const blocks = """
   season a, 2027-10-01 to 2027-10-10
