@@ -191,3 +191,8 @@ test "whichever lines are commented out, each of the rest stays with its own job
 
   expect seasons_and_jobs(file) == if has_orphan { none } else { some((seasons, jobs)) }
 }
+
+test "a job isn't lost in a comment that ends with an odd line break" {
+  expect mistake_in("# The jobs\u{2028}job A, 1h, 2027-10-11")
+    == "line 8: this comment has an unusual line break in it, which may hide a line"
+}
