@@ -196,3 +196,16 @@ test "a job isn't lost in a comment that ends with an odd line break" {
   expect mistake_in("# The jobs\u{2028}job A, 1h, 2027-10-11")
     == "line 8: this comment has an unusual line break in it, which may hide a line"
 }
+
+test "whichever of Unicode's line breaks ends a line, the file means the same or is refused" {
+  lines = "# The ferry\n{blocks}\n# Gales\nno-ferry 2027-10-12\n# Leave\naway 2027-10-19".lines()
+  at = each(1..lines.size)
+  line_break = each("\n", "\r\n", "\r", "\x0b", "\x0c", "\u{85}", "\u{2028}", "\u{2029}")
+  file = lines[..at].join("\n") + line_break + lines[at..].join("\n")
+  reader = read_lines(file) catch _ {
+    expect not line_break.ends_with("\n")
+    return
+  }
+
+  expect reader == read_lines(lines.join("\n"))
+}
