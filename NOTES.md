@@ -39,5 +39,6 @@
 - Two jobs can't have the same name. A name may have commas, but no control characters.
 - If a `season` or a `job` line is commented out, the sailings or the follow-up below it are refused. A
   comment counts as such a line if it begins with that word and has a comma.
+- A line ends with LF or CR LF. A comment with any other line break in it is refused.
 - Only the first mistake in a file is reported.
 - `sailings` doesn't need the `work` and `nights` lines.

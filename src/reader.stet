@@ -70,15 +70,22 @@ fn Reader.add_line(edit self, line: Str) {
 
 const comment_marks = ascii_set("# \t")
 
-// The lines below a season or a job that's commented out mustn't go to the one above it. Both kinds
-// of line have a comma, which tells them from most notes that begin with the same word.
 fn Reader.add_comment(edit self, line: Str) {
+  if line.chars.any(is_line_break) {
+    fail BadLine { message: "this comment has an unusual line break in it, which may hide a line" }
+  }
+
+  // The lines below a season or a job that's commented out mustn't go to the one above it. Both
+  // kinds of line have a comma, which tells them from most notes that begin with the same word.
   if not line.has(',') { return }
 
   keyword = line.trim_chars(comment_marks).words().first()
   if keyword == "season" { @is_season_commented_out = true }
   if keyword == "job" { @is_job_commented_out = true }
 }
+
+// An editor may start a new line at any of these, though the file is only split at LF.
+fn is_line_break(char: Char) -> Bool { char is '\n'..='\r' | '\u{85}' | '\u{2028}' | '\u{2029}' }
 
 fn Reader.add_season(edit self, text: Str) {
   (name, period) = fields.split_last(text, "season NAME, DATE to DATE")
