@@ -209,3 +209,9 @@ test "whichever of Unicode's line breaks ends a line, the file means the same or
 
   expect reader == read_lines(lines.join("\n"))
 }
+
+test "a job's name is the same however its letters were typed" {
+  name = each("Baile Mo\u{300}r", "Baile M\u{f2}r\u{a0}", "baile m\u{f2}r")
+  expect mistake_in("job Baile M\u{f2}r, 1h, 2027-10-11\njob {name}, 1h, 2027-10-11")
+    == "line 9: there's already a job named {name}"
+}
