@@ -36,7 +36,8 @@
 - A sailing lands on the day that it leaves, and working hours end by 23:59. Times are by the local
   clock, and the clock changes in spring and autumn are ignored.
 - A time with no ferry between two seasons is written as a season with no sailings, or as `no-ferry`.
-- Two jobs can't have the same name. A name may have commas, but no control characters.
+- Two jobs can't have the same name, even with other capitals or an accent that was typed another way.
+  A name may have commas, but no control characters.
 - If a `season` or a `job` line is commented out, the sailings or the follow-up below it are refused. A
   comment counts as such a line if it begins with that word and has a comma.
 - A line ends with LF or CR LF. A comment with any other line break in it is refused.

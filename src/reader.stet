@@ -1,4 +1,5 @@
 // Reads the vet's file, in which each line begins with a keyword. README.md describes it.
+import unicode
 import ./dates { DayCount, Hours, Period, Weekday }
 import ./fields { BadLine }
 import ./request { FollowUp, Job, Request, Vet }
@@ -21,7 +22,7 @@ type Reader {
   max_nights: DayCount? = none,
   away: List<Period> = [],
   jobs: List<Job> = [],
-  job_names: Set<Text> = Set(),
+  job_name_keys: Set<Text> = Set(),
   previous_keyword: Text = "",
   is_season_commented_out: Bool = false,
   is_job_commented_out: Bool = false,
@@ -122,11 +123,10 @@ fn Reader.add_job(edit self, text: Str) {
   (name, duration, window) = fields.split_in_three(text, "job NAME, DURATION, DATE to DATE")
 
   // The plan tells jobs apart only by their names.
-  if @job_names.has(name) {
+  if not @job_name_keys.add(unicode.name_key(name)) {
     fail BadLine { message: "there's already a job named {name}" }
   }
 
-  @job_names.add(name)
   @jobs.push(Job {
     name: fields.name(name),
     minutes: fields.duration(duration),
