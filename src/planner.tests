@@ -3,7 +3,7 @@ import ./islands { odd_request, random_request, tight_request }
 import ./model
 import ./reader
 import ./report
-import ./samples { autumn_lines, autumn_request, hours, october }
+import ./samples { autumn_lines, autumn_request, day, hours, october }
 
 fn planned(lines: Str) -> Draft { make_plan(autumn_request(lines)).draft }
 
@@ -127,6 +127,24 @@ test "a test's stay moves a day earlier, to leave a night for its reading" {
   stays = make_plan(reader.read_request(file)).draft.stays
   expect stays.map(stay => (stay.out.day, stay.back.day))
     == [(october(11), october(12)), (october(13), october(14))]
+}
+
+test "two follow-ups share a stay, though each would be cheaper on a day trip of its own" {
+  file = """
+    season autumn, 2027-10-04 to 2027-10-31
+      out mon tue fri, 07:00 to 09:00
+      back mon wed fri, 16:00 to 18:00
+    work mon tue wed thu fri, 08:00 to 18:00
+    nights 1
+    job A, 2h, 2027-10-04
+      then booster, 1h, 14 to 16 days later
+    job B, 2h, 2027-10-04
+      then booster, 1h, 16 to 18 days later
+    """
+
+  stays = make_plan(reader.read_request(file)).draft.stays
+  expect stays.map(stay => stay.visits.map(visit => visit.day))
+    == [[day("2027-10-04"), day("2027-10-04")], [october(20), october(20)]]
 }
 
 test "a request always gets the same plan" {
