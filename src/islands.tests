@@ -62,6 +62,28 @@ fn random_job(edit rng: Rng, id: Int) -> Job {
   }
 }
 
+// Every job is a pair, whose first visit is in the first week, and whose follow-up has many days to
+// choose from.
+pub fn wide_gap_request(seed: u64, job_count: Int) -> Request {
+  var rng = random.stream(seed, 1)
+  jobs = List.filled_by(job_count, id => {
+    first = rng.between(0, 4)
+    least = rng.between(1, 8)
+    Job {
+      name: "job {id}",
+      minutes: 30 * rng.between(1, 8),
+      window: Period { first, last: first + rng.below(3) },
+      follow_up: FollowUp {
+        name: "follow-up",
+        minutes: 30 * rng.between(1, 14),
+        gap: Gap { least, most: least + rng.between(2, 7) },
+      },
+    }
+  })
+
+  Request { ..random_request(seed, job_count: 0), jobs }
+}
+
 // A request of any shape that a file can give: up to ten weeks anywhere in the calendar, with times
 // to the minute, and anything from no boats to several a day.
 pub fn odd_request(seed: u64, job_count: Int) -> Request {

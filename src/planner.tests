@@ -1,5 +1,5 @@
 import ./draft { Draft, Unplaced }
-import ./islands { odd_request, random_request, tight_request }
+import ./islands { odd_request, random_request, tight_request, wide_gap_request }
 import ./model
 import ./reader
 import ./report
@@ -88,6 +88,16 @@ test "small requests get the best possible plan" {
     asked = random_request(u64(seed), job_count: 5)
     expect (seed, score(asked)) == (seed, model.best_score(asked))
   }
+}
+
+test "small requests get the best possible plan, however wide their gaps" {
+  set_time_limit(120s)
+  not_best = List.filled_by(300, seed => seed).filter(seed => {
+    asked = wide_gap_request(u64(seed), job_count: 3)
+    score(asked) != model.best_score(asked)
+  })
+
+  expect not_best == []
 }
 
 fn expect_true_reasons(asked: Request) {
