@@ -3,7 +3,7 @@ import ./cover { Cost }
 import ./dates { Day, Period }
 import ./diary { Diary, less_work_fits }
 import ./draft { Reason }
-import ./request { Job, Vet }
+import ./request { Gap, Job, Vet }
 
 pub data Booking { first: Day, follow_up: Day? }
 
@@ -50,9 +50,16 @@ pub fn Booking.has_visit_in(self, period: Period) -> Bool {
 
 // Returns the days of the job's window that the timetable covers, in order.
 pub fn due_days(diary: Diary, job: Job) -> List<Day> {
-  claim every day in result { job.window.has(day) }
+  claim every day in result { job.window.has(day) and diary.shore.period.has(day) }
 
   diary.shore.period.days_between(job.window.first, job.window.last)
+}
+
+// Returns the days of the timetable that are at the required gap from a first visit, in order.
+pub fn follow_up_days(diary: Diary, gap: Gap, first: Day) -> List<Day> {
+  claim every day in result { diary.shore.period.has(day) and gap.allows(day - first) }
+
+  diary.shore.period.days_between(first + gap.least, first + gap.most)
 }
 
 // Books the job on whichever of `days` adds least to the cost, or on the first of those that tie.
@@ -75,6 +82,27 @@ pub fn book(edit diary: Diary, job: Job, days: [Day]) -> Booking? {
   }
 
   booking
+}
+
+// Books the job on just these days, whatever that costs. Returns false if they have no room for it.
+pub fn book_exactly(edit diary: Diary, job: Job, booking: Booking) -> Bool {
+  proved require diary.is_sound() and booking.is_right_for(job, diary.shore.period)
+  claim diary.is_sound() and diary.follows(old diary)
+  claim every day: Day {
+    diary.minutes_on(day)
+      == old diary.minutes_on(day) + if result { booking.minutes_on(job, day) } else { 0 }
+  }
+
+  start = diary.mark()
+  if not diary.add_work(booking.first, job.minutes) { return false }
+  if booking.follow_up is some(day) and job.follow_up is some(follow_up) {
+    if not diary.add_work(day, follow_up.minutes) {
+      diary.undo_to(start)
+      return false
+    }
+  }
+
+  true
 }
 
 pub fn cancel(edit diary: Diary, job: Job, booking: Booking) {
@@ -162,9 +190,8 @@ fn complete(edit diary: Diary, job: Job, first: Day) -> Offer? {
   }
 
   start = diary.mark()
-  gap = follow_up.gap
   var best: Offer? = none
-  for day in diary.shore.period.days_between(first + gap.least, first + gap.most) {
+  for day in follow_up_days(diary, follow_up.gap, first) {
     invariant diary.is_back_at(old diary)
     invariant if best is some(offer) {
       offer.booking.first == first and offer.is_good(old diary, job, already: job.minutes)

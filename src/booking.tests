@@ -37,6 +37,16 @@ test "a pair whose follow-up has no room leaves no trace" {
   expect bookings[1] is none and diary.cost == Cost { stays: 1, nights: 0 }
 }
 
+test "a pair is booked on just the days that are asked for, or not at all" {
+  asked = autumn_request("nights 0\njob A, 1h, 2027-10-11\nthen a, 1h, 7 to 14 days later")
+  var diary = Diary.new(shore_for(asked))
+  no_boat = Booking { first: october(11), follow_up: october(19) }
+  expect not book_exactly(edit diary, asked.jobs[0], no_boat) and diary.stays.is_empty()
+
+  expect book_exactly(edit diary, asked.jobs[0], Booking { ..no_boat, follow_up: october(21) })
+  expect diary.stays.map(stay => stay.first) == [october(11), october(21)]
+}
+
 test "canceling a pair frees both of its days" {
   lines = "nights 0\njob A, 1h, 2027-10-18\nthen a, 2h, 3 days later"
   var diary = book_all(lines).1

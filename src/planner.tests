@@ -154,7 +154,7 @@ test "two follow-ups share a stay, though each would be cheaper on a day trip of
 
   stays = make_plan(reader.read_request(file)).draft.stays
   expect stays.map(stay => stay.visits.map(visit => visit.day))
-    == [[day("2027-10-04"), day("2027-10-04")], [october(20), october(20)]]
+    == [[day("2027-10-04"), day("2027-10-04")], [october(19), october(20)]]
 }
 
 test "a request always gets the same plan" {

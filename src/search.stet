@@ -182,7 +182,7 @@ fn Search.rebook_around(edit self, leader: Size, edit rng: Rng) {
   for id in ids { @cancel(id) }
 
   // A day that isn't the cheapest for one job may be the only one that several can share.
-  if rng.chance(0.5) { @book(leader, [day]) }
+  if rng.chance(0.5) { @book_at_any_cost(leader, day, edit rng) }
   if @outcomes[leader] is :listed(_) { ids.push(leader) }
 
   rng.shuffle(edit ids)
@@ -218,7 +218,7 @@ fn could_use(job: Job, area: Period) -> Bool {
 fn Search.cancel(edit self, id: Size) {
   proved require @is_sound()
   claim @continues(old self) and @diary.follows(old @diary)
-  claim @outcomes == (old @outcomes).with_item_at(id, @outcomes[id])
+  claim @outcomes == (old @outcomes).with_item_at(id, @outcomes[id]) and @outcomes[id] is :listed(_)
 
   :booked(made) = @outcomes[id] else return
   booking.cancel(edit @diary, @jobs[id], made)
@@ -235,6 +235,24 @@ fn Search.book(edit self, id: Size, days: [Day]) {
 
   if @outcomes[id] is :booked(_) { return }
   made = booking.book(edit @diary, @jobs[id], days) else return
+  proof total_follows_outcome(@jobs, @outcomes, id, :booked(made))
+  @outcomes[id] = :booked(made)
+}
+
+// Books the first visit on this day, and any follow-up on a random day of its gap, if they have
+// room.
+fn Search.book_at_any_cost(edit self, id: Size, first: Day, edit rng: Rng) {
+  proved require @is_sound() and id < @jobs.size and @outcomes[id] is :listed(_)
+  proved require @jobs[id].window.has(first) and @diary.shore.period.has(first)
+  claim @continues(old self) and @diary.follows(old @diary)
+
+  var made = Booking { first, follow_up: none }
+  if @jobs[id].follow_up is some(follow_up) {
+    day = rng.choice(booking.follow_up_days(@diary, follow_up.gap, first)) else return
+    made.follow_up = day
+  }
+
+  if not booking.book_exactly(edit @diary, @jobs[id], made) { return }
   proof total_follows_outcome(@jobs, @outcomes, id, :booked(made))
   @outcomes[id] = :booked(made)
 }
