@@ -10,7 +10,7 @@ pub data WrongCalendar { season: Text }
 // Returns every sailing, in the order that they leave.
 pub fn expand(ferry: Timetable) -> List<Sailing> {
   claim if succeeds {
-    every sailing in result { ferry.is_real(sailing) }
+    timetable.are_in_order(result) and every sailing in result { ferry.is_real(sailing) }
   }
 
   var sailings = List<Sailing>()

@@ -1,6 +1,6 @@
 // What each day of the timetable offers the vet: its boats, and her working time on the island.
 import ./dates { Day, DayCount, Hours, Period }
-import ./request { Request }
+import ./request { Request, Vet }
 import ./timetable { Sailing }
 
 pub data ShoreDay {
@@ -34,6 +34,43 @@ pub spec fn ShoreDay.is_true_to(self, asked: Request, day: Day) -> Bool {
     }
 }
 
+// Unless she's away, a day has room for all of her working time, between any of these boats that
+// lands on it and any that leaves.
+spec fn Shore.wastes_no_time(self, vet: Vet, sailings: [Sailing], day: Day) -> Bool {
+  midnight = 24 * 60
+  @room(day, arrives: false, leaves: false) >= working_time(vet, day, 0, midnight)
+    and (every out in sailings {
+      if out.day == day and out.direction is :out {
+        @room(day, arrives: true, leaves: false)
+          >= working_time(vet, day, out.hours.until, midnight)
+      }
+    })
+    and every back in sailings {
+      if back.day == day and back.direction is :back {
+        @room(day, arrives: false, leaves: true) >= working_time(vet, day, 0, back.hours.from)
+          and every out in sailings {
+            if out.day == day and out.direction is :out {
+              @room(day, arrives: true, leaves: true)
+                >= working_time(vet, day, out.hours.until, back.hours.from)
+            }
+          }
+      }
+    }
+}
+
+spec fn working_time(vet: Vet, day: Day, lands: Int, leaves: Int) -> Int {
+  if not vet.weekdays.has(dates.weekday(day)) { return 0 }
+  max(min(vet.hours.until, leaves) - max(vet.hours.from, lands), 0)
+}
+
+// It has this boat, or one that gives her as much time ashore.
+spec fn ShoreDay.has_as_good_as(self, sailing: Sailing) -> Bool {
+  match sailing.direction {
+    :out => @boat_out is some(boat) and boat.until <= sailing.hours.until
+    :back => @boats_back.last() is some(boat) and boat.from >= sailing.hours.from
+  }
+}
+
 // The most work that this day of a stay can have, or -1 if she can't be there at all.
 pub spec fn Shore.room(self, day: Int, arrives: Bool, leaves: Bool) -> Int {
   if not (@period.first <= day <= @period.last) { return -1 }
@@ -45,10 +82,14 @@ pub spec fn ShoreDay.room(self, arrives: Bool, leaves: Bool) -> Int {
   if @working_hours(arrives, leaves) is some(hours) { hours.until - hours.from } else { 0 }
 }
 
-// The sailings have to be those of the request's timetable, in the order that they leave.
 pub fn Shore.new(asked: Request, sailings: [Sailing]) -> Shore {
   proved require every sailing in sailings { asked.ferry.is_real(sailing) }
+  proved require timetable.are_in_order(sailings)
   claim result.is_true_to(asked)
+  claim result.period == asked.ferry.period()
+  claim every day in result.period.first..=result.period.last {
+    asked.vet.away.any(away => away.has(day)) or result.wastes_no_time(asked.vet, sailings, day)
+  }
 
   period = asked.ferry.period()
   vet = asked.vet
@@ -60,7 +101,13 @@ pub fn Shore.new(asked: Request, sailings: [Sailing]) -> Shore {
     }
   })
 
-  for sailing in sailings { days[sailing.day - period.first].add_boat(sailing) }
+  for at, sailing in sailings {
+    invariant every earlier in sailings[..at] {
+      period.has(earlier.day) and days[earlier.day - period.first].has_as_good_as(earlier)
+    }
+
+    days[sailing.day - period.first].add_boat(sailing)
+  }
 
   Shore { period, max_nights: vet.max_nights, days }
 }

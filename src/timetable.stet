@@ -9,6 +9,15 @@ pub data Service { direction: Direction, weekdays: List<Weekday>, hours: Hours }
 pub data Season { name: Text, period: Period, services: List<Service> }
 pub data Sailing { direction: Direction, day: Day, hours: Hours }
 
+// Each day's sailings are in the order that they leave.
+pub spec fn are_in_order(sailings: [Sailing]) -> Bool {
+  every j, later in sailings {
+    every i in 0..j {
+      sailings[i].day != later.day or sailings[i].hours.from <= later.hours.from
+    }
+  }
+}
+
 pub type Timetable { pub readonly seasons: List<Season>, pub readonly canceled: List<Period> }
   claim @seasons.size > 0
 
