@@ -152,7 +152,8 @@ fn Diary.change_work(edit self, day: Day, minutes: Int) {
 }
 
 // Starts with the stays that a stay on this day could touch. Moving one of those can push the next
-// along, so it looks further until the work fits, or is known not to.
+// along, so it looks further until the work fits, or is known not to. One or the other is so once
+// it reaches the whole timetable.
 fn Diary.make_room(edit self, day: Day) -> Bool {
   proved require @is_sound_but_for(day) and @shore.period.has(day)
   claim @follows(old self) and @work == old @work
@@ -164,6 +165,7 @@ fn Diary.make_room(edit self, day: Day) -> Bool {
   var reach: Int = @shore.max_nights
   while not @choose_stays_around(day, reach) {
     invariant reach >= @shore.max_nights and @follows(old self) and @page() == old @page()
+    decreases max(@work.size + @shore.max_nights - reach, 0)
 
     if not @could_fit_alone(day, reach - @shore.max_nights) { return false }
     reach = 2 * reach + 1
@@ -179,6 +181,10 @@ fn Diary.could_fit_alone(edit self, day: Day, reach: Int) -> Bool {
   claim identical(self, Diary { ..old self, effort: @effort })
   claim every stays: List<Period> {
     if cover.have_time(@shore, stays, @shore.period.first, @work) { result }
+  }
+
+  claim if result and reach >= @work.size {
+    any stays: List<Period> { cover.have_time(@shore, stays, @shore.period.first, @work) }
   }
 
   period = @days_around(day, reach)
@@ -204,6 +210,9 @@ fn Diary.choose_stays_around(edit self, day: Day, reach: Int) -> Bool {
   claim @follows(old self) and @work == old @work
   claim if result { @is_sound() } else { @stays == old @stays }
   claim if cover.have_time(@shore, old @stays, @shore.period.first, @work) { result }
+  claim every stays: List<Period> {
+    if reach >= @work.size and cover.have_time(@shore, stays, @shore.period.first, @work) { result }
+  }
 
   from = @stays.partition_point(stay => stay.last < day - reach)
   until = @stays.partition_point(stay => stay.first <= day + reach)

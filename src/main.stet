@@ -60,6 +60,14 @@ fn complain(exit_code: u8, message: Str) -> u8 {
 }
 
 fn main() -> u8 {
+  // The `plan` command gives just the plan and its exit code, or else a code that says it failed.
+  claim not (last cli.read<Options> returned chosen and chosen.command is :plan(_))
+    or (print_plan called and print_plan never returned _ and result >= 2)
+    or (last planner.make_plan returned made
+      and io.printed() == layout.whole_plan(made)
+      and last print_plan returned exit_code
+      and result == exit_code)
+
   options = cli.read<Options>("vetcross") catch e { return cli.report(e) }
   run(options.command) catch failure {
     match failure {

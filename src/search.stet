@@ -63,6 +63,7 @@ spec fn Search.continues(self, earlier: Search) -> Bool {
 
 pub fn find(asked: Request, shore: Shore) -> Schedule {
   claim result.is_workable(asked.jobs, shore)
+  claim terminates
 
   var diary = Diary.new(shore)
   var outcomes = List<Outcome>()
