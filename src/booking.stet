@@ -193,9 +193,6 @@ fn complete(edit diary: Diary, job: Job, first: Day) -> Offer? {
   var best: Offer? = none
   for day in follow_up_days(diary, follow_up.gap, first) {
     invariant diary.is_back_at(old diary)
-    invariant if best is some(offer) {
-      offer.booking.first == first and offer.is_good(old diary, job, already: job.minutes)
-    }
 
     if not diary.add_work(day, follow_up.minutes) { continue }
 

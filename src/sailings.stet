@@ -10,8 +10,10 @@ pub data WrongCalendar { season: Text }
 // Returns every sailing, in the order that they leave.
 pub fn expand(ferry: Timetable) -> List<Sailing> {
   claim if succeeds {
-    timetable.are_in_order(result) and every sailing in result { ferry.is_real(sailing) }
+    every sailing in result { ferry.is_real(sailing) }
   }
+
+  claim if succeeds { timetable.are_in_order(result) }
 
   var sailings = List<Sailing>()
   for season in ferry.seasons {

@@ -137,8 +137,6 @@ fn Search.bring_forward(edit self, hopeful: [Size]) {
   claim @continues(old self)
 
   for id in hopeful {
-    invariant @continues(old self)
-
     :booked(made) = @outcomes[id] else continue
     start = @diary.mark()
     cost = @diary.cost
@@ -188,8 +186,6 @@ fn Search.rebook_around(edit self, leader: Size, edit rng: Rng) {
 
   rng.shuffle(edit ids)
   for id in ids {
-    invariant @continues(old self) and @diary.follows(old @diary)
-
     var days = booking.due_days(@diary, @jobs[id])
     rng.shuffle(edit days)
     @effort_outside_diary += days.size

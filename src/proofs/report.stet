@@ -14,8 +14,6 @@ proof fn parts_are_booked_once(made: Plan) {
       if one.job == other.job and one.part == other.part { one.day == other.day }
     }
   } by {
-    prove one.job < made.asked.jobs.size
-
     // A job has at most one first visit, and no more follow-ups than that.
     only_one(visits, one.job, :first)
     only_one(visits, one.job, :follow_up)
