@@ -3,11 +3,20 @@
 ## Open questions about the spec
 - **Is a gap counted in days or in hours?** The spec says "a few days later", so it's counted in
   calendar days. A test on Monday afternoon can be read on Thursday morning, which is under 72
-  hours. If a test has a tolerance in hours, the vet has to check the printed times.
+  hours. If a test has a tolerance in hours, the vet has to check the printed times: in sample years,
+  about one three-day reading in six began less than 68 hours after its test. The alternative is a gap
+  in hours, which would often need a later boat or another night.
 - **Which jobs give way when they don't all fit?** The spec gives no priorities, so every job counts
   the same, and a pair counts as one job. Booking one more job is worth any number of crossings.
 - **How long may she stay?** With no limit, the fewest crossings would be one stay that lasts all
   year. So she has to give the most nights that a stay may have, and her working hours.
+- **May she go back and come out again on the same day?** She always has a night at home between two
+  stays, so a job that would need such a turnaround is listed. Allowing it would book a few more jobs,
+  but she could then spend any number of nights in a row on the island.
+- **Should a name be refused if it ends like a duration?** A name may have commas, so
+  `job Ardmore, 2h, 30m, …` is a job of 30 minutes that's named "Ardmore, 2h".
+- **Should `no-ferry` or `away` days outside the timetable be refused?** They're ignored, which lets old
+  lines stay in the file, but a slip in the year goes unnoticed.
 
 ## Rules that must always hold
 1. The first half of a paired job is never booked without its follow-up at the required gap.

@@ -40,7 +40,8 @@ line, and 3 if the output was lost or Python gave wrong dates.
 
 It tries first to book the most jobs, then to make the fewest crossings, and then to spend the fewest
 nights. The search is a heuristic, so a better plan may exist. A file always gets the same plan, and a
-year's work takes a few seconds, or up to about ten if it's overbooked.
+year's work takes a few seconds, or up to about ten if it's overbooked. A timetable of many decades can
+take minutes or more if `nights` is in the thousands too.
 
 ## The file
 [examples/autumn.txt](examples/autumn.txt) is a whole one. A line that begins with `#` is a comment,
@@ -76,19 +77,21 @@ In every plan (src/plan.stet):
 
 And also:
 
-- Whatever the request, the search's plan passes the check of those rules (src/planner.stet).
+- Whatever the request, the search ends, and its plan passes the check of those rules (src/planner.stet).
 - Unless it fails, the `plan` command prints just that plan, as src/layout.stet lays it out: each stay's
   title, sailings and visits, the other half's date in brackets, the listed jobs and the totals. It then
-  gives the exit code 0 if no job is listed, and 1 otherwise.
+  gives the exit code 0 if no job is listed, and 1 otherwise. A failure never gives either of those.
 - When the search tries a visit on a day, it only finds no room if no choice of stays, on the boats that
-  it was given, has time for that visit and the others (src/diary.stet).
+  it was given, has time for that visit and the others (src/diary.stet). A day's time is all of her
+  working hours between its first landing and its last boat back (src/shore.stet).
 - A timetable's seasons meet exactly, so that no day is in two.
 
 ### Where the proofs stop
 - They start once the command line and the file have been read. They take a date's weekday, and the
   spelling of a date or a time, as given.
-- They're about runs that finish. It isn't proved that the search ends, or that the program never
-  panics or runs out of memory.
+- They're about runs that finish. It isn't proved how long the search takes, that Python answers, or that
+  the program never panics or runs out of memory.
+- The search is proved to be given only real sailings. That it's given all of them is only tested.
 - A plan that listed every job would keep the rules above. That jobs get booked, with few crossings, and
   that a listed job's reason is true, are only tested.
 
@@ -103,11 +106,12 @@ And also:
   (test/audit.py). All but one have `no-ferry` and `away` days.
 - **Listed jobs.** Each reason is compared with a brute-force model, on generated requests and on those
   14 files. So is that a job with no room can't be added, on any stays, while the booked visits keep their
-  days. Moving other visits might still make room for it.
-- **Few crossings.** The search matches a brute-force model on generated requests with one job, and on a
-  fixed sample of 300 with five. On four years of 30 to 150 jobs that are built around a known plan, it
-  makes the fewest crossings possible, with no more nights than that plan. Eight random years of that
-  size, and two overbooked files, have limits on jobs, crossings and nights that come from the search's
-  own results. Those catch it getting worse, but don't show how near it is to the best.
+  days. Moving other visits might still make room for it, if the days are nearly full.
+- **Few crossings.** The search matches a brute-force model on generated requests with one job, and on
+  fixed samples of 300 with five jobs and 300 with three pairs whose gaps are wide. On four years of 30
+  to 150 jobs that are built around a known plan, it makes the fewest crossings possible, with no more
+  nights than that plan. Eight random years of that size, and two overbooked files, have limits on jobs,
+  crossings and nights that come from the search's own results. Those catch it getting worse, but don't
+  show how near it is to the best.
 - **That it doesn't panic,** on generated requests of up to 25 jobs and ten weeks, with times to the
   minute, and on damaged files.
