@@ -5,7 +5,7 @@
   calendar days. A test on Monday afternoon can be read on Thursday morning, which is under 72
   hours. If a test has a tolerance in hours, the vet has to check the printed times: in sample years,
   about one three-day reading in six began less than 68 hours after its test. The alternative is a gap
-  in hours, which would often need a later boat or another night.
+  in hours, which could need a later boat or another night.
 - **Which jobs give way when they don't all fit?** The spec gives no priorities, so every job counts
   the same, and a pair counts as one job. Booking one more job is worth any number of crossings.
 - **How long may she stay?** With no limit, the fewest crossings would be one stay that lasts all
