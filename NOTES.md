@@ -1,25 +1,14 @@
 # Notes
 
 ## Open questions about the spec
-- **Is a gap counted in days or in hours?** The spec says "a few days later", so it's counted in
-  calendar days. A test on Monday afternoon can be read on Thursday morning, which is under 72
-  hours. If a test has a tolerance in hours, the vet has to check the printed times: in sample years,
-  about one three-day reading in six began less than 68 hours after its test. The alternative is a gap
-  in hours, which could need a later boat or another night.
-- **Which jobs give way when they don't all fit?** The spec gives no priorities, so every job counts
-  the same, and a pair counts as one job. Booking one more job is worth any number of crossings.
-- **How long may she stay?** With no limit, the fewest crossings would be one stay that lasts all
-  year. So she has to give the most nights that a stay may have, and her working hours.
-- **May she go back and come out again on the same day?** She always has a night at home between two
-  stays, so a job that would need such a turnaround is listed. Allowing it would book a few more jobs,
-  but she could then spend any number of nights in a row on the island.
 - **Should a name be refused if it ends like a duration?** A name may have commas, so
   `job Ardmore, 2h, 30m, …` is a job of 30 minutes that's named "Ardmore, 2h".
 - **Should `no-ferry` or `away` days outside the timetable be refused?** They're ignored, which lets old
   lines stay in the file, but a slip in the year goes unnoticed.
 
 ## Rules that must always hold
-1. The first half of a paired job is never booked without its follow-up at the required gap.
+1. The first half of a paired job is never booked without its follow-up at the required gap. A gap in
+   hours is kept by the printed times, from the start of one visit to the start of the other.
 2. Every stay begins and ends with a real sailing: one that the season of its date runs on that
    weekday, and that isn't canceled.
 3. A stay's work fits the time ashore: each visit gets its full duration, in working hours, after the
@@ -29,17 +18,25 @@
 6. The vet is never in two places at once, and is never kept on the island for more nights than she
    allows, or on a day when she's away.
 7. A job is only listed if it can't be added to the plan, on any stays, while the booked visits keep
-   their days. The reason beside it is true.
+   their days. On a day that has half of a booked pair with a gap in hours, they keep their times too.
+   The reason beside it is true.
 
 ## Other rules that a user would notice
+- Every job counts the same, and a pair counts as one job. Booking one more is worth any number of
+  crossings.
+- She has a night at home between two stays, so a job that would need her to go back and come out again
+  on the same day is listed.
 - A job's window is for its first visit. The follow-up may fall after it, but has to be inside the
   timetable's seasons.
-- A job has at most one follow-up, which is at least one day later.
+- A job has at most one follow-up, which is at least one day or 24 hours later.
 - A visit isn't split across days, so one that's longer than a working day is listed.
 - If several reasons fit a listed job, it gets the first of these: a visit that's too long, a window
-  outside the timetable, no stay for its first visit, no stay for its follow-up, and no room.
-- A day's visits are in the order of the file, with no break between them, and no time is allowed for
-  boarding. To leave some, give an earlier time on the `back` line.
+  outside the timetable, no stay for its first visit, no stay for its follow-up, and no room. A pair that
+  can't keep its hours even alone has no stay for its follow-up.
+- On a day that has half of a pair with a gap in hours, the visits may come in any order, and she may wait
+  before any of them. Given the stays, the days and each day's order, every visit starts as early as the
+  rules allow. On other days, the visits are in the order of the file, with no break between them.
+- No time is allowed for boarding. To leave some, give an earlier time on the `back` line.
 - She takes the boat that lands first on her first day, and the first boat back that her work allows.
 - At the end, each job in turn is moved earlier in its window if that adds no crossings or nights.
 - A sailing lands on the day that it leaves, and working hours end by 23:59. Times are by the local
