@@ -215,3 +215,14 @@ test "a job's name is the same however its letters were typed" {
   expect mistake_in("job Baile M\u{f2}r, 1h, 2027-10-11\njob {name}, 1h, 2027-10-11")
     == "line 9: there's already a job named {name}"
 }
+
+test "a duration with a comma in it isn't read as a name and a shorter or longer one" {
+  (duration, message) = each(
+    ("2h, 30m", `the name ends in the duration "2h", so write one duration, such as 2h30m`),
+    ("1,5h", `the comma before "5h" is between digits, so write 1.5h for 1,5h, or add a space`),
+  )
+
+  expect mistake_in("job Ardmore, {duration}, 2027-10-18") == "line 8: {message}"
+  expect mistake_in("job A, 1h, 2027-10-18\nthen reading, {duration}, 3 days later")
+    == "line 9: {message}"
+}
