@@ -226,3 +226,32 @@ test "a duration with a comma in it isn't read as a name and a shorter or longer
   expect mistake_in("job A, 1h, 2027-10-18\nthen reading, {duration}, 3 days later")
     == "line 9: {message}"
 }
+
+type WholeHours = Int where 1 <= it <= 12
+type Tenths = Int where 1 <= it <= 9
+
+test "however a duration is written, a visit gets its own name and length, or is refused" (
+  whole: WholeHours,
+  tenths: Tenths,
+) {
+  name = each("Ardmore", "Ardmore, top field", "Croft 2", "Croft, 12", "Croft, 0", "2h", "A, 2h, B")
+  (duration, is_plain) = each(
+    ("{whole}h{6 * tenths}m", true),
+    ("{whole}h {6 * tenths}m", true),
+    ("{whole}.{tenths}h", true),
+    ("{whole}h, {6 * tenths}m", false),
+    ("{whole}h,{6 * tenths}m", false),
+    ("\u{a0}{whole}h , {6 * tenths}m", false),
+    ("{whole} hours, {6 * tenths} minutes", false),
+    ("{whole},{tenths}h", false),
+    ("{whole},{tenths}0 hours", false),
+  )
+
+  meant = if is_plain { some((name, 60 * whole + 6 * tenths)) } else { none }
+  job = seasons_and_jobs("job {name}, {duration},2027-10-18").map(read => read.1[0])
+  expect job.map(it => (it.name[..], Int(it.minutes))) == meant
+
+  pair = seasons_and_jobs("job A,1h,2027-10-18\nthen {name}, {duration},3 days later")
+  follow_up = pair?.1[0].follow_up
+  expect follow_up.map(it => (it.name[..], Int(it.minutes))) == meant
+}
