@@ -1,8 +1,6 @@
 # Notes
 
 ## Open questions about the spec
-- **Should a name be refused if it ends like a duration?** A name may have commas, so
-  `job Ardmore, 2h, 30m, …` is a job of 30 minutes that's named "Ardmore, 2h".
 - **Should `no-ferry` or `away` days outside the timetable be refused?** They're ignored, which lets old
   lines stay in the file, but a slip in the year goes unnoticed.
 
@@ -44,6 +42,8 @@
 - A time with no ferry between two seasons is written as a season with no sailings, or as `no-ferry`.
 - Two jobs can't have the same name, even with other capitals or an accent that was typed another way.
   A name may have commas, but no control characters.
+- A `job` or `then` line is refused if what follows the last comma in its name would do as a visit's
+  duration, or if the comma before its duration has a digit directly on each side.
 - If a `season` or a `job` line is commented out, the sailings or the follow-up below it are refused. A
   comment counts as such a line if it begins with that word and has a comma.
 - A line ends with LF or CR LF. A comment with any other line break in it is refused.

@@ -1,5 +1,6 @@
 // Reads the values that a line of the vet's file is made of.
 import time
+import unicode
 import ./dates { Day, DayCount, Hours, Minute, Period, Weekday }
 import ./request { Gap, Minutes }
 
@@ -15,10 +16,28 @@ pub fn split_last(text: Str, form: Str) -> (Str, Str) {
   (before.trim(), after.trim())
 }
 
-pub fn split_in_three(text: Str, form: Str) -> (Str, Str, Str) {
-  (front, third) = split_last(text, form)
-  (first, second) = split_last(front, form)
-  (first, second, third)
+// Splits "NAME, DURATION, WHEN", unless a part of the duration might end up in the name.
+pub fn split_visit(text: Str, form: Str) -> (Str, Str, Str) {
+  (front, when) = split_last(text, form)
+  (title, length) = split_last(front, form)
+  if title.cut_last(',') is (_, some(tail)) and parse_duration(unicode.trim(tail)) is not none {
+    fail BadLine {
+      message: "the name ends in the duration \"{tail.trim()}\", so write one duration, such as 2h30m",
+    }
+  }
+
+  if is_last_comma_between_digits(front) {
+    fail BadLine {
+      message: "the comma before \"{length}\" is between digits, so write 1.5h for 1,5h, or add a space",
+    }
+  }
+
+  (title, length, when)
+}
+
+fn is_last_comma_between_digits(text: Str) -> Bool {
+  comma = text.find_last(',') else return false
+  [comma - 1, comma + 1].all(at => text.get(at) is some(byte) and byte.is_digit())
 }
 
 pub fn name(text: Str) -> Text {

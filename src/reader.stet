@@ -120,7 +120,7 @@ fn Reader.set_nights(edit self, text: Str) {
 }
 
 fn Reader.add_job(edit self, text: Str) {
-  (name, duration, window) = fields.split_in_three(text, "job NAME, DURATION, DATE to DATE")
+  (name, duration, window) = fields.split_visit(text, "job NAME, DURATION, DATE to DATE")
 
   // The plan tells jobs apart only by their names.
   if not @job_name_keys.add(unicode.name_key(name)) {
@@ -149,7 +149,7 @@ fn Reader.add_follow_up(edit self, text: Str) {
     }
   }
 
-  (name, duration, gap) = fields.split_in_three(text, "then NAME, DURATION, N days later")
+  (name, duration, gap) = fields.split_visit(text, "then NAME, DURATION, N days later")
   @jobs[@jobs.size - 1].follow_up = FollowUp {
     name: fields.name(name),
     minutes: fields.duration(duration),
