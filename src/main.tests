@@ -89,3 +89,12 @@ test "the README's example takes four crossings" with scenarios {
     expect summary == "4 of 5 jobs booked, with 4 crossings and 3 nights on the island."
   })
 }
+
+test "both commands refuse a no-ferry day in the wrong year" with scenarios {
+  command = each("plan", "sailings")
+  stderr = "vetcross: line 10: this line has no day inside the timetable's seasons, "
+    + "which run from 2027-10-11 to 2027-11-07\n"
+
+  file = with_terms("no-ferry 2026-10-18\njob Ardmore, 1h, 2027-10-18 to 2027-10-21")
+  expect_run("{command} in", file, CommandResult { exit_code: 2, stderr })
+}
