@@ -1,5 +1,5 @@
 import ./request { Gap }
-import ./samples { autumn_lines, autumn_timetable, hours, period }
+import ./samples { autumn_lines, autumn_timetable, day, hours, period }
 
 // Returns what's wrong with a file that has these lines after the seven of the timetable.
 fn mistake_in(lines: Str) -> Text {
@@ -254,4 +254,31 @@ test "however a duration is written, a visit gets its own name and length, or is
   pair = seasons_and_jobs("job A,1h,2027-10-18\nthen {name}, {duration},3 days later")
   follow_up = pair?.1[0].follow_up
   expect follow_up.map(it => (it.name[..], Int(it.minutes))) == meant
+}
+
+// Days from the timetable's first, which has 28.
+type NearbyDay = Int where -3 <= it <= 30
+
+test "a line of days off is refused just if it has no day in the timetable, wherever it stands" (
+  one: NearbyDay,
+  other: NearbyDay,
+) {
+  keyword = each("no-ferry", "away")
+  days = List.filled_by((one - other).abs() + 1, n => day("2027-10-11") + min(one, other) + n)
+  var lines = "{autumn_lines}\nwork mon, 08:00 to 18:00\nnights 0".lines().map(line => "{line}")
+  at = each(0..=lines.size)
+  lines.insert(at, "{keyword} {dates.date(days[0])} to {dates.date(days[days.size - 1])}")
+  file = lines.join("\n")
+  if days.any(it => autumn_timetable().seasons.any(season => season.period.has(it))) {
+    expect read_timetable(file) succeeds
+    expect read_request(file) succeeds
+  } else {
+    expect read_timetable(file) fails BadFile { line: some(line), .. } and line == at + 1
+    expect read_request(file) fails BadFile { line: some(line), .. } and line == at + 1
+  }
+}
+
+test "the first line of days off that misses the timetable is the one that's reported" {
+  lines = "away 2027-01-01 to 2027-10-11\nno-ferry 2027-11-07 to 2028-01-01\naway 2027-11-08"
+  expect mistake_in("{lines}\nno-ferry 2027-10-10").starts_with("line 10: ")
 }
