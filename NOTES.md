@@ -1,8 +1,9 @@
 # Notes
 
 ## Open questions about the spec
-- **Should `no-ferry` or `away` days outside the timetable be refused?** They're ignored, which lets old
-  lines stay in the file, but a slip in the year goes unnoticed.
+- **Should a season's name be refused if it ends in a date?** A name may have commas, so
+  `season summer, 2027-03-26, 2027-10-24` is a season of one day. That leaves a hole, which is refused,
+  unless it's the first season or the only one.
 
 ## Rules that must always hold
 1. The first half of a paired job is never booked without its follow-up at the required gap. A gap in
@@ -47,5 +48,7 @@
 - If a `season` or a `job` line is commented out, the sailings or the follow-up below it are refused. A
   comment counts as such a line if it begins with that word and has a comma.
 - A line ends with LF or CR LF. A comment with any other line break in it is refused.
-- Only the first mistake in a file is reported.
+- Both commands refuse a `no-ferry` or `away` line that has no day inside the timetable's seasons.
+- Only the first mistake in a file is reported. Those days are compared with the seasons once every line
+  has been read, so a line that can't be read is reported before them.
 - `sailings` doesn't need the `work` and `nights` lines.

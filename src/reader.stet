@@ -21,6 +21,7 @@ type Reader {
   work: (List<Weekday>, Hours)? = none,
   max_nights: DayCount? = none,
   away: List<Period> = [],
+  days_off: List<(Int, Period)> = [],  // each no-ferry or away line, with its number
   jobs: List<Job> = [],
   job_name_keys: Set<Text> = Set(),
   previous_keyword: Text = "",
@@ -38,13 +39,16 @@ pub fn read_request(text: Str) -> Request {
 fn read_lines(text: Str) -> Reader {
   var reader = Reader {}
   for index, line in text.trim_prefix("\u{feff}").lines() {
-    reader.add_line(line.trim()) catch e { fail BadFile { line: index + 1, message: e.message } }
+    number = index + 1
+    reader.add_line(number, line.trim()) catch e {
+      fail BadFile { line: number, message: e.message }
+    }
   }
 
   reader
 }
 
-fn Reader.add_line(edit self, line: Str) {
+fn Reader.add_line(edit self, number: Int, line: Str) {
   keyword = line.words().first() else return
   if keyword.starts_with("#") {
     @add_comment(line)
@@ -56,10 +60,10 @@ fn Reader.add_line(edit self, line: Str) {
     "season" => @add_season(rest)
     "out" => @add_service(:out, rest)
     "back" => @add_service(:back, rest)
-    "no-ferry" => @canceled.push(fields.period(rest))
+    "no-ferry" => @canceled.push(@note_days_off(number, rest))
     "work" => @set_work(rest)
     "nights" => @set_nights(rest)
-    "away" => @away.push(fields.period(rest))
+    "away" => @away.push(@note_days_off(number, rest))
     "job" => @add_job(rest)
     "then" => @add_follow_up(rest)
     else =>
@@ -106,6 +110,13 @@ fn Reader.add_service(edit self, direction: Direction, text: Str) {
     weekdays: fields.weekdays(weekdays),
     hours: fields.hours(hours),
   })
+}
+
+// They're compared with the seasons at the end, since those may be further down.
+fn Reader.note_days_off(edit self, number: Int, text: Str) -> Period {
+  days = fields.period(text)
+  @days_off.push((number, days))
+  days
 }
 
 fn Reader.set_work(edit self, text: Str) {
@@ -168,5 +179,17 @@ fn missing_line(example: Str) -> BadFile {
 }
 
 fn Reader.timetable(self) -> Timetable {
-  Timetable.new(@seasons, @canceled) catch e { fail BadFile { line: none, message: "{e}" } }
+  ferry = Timetable.new(@seasons, @canceled) catch e { fail BadFile { line: none, message: "{e}" } }
+  Period { first, last } = ferry.period()
+  for (number, days) in @days_off {
+    if days.last < first or last < days.first {
+      fail BadFile {
+        line: number,
+        message: "this line has no day inside the timetable's seasons, "
+          + "which run from {dates.date(first)} to {dates.date(last)}",
+      }
+    }
+  }
+
+  ferry
 }
