@@ -2,7 +2,7 @@
 part proofs/cover
 
 import ./dates { Day, Period }
-import ./shore { Shore }
+import ./shore { Shore, Work }
 
 // Fewer stays, and so fewer crossings, are worth any number of nights.
 pub data Cost { stays: Int = 0, nights: Int = 0 }
@@ -18,17 +18,17 @@ pub fn Cost.minus(self, stay: Period) -> Cost {
 }
 
 // The stays are in order with no day in common, each has time for its work, and no work is left
-// out. Here and below, `work` has the minutes for each day from `origin` on.
-pub spec fn have_time(shore: Shore, stays: [Period], origin: Int, work: [Int]) -> Bool {
+// out. Here and below, `work` has an item for each day from `origin` on.
+pub spec fn have_time(shore: Shore, stays: [Period], origin: Int, work: [Work]) -> Bool {
   are_in_order(stays)
     and (every stay in stays { has_time(shore, stay.first, stay.last, origin, work) })
     and every day in origin..origin + work.size {
-      work[day - origin] == 0 or is_in_a_stay(stays, day)
+      work[day - origin].minutes == 0 or is_in_a_stay(stays, day)
     }
 }
 
 // They have time for the work, and none is idle.
-pub spec fn covers(shore: Shore, stays: [Period], origin: Int, work: [Int]) -> Bool {
+pub spec fn covers(shore: Shore, stays: [Period], origin: Int, work: [Work]) -> Bool {
   have_time(shore, stays, origin, work)
     and every stay in stays { suits(shore, stay.first, stay.last, origin, work) }
 }
@@ -44,16 +44,16 @@ pub spec fn are_in_order(stays: [Period]) -> Bool {
 }
 
 // A stay on these days has time for their work, and there is some.
-pub spec fn suits(shore: Shore, first: Int, last: Int, origin: Int, work: [Int]) -> Bool {
+pub spec fn suits(shore: Shore, first: Int, last: Int, origin: Int, work: [Work]) -> Bool {
   has_time(shore, first, last, origin, work)
-    and any day in first..last + 1 { work[day - origin] > 0 }
+    and any day in first..last + 1 { work[day - origin].minutes > 0 }
 }
 
-pub spec fn has_time(shore: Shore, first: Int, last: Int, origin: Int, work: [Int]) -> Bool {
+pub spec fn has_time(shore: Shore, first: Int, last: Int, origin: Int, work: [Work]) -> Bool {
   origin <= first <= last < origin + work.size
     and last - first <= shore.max_nights
     and every day in first..last + 1 {
-      work[day - origin] <= shore.room(day, arrives: day == first, leaves: day == last)
+      shore.fits(day, work[day - origin], arrives: day == first, leaves: day == last)
     }
 }
 
@@ -61,10 +61,10 @@ pub spec fn has_time(shore: Shore, first: Int, last: Int, origin: Int, work: [In
 // stay ends on that day.
 data Way { cost: Cost, came_on: Day? = none }
 
-// `work` has the minutes for each day of `period`.
-pub fn cheapest_stays(shore: Shore, period: Period, work: [Int]) -> List<Period>? {
+// `work` has an item for each day of `period`.
+pub fn cheapest_stays(shore: Shore, period: Period, work: [Work]) -> List<Period>? {
   require work.size == period.size()
-  proved require every minutes in work { minutes >= 0 }
+  proved require every each in work { each.minutes >= 0 }
   claim if result is some(stays) { covers(shore, stays, period.first, work) }
   claim every stays: List<Period> {
     if have_time(shore, stays, period.first, work) { result is not none }
@@ -80,13 +80,13 @@ pub fn cheapest_stays(shore: Shore, period: Period, work: [Int]) -> List<Period>
 
     // Days with no work need no more stays, which is why a stay with no work is never the best.
     invariant every idle_from in 0..done + 1 {
-      if ways[idle_from] is some(earlier) and every i in idle_from..done { work[i] == 0 } {
+      if ways[idle_from] is some(earlier) and every i in idle_from..done { work[i].minutes == 0 } {
         ways[done] is some(now) and now.cost.stays <= earlier.cost.stays
       }
     }
 
     var best = cheapest_way_home(shore, period.first, work[..done + 1], ways)
-    if work[done] == 0 and ways[done] is some(at_home) and is_better(at_home.cost, best) {
+    if work[done].minutes == 0 and ways[done] is some(at_home) and is_better(at_home.cost, best) {
       best = Way { cost: at_home.cost }
     }
 
@@ -111,7 +111,7 @@ pub fn cheapest_stays(shore: Shore, period: Period, work: [Int]) -> List<Period>
     }
 
     invariant every day in last + 1..period.last + 1 {
-      work[day - period.first] == 0 or is_in_a_stay(stays, day)
+      work[day - period.first].minutes == 0 or is_in_a_stay(stays, day)
     }
 
     if (try ways[last + 1 - period.first]).came_on is some(first) {
@@ -127,8 +127,8 @@ pub fn cheapest_stays(shore: Shore, period: Period, work: [Int]) -> List<Period>
 }
 
 // Tries each stay that ends on the last day of `work`, whose first day is `origin`.
-fn cheapest_way_home(shore: Shore, origin: Day, work: [Int], ways: [Way?]) -> Way? {
-  proved require every minutes in work { minutes >= 0 }
+fn cheapest_way_home(shore: Shore, origin: Day, work: [Work], ways: [Way?]) -> Way? {
+  proved require every each in work { each.minutes >= 0 }
   claim if result is some(way) {
     way.came_on is some(first)
       and has_time(shore, first, origin + work.size - 1, origin, work)
@@ -150,9 +150,9 @@ fn cheapest_way_home(shore: Shore, origin: Day, work: [Int], ways: [Way?]) -> Wa
   var best: Way? = none
   for first in reverse max(origin, last - shore.max_nights)..last + 1 {
     day = shore.on(first)
-    minutes = work[first - origin]
-    if not day.allows(minutes, arrives: false, leaves: false) { break }
-    if not day.allows(minutes, arrives: true, leaves: first == last) { continue }
+    todays = work[first - origin]
+    if not day.allows(todays, arrives: false, leaves: false) { break }
+    if not day.allows(todays, arrives: true, leaves: first == last) { continue }
 
     before = ways[first - origin] else continue
     cost = before.cost.plus(Period { first, last })

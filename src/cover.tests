@@ -4,8 +4,8 @@ import ./samples { autumn_request, october, shore_for }
 // Takes (date in October, minutes), and returns each stay's first and last dates.
 fn stays_for(lines: Str, due: [(Int, Int)]) -> List<(Int, Int)>? {
   island = shore_for(autumn_request(lines))
-  var work = List.filled(island.period.size(), 0)
-  for (date, minutes) in due { work[october(date) - island.period.first] = minutes }
+  var work = List.filled(island.period.size(), Work {})
+  for (date, minutes) in due { work[october(date) - island.period.first].minutes = minutes }
 
   stays = try cheapest_stays(island, island.period, work)
   stays.map(stay => (Int(dates.date(stay.first).day), Int(dates.date(stay.last).day)))

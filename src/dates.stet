@@ -41,6 +41,8 @@ pub fn Period.days_between(self, first: Int, last: Int) -> List<Day> {
 
 pub fn Hours.minutes(self) -> Int { @until - @from }
 
+pub fn Hours.holds(self, inner: Hours) -> Bool { @from <= inner.from and inner.until <= @until }
+
 pub fn weekday(day: Day) -> Weekday {
   // Day 0 is January 1, 1970, which was a Thursday.
   Weekday.all[(day + 3).floor_mod(7)]

@@ -1,51 +1,54 @@
-// The search's scratch pad: the minutes of work on each day, and stays that have time for them. The
+// The search's scratch pad: the work on each day, and stays that have time for it. The
 // stays follow the work as it's added and removed, and every change can be undone.
 part proofs/diary
 
 import ./cover { Cost }
-import ./dates { Day, Period }
-import ./shore { Shore }
+import ./dates { Day, Hours, Period }
+import ./shore { Shore, Work }
 
 pub type Diary {
   pub readonly shore: Shore,
   pub readonly stays: List<Period> = [],  // in order
   pub readonly cost: Cost = Cost {},
-  pub readonly effort: Int = 0,  // roughly the steps taken so far, which an undo doesn't give back
-  work: List<Int>,               // for each day of the timetable
+  pub readonly effort: Int = 0,   // roughly the steps taken so far, which an undo doesn't give back
+  pub readonly work: List<Work>,  // for each day of the timetable
   history: List<Change> = [],
 }
   claim @work.size == @shore.period.last - @shore.period.first + 1
 
 type Change =
-  | added_work(day: Day, minutes: Int)
+  | changed_work(day: Day, earlier: Work)
   | replaced_stays(from: Size, until: Size, earlier: List<Period>)
 
 // A point in a diary's history.
 pub type Mark { pub readonly changes: Size }
 
 // What an undo puts back.
-pub spec data Page { work: List<Int>, stays: List<Period> }
+pub spec data Page { work: List<Work>, stays: List<Period> }
 
 pub spec fn Diary.page(self) -> Page { Page { work: @work, stays: @stays } }
 
-pub spec fn Diary.minutes_on(self, day: Int) -> Int { @work.get(day - @shore.period.first) else 0 }
+spec fn Diary.needs_on(self, day: Int) -> Work { @work.get(day - @shore.period.first) else Work {} }
+pub spec fn Diary.minutes_on(self, day: Int) -> Int { @needs_on(day).minutes }
+pub spec fn Diary.span_on(self, day: Int) -> Hours? { @needs_on(day).span }
 
 // Its stays have time for all of its work, and none is idle.
 pub spec fn Diary.is_sound(self) -> Bool {
-  (every minutes in @work { minutes >= 0 })
+  (every each in @work { each.minutes >= 0 })
     and cover.covers(@shore, @stays, @shore.period.first, @work)
 }
 
 // These stays would have time for its work, and for so much more on this day.
 pub spec fn Diary.would_fit(self, stays: [Period], day: Day, minutes: Int) -> Bool {
+  @minutes_on(day) + minutes <= 24 * 60
+    and @would_take(stays, day, Work { minutes: @minutes_on(day) + minutes, span: @span_on(day) })
+}
+
+// These stays would have time for its work, if that were this day's.
+spec fn Diary.would_take(self, stays: [Period], day: Day, work: Work) -> Bool {
   origin = @shore.period.first
   @shore.period.has(day)
-    and cover.have_time(
-      @shore,
-      stays,
-      origin,
-      @work.with_item_at(day - origin, @minutes_on(day) + minutes),
-    )
+    and cover.have_time(@shore, stays, origin, @work.with_item_at(day - origin, work))
 }
 
 // An undo can still reach `earlier`, and every point that `earlier` could reach.
@@ -67,7 +70,7 @@ pub fn Diary.new(take shore: Shore) -> Diary {
   claim result.is_sound() and identical(result.shore, old shore)
   claim every day: Day { result.minutes_on(day) == 0 }
 
-  work = List.filled(shore.period.size(), 0)
+  work = List.filled(shore.period.size(), Work {})
   Diary { shore, work }
 }
 
@@ -86,22 +89,33 @@ pub fn Diary.add_work(edit self, day: Day, minutes: Int) -> Bool {
   }
 
   @effort += 1
-  on_day = @shore.on(day)
-  if minutes > on_day.most_minutes() - @work_on(day) { return false }
+  work = @work_on(day)
+  minutes <= @shore.on(day).most_minutes() - work.minutes
+    and @try_work(day, Work { ..work, minutes: work.minutes + minutes })
+}
 
-  fits = @stay_on(day) is some(stay)
-    and on_day.allows(@work_on(day) + minutes, arrives: stay.first == day, leaves: stay.last == day)
+// Keeps her ashore and free for these hours of the day, in place of any that were set before.
+// Returns false, and changes nothing, if no choice of stays does.
+pub fn Diary.set_span(edit self, day: Day, span: Hours?) -> Bool {
+  proved require @is_sound()
+  claim @is_sound() and @follows(old self)
+  claim if not result { @page() == old @page() }
+  claim every stays: List<Period> {
+    if (old self).would_take(stays, day, Work { minutes: old @minutes_on(day), span }) { result }
+  }
 
-  before = @mark()
-  @change_work(day, minutes)
-  if fits or @make_room(day) { return true }
+  claim every other: Day {
+    @minutes_on(other) == old @minutes_on(other)
+      and @span_on(other) == if result and other == day { span } else { old @span_on(other) }
+  }
 
-  @undo_to(before)
-  false
+  @effort += 1
+  work = @work_on(day)
+  span == work.span or @try_work(day, Work { ..work, span })
 }
 
 pub fn Diary.remove_work(edit self, day: Day, minutes: Int) {
-  require minutes <= @work_on(day)
+  require minutes <= @work_on(day).minutes
   proved require @is_sound() and minutes > 0
   claim @is_sound() and @follows(old self)
   claim every Diary.choose_stays_around(_, _, _) returned is_chosen { is_chosen }
@@ -109,7 +123,8 @@ pub fn Diary.remove_work(edit self, day: Day, minutes: Int) {
     @minutes_on(other) == old @minutes_on(other) - if other == day { minutes } else { 0 }
   }
 
-  @change_work(day, -minutes)
+  work = @work_on(day)
+  @change_work(day, Work { ..work, minutes: work.minutes - minutes })
   if not @choose_stays_around(day, @shore.max_nights) {
     panic("the stays that had time for more work have time for less")
   }
@@ -127,7 +142,7 @@ pub fn Diary.undo_to(edit self, mark: Mark) {
     invariant (old self).follows(self) and @history.size >= min(mark.changes, old @history.size)
 
     match take change {
-      :added_work(day, minutes) => @work[day - @shore.period.first] -= minutes
+      :changed_work(day, earlier) => @work[day - @shore.period.first] = earlier
       :replaced_stays(from, until, earlier) => @replace_stays(from, until, earlier)
     }
   }
@@ -136,19 +151,43 @@ pub fn Diary.undo_to(edit self, mark: Mark) {
 // Frees the history, after which no earlier Mark can be used.
 pub fn Diary.keep_changes(edit self) { @history.clear() }
 
-fn Diary.work_on(self, day: Day) -> Int { @work[day - @shore.period.first] }
+fn Diary.work_on(self, day: Day) -> Work { @work[day - @shore.period.first] }
 
 fn Diary.stay_on(self, day: Day) -> Period? {
   stay = try @stays.get(@stays.partition_point(stay => stay.last < day))
   if stay.has(day) { stay } else { none }
 }
 
-fn Diary.change_work(edit self, day: Day, minutes: Int) {
-  claim @follows(old self) and @stays == old @stays and @shore.period.has(day)
-  claim @work == (old @work).with_item_at(day - @shore.period.first, old @minutes_on(day) + minutes)
+fn Diary.try_work(edit self, day: Day, work: Work) -> Bool {
+  proved require @is_sound() and work.minutes >= @minutes_on(day)
+  claim @is_sound() and @follows(old self) and @shore.period.has(day)
+  claim if result {
+    @work == (old @work).with_item_at(day - @shore.period.first, work)
+  } else {
+    @page() == old @page()
+  }
 
-  @work[day - @shore.period.first] += minutes
-  @history.push(:added_work(day, minutes))
+  claim every stays: List<Period> {
+    if (old self).would_take(stays, day, work) { result }
+  }
+
+  fits = @stay_on(day) is some(stay)
+    and @shore.on(day).allows(work, arrives: stay.first == day, leaves: stay.last == day)
+
+  before = @mark()
+  @change_work(day, work)
+  if fits or @make_room(day) { return true }
+
+  @undo_to(before)
+  false
+}
+
+fn Diary.change_work(edit self, day: Day, work: Work) {
+  claim @follows(old self) and @stays == old @stays and @shore.period.has(day)
+  claim @work == (old @work).with_item_at(day - @shore.period.first, work)
+
+  @history.push(:changed_work(day, @work_on(day)))
+  @work[day - @shore.period.first] = work
 }
 
 // Starts with the stays that a stay on this day could touch. Moving one of those can push the next
@@ -177,7 +216,9 @@ fn Diary.make_room(edit self, day: Day) -> Bool {
 // Returns whether there would be stays for the work within `reach` of the day, if there were no
 // other.
 fn Diary.could_fit_alone(edit self, day: Day, reach: Int) -> Bool {
-  proved require (every minutes in @work { minutes >= 0 }) and @shore.period.has(day) and reach >= 0
+  proved require (every each in @work { each.minutes >= 0 })
+    and @shore.period.has(day)
+    and reach >= 0
   claim identical(self, Diary { ..old self, effort: @effort })
   claim every stays: List<Period> {
     if cover.have_time(@shore, stays, @shore.period.first, @work) { result }
@@ -189,7 +230,11 @@ fn Diary.could_fit_alone(edit self, day: Day, reach: Int) -> Bool {
 
   period = @days_around(day, reach)
   work = List.filled_by(period.size(), offset => {
-    if (period.first + offset - day).abs() <= reach { @work_on(period.first + offset) } else { 0 }
+    if (period.first + offset - day).abs() <= reach {
+      @work_on(period.first + offset)
+    } else {
+      Work {}
+    }
   })
 
   @count_effort(period)

@@ -1,7 +1,7 @@
 import random
 import ./islands { tight_request }
 import ./model
-import ./samples { autumn_request, october, shore_for }
+import ./samples { autumn_request, hours, october, shore_for }
 
 fn empty_diary(nights: Int) -> Diary { Diary.new(shore_for(autumn_request("nights {nights}"))) }
 
@@ -26,16 +26,29 @@ test "work that doesn't fit changes nothing" {
   expect diary == Diary { ..before, effort: diary.effort }
 }
 
+test "a stay grows to keep her ashore at the set time of day" {
+  var diary = empty_diary(nights: 3)
+  expect diary.add_work(october(21), 60)
+  expect diary.set_span(october(21), hours(9, 16)) and diary.stays == [stay(21, 21)]
+  expect diary.set_span(october(21), hours(8, 9)) and diary.stays == [stay(18, 21)]
+
+  // The next boat back is on the fourth day, and her working day ends at 18:00.
+  before = copy diary
+  expect not diary.set_span(october(21), each(hours(16, 17), hours(18, 19)))
+  expect diary == Diary { ..before, effort: diary.effort }
+}
+
 type Nights = Int where 0 <= it <= 8
 type Offset = Int where 0 <= it < 28
 type WholeHours = Int where 1 <= it <= 10
-type Step = add(Offset, WholeHours) | remove(u8)
+type ClockHour = Int where 7 <= it <= 13
+type Step = add(Offset, WholeHours) | remove(u8) | set_span(Offset, ClockHour, WholeHours)
 
 fn Diary.has_time_for_all_work(self) -> Bool {
   every day in @shore.period.first..=@shore.period.last {
     match @stay_on(day) {
       some(stay) => @shore.on(day).allows(@work_on(day), stay.first == day, stay.last == day)
-      none => @work_on(day) == 0
+      none => @work_on(day).minutes == 0
     }
   }
 }
@@ -48,14 +61,16 @@ test "the stays always fit the work, and every step can be undone" (
   for step in steps {
     past.push(diary)
     match step {
-      :add(offset, hours) => {
+      :add(offset, length) => {
         day = diary.shore.period.first + offset
-        if diary.add_work(day, hours * 60) { added.push((day, hours * 60)) }
+        if diary.add_work(day, length * 60) { added.push((day, length * 60)) }
       }
       :remove(choice) => if not added.is_empty() {
         (day, minutes) = added.remove(Int(choice) % added.size)
         diary.remove_work(day, minutes)
       }
+      :set_span(offset, from, length) =>
+        _ = diary.set_span(diary.shore.period.first + offset, hours(from, from + length))
     }
 
     stays = diary.stays
@@ -76,7 +91,7 @@ test "work is only refused if no stays at all would have time for it" (seed: u64
   for _ in 0..20 {
     offset = rng.below(diary.work.size)
     minutes = 60 * rng.between(2, 7)
-    var wanted = copy diary.work
+    var wanted = diary.work.map(work => work.minutes)
     wanted[offset] += minutes
     expect diary.add_work(diary.shore.period.first + offset, minutes)
       == model.has_stays_for(asked, wanted)

@@ -9,7 +9,7 @@ import ./dates { Day, Period }
 import ./diary { Diary }
 import ./draft { Reason }
 import ./request { Job, Request }
-import ./shore { Shore }
+import ./shore { Shore, Work }
 
 // The search stops after so many rounds or so much effort, and never by the clock, so that a file
 // always gets the same plan.
@@ -23,17 +23,19 @@ const max_waiting_tried = 4
 
 pub type Outcome = booked(Booking) | listed(Reason)
 
-// `outcomes` has one for each job.
-pub data Schedule { stays: List<Period>, outcomes: List<Outcome> }
+// `outcomes` has one for each job, and `work` for each day of the timetable.
+pub data Schedule { stays: List<Period>, outcomes: List<Outcome>, work: ProofOnly<List<Work>> }
 
 type Search { jobs: [Job], diary: Diary, outcomes: List<Outcome>, effort_outside_diary: Int = 0 }
 
 // Each booking is right for its job, and the stays have time for them all.
 pub spec fn Schedule.is_workable(self, jobs: [Job], shore: Shore) -> Bool {
-  work = range_list(shore.period.first, shore.period.last + 1)
-    .map(day => minutes_booked(jobs, @outcomes, day))
   are_right_for(jobs, @outcomes, shore.period)
-    and cover.covers(shore, @stays, shore.period.first, work)
+    and @work.size == shore.period.size()
+    and (every offset, work in @work {
+      work.minutes == minutes_booked(jobs, @outcomes, shore.period.first + offset)
+    })
+    and cover.covers(shore, @stays, shore.period.first, @work)
 }
 
 pub spec fn are_right_for(jobs: [Job], outcomes: [Outcome], timetable: Period) -> Bool {
@@ -81,7 +83,11 @@ pub fn find(asked: Request, shore: Shore) -> Schedule {
   search.improve(hopeful)
   search.bring_forward(hopeful)
   search.book_waiting()
-  Schedule { stays: search.diary.stays, outcomes: search.outcomes }
+  Schedule {
+    stays: search.diary.stays,
+    outcomes: search.outcomes,
+    work: proof_only(search.diary.work),
+  }
 }
 
 // Returns the jobs that aren't booked, but could be if they had the diary to themselves.

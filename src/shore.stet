@@ -10,6 +10,10 @@ pub data ShoreDay {
   boats_back: List<Hours> = [],  // in the order that they leave
 }
 
+// What a day's visits need. If they have set times, `span` runs from the first's start to the
+// last's end.
+pub data Work { minutes: Int = 0, span: Hours? = none }
+
 pub type Shore {
   pub readonly period: Period,
   pub readonly max_nights: DayCount,
@@ -82,6 +86,20 @@ pub spec fn ShoreDay.room(self, arrives: Bool, leaves: Bool) -> Int {
   if @working_hours(arrives, leaves) is some(hours) { hours.until - hours.from } else { 0 }
 }
 
+// This day of a stay has enough time for the work, and at the right time of day.
+pub spec fn Shore.fits(self, day: Int, work: Work, arrives: Bool, leaves: Bool) -> Bool {
+  @period.first <= day <= @period.last and @days[day - @period.first].fits(work, arrives, leaves)
+}
+
+pub spec fn ShoreDay.fits(self, work: Work, arrives: Bool, leaves: Bool) -> Bool {
+  work.minutes <= @room(arrives, leaves)
+    and if work.span is some(span) {
+      @working_hours(arrives, leaves) is some(hours)
+        and hours.from <= span.from
+        and span.until <= hours.until
+    }
+}
+
 pub fn Shore.new(asked: Request, sailings: [Sailing]) -> Shore {
   proved require every sailing in sailings { asked.ferry.is_real(sailing) }
   proved require timetable.are_in_order(sailings)
@@ -134,16 +152,18 @@ pub fn ShoreDay.working_hours(self, arrives: Bool, leaves: Bool) -> Hours? {
   if from < until { Hours { from, until } } else { none }
 }
 
-// Returns whether the day has the boats that she needs, and time for this much work, which may
-// be 0.
-pub fn ShoreDay.allows(self, minutes: Int, arrives: Bool, leaves: Bool) -> Bool {
-  claim if minutes >= 0 { result == (minutes <= @room(arrives, leaves)) }
+// Returns whether the day has the boats that she needs, and time for this work, which may be none.
+pub fn ShoreDay.allows(self, work: Work, arrives: Bool, leaves: Bool) -> Bool {
+  claim if work.minutes >= 0 { result == @fits(work, arrives, leaves) }
 
   if @is_away or (arrives and @boat_out is none) or (leaves and @boats_back.is_empty()) {
     return false
   }
 
-  minutes == 0 or (@working_hours(arrives, leaves) is some(hours) and minutes <= hours.minutes())
+  if work.minutes == 0 and work.span is none { return true }
+
+  hours = @working_hours(arrives, leaves) else return false
+  work.minutes <= hours.minutes() and if work.span is some(span) { hours.holds(span) } else { true }
 }
 
 // Returns the time that she has if she's on the island all day.

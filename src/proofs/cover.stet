@@ -2,11 +2,11 @@
 part of cover
 
 // Every way that has been found has been taken further, by a day at home and by each possible stay.
-spec fn misses_nothing(shore: Shore, ways: [Way?], origin: Int, work: [Int]) -> Bool {
+spec fn misses_nothing(shore: Shore, ways: [Way?], origin: Int, work: [Work]) -> Bool {
   1 <= ways.size <= work.size + 1
     and ways[0] is not none
     and (every days in 1..ways.size {
-      ways[days - 1] is none or work[days - 1] != 0 or ways[days] is not none
+      ways[days - 1] is none or work[days - 1].minutes != 0 or ways[days] is not none
     })
     and every days in 1..ways.size {
       every first in origin..origin + days {
@@ -19,7 +19,14 @@ spec fn misses_nothing(shore: Shore, ways: [Way?], origin: Int, work: [Int]) -> 
 }
 
 // There's a way to each point at which these stays have her at home.
-proof fn reaches(shore: Shore, ways: [Way?], stays: [Period], origin: Int, work: [Int], days: Int) {
+proof fn reaches(
+  shore: Shore,
+  ways: [Way?],
+  stays: [Period],
+  origin: Int,
+  work: [Work],
+  days: Int,
+) {
   require misses_nothing(shore, ways, origin, work), have_time(shore, stays, origin, work)
   require 0 <= days < ways.size
   require every stay in stays { not (stay.first < origin + days <= stay.last) }
@@ -35,11 +42,11 @@ proof fn reaches(shore: Shore, ways: [Way?], stays: [Period], origin: Int, work:
 }
 
 // The way for the first `days` days adds a stay that suits its work, or a day at home, to another.
-spec fn ends_well(shore: Shore, ways: [Way?], days: Int, origin: Int, work: [Int]) -> Bool {
+spec fn ends_well(shore: Shore, ways: [Way?], days: Int, origin: Int, work: [Work]) -> Bool {
   some(some(way)) = ways.get(days) else return true
   match way.came_on {
     some(first) =>
       suits(shore, first, origin + days - 1, origin, work) and ways[first - origin] is not none
-    none => 1 <= days <= work.size and work[days - 1] == 0 and ways[days - 1] is not none
+    none => 1 <= days <= work.size and work[days - 1].minutes == 0 and ways[days - 1] is not none
   }
 }

@@ -4,7 +4,7 @@ part of diary
 // All is well but for the work on this day, which has just changed.
 spec fn Diary.is_sound_but_for(self, changed: Int) -> Bool {
   origin = @shore.period.first
-  (every minutes in @work { minutes >= 0 })
+  (every each in @work { each.minutes >= 0 })
     and cover.are_in_order(@stays)
     and (every stay in @stays {
       origin <= stay.first
@@ -13,7 +13,7 @@ spec fn Diary.is_sound_but_for(self, changed: Int) -> Bool {
         and (stay.has(changed) or cover.suits(@shore, stay.first, stay.last, origin, @work))
     })
     and every day in origin..origin + @work.size {
-      day == changed or @work[day - origin] == 0 or cover.is_in_a_stay(@stays, day)
+      day == changed or @work[day - origin].minutes == 0 or cover.is_in_a_stay(@stays, day)
     }
 }
 
@@ -65,9 +65,9 @@ spec fn rewound(page: Page, history: [Change], size: Int, origin: Int) -> Page {
 
 spec fn undone(page: Page, change: Change, origin: Int) -> Page {
   match change {
-    :added_work(day, minutes) => {
-      work = page.work.get(day - origin) else return page
-      Page { ..page, work: page.work.with_item_at(day - origin, work - minutes) }
+    :changed_work(day, earlier) => {
+      if not (0 <= day - origin < page.work.size) { return page }
+      Page { ..page, work: page.work.with_item_at(day - origin, earlier) }
     }
     :replaced_stays(from, until, earlier) => {
       if not (from <= until <= page.stays.size) { return page }
@@ -83,16 +83,16 @@ proof fn near_stays_have_time(
   day: Day,
   reach: Int,
   period: Period,
-  work: [Int],
+  work: [Work],
 ) {
-  require (every minutes in diary.work { minutes >= 0 }), reach >= 0, diary.shore.period.has(day)
+  require (every each in diary.work { each.minutes >= 0 }), reach >= 0, diary.shore.period.has(day)
   require cover.have_time(diary.shore, stays, diary.shore.period.first, diary.work)
   require period.first == max(day - reach - diary.shore.max_nights, diary.shore.period.first)
   require period.last == min(day + reach + diary.shore.max_nights, diary.shore.period.last)
   require work.size == period.size()
   require every each in period.first..period.last + 1 {
     work[each - period.first]
-      == if day - reach <= each <= day + reach { diary.minutes_on(each) } else { 0 }
+      == if day - reach <= each <= day + reach { diary.needs_on(each) } else { Work {} }
   }
 
   spec near = stays.filter(stay => day - reach <= stay.last and stay.first <= day + reach)
@@ -122,6 +122,7 @@ pub proof fn less_work_fits(diary: Diary, fuller: Diary, day: Day, minutes: Int)
   require diary.is_sound(), fuller.is_sound(), identical(diary.shore, fuller.shore), minutes > 0
   require every each: Day {
     diary.minutes_on(each) + (if each == day { minutes } else { 0 }) <= fuller.minutes_on(each)
+      and diary.span_on(each) == fuller.span_on(each)
   }
 
   claim diary.would_fit(fuller.stays, day, minutes)
