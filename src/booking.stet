@@ -17,7 +17,12 @@ pub spec fn Booking.is_right_for(self, job: Job, timetable: Period) -> Bool {
 
 spec fn Booking.has_right_follow_up(self, job: Job, timetable: Period) -> Bool {
   follow_up = job.follow_up else return @follow_up is none
-  @follow_up is some(day) and timetable.has(day) and follow_up.gap.allows(day - @first)
+  @follow_up is some(day) and timetable.has(day) and suits_days(follow_up.gap, day - @first)
+}
+
+// It's the times of day that keep a gap in hours.
+spec fn suits_days(gap: Gap, days: Int) -> Bool {
+  if gap is :days(range) { range.allows(days) } else { days >= 1 }
 }
 
 pub spec fn Booking.minutes_on(self, job: Job, day: Int) -> Int {
@@ -55,11 +60,12 @@ pub fn due_days(diary: Diary, job: Job) -> List<Day> {
   diary.shore.period.days_between(job.window.first, job.window.last)
 }
 
-// Returns the days of the timetable that are at the required gap from a first visit, in order.
+// Returns the days of the timetable that could be at the required gap from a first visit, in order.
 pub fn follow_up_days(diary: Diary, gap: Gap, first: Day) -> List<Day> {
-  claim every day in result { diary.shore.period.has(day) and gap.allows(day - first) }
+  claim every day in result { diary.shore.period.has(day) and suits_days(gap, day - first) }
 
-  diary.shore.period.days_between(first + gap.least, first + gap.most)
+  (least, most) = gap.in_days(leeway: diary.shore.on(first).most_minutes())
+  diary.shore.period.days_between(first + least, first + most)
 }
 
 // Books the job on whichever of `days` adds least to the cost, or on the first of those that tie.

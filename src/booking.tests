@@ -1,3 +1,4 @@
+import ./request { HourGap }
 import ./samples { autumn_request, october, shore_for }
 
 // Books the jobs in the order of their lines.
@@ -45,6 +46,13 @@ test "a pair is booked on just the days that are asked for, or not at all" {
 
   expect book_exactly(edit diary, asked.jobs[0], Booking { ..no_boat, follow_up: october(21) })
   expect diary.stays.map(stay => stay.first) == [october(11), october(21)]
+}
+
+test "a gap in hours spans just the days that her working hours allow" {
+  (least, most, dates) = each((68, 76, [21, 21]), (58, 86, [20, 22]), (59, 85, [21, 21]))
+  diary = Diary.new(shore_for(autumn_request("nights 3")))
+  days = follow_up_days(diary, :hours(HourGap { least, most }), october(18))
+  expect days.first() == october(dates[0]) and days.last() == october(dates[1])
 }
 
 test "canceling a pair frees both of its days" {

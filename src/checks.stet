@@ -1,7 +1,7 @@
 // Decides whether a draft keeps the rules. It shares none of the search's code, so the search can
 // be as clever as it likes.
 import ./draft { Draft, Stay, Visit }
-import ./request { Job, Request, Vet }
+import ./request { Gap, Job, Request, Vet }
 import ./timetable { Timetable }
 
 pub fn is_sound(asked: Request, draft: Draft) -> Bool {
@@ -75,7 +75,15 @@ pub fn accounts_for_job(job: Job, visits: [Visit], times_listed: Int) -> Bool {
       and first.part is :first
       and second.part is :follow_up
       and job.follow_up is some(follow_up)
-      and follow_up.gap.allows(second.day - first.day)
+      and keeps_gap(follow_up.gap, first, second)
     else => false
+  }
+}
+
+fn keeps_gap(gap: Gap, first: Visit, second: Visit) -> Bool {
+  days = second.day - first.day
+  match gap {
+    :days(range) => range.allows(days)
+    :hours(range) => range.allows(days * 24 * 60 + second.hours.from - first.hours.from)
   }
 }

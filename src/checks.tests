@@ -2,6 +2,7 @@
 import ./dates { Hours }
 import ./draft { Part, Unplaced }
 import ./reader
+import ./request { HourGap }
 import ./samples { autumn_lines, hours, october, period }
 import ./timetable { Direction, Sailing }
 
@@ -77,6 +78,19 @@ test "half of a pair, or a pair at the wrong gap" {
     draft.stays[0].visits.truncate(2)
     draft.stays[1].visits.push(visit(0, :follow_up, 27, 9, 10))
   })
+}
+
+test "a pair that's a minute outside its gap in hours" {
+  var asked = sample_request()
+  if edit asked.jobs[0].follow_up is some(reading) {
+    reading.gap = :hours(HourGap { least: 73, most: 77 })
+  }
+
+  // The test starts at 09:00, three days before its reading.
+  (from, is_in_time) = each((599, false), (600, true), (840, true), (841, false))
+  var draft = sound_draft()
+  draft.stays[0].visits[2].hours = Hours { from, until: from + 60 }
+  expect is_sound(asked, draft) == is_in_time
 }
 
 test "a sailing that isn't real, or goes the wrong way" {

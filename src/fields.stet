@@ -2,7 +2,7 @@
 import time
 import unicode
 import ./dates { Day, DayCount, Hours, Minute, Period, Weekday }
-import ./request { Gap, Minutes }
+import ./request { DayGap, Gap, Minutes }
 
 pub data BadLine { message: Text }
 
@@ -122,7 +122,7 @@ pub fn gap(text: Str) -> Gap {
   }
 
   if most < least { fail BadLine { message: "{most} is less than {least}" } }
-  Gap { least, most }
+  :days(DayGap { least, most })
 }
 
 fn gap_ends(text: Str) -> (Str, Str)? {

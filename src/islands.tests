@@ -1,7 +1,7 @@
 // Random requests.
 import random { Rng }
 import ./dates { Hours, Period, Weekday }
-import ./request { FollowUp, Gap, Job, Request, Vet }
+import ./request { DayGap, FollowUp, Job, Request, Vet }
 import ./samples { hours }
 import ./timetable { Direction, Season, Service, Timetable }
 
@@ -51,7 +51,7 @@ fn random_job(edit rng: Rng, id: Int) -> Job {
   follow_up = FollowUp {
     name: "follow-up",
     minutes: 30 * rng.between(1, 8),
-    gap: Gap { least, most: least + rng.below(2) },
+    gap: :days(DayGap { least, most: least + rng.below(2) }),
   }
 
   Job {
@@ -76,7 +76,7 @@ pub fn wide_gap_request(seed: u64, job_count: Int) -> Request {
       follow_up: FollowUp {
         name: "follow-up",
         minutes: 30 * rng.between(1, 14),
-        gap: Gap { least, most: least + rng.between(2, 7) },
+        gap: :days(DayGap { least, most: least + rng.between(2, 7) }),
       },
     }
   })
@@ -176,7 +176,7 @@ fn odd_job(edit rng: Rng, id: Int, period: Period) -> Job {
   follow_up = FollowUp {
     name: "follow-up",
     minutes: max(odd_minutes(edit rng, 0, 9), 1),
-    gap: Gap { least, most: if rng.chance(0.6) { least } else { least + rng.below(8) } },
+    gap: :days(DayGap { least, most: if rng.chance(0.6) { least } else { least + rng.below(8) } }),
   }
 
   Job {
@@ -217,7 +217,7 @@ pub fn tight_request(seed: u64, job_count: Int) -> Request {
     follow_up = FollowUp {
       name: "follow-up",
       minutes: 60 * rng.between(2, 7),
-      gap: Gap { least: gap, most: gap },
+      gap: :days(DayGap { least: gap, most: gap }),
     }
 
     Job {

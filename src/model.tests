@@ -108,8 +108,11 @@ fn ways_to_do(job: Job, period: Period) -> List<List<(Int, Int)>> {
     day = due - period.first
     match job.follow_up {
       none => ways.push([(day, job.minutes)])
-      some(later) => for gap in later.gap.least..=later.gap.most {
-        ways.push([(day, job.minutes), (day + gap, later.minutes)])
+      some(later) => {
+        :days(range) = later.gap else panic("the model has no times of day yet")
+        for gap in range.least..=range.most {
+          ways.push([(day, job.minutes), (day + gap, later.minutes)])
+        }
       }
     }
   }

@@ -95,7 +95,10 @@ spec fn keeps_pair_whole(visits: [Visit], id: Int, job: Job) -> Bool {
             and first.part is :first
             and second.job == id
             and second.part is :follow_up {
-          follow_up.gap.least <= second.day - first.day <= follow_up.gap.most
+          match follow_up.gap {
+            :days(gap) => gap.least <= second.day - first.day <= gap.most
+            :hours(gap) => 60 * gap.least <= starts(second) - starts(first) <= 60 * gap.most
+          }
         }
       }
     }

@@ -1,4 +1,4 @@
-import ./request { Gap }
+import ./request { DayGap }
 import ./samples { autumn_lines, autumn_timetable, day, hours, period }
 
 // Returns what's wrong with a file that has these lines after the seven of the timetable.
@@ -70,13 +70,17 @@ test "the vet's terms and her jobs are read" {
       name: "Hill Farm, lower herd",
       minutes: 150,
       window: period("2027-10-11", "2027-10-31"),
-      follow_up: FollowUp { name: "reading", minutes: 45, gap: Gap { least: 3, most: 4 } },
+      follow_up: FollowUp {
+        name: "reading",
+        minutes: 45,
+        gap: :days(DayGap { least: 3, most: 4 }),
+      },
     },
     Job { name: "Croft #2", minutes: 90, window: period("2027-10-18", "2027-10-18") },
   ]
 }
 
-expect fields.gap("1 day later") == Gap { least: 1, most: 1 }
+expect fields.gap("1 day later") == :days(DayGap { least: 1, most: 1 })
 
 test "a mistake in a job is reported with its line" {
   (line, message) = each(

@@ -1,12 +1,17 @@
 // What the vet asks for: her jobs, and the terms that she can do them on.
-import ./dates { Day, DayCount, Hours, Period, Weekday }
+import ./dates { Day, DayCount, Hours, Minute, Period, Weekday }
 import ./timetable { Timetable }
 
 // How long a visit takes. It isn't split across days.
 pub type Minutes = Int where it >= 1
 
 // The days from a first visit to its follow-up, which is never on the same day.
-pub data Gap { least: DayCount, most: DayCount } where 1 <= least <= most
+pub data DayGap { least: DayCount, most: DayCount } where 1 <= least <= most
+
+// The hours from the start of a first visit to the start of its follow-up.
+pub data HourGap { least: Size, most: Size } where 24 <= least <= most
+
+pub type Gap = days(DayGap) | hours(HourGap)
 
 pub data FollowUp { name: Text, minutes: Minutes, gap: Gap }
 
@@ -22,6 +27,18 @@ pub data Vet {
 
 pub data Request { ferry: Timetable, vet: Vet, jobs: List<Job> }
 
-pub fn Gap.allows(self, days: Int) -> Bool { @least <= days <= @most }
+pub fn DayGap.allows(self, days: Int) -> Bool { @least <= days <= @most }
+
+pub fn HourGap.allows(self, minutes: Int) -> Bool { 60 * @least <= minutes <= 60 * @most }
+
+// Returns the fewest and the most days that it can span, if the two visits start at times of day
+// that are no more than `leeway` apart.
+pub fn Gap.in_days(self, leeway: Minute) -> (Int, Int) {
+  match self {
+    :days(gap) => (gap.least, gap.most)
+    :hours(gap) =>
+      ((60 * gap.least - leeway).ceil_div(24 * 60), (60 * gap.most + leeway) / (24 * 60))
+  }
+}
 
 pub fn Vet.works_on(self, day: Day) -> Bool { @weekdays.has(dates.weekday(day)) }

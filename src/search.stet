@@ -215,7 +215,8 @@ fn Search.area_around(self, day: Day, edit rng: Rng) -> Period {
 }
 
 fn could_use(job: Job, area: Period) -> Bool {
-  job.window.first <= area.last and area.first <= job.window.last + (job.follow_up?.gap.most else 0)
+  reach = if job.follow_up is some(follow_up) { follow_up.gap.in_days(24 * 60 - 1).1 } else { 0 }
+  job.window.first <= area.last and area.first <= job.window.last + reach
 }
 
 fn Search.cancel(edit self, id: Size) {
