@@ -1,6 +1,7 @@
 // Turns a schedule's days into sailings and times of day.
 part proofs/itinerary
 
+import ./agenda { Call, makes, minutes_of, one_after_another }
 import ./checks
 import ./cover
 import ./dates { Day, Hours, Period }
@@ -9,9 +10,6 @@ import ./request { Job, Minutes, Request }
 import ./search { Outcome, Schedule }
 import ./shore { Shore }
 import ./timetable { Sailing }
-
-// A visit that has a day, but no time yet.
-data Call { job: Size, part: Part, minutes: Minutes }
 
 type Calls = Map<Day, List<Call>>
 
@@ -110,21 +108,4 @@ fn lay_out_stay(shore: Shore, days: Period, calls: Calls) -> Stay {
     back: Sailing { direction: :back, day: days.last, hours: back },
     visits,
   }
-}
-
-fn one_after_another(calls: [Call], day: Day, hours: Hours) -> List<Visit> {
-  proved require minutes_of(calls) <= hours.until - hours.from
-  claim result.size == calls.size and fill(result, calls, day, hours.from, hours.until)
-
-  var visits = List<Visit>(), from = hours.from
-  for at, call in calls {
-    invariant visits.size == at and from == hours.from + minutes_of(calls[..at])
-    invariant fill(visits, calls, day, hours.from, from)
-
-    until = from + call.minutes
-    visits.push(Visit { job: call.job, part: call.part, day, hours: Hours { from, until } })
-    from = until
-  }
-
-  visits
 }

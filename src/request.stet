@@ -41,4 +41,10 @@ pub fn Gap.in_days(self, leeway: Minute) -> (Int, Int) {
   }
 }
 
+pub fn Job.hour_gap(self) -> HourGap? {
+  if (try @follow_up).gap is :hours(gap) { gap } else { none }
+}
+
+pub fn Job.is_hourly(self) -> Bool { @hour_gap() is not none }
+
 pub fn Vet.works_on(self, day: Day) -> Bool { @weekdays.has(dates.weekday(day)) }

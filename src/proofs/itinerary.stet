@@ -7,8 +7,6 @@ spec fn has_no_empty_day(calls: Calls) -> Bool {
   every _, todays in calls { todays.size > 0 }
 }
 
-spec fn minutes_of(calls: [Call]) -> Int { calls.sum(call => call.minutes) }
-
 spec fn has_whole_pairs(jobs: [Job], outcomes: [Outcome]) -> Bool {
   outcomes.size == jobs.size and every id, outcome in outcomes {
     if outcome is :booked(made) {
@@ -72,26 +70,6 @@ spec fn has_time_for(shore: Shore, days: Period, calls: Calls) -> Bool {
     are_in_job_order(calls_on(calls, day))
       and minutes_of(calls_on(calls, day)) <= shore.room(day, day == days.first, day == days.last)
   }
-}
-
-spec fn makes(visit: Visit, call: Call) -> Bool {
-  visit.job == call.job
-    and visit.part == call.part
-    and visit.hours.until - visit.hours.from == call.minutes
-}
-
-// The visits make the first of the calls, in turn, between these two times.
-spec fn fill(visits: [Visit], calls: [Call], day: Day, from: Int, until: Int) -> Bool {
-  visits.size <= calls.size
-    and (every i, visit in visits {
-      makes(visit, calls[i])
-        and visit.day == day
-        and from <= visit.hours.from
-        and visit.hours.until <= until
-    })
-    and every j, later in visits {
-      every i in 0..j { visits[i].hours.until <= later.hours.from }
-    }
 }
 
 spec fn are_in_order(visits: [Visit]) -> Bool {

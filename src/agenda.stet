@@ -1,0 +1,115 @@
+// The visits whose times of day are set, which are all those on a day that has half of a pair with
+// a gap in hours. Once each day's order is chosen, a visit only ever has to wait for another: for
+// the one before it to end, or so as not to start too long before its follow-up, or too soon after
+// its first visit.
+part proofs/agenda
+
+import ./dates { Day, Hours }
+import ./draft { Part, Visit }
+import ./request { Job, Minutes }
+
+// A visit that has a day, but no time yet.
+pub data Call { job: Size, part: Part, minutes: Minutes }
+
+pub type Agenda { pub readonly visits: List<Visit> = [] }  // in order
+
+// The visit at this position has to start so much later.
+data Delay { at: Size, minutes: Minutes }
+
+pub fn Agenda.on(self, day: Day) -> [Visit] { @visits[@place_of(day)..@place_of(day + 1)] }
+
+// Returns the hours from the start of the day's first visit to the end of its last.
+pub fn Agenda.span_on(self, day: Day) -> Hours? {
+  todays = @on(day)
+  Hours { from: (try todays.first()).hours.from, until: (try todays.last()).hours.until }
+}
+
+// Puts these calls in place of the day's visits, in this order and from the start of these hours,
+// and then delays any visit that has to wait. Returns none if no waits would keep every gap.
+pub fn Agenda.with_day(self, jobs: [Job], day: Day, calls: [Call], hours: Hours) -> Agenda? {
+  from = @place_of(day)
+  var visits = copy @visits
+  visits.replace_range(from, @place_of(day + 1), one_after_another(calls, day, hours))
+  if not keep_gaps(edit visits, jobs, from, from + calls.size) { return none }
+  Agenda { visits }
+}
+
+// Leaves out the job's visits, and the rest of each day that then has no half of such a pair.
+pub fn Agenda.without(self, jobs: [Job], id: Size) -> Agenda {
+  var visits = @visits.filter(visit => visit.job != id)
+  for gone in @visits {
+    if gone.job == id
+        and not @on(gone.day).any(other => other.job != id and jobs[other.job].is_hourly()) {
+      visits.retain(visit => visit.day != gone.day)
+    }
+  }
+
+  Agenda { visits }
+}
+
+// Returns how many visits are on earlier days.
+fn Agenda.place_of(self, day: Int) -> Size { @visits.partition_point(visit => visit.day < day) }
+
+pub fn one_after_another(calls: [Call], day: Day, hours: Hours) -> List<Visit> {
+  proved require minutes_of(calls) <= hours.until - hours.from
+  claim result.size == calls.size and fill(result, calls, day, hours.from, hours.until)
+
+  var visits = List<Visit>(), from = hours.from
+  for at, call in calls {
+    invariant visits.size == at and from == hours.from + minutes_of(calls[..at])
+    invariant fill(visits, calls, day, hours.from, from)
+
+    until = from + call.minutes
+    visits.push(Visit { job: call.job, part: call.part, day, hours: Hours { from, until } })
+    from = until
+  }
+
+  visits
+}
+
+// Delays visits as little as it can, until none overlap and every gap is kept. Only the visits
+// `from..until` may be at fault to begin with. Returns false if one would run past midnight.
+fn keep_gaps(edit visits: List<Visit>, jobs: [Job], from: Size, until: Size) -> Bool {
+  var unsure = List<Size>.filled_by(until - from, done => until - 1 - done)
+  while unsure.last() is some(at) {
+    delay = find_overlap(visits, at) else find_broken_gap(visits, jobs, at) else {
+      _ = unsure.pop()
+      continue
+    }
+
+    edit hours = visits[delay.at].hours
+    if delay.minutes >= 24 * 60 - hours.until { return false }
+
+    hours = Hours { from: hours.from + delay.minutes, until: hours.until + delay.minutes }
+    unsure.push(delay.at)
+  }
+
+  true
+}
+
+fn find_overlap(visits: [Visit], at: Size) -> Delay? {
+  for later in max(at, 1)..min(at + 2, visits.size) {
+    overlap = visits[later - 1].hours.until - visits[later].hours.from
+    if visits[later - 1].day == visits[later].day and overlap > 0 {
+      return Delay { at: later, minutes: overlap }
+    }
+  }
+
+  none
+}
+
+fn find_broken_gap(visits: [Visit], jobs: [Job], at: Size) -> Delay? {
+  job = visits[at].job
+  gap = try jobs[job].hour_gap()
+  (first, second) = match visits[at].part {
+    :first => (at, at + 1 + try visits[at + 1..].find_where(visit => visit.job == job))
+    :follow_up => (try visits[..at].find_last_where(visit => visit.job == job), at)
+  }
+
+  apart = starts(visits[second]) - starts(visits[first])
+  if apart < 60 * gap.least { return Delay { at: second, minutes: 60 * gap.least - apart } }
+  if apart > 60 * gap.most { return Delay { at: first, minutes: apart - 60 * gap.most } }
+  none
+}
+
+fn starts(visit: Visit) -> Int { visit.day * 24 * 60 + visit.hours.from }
