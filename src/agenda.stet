@@ -11,10 +11,12 @@ import ./request { Job, Minutes }
 // A visit that has a day, but no time yet.
 pub data Call { job: Size, part: Part, minutes: Minutes }
 
-pub type Agenda { pub readonly visits: List<Visit> = [] }  // in order
+pub type Agenda { pub readonly visits: List<Visit> }  // in order
 
 // The visit at this position has to start so much later.
 data Delay { at: Size, minutes: Minutes }
+
+pub fn Agenda.new() -> Agenda { Agenda { visits: [] } }
 
 pub fn Agenda.on(self, day: Day) -> [Visit] { @visits[@place_of(day)..@place_of(day + 1)] }
 
@@ -45,6 +47,25 @@ pub fn Agenda.without(self, jobs: [Job], id: Size) -> Agenda {
   }
 
   Agenda { visits }
+}
+
+// Returns every day on which the two differ, and perhaps some others between those.
+pub fn Agenda.changed_days(self, other: Agenda) -> List<Day> {
+  var ours = @visits[..], theirs = other.visits[..]
+  while ours.first() is some(visit) and theirs.first() == visit {
+    ours = ours[1..]
+    theirs = theirs[1..]
+  }
+
+  while ours.last() is some(visit) and theirs.last() == visit {
+    ours = ours[..ours.size - 1]
+    theirs = theirs[..theirs.size - 1]
+  }
+
+  var days = ours.map(visit => visit.day) + theirs.map(visit => visit.day)
+  days.sort()
+  days.dedup()
+  days
 }
 
 // Returns how many visits are on earlier days.

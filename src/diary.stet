@@ -2,6 +2,7 @@
 // stays follow the work as it's added and removed, and every change can be undone.
 part proofs/diary
 
+import ./agenda { Agenda }
 import ./cover { Cost }
 import ./dates { Day, Hours, Period }
 import ./shore { Shore, Work }
@@ -12,6 +13,7 @@ pub type Diary {
   pub readonly cost: Cost = Cost {},
   pub readonly effort: Int = 0,   // roughly the steps taken so far, which an undo doesn't give back
   pub readonly work: List<Work>,  // for each day of the timetable
+  pub readonly agenda: Agenda = Agenda.new(),
   history: List<Change> = [],
 }
   claim @work.size == @shore.period.last - @shore.period.first + 1
@@ -19,14 +21,15 @@ pub type Diary {
 type Change =
   | changed_work(day: Day, earlier: Work)
   | replaced_stays(from: Size, until: Size, earlier: List<Period>)
+  | replaced_agenda(earlier: Agenda)
 
 // A point in a diary's history.
 pub type Mark { pub readonly changes: Size }
 
 // What an undo puts back.
-pub spec data Page { work: List<Work>, stays: List<Period> }
+pub spec data Page { work: List<Work>, stays: List<Period>, agenda: Agenda }
 
-pub spec fn Diary.page(self) -> Page { Page { work: @work, stays: @stays } }
+pub spec fn Diary.page(self) -> Page { Page { work: @work, stays: @stays, agenda: @agenda } }
 
 spec fn Diary.needs_on(self, day: Int) -> Work { @work.get(day - @shore.period.first) else Work {} }
 pub spec fn Diary.minutes_on(self, day: Int) -> Int { @needs_on(day).minutes }
@@ -111,7 +114,24 @@ pub fn Diary.set_span(edit self, day: Day, span: Hours?) -> Bool {
 
   @effort += 1
   work = @work_on(day)
-  span == work.span or @try_work(day, Work { ..work, span })
+  wanted = Work { ..work, span }
+  span == work.span
+    or (@shore.on(day).allows(wanted, arrives: false, leaves: false) and @try_work(day, wanted))
+}
+
+// Keeps her ashore and free for all of its visits. Returns false, and changes nothing, if it finds
+// no stays that do.
+pub fn Diary.set_agenda(edit self, take agenda: Agenda) -> Bool {
+  before = @mark()
+  for day in @agenda.changed_days(agenda) {
+    if not @set_span(day, agenda.span_on(day)) {
+      @undo_to(before)
+      return false
+    }
+  }
+
+  @history.push(:replaced_agenda(replace(edit @agenda, agenda)))
+  true
 }
 
 pub fn Diary.remove_work(edit self, day: Day, minutes: Int) {
@@ -144,12 +164,15 @@ pub fn Diary.undo_to(edit self, mark: Mark) {
     match take change {
       :changed_work(day, earlier) => @work[day - @shore.period.first] = earlier
       :replaced_stays(from, until, earlier) => @replace_stays(from, until, earlier)
+      :replaced_agenda(earlier) => @agenda = earlier
     }
   }
 }
 
 // Frees the history, after which no earlier Mark can be used.
 pub fn Diary.keep_changes(edit self) { @history.clear() }
+
+pub fn Diary.add_effort(edit self, steps: Int) { @effort += steps }
 
 fn Diary.work_on(self, day: Day) -> Work { @work[day - @shore.period.first] }
 

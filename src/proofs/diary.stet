@@ -73,6 +73,7 @@ spec fn undone(page: Page, change: Change, origin: Int) -> Page {
       if not (from <= until <= page.stays.size) { return page }
       Page { ..page, stays: page.stays[..from] + earlier + page.stays[until..] }
     }
+    :replaced_agenda(earlier) => Page { ..page, agenda: earlier }
   }
 }
 

@@ -1,0 +1,128 @@
+// Finds an order and times for a day's visits when a job joins them, so that every gap in hours is
+// kept. The visits that are there already may be delayed, but they keep their order.
+import ./agenda { Agenda, Call }
+import ./cover { Cost }
+import ./dates { Day, Hours }
+import ./diary { Diary }
+import ./request { Job }
+
+// A visit that's to join the others on its day, which are in their present order.
+pub data Newcomer { day: Day, call: Call, others: List<Call> }
+
+// The jobs whose visits go ahead of a newcomer, and the time that those take.
+data Place { ahead: List<Size>, minutes: Int }
+
+// The soonest and the latest that a visit could start, in minutes since the start of day 0.
+data Leeway { soonest: Int, latest: Int }
+
+// What's being tried: a job's one or two newcomers, with the places and the working hours for each.
+type Trial { jobs: [Job], newcomers: [Newcomer], places: [List<Place>], hours: [Hours] }
+
+// Puts one job's visits into the agenda, at the least cost that it finds. Their minutes have to be
+// in the diary already. Returns false, and changes nothing, if there are no times for them.
+pub fn fit(edit diary: Diary, jobs: [Job], newcomers: [Newcomer]) -> Bool {
+  start = diary.mark()
+  cost_before = diary.cost
+  places = newcomers.map(newcomer => places_for(diary.agenda, newcomer))
+  var best: (Cost, Agenda)? = none
+  for hours in choices_of_hours(diary, newcomers) {
+    cost = cost_of_being_free(edit diary, newcomers, hours) else continue
+    if best is some((least, _)) and least <= cost { continue }
+
+    trial = Trial { jobs, newcomers, places, hours }
+    if not trial.arrange(edit diary, diary.agenda, done: 0, first: none) { continue }
+    if diary.cost <= cost_before { return true }
+
+    if best is none or (best is some((least, _)) and diary.cost < least) {
+      best = (diary.cost, diary.agenda)
+    }
+
+    diary.undo_to(start)
+  }
+
+  (_, times) = best else return false
+  diary.set_agenda(times)
+}
+
+// A day in the agenda keeps its order. Any other may be rearranged round the newcomer, and all that
+// matters then is how much of its work goes ahead. The places with the most ahead come first.
+fn places_for(times: Agenda, newcomer: Newcomer) -> List<Place> {
+  keeps_order = not times.on(newcomer.day).is_empty()
+  var places: List<Place> = [Place { ahead: [], minutes: 0 }]
+  for call in newcomer.others {
+    for at in (if keeps_order { places.size - 1 } else { 0 })..places.size {
+      minutes = places[at].minutes + call.minutes
+      if places.all(place => place.minutes != minutes) {
+        places.push(Place { ahead: places[at].ahead + [call.job], minutes })
+      }
+    }
+  }
+
+  places.sorted_by(place => -place.minutes)
+}
+
+// Returns each way to choose working hours for the newcomers' days, which depend on whether she
+// arrives or leaves on them. The shortest come first, since they leave the most stays possible.
+fn choices_of_hours(diary: Diary, newcomers: [Newcomer]) -> List<List<Hours>> {
+  var choices: List<List<Hours>> = [[]]
+  for newcomer in newcomers {
+    var long_enough = List<Hours>()
+    for (arrives, leaves) in [(true, true), (true, false), (false, true), (false, false)] {
+      hours = diary.shore.on(newcomer.day).working_hours(arrives, leaves) else continue
+      if newcomer.day_minutes() <= hours.minutes() { long_enough.push_unique(hours) }
+    }
+
+    choices = choices.flat_map(earlier => long_enough.map(hours => earlier + [hours]))
+  }
+
+  choices
+}
+
+fn Newcomer.day_minutes(self) -> Int { @others.sum(call => call.minutes) + @call.minutes }
+
+// Returns the diary's cost if she had to be free for all of these hours, and leaves it as it was.
+fn cost_of_being_free(edit diary: Diary, newcomers: [Newcomer], hours: [Hours]) -> Cost? {
+  start = diary.mark()
+  var cost: Cost? = none
+  for at, newcomer in newcomers {
+    cost = if diary.set_span(newcomer.day, hours[at]) { diary.cost } else { none }
+    if cost is none { break }
+  }
+
+  diary.undo_to(start)
+  cost
+}
+
+// Gives the diary the first agenda that works. `times` has the first `done` newcomers in it, and
+// `first` is when the one before could start.
+fn Trial.arrange(self, edit diary: Diary, times: Agenda, done: Size, first: Leeway?) -> Bool {
+  newcomer = @newcomers.get(done) else return diary.set_agenda(times)
+  hours = @hours[done]
+  gap = @jobs[newcomer.call.job].hour_gap()
+  for place in @places[done] {
+    soonest = newcomer.day * 24 * 60 + hours.from + place.minutes
+    own = Leeway { soonest, latest: soonest + hours.minutes() - newcomer.day_minutes() }
+    if first is some(earlier) and gap is some(range) {
+      if own.latest - earlier.soonest < 60 * range.least { continue }
+      if own.soonest - earlier.latest > 60 * range.most { continue }
+    }
+
+    diary.add_effort(times.visits.size + 100)
+    next = times.with_day(@jobs, newcomer.day, newcomer.in_place(place), hours) else continue
+    if @ends_in_time(next, done + 1) and @arrange(edit diary, next, done + 1, own) { return true }
+  }
+
+  false
+}
+
+fn Trial.ends_in_time(self, times: Agenda, count: Size) -> Bool {
+  every at in 0..count {
+    times.span_on(@newcomers[at].day) is some(span) and span.until <= @hours[at].until
+  }
+}
+
+fn Newcomer.in_place(self, place: Place) -> List<Call> {
+  @others.filter(call => place.ahead.has(call.job))
+    + [@call]
+    + @others.filter(call => not place.ahead.has(call.job))
+}
