@@ -20,6 +20,12 @@ pub fn Agenda.new() -> Agenda { Agenda { visits: [] } }
 
 pub fn Agenda.on(self, day: Day) -> [Visit] { @visits[@place_of(day)..@place_of(day + 1)] }
 
+pub fn Agenda.calls_on(self, day: Day) -> List<Call> {
+  @on(day).map(visit => Call { job: visit.job, part: visit.part, minutes: visit.hours.minutes() })
+}
+
+pub fn Agenda.has_job(self, id: Size) -> Bool { @visits.any(visit => visit.job == id) }
+
 // Returns the hours from the start of the day's first visit to the end of its last.
 pub fn Agenda.span_on(self, day: Day) -> Hours? {
   todays = @on(day)

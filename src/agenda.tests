@@ -4,16 +4,13 @@ fn sample_jobs() -> List<Job> {
   lines = """
     nights 3
     job A, 2h, 2027-10-18
-      then a, 1h, 1 day later
+      then a, 1h, 68 to 76 hours later
     job B, 1h, 2027-10-18
-      then b, 1h, 1 day later
+      then b, 1h, 72 hours later
     job plain, 3h, 2027-10-18 to 2027-10-21
     """
 
-  var jobs = autumn_request(lines).jobs
-  if edit jobs[0].follow_up is some(a) { a.gap = :hours(request.HourGap { least: 68, most: 76 }) }
-  if edit jobs[1].follow_up is some(b) { b.gap = :hours(request.HourGap { least: 72, most: 72 }) }
-  jobs
+  autumn_request(lines).jobs
 }
 
 const test_a = Call { job: 0, part: :first, minutes: 120 }

@@ -1,13 +1,20 @@
 // Puts one job into a diary. Both halves of a pair go in together, or neither does.
+import ./agenda { Call }
 import ./cover { Cost }
 import ./dates { Day, Period }
 import ./diary { Diary, less_work_fits }
-import ./draft { Reason }
+import ./draft { Part, Reason }
 import ./request { Gap, Job, Vet }
+import ./timing { Newcomer }
 
 pub data Booking { first: Day, follow_up: Day? }
 
-// `tried` is the diary as it was with the booking in it, which shows that it fits.
+pub type Outcome = booked(Booking) | listed(Reason)
+
+// The job at `id`, which isn't booked yet, among all of the jobs and their outcomes.
+pub data Candidate { id: Size, jobs: [Job], outcomes: [Outcome] }
+
+// `tried` is the diary as it was with the booking's minutes in it, which shows that they fit.
 data Offer { booking: Booking, cost: Cost, tried: ProofOnly<Diary> }
 
 // Its first visit is due, and it has a follow-up at the required gap just if the job needs one.
@@ -35,6 +42,10 @@ pub spec fn Booking.minutes_on(self, job: Job, day: Int) -> Int {
     }
 }
 
+pub spec fn Outcome.minutes_on(self, job: Job, day: Int) -> Int {
+  if self is :booked(made) { made.minutes_on(job, day) } else { 0 }
+}
+
 // Its follow-up is right, and it was tried in this diary. That `already` has so many minutes of its
 // first visit.
 spec fn Offer.is_good(self, diary: Diary, job: Job, already: Int) -> Bool {
@@ -53,6 +64,8 @@ pub fn Booking.has_visit_in(self, period: Period) -> Bool {
   period.has(@first) or (@follow_up is some(day) and period.has(day))
 }
 
+pub fn Candidate.job(self) -> read Job { @jobs[@id] }
+
 // Returns the days of the job's window that the timetable covers, in order.
 pub fn due_days(diary: Diary, job: Job) -> List<Day> {
   claim every day in result { job.window.has(day) and diary.shore.period.has(day) }
@@ -69,17 +82,18 @@ pub fn follow_up_days(diary: Diary, gap: Gap, first: Day) -> List<Day> {
 }
 
 // Books the job on whichever of `days` adds least to the cost, or on the first of those that tie.
-pub fn book(edit diary: Diary, job: Job, days: [Day]) -> Booking? {
-  proved require diary.is_sound() and every day in days { job.window.has(day) }
+pub fn book(edit diary: Diary, candidate: Candidate, days: [Day]) -> Booking? {
+  proved require diary.is_sound() and every day in days { candidate.job().window.has(day) }
   claim diary.is_sound() and diary.follows(old diary)
-  claim if result is some(made) { made.is_right_for(job, diary.shore.period) }
+  claim if result is some(made) { made.is_right_for(candidate.job(), diary.shore.period) }
   claim every day: Day {
     diary.minutes_on(day)
       == old diary.minutes_on(day)
-        + if result is some(made) { made.minutes_on(job, day) } else { 0 }
+        + if result is some(made) { made.minutes_on(candidate.job(), day) } else { 0 }
   }
 
-  Offer { booking, tried, .. } = try cheapest(edit diary, job, days)
+  job = candidate.job()
+  Offer { booking, tried, .. } = try cheapest(edit diary, candidate, days)
   proof less_work_fits(diary, tried, booking.first, job.minutes)
   add(edit diary, booking.first, job.minutes)
   if booking.follow_up is some(day) and job.follow_up is some(follow_up) {
@@ -87,18 +101,24 @@ pub fn book(edit diary: Diary, job: Job, days: [Day]) -> Booking? {
     add(edit diary, day, follow_up.minutes)
   }
 
+  if not set_times(edit diary, candidate, booking) {
+    panic("a job that had times when it was tried has them again")
+  }
+
   booking
 }
 
 // Books the job on just these days, whatever that costs. Returns false if they have no room for it.
-pub fn book_exactly(edit diary: Diary, job: Job, booking: Booking) -> Bool {
-  proved require diary.is_sound() and booking.is_right_for(job, diary.shore.period)
+pub fn book_exactly(edit diary: Diary, candidate: Candidate, booking: Booking) -> Bool {
+  proved require diary.is_sound() and booking.is_right_for(candidate.job(), diary.shore.period)
   claim diary.is_sound() and diary.follows(old diary)
   claim every day: Day {
     diary.minutes_on(day)
-      == old diary.minutes_on(day) + if result { booking.minutes_on(job, day) } else { 0 }
+      == old diary.minutes_on(day)
+        + if result { booking.minutes_on(candidate.job(), day) } else { 0 }
   }
 
+  job = candidate.job()
   start = diary.mark()
   if not diary.add_work(booking.first, job.minutes) { return false }
   if booking.follow_up is some(day) and job.follow_up is some(follow_up) {
@@ -108,14 +128,22 @@ pub fn book_exactly(edit diary: Diary, job: Job, booking: Booking) -> Bool {
     }
   }
 
-  true
+  if set_times(edit diary, candidate, booking) { return true }
+
+  diary.undo_to(start)
+  false
 }
 
-pub fn cancel(edit diary: Diary, job: Job, booking: Booking) {
+pub fn cancel(edit diary: Diary, jobs: [Job], id: Size, booking: Booking) {
   proved require diary.is_sound()
   claim diary.is_sound() and diary.follows(old diary)
   claim every day: Day {
-    diary.minutes_on(day) == old diary.minutes_on(day) - booking.minutes_on(job, day)
+    diary.minutes_on(day) == old diary.minutes_on(day) - booking.minutes_on(jobs[id], day)
+  }
+
+  job = jobs[id]
+  if diary.agenda.has_job(id) and not diary.set_agenda(diary.agenda.without(jobs, id)) {
+    panic("the stays that had time for more visits have time for fewer")
   }
 
   diary.remove_work(booking.first, job.minutes)
@@ -142,7 +170,9 @@ fn can_book(edit diary: Diary, job: Job, days: [Day]) -> Bool {
   proved require diary.is_sound()
   claim diary.is_back_at(old diary)
 
-  days.any(day => cheapest(edit diary, job, [day]) is not none)
+  jobs = [job]
+  outcomes = [Outcome.listed(:crowded_out)]
+  days.any(day => cheapest(edit diary, Candidate { id: 0, jobs, outcomes }, [day]) is not none)
 }
 
 inline fn add(edit diary: Diary, day: Day, minutes: Int) {
@@ -154,11 +184,11 @@ inline fn add(edit diary: Diary, day: Day, minutes: Int) {
 }
 
 // Tries each day, and leaves the diary as it was.
-fn cheapest(edit diary: Diary, job: Job, days: [Day]) -> Offer? {
+fn cheapest(edit diary: Diary, candidate: Candidate, days: [Day]) -> Offer? {
   proved require diary.is_sound()
   claim diary.is_back_at(old diary)
   claim if result is some(offer) {
-    days.has(offer.booking.first) and offer.is_good(old diary, job, already: 0)
+    days.has(offer.booking.first) and offer.is_good(old diary, candidate.job(), already: 0)
   }
 
   start = diary.mark()
@@ -167,9 +197,9 @@ fn cheapest(edit diary: Diary, job: Job, days: [Day]) -> Offer? {
   for first in days {
     invariant diary.is_back_at(old diary)
 
-    if not diary.add_work(first, job.minutes) { continue }
+    if not diary.add_work(first, candidate.job().minutes) { continue }
 
-    if beats(diary.cost, best) and complete(edit diary, job, first) is some(offer) {
+    if beats(diary.cost, best) and complete(edit diary, candidate, first) is some(offer) {
       if beats(offer.cost, best) { best = offer }
     }
 
@@ -181,19 +211,17 @@ fn cheapest(edit diary: Diary, job: Job, days: [Day]) -> Offer? {
 }
 
 // Finds the best day for the follow-up of a job whose first visit is already in the diary.
-fn complete(edit diary: Diary, job: Job, first: Day) -> Offer? {
+fn complete(edit diary: Diary, candidate: Candidate, first: Day) -> Offer? {
   proved require diary.is_sound()
   claim diary.is_back_at(old diary)
   claim if result is some(offer) {
-    offer.booking.first == first and offer.is_good(old diary, job, already: job.minutes)
+    offer.booking.first == first
+      and offer.is_good(old diary, candidate.job(), already: candidate.job().minutes)
   }
 
   cost_before = diary.cost
-  follow_up = job.follow_up else return Offer {
-    booking: Booking { first, follow_up: none },
-    cost: cost_before,
-    tried: proof_only(diary),
-  }
+  follow_up = candidate.job().follow_up
+    else return offer_for(edit diary, candidate, Booking { first, follow_up: none })
 
   start = diary.mark()
   var best: Offer? = none
@@ -202,12 +230,9 @@ fn complete(edit diary: Diary, job: Job, first: Day) -> Offer? {
 
     if not diary.add_work(day, follow_up.minutes) { continue }
 
-    if beats(diary.cost, best) {
-      best = Offer {
-        booking: Booking { first, follow_up: day },
-        cost: diary.cost,
-        tried: proof_only(diary),
-      }
+    booking = Booking { first, follow_up: day }
+    if beats(diary.cost, best) and offer_for(edit diary, candidate, booking) is some(offer) {
+      if beats(offer.cost, best) { best = offer }
     }
 
     diary.undo_to(start)
@@ -215,6 +240,62 @@ fn complete(edit diary: Diary, job: Job, first: Day) -> Offer? {
   }
 
   best
+}
+
+// Returns the cost with times for a booking whose minutes are in the diary, and leaves it as it
+// was.
+fn offer_for(edit diary: Diary, candidate: Candidate, booking: Booking) -> Offer? {
+  spec tried = diary
+  start = diary.mark()
+  if not set_times(edit diary, candidate, booking) { return none }
+
+  cost = diary.cost
+  diary.undo_to(start)
+  Offer { booking, cost, tried: proof_only(tried) }
+}
+
+// Puts those of the booking's visits that need set times into the agenda. Their minutes have to be
+// in the diary already. Returns false, and changes nothing, if there are no times for them.
+fn set_times(edit diary: Diary, candidate: Candidate, booking: Booking) -> Bool {
+  job = candidate.job()
+  if diary.agenda.visits.is_empty() and not job.is_hourly() { return true }
+
+  var newcomers = List<Newcomer>()
+  for part in Part.all {
+    (day, call) = booking.call(job, candidate.id, part) else continue
+    var others = diary.agenda.calls_on(day)
+    if others.is_empty() {
+      if not job.is_hourly() { continue }
+      others = calls_on(candidate.jobs, candidate.outcomes, day)
+      diary.add_effort(candidate.jobs.size)
+    }
+
+    newcomers.push(Newcomer { day, call, others })
+  }
+
+  newcomers.is_empty() or timing.fit(edit diary, candidate.jobs, newcomers)
+}
+
+// Returns this half of the booking, if it has one.
+fn Booking.call(self, job: Job, id: Size, part: Part) -> (Day, Call)? {
+  match part {
+    :first => (@first, Call { job: id, part, minutes: job.minutes })
+    :follow_up => (try @follow_up, Call { job: id, part, minutes: (try job.follow_up).minutes })
+  }
+}
+
+// They're in the order of the jobs.
+fn calls_on(jobs: [Job], outcomes: [Outcome], day: Day) -> List<Call> {
+  var calls = List<Call>()
+  for id, outcome in outcomes {
+    :booked(made) = outcome else continue
+    part = if made.first == day { Part.first } else { Part.follow_up }
+    if made.call(jobs[id], id, part) is some((its_day, call)) and its_day == day {
+      calls.push(call)
+    }
+  }
+
+  calls
 }
 
 fn beats(cost: Cost, best: Offer?) -> Bool {

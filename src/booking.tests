@@ -5,7 +5,13 @@ import ./samples { autumn_request, october, shore_for }
 fn book_all(lines: Str) -> (List<Booking?>, Diary) {
   asked = autumn_request(lines)
   var diary = Diary.new(shore_for(asked))
-  bookings = asked.jobs.map(job => book(edit diary, job, due_days(diary, job)))
+  var outcomes = asked.jobs.map(_ => Outcome.listed(:crowded_out)), bookings = List<Booking?>()
+  for id, job in asked.jobs {
+    made = book(edit diary, Candidate { id, jobs: asked.jobs, outcomes }, due_days(diary, job))
+    if made is some(days) { outcomes[id] = :booked(days) }
+    bookings.push(made)
+  }
+
   (bookings, diary)
 }
 
@@ -41,10 +47,12 @@ test "a pair whose follow-up has no room leaves no trace" {
 test "a pair is booked on just the days that are asked for, or not at all" {
   asked = autumn_request("nights 0\njob A, 1h, 2027-10-11\nthen a, 1h, 7 to 14 days later")
   var diary = Diary.new(shore_for(asked))
+  outcomes = [Outcome.listed(:crowded_out)]
+  pair = Candidate { id: 0, jobs: asked.jobs, outcomes }
   no_boat = Booking { first: october(11), follow_up: october(19) }
-  expect not book_exactly(edit diary, asked.jobs[0], no_boat) and diary.stays.is_empty()
+  expect not book_exactly(edit diary, pair, no_boat) and diary.stays.is_empty()
 
-  expect book_exactly(edit diary, asked.jobs[0], Booking { ..no_boat, follow_up: october(21) })
+  expect book_exactly(edit diary, pair, Booking { ..no_boat, follow_up: october(21) })
   expect diary.stays.map(stay => stay.first) == [october(11), october(21)]
 }
 
@@ -58,12 +66,30 @@ test "a gap in hours spans just the days that her working hours allow" {
 test "canceling a pair frees both of its days" {
   lines = "nights 0\njob A, 1h, 2027-10-18\nthen a, 2h, 3 days later"
   var diary = book_all(lines).1
-  cancel(edit diary, autumn_request(lines).jobs[0], Booking {
+  cancel(edit diary, autumn_request(lines).jobs, 0, Booking {
     first: october(18),
     follow_up: october(21),
   })
 
   expect diary.stays.is_empty()
+}
+
+test "a day's other visits get set times while it has half of a pair with a gap in hours" {
+  lines = """
+    nights 0
+    job A, 1h, 2027-10-18
+    job B, 1h, 2027-10-18
+      then b, 1h, 72 hours later
+    job C, 1h, 2027-10-21
+    job D, 1h, 2027-10-25
+    """
+
+  var diary = book_all(lines).1
+  expect diary.agenda.visits.map(visit => visit.job) == [0, 1, 1, 2]
+
+  pair = Booking { first: october(18), follow_up: october(21) }
+  cancel(edit diary, autumn_request(lines).jobs, 1, pair)
+  expect diary.agenda.visits == [] and diary.work.all(work => work.span is none)
 }
 
 test "each obstacle is named" {
@@ -74,4 +100,6 @@ test "each obstacle is named" {
   expect obstacle_to("job A, 1h, 2027-10-12 to 2027-10-17") == :no_stay
   expect obstacle_to("job A, 1h, 2027-10-11\nthen a, 1h, 3 days later") == :no_follow_up
   expect obstacle_to("job A, 1h, 2027-11-02\nthen a, 1h, 7 to 3652058 days later") == :no_follow_up
+  expect obstacle_to("job A, 1h, 2027-10-18\nthen a, 1h, 78 hours later") is none
+  expect obstacle_to("job A, 1h, 2027-10-18\nthen a, 1h, 79 hours later") == :no_follow_up
 }

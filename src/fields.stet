@@ -2,7 +2,7 @@
 import time
 import unicode
 import ./dates { Day, DayCount, Hours, Minute, Period, Weekday }
-import ./request { DayGap, Gap, Minutes }
+import ./request { DayGap, Gap, HourGap, Minutes }
 
 pub data BadLine { message: Text }
 
@@ -114,7 +114,12 @@ pub fn day_count(text: Str) -> DayCount {
 fn parse_day_count(text: Str) -> DayCount? { DayCount.of(try text.parse_digits(10)) }
 
 pub fn gap(text: Str) -> Gap {
-  (from, to) = gap_ends(text) else fail expected(`"N days later" or "N to M days later"`, text)
+  if text.strip_suffix("hours later") is some(range) and ends(range) is some((from, to)) {
+    return :hours(hour_gap(from, to))
+  }
+
+  (from, to) = day_gap_ends(text)
+    else fail expected(`a gap such as "3 days later" or "68 to 76 hours later"`, text)
   least = day_count(from)
   most = day_count(to)
   if least == 0 {
@@ -125,6 +130,23 @@ pub fn gap(text: Str) -> Gap {
   :days(DayGap { least, most })
 }
 
-fn gap_ends(text: Str) -> (Str, Str)? {
+fn day_gap_ends(text: Str) -> (Str, Str)? {
   ends(try (text.strip_suffix("days later") else text.strip_suffix("day later")))
 }
+
+fn hour_gap(from: Str, to: Str) -> HourGap {
+  least = hour_count(from)
+  most = hour_count(to)
+  if least < 24 {
+    fail BadLine { message: "a follow-up has to be at least 24 hours later" }
+  }
+
+  if most < least { fail BadLine { message: "{most} is less than {least}" } }
+  HourGap { least, most }
+}
+
+fn hour_count(text: Str) -> Size {
+  parse_hour_count(text) else fail expected("a whole number such as 72", text)
+}
+
+fn parse_hour_count(text: Str) -> Size? { Size.of(try text.parse_digits(10)) }

@@ -1,13 +1,14 @@
 // Turns a schedule's days into sailings and times of day.
 part proofs/itinerary
 
-import ./agenda { Call, makes, minutes_of, one_after_another }
+import ./agenda { Agenda, Call, makes, minutes_of, one_after_another }
+import ./booking { Outcome }
 import ./checks
 import ./cover
 import ./dates { Day, Hours, Period }
 import ./draft { Draft, Part, Stay, Unplaced, Visit }
 import ./request { Job, Minutes, Request }
-import ./search { Outcome, Schedule }
+import ./search { Schedule }
 import ./shore { Shore }
 import ./timetable { Sailing }
 
@@ -26,7 +27,7 @@ pub fn lay_out(asked: Request, shore: Shore, schedule: Schedule) -> Draft {
   for at, days in schedule.stays {
     invariant stays.size == at
 
-    stays.push(lay_out_stay(shore, days, calls))
+    stays.push(lay_out_stay(shore, days, calls, schedule.agenda))
   }
 
   made = Draft { stays, unplaced: unplaced(schedule.outcomes) }
@@ -45,9 +46,9 @@ fn calls_by_day(jobs: [Job], outcomes: [Outcome]) -> Calls {
   for id, job in jobs {
     invariant are_calls_for(calls, jobs, outcomes, id) and has_no_empty_day(calls)
 
-    :booked(booking) = outcomes[id] else continue
-    add_call(edit calls, booking.first, Call { job: id, part: :first, minutes: job.minutes })
-    if booking.follow_up is some(day) and job.follow_up is some(follow_up) {
+    :booked(made) = outcomes[id] else continue
+    add_call(edit calls, made.first, Call { job: id, part: :first, minutes: job.minutes })
+    if made.follow_up is some(day) and job.follow_up is some(follow_up) {
       add_call(edit calls, day, Call { job: id, part: :follow_up, minutes: follow_up.minutes })
     }
   }
@@ -76,7 +77,7 @@ fn unplaced(outcomes: [Outcome]) -> List<Unplaced> {
   listed
 }
 
-fn lay_out_stay(shore: Shore, days: Period, calls: Calls) -> Stay {
+fn lay_out_stay(shore: Shore, days: Period, calls: Calls, times: Agenda) -> Stay {
   proved require has_time_for(shore, days, calls) and has_no_empty_day(calls)
   claim is_laid_out(result, shore, days, calls)
   claim never panics
@@ -90,7 +91,8 @@ fn lay_out_stay(shore: Shore, days: Period, calls: Calls) -> Stay {
     hours = shore.on(day).working_hours(arrives: day == days.first, leaves: day == days.last)
       else panic("work is only booked on a day that has time for it")
 
-    visits.append(one_after_another(todays, day, hours))
+    timed = times.on(day)
+    visits.append(if timed.is_empty() { one_after_another(todays, day, hours) } else { copy timed })
   }
 
   free_from = if visits.last() is some(last) and last.day == days.last {

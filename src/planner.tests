@@ -31,6 +31,11 @@ test "a job is done early in its window if that costs nothing" {
   expect made.visits().map(visit => visit.day) == [october(18)]
 }
 
+test "a test waits so that its reading can be in time" {
+  made = planned("nights 0\njob A, 1h, 2027-10-18\nthen a, 1h, 66 to 69 hours later")
+  expect made.visits().map(visit => visit.hours) == [hours(12, 13), hours(9, 10)]
+}
+
 test "of two jobs that need the same hours, one is listed" {
   made = planned("nights 0\njob A, 4h, 2027-10-18\njob B, 4h, 2027-10-18")
   expect made.visits().size == 1 and made.unplaced is [Unplaced { reason: :crowded_out, .. }]

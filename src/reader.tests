@@ -1,4 +1,4 @@
-import ./request { DayGap }
+import ./request { DayGap, HourGap }
 import ./samples { autumn_lines, autumn_timetable, day, hours, period }
 
 // Returns what's wrong with a file that has these lines after the seven of the timetable.
@@ -81,6 +81,8 @@ test "the vet's terms and her jobs are read" {
 }
 
 expect fields.gap("1 day later") == :days(DayGap { least: 1, most: 1 })
+expect fields.gap("24 hours later") == :hours(HourGap { least: 24, most: 24 })
+expect fields.gap("68 to 76 hours later") == :hours(HourGap { least: 68, most: 76 })
 
 test "a mistake in a job is reported with its line" {
   (line, message) = each(
@@ -90,12 +92,16 @@ test "a mistake in a job is reported with its line" {
     ("job B, 90s, 2027-10-11", `expected a duration such as 45m or 2h30m, but found "90s"`),
     ("job B, 90, 2027-10-11", `expected a duration such as 45m or 2h30m, but found "90"`),
     (
-      "then b, 1h, 72 hours later",
-      `expected "N days later" or "N to M days later", but found "72 hours later"`,
+      "then b, 1h, 2 weeks later",
+      `expected a gap such as "3 days later" or "68 to 76 hours later", but found "2 weeks later"`,
     ),
     ("then b, 1h, 0 days later", "a follow-up has to be at least 1 day later"),
     ("then b, 1h, 4 to 3 days later", "3 is less than 4"),
     ("then b, 1h, 9999999 days later", `expected a whole number such as 3, but found "9999999"`),
+    ("then b, 1h, 23 to 76 hours later", "a follow-up has to be at least 24 hours later"),
+    ("then b, 1h, 76 to 68 hours later", "68 is less than 76"),
+    ("then b, 1h, 71.5 hours later", `expected a whole number such as 72, but found "71.5"`),
+    ("then b, 1h, 68 to 3d hours later", `expected a whole number such as 72, but found "3d"`),
     ("nights -1", `expected a whole number such as 3, but found "-1"`),
   )
 

@@ -3,7 +3,8 @@
 part proofs/search
 
 import random { Rng }
-import ./booking { Booking }
+import ./agenda { Agenda }
+import ./booking { Booking, Candidate, Outcome }
 import ./cover { Cost }
 import ./dates { Day, Period }
 import ./diary { Diary }
@@ -21,10 +22,13 @@ const seed: u64 = 1
 const max_stays_cleared = 3
 const max_waiting_tried = 4
 
-pub type Outcome = booked(Booking) | listed(Reason)
-
 // `outcomes` has one for each job, and `work` for each day of the timetable.
-pub data Schedule { stays: List<Period>, outcomes: List<Outcome>, work: ProofOnly<List<Work>> }
+pub data Schedule {
+  stays: List<Period>,
+  outcomes: List<Outcome>,
+  agenda: Agenda,
+  work: ProofOnly<List<Work>>,
+}
 
 type Search { jobs: [Job], diary: Diary, outcomes: List<Outcome>, effort_outside_diary: Int = 0 }
 
@@ -46,10 +50,6 @@ pub spec fn are_right_for(jobs: [Job], outcomes: [Outcome], timetable: Period) -
 
 pub spec fn minutes_booked(jobs: [Job], outcomes: [Outcome], day: Int) -> Int {
   range_list(0, min(jobs.size, outcomes.size)).sum(id => outcomes[id].minutes_on(jobs[id], day))
-}
-
-pub spec fn Outcome.minutes_on(self, job: Job, day: Int) -> Int {
-  if self is :booked(made) { made.minutes_on(job, day) } else { 0 }
 }
 
 // The diary holds just the work of the jobs that are booked.
@@ -86,6 +86,7 @@ pub fn find(asked: Request, shore: Shore) -> Schedule {
   Schedule {
     stays: search.diary.stays,
     outcomes: search.outcomes,
+    agenda: search.diary.agenda,
     work: proof_only(search.diary.work),
   }
 }
@@ -225,7 +226,7 @@ fn Search.cancel(edit self, id: Size) {
   claim @outcomes == (old @outcomes).with_item_at(id, @outcomes[id]) and @outcomes[id] is :listed(_)
 
   :booked(made) = @outcomes[id] else return
-  booking.cancel(edit @diary, @jobs[id], made)
+  booking.cancel(edit @diary, @jobs, id, made)
   proof total_follows_outcome(@jobs, @outcomes, id, :listed(:crowded_out))
   @outcomes[id] = :listed(:crowded_out)
 }
@@ -238,7 +239,9 @@ fn Search.book(edit self, id: Size, days: [Day]) {
   claim @outcomes == (old @outcomes).with_item_at(id, @outcomes[id])
 
   if @outcomes[id] is :booked(_) { return }
-  made = booking.book(edit @diary, @jobs[id], days) else return
+
+  candidate = Candidate { id, jobs: @jobs, outcomes: @outcomes }
+  made = booking.book(edit @diary, candidate, days) else return
   proof total_follows_outcome(@jobs, @outcomes, id, :booked(made))
   @outcomes[id] = :booked(made)
 }
@@ -256,7 +259,8 @@ fn Search.book_at_any_cost(edit self, id: Size, first: Day, edit rng: Rng) {
     made.follow_up = day
   }
 
-  if not booking.book_exactly(edit @diary, @jobs[id], made) { return }
+  candidate = Candidate { id, jobs: @jobs, outcomes: @outcomes }
+  if not booking.book_exactly(edit @diary, candidate, made) { return }
   proof total_follows_outcome(@jobs, @outcomes, id, :booked(made))
   @outcomes[id] = :booked(made)
 }

@@ -23,14 +23,15 @@ type Trial { jobs: [Job], newcomers: [Newcomer], places: [List<Place>], hours: [
 pub fn fit(edit diary: Diary, jobs: [Job], newcomers: [Newcomer]) -> Bool {
   start = diary.mark()
   cost_before = diary.cost
-  places = newcomers.map(newcomer => places_for(diary.agenda, newcomer))
+  before = copy diary.agenda
+  places = newcomers.map(newcomer => places_for(before, newcomer))
   var best: (Cost, Agenda)? = none
   for hours in choices_of_hours(diary, newcomers) {
     cost = cost_of_being_free(edit diary, newcomers, hours) else continue
     if best is some((least, _)) and least <= cost { continue }
 
     trial = Trial { jobs, newcomers, places, hours }
-    if not trial.arrange(edit diary, diary.agenda, done: 0, first: none) { continue }
+    if not trial.arrange(edit diary, before, done: 0, first: none) { continue }
     if diary.cost <= cost_before { return true }
 
     if best is none or (best is some((least, _)) and diary.cost < least) {
