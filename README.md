@@ -18,16 +18,16 @@ The last of those prints:
 Stay of 3 nights
   Mon 2027-10-18  07:15-09:30  Ferry out
   Mon 2027-10-18  09:30-13:30  Kilbride TB test (reading on Thu 2027-10-21)
-  Mon 2027-10-18  13:30-15:00  Balnahard calf vaccine (booster on Tue 2027-11-09)
   Tue 2027-10-19  08:00-14:00  Ardmore scanning
+  Tue 2027-10-19  14:00-15:30  Balnahard calf vaccine (booster on Tue 2027-11-16)
   Thu 2027-10-21  08:00-10:30  Kilbride TB test: reading (follows Mon 2027-10-18)
   Thu 2027-10-21  16:45-19:00  Ferry back
 
 Day trip
-  Tue 2027-11-09  09:00-11:15  Ferry out
-  Tue 2027-11-09  11:15-12:15  Balnahard calf vaccine: booster (follows Mon 2027-10-18)
-  Tue 2027-11-09  12:15-14:15  North Croft dehorning
-  Tue 2027-11-09  14:30-16:45  Ferry back
+  Tue 2027-11-16  09:00-11:15  Ferry out
+  Tue 2027-11-16  11:15-12:15  Balnahard calf vaccine: booster (follows Tue 2027-10-19)
+  Tue 2027-11-16  12:15-14:15  North Croft dehorning
+  Tue 2027-11-16  14:30-16:45  Ferry back
 
 Not placed
   Hill Farm TB test: no possible stay fits its follow-up at the required gap
@@ -58,9 +58,14 @@ and indenting is optional. A range of dates includes both ends, and can be a sin
 | `away 2027-10-04 to 2027-10-10` | No trip may touch these days. The planner doesn't know today's date, so use this for days that have passed, too. |
 | `job Kilbride TB test, 2h30m, 2027-10-01 to 2027-10-22` | A name, a duration that includes any driving, and the window when it's due. |
 | `then reading, 1h, 3 days later` | A follow-up to the job directly above. The gap can be a range, as in `21 to 28 days later`. |
+| `then reading, 1h, 68 to 76 hours later` | The same, with a gap of 24 or more whole hours. It can be exact, as in `72 hours later`. |
 
-**Gaps are in calendar days, not hours.** If a test has to be read within a few hours of 72, check the
-printed times.
+A gap in hours runs from the start of the first visit to the start of the follow-up, by the printed times,
+and includes both ends. To keep it, the visits on those two days may change places, she may wait before
+any of them, and she may need a later boat, a night or another trip.
+
+**Clock changes are ignored.** If the clocks change between the two visits, a gap in hours is really an hour
+shorter than the printed times say in spring, and an hour longer in autumn.
 
 ## What's proved, checked and tested
 ### Proved

@@ -14,10 +14,10 @@ away 2027-10-04 to 2027-10-10
 
 # The jobs
 job Kilbride TB test, 4h, 2027-10-01 to 2027-10-22
-  then reading, 2h30m, 3 days later
+  then reading, 2h30m, 68 to 76 hours later
 job Ardmore scanning, 6h, 2027-10-11 to 2027-11-05
 job Balnahard calf vaccine, 1h30m, 2027-10-01 to 2027-10-31
   then booster, 1h, 21 to 28 days later
 job North Croft dehorning, 2h, 2027-11-01 to 2027-11-30
 job Hill Farm TB test, 3h, 2027-12-20 to 2027-12-31
-  then reading, 2h, 3 days later
+  then reading, 2h, 68 to 76 hours later

@@ -4,7 +4,7 @@
 // its first visit.
 part proofs/agenda
 
-import ./dates { Day, Hours }
+import ./dates { Day, Hours, Minute }
 import ./draft { Part, Visit }
 import ./request { Job, Minutes }
 
@@ -39,6 +39,18 @@ pub fn Agenda.with_day(self, jobs: [Job], day: Day, calls: [Call], hours: Hours)
   var visits = copy @visits
   visits.replace_range(from, @place_of(day + 1), one_after_another(calls, day, hours))
   if not keep_gaps(edit visits, jobs, from, from + calls.size) { return none }
+  Agenda { visits }
+}
+
+// Starts each visit as early as it can in the same order. `soonest` has a time for each, which is
+// no later than its start.
+pub fn Agenda.brought_forward(self, jobs: [Job], soonest: [Minute]) -> Agenda {
+  var visits = copy @visits
+  for at, edit visit in visits {
+    visit.hours = Hours { from: soonest[at], until: soonest[at] + visit.hours.minutes() }
+  }
+
+  if not keep_gaps(edit visits, jobs, 0, visits.size) { panic("the times that it had would do") }
   Agenda { visits }
 }
 

@@ -5,6 +5,7 @@ part proofs/diary
 import ./agenda { Agenda }
 import ./cover { Cost }
 import ./dates { Day, Hours, Period }
+import ./request { Job }
 import ./shore { Shore, Work }
 
 pub type Diary {
@@ -150,6 +151,14 @@ pub fn Diary.remove_work(edit self, day: Day, minutes: Int) {
   }
 }
 
+// Starts each visit of the agenda as early as the stays allow, and leaves those as they are.
+pub fn Diary.start_early(edit self, jobs: [Job]) {
+  soonest = @agenda.visits.map(visit => @hours_on(visit.day).from)
+  if not @set_agenda(@agenda.brought_forward(jobs, soonest)) {
+    panic("a visit that starts earlier in the same working hours fits the same stay")
+  }
+}
+
 pub fn Diary.mark(self) -> Mark { Mark { changes: @history.size } }
 
 pub fn Diary.undo_to(edit self, mark: Mark) {
@@ -179,6 +188,12 @@ fn Diary.work_on(self, day: Day) -> Work { @work[day - @shore.period.first] }
 fn Diary.stay_on(self, day: Day) -> Period? {
   stay = try @stays.get(@stays.partition_point(stay => stay.last < day))
   if stay.has(day) { stay } else { none }
+}
+
+fn Diary.hours_on(self, day: Day) -> Hours {
+  stay = @stay_on(day) else panic("a visit is in a stay")
+  @shore.on(day).working_hours(arrives: stay.first == day, leaves: stay.last == day)
+    else panic("a visit is in working hours")
 }
 
 fn Diary.try_work(edit self, day: Day, work: Work) -> Bool {

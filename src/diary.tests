@@ -1,4 +1,6 @@
 import random
+import ./agenda { Call }
+import ./draft { Part }
 import ./islands { tight_request }
 import ./model
 import ./samples { autumn_request, hours, october, shore_for }
@@ -36,6 +38,24 @@ test "a stay grows to keep her ashore at the set time of day" {
   before = copy diary
   expect not diary.set_span(october(21), each(hours(16, 17), hours(18, 19)))
   expect diary == Diary { ..before, effort: diary.effort }
+}
+
+test "the agenda's visits start as early as the stays allow" {
+  jobs = autumn_request("nights 3\njob A, 1h, 2027-10-18\nthen a, 1h, 70 to 74 hours later").jobs
+  var diary = empty_diary(nights: 3)
+  for (date, part) in [(18, Part.first), (21, Part.follow_up)] {
+    late = diary.agenda.with_day(
+      jobs,
+      october(date),
+      [Call { job: 0, part, minutes: 60 }],
+      hours(14, 15),
+    )
+    expect diary.add_work(october(date), 60) and diary.set_agenda(late else panic("it's in time"))
+  }
+
+  diary.start_early(jobs)
+  expect diary.agenda.visits.map(visit => visit.hours) == [hours(9, 10), hours(8, 9)]
+  expect diary.stays == [stay(18, 21)]
 }
 
 type Nights = Int where 0 <= it <= 8

@@ -82,7 +82,7 @@ pub fn find(asked: Request, shore: Shore) -> Schedule {
   search.book_waiting()
   search.improve(hopeful)
   search.bring_forward(hopeful)
-  search.book_waiting()
+  search.finish()
   Schedule {
     stays: search.diary.stays,
     outcomes: search.outcomes,
@@ -157,6 +157,17 @@ fn Search.bring_forward(edit self, hopeful: [Size]) {
     }
 
     @diary.keep_changes()
+  }
+}
+
+// Gives the visits their final times. Those may leave room for another job, and booking that may
+// change the stays, so it goes on until no more are booked.
+fn Search.finish(edit self) {
+  loop {
+    @diary.start_early(@jobs)
+    waiting = @waiting().size
+    @book_waiting()
+    if @waiting().size == waiting { return }
   }
 }
 
