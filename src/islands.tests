@@ -1,7 +1,7 @@
 // Random requests.
 import random { Rng }
 import ./dates { Hours, Period, Weekday }
-import ./request { DayGap, FollowUp, Job, Request, Vet }
+import ./request { DayGap, FollowUp, HourGap, Job, Request, Vet }
 import ./samples { hours }
 import ./timetable { Direction, Season, Service, Timetable }
 
@@ -82,6 +82,26 @@ pub fn wide_gap_request(seed: u64, job_count: Int) -> Request {
   })
 
   Request { ..random_request(seed, job_count: 0), jobs }
+}
+
+// Turns most of its gaps into hours. Many are exact, and some are so odd or so wide that they
+// might span either of two numbers of days.
+pub fn with_hours(seed: u64, take asked: Request) -> Request {
+  var rng = random.stream(seed, 2)
+  for edit job in asked.jobs {
+    if edit job.follow_up is some(follow_up) and follow_up.gap is :days(days) and rng.chance(0.8) {
+      least = max(24 * days.least + rng.between(-7, 5), 24)
+      width = if rng.chance(0.4) {
+        0
+      } else {
+        rng.below(if rng.chance(0.8) { 9 } else { 40 })
+      }
+
+      follow_up.gap = :hours(HourGap { least, most: least + width })
+    }
+  }
+
+  asked
 }
 
 // A request of any shape that a file can give: up to ten weeks anywhere in the calendar, with times

@@ -2,34 +2,47 @@
 // jobs. It's written from the spec, and uses none of the planner's code.
 import ./dates { Period }
 import ./draft { Draft, Reason }
-import ./request { Job, Request }
+import ./request { HourGap, Job, Request }
 import ./timetable { Sailing }
 
 // Jobs not placed, crossings and nights. Lower is better.
 pub type Score = (Int, Int, Int)
 
-// `room` has the working minutes of each day, from `first` on. Here and in `work`, days are counted
-// from the timetable's first.
-data Trip { first: Int, room: List<Int> }
+// Minutes since midnight. It's empty if `until` isn't after `from`.
+data Span { from: Int, until: Int }
+
+// `free` has the working time of each day, from `first` on. Here and below, days are counted from
+// the timetable's first.
+data Trip { first: Int, free: List<Span> }
+
+// A day's work, and any hours that she has to be free for.
+data Need { minutes: Int = 0, hours: Span? = none }
+
+// A visit with no time.
+data Task { job: Int, day: Int, minutes: Int }
+
+// The visits that are booked on a day.
+data Booked { times: List<Span> = [], keeps_times: Bool = false }
 
 pub fn best_score(asked: Request) -> Score {
   period = asked.ferry.period()
-  var work = List.filled(period.size(), 0)
+  var work = List.filled(period.size(), Need {})
   best_from(asked.jobs, period, every_trip(asked), edit work)
     else panic("she can always stay at home")
 }
 
 // Returns the reason to give for each job that the draft lists. That's none for a job that could be
-// added, on any stays, with the draft's visits left on their days.
+// added, on any stays, with the draft's visits left on their days. On a day that has half of a pair
+// with a gap in hours, they're left at their times too.
 pub fn reasons(asked: Request, made: Draft) -> List<Reason?> {
   period = asked.ferry.period()
   trips = every_trip(asked)
-  no_work = List.filled(period.size(), 0)
+  no_work = List.filled(period.size(), Booked {})
   var booked_work = copy no_work
-  for stay in made.stays {
-    for visit in stay.visits {
-      booked_work[visit.day - period.first] += visit.hours.until - visit.hours.from
-    }
+  for visit in made.visits() {
+    edit booked = booked_work[visit.day - period.first]
+    booked.times.push(Span { from: visit.hours.from, until: visit.hours.until })
+    if gap_in_hours(asked.jobs[visit.job]) is not none { booked.keeps_times = true }
   }
 
   working_day = asked.vet.hours.until - asked.vet.hours.from
@@ -53,15 +66,155 @@ pub fn reasons(asked: Request, made: Draft) -> List<Reason?> {
 
 // `work` has the minutes for each day of the timetable.
 pub fn has_stays_for(asked: Request, work: [Int]) -> Bool {
-  least_travel(every_trip(asked), work) is not none
+  least_travel(every_trip(asked), work.map(minutes => Need { minutes })) is not none
 }
 
-fn can_add(job: Job, period: Period, trips: [Trip], work: [Int]) -> Bool {
+// Returns the job and the start of each of the draft's visits, as they should be on its stays and
+// its days. Only a day that has half of a pair with a gap in hours may have an order of its own.
+pub fn right_starts(asked: Request, made: Draft) -> List<(Int, Int)>? {
+  origin = asked.ferry.period().first
+  var order = List<Task>(), free = List.filled(asked.ferry.period().size(), Need {})
+  for stay in made.stays {
+    for day in stay.out.day..=stay.back.day {
+      free[day - origin].hours = free_time(asked, stay.out, stay.back, day)
+      var todays = stay.visits.filter(visit => visit.day == day)
+      if todays.all(visit => gap_in_hours(asked.jobs[visit.job]) is none) {
+        todays.sort_by(visit => visit.job)
+      }
+
+      for visit in todays {
+        minutes = visit.hours.until - visit.hours.from
+        order.push(Task { job: visit.job, day: day - origin, minutes })
+      }
+    }
+  }
+
+  starts = try earliest_starts(asked.jobs, order, free)
+  List.filled_by(order.size, at => (order[at].job, starts[at]))
+}
+
+fn gap_in_hours(job: Job) -> HourGap? {
+  if job.follow_up?.gap is some(:hours(gap)) { gap } else { none }
+}
+
+// Returns each task's start in this order, or none if some would have to end after its day's hours.
+fn earliest_starts(jobs: [Job], order: [Task], work: [Need]) -> List<Int>? {
+  var starts = List<Int>(), ends_by = List<Int>()
+  for task in order {
+    hours = try work[task.day].hours
+    starts.push(hours.from)
+    ends_by.push(hours.until)
+  }
+
+  loop {
+    before = copy starts
+    for j, later in order {
+      for i, earlier in order[..j] {
+        apart = 1440 * (later.day - earlier.day)
+        if apart == 0 { starts[j] = max(starts[j], starts[i] + earlier.minutes) }
+        if earlier.job == later.job and gap_in_hours(jobs[later.job]) is some(gap) {
+          starts[j] = max(starts[j], starts[i] + 60 * gap.least - apart)
+          starts[i] = max(starts[i], starts[j] + apart - 60 * gap.most)
+        }
+      }
+    }
+
+    if any at, task in order { starts[at] + task.minutes > ends_by[at] } { return none }
+    if starts == before { return starts }
+  }
+}
+
+fn can_add(job: Job, period: Period, trips: [Trip], booked: [Booked]) -> Bool {
   ways_to_do(job, period).any(way => {
-    var more = copy work
-    for (day, minutes) in way { more[day] += minutes }
-    least_travel(trips, more) is not none
+    var work = booked.map(day => day.need())
+    for (day, minutes) in way { work[day].minutes += minutes }
+    least_travel(trips, work) is not none and has_times(job, way, trips, booked, edit work, [])
   })
+}
+
+fn Booked.need(self) -> Need {
+  minutes = @times.sum(time => time.until - time.from)
+  if not @keeps_times { return Need { minutes } }
+  Need { minutes, hours: Span { from: @times[0].from, until: @times[@times.size - 1].until } }
+}
+
+// Tries each of the hours that a trip could give on the way's days. `earlier` has the day of the
+// job's first visit and when that could start, once its hours have been chosen.
+fn has_times(
+  job: Job,
+  way: [(Int, Int)],
+  trips: [Trip],
+  booked: [Booked],
+  edit work: List<Need>,
+  earlier: [(Int, Int)],
+) -> Bool {
+  (day, minutes) = way.first() else return least_travel(trips, work) is not none
+  need = work[day]
+  for hours in hours_on_offer(trips, day, need) {
+    starts = booked[day].openings(hours, minutes)
+      .map(((soonest, latest)) => (1440 * day + soonest, 1440 * day + latest))
+
+    work[day].hours = hours
+    is_found = not starts.is_empty()
+      and (earlier.is_empty() or can_keep_hours(job, earlier, starts))
+      and has_times(job, way[1..], trips, booked, edit work, starts)
+
+    work[day] = need
+    if is_found { return true }
+  }
+
+  false
+}
+
+fn can_keep_hours(job: Job, firsts: [(Int, Int)], seconds: [(Int, Int)]) -> Bool {
+  gap = gap_in_hours(job) else return true
+  firsts.any(first => {
+    seconds.any(
+      second => second.1 - first.0 >= 60 * gap.least and second.0 - first.1 <= 60 * gap.most
+    )
+  })
+}
+
+// Returns the soonest and the latest start of each way to add a visit within these hours.
+fn Booked.openings(self, hours: Span, minutes: Int) -> List<(Int, Int)> {
+  var ranges = List<(Int, Int)>()
+  if @keeps_times {
+    var from = hours.from
+    for time in @times {
+      ranges.push((from, time.from - minutes))
+      from = time.until
+    }
+
+    ranges.push((from, hours.until - minutes))
+  } else {
+    var ahead = Set.of([0])
+    for time in @times {
+      ahead.extend(ahead.keys().map(sum => sum + time.until - time.from))
+    }
+
+    for sum in ahead {
+      ranges.push((hours.from + sum, hours.until - minutes - (@need().minutes - sum)))
+    }
+  }
+
+  ranges.filter(((soonest, latest)) => soonest <= latest)
+}
+
+// Returns the working hours that some trip has on this day, if they're enough for it.
+fn hours_on_offer(trips: [Trip], day: Int, need: Need) -> List<Span> {
+  var offers = List<Span>()
+  for trip in trips {
+    if trip.free.get(day - trip.first) is some(free) and free.meets(need) {
+      offers.push_unique(free)
+    }
+  }
+
+  offers
+}
+
+fn Span.meets(self, need: Need) -> Bool {
+  need.minutes <= max(@until - @from, 0)
+    and if need.hours is some(hours) { @from <= hours.from and hours.until <= @until } else { true }
 }
 
 fn every_sailing(asked: Request) -> List<Sailing> {
@@ -87,18 +240,24 @@ fn every_trip(asked: Request) -> List<Trip> {
       if not (0 <= back.day - out.day <= vet.max_nights) { continue }
       if vet.away.any(away => away.first <= back.day and out.day <= away.last) { continue }
 
-      room = List.filled_by(back.day - out.day + 1, night => {
-        day = out.day + night
-        from = max(day * 1440 + vet.hours.from, out.day * 1440 + out.hours.until)
-        until = min(day * 1440 + vet.hours.until, back.day * 1440 + back.hours.from)
-        if vet.weekdays.has(dates.weekday(day)) { max(until - from, 0) } else { 0 }
+      free = List.filled_by(back.day - out.day + 1, night => {
+        free_time(asked, out, back, out.day + night)
       })
 
-      trips.push_unique(Trip { first: out.day - asked.ferry.period().first, room })
+      trips.push_unique(Trip { first: out.day - asked.ferry.period().first, free })
     }
   }
 
   trips
+}
+
+fn free_time(asked: Request, out: Sailing, back: Sailing, day: Int) -> Span {
+  vet = asked.vet
+  if not vet.weekdays.has(dates.weekday(day)) { return Span { from: 0, until: 0 } }
+  Span {
+    from: max(vet.hours.from, (out.day - day) * 1440 + out.hours.until),
+    until: min(vet.hours.until, (back.day - day) * 1440 + back.hours.from),
+  }
 }
 
 // Returns each way to do the job, as a list of (day, minutes).
@@ -109,10 +268,12 @@ fn ways_to_do(job: Job, period: Period) -> List<List<(Int, Int)>> {
     match job.follow_up {
       none => ways.push([(day, job.minutes)])
       some(later) => {
-        :days(range) = later.gap else panic("the model has no times of day yet")
-        for gap in range.least..=range.most {
-          ways.push([(day, job.minutes), (day + gap, later.minutes)])
+        (least, most) = match later.gap {
+          :days(range) => (Int(range.least), Int(range.most))
+          :hours(range) => (range.least / 24, range.most / 24 + 1)
         }
+
+        for gap in least..=most { ways.push([(day, job.minutes), (day + gap, later.minutes)]) }
       }
     }
   }
@@ -120,37 +281,37 @@ fn ways_to_do(job: Job, period: Period) -> List<List<(Int, Int)>> {
   ways.filter(way => way.all(((day, _)) => 0 <= day < period.size()))
 }
 
-fn best_from(jobs: [Job], period: Period, trips: [Trip], edit work: List<Int>) -> Score? {
+fn best_from(jobs: [Job], period: Period, trips: [Trip], edit work: List<Need>) -> Score? {
   travel = try least_travel(trips, work)
   job = jobs.first() else return travel
 
   without = try best_from(jobs[1..], period, trips, edit work)
   var best = (without.0 + 1, without.1, without.2)
   for way in ways_to_do(job, period) {
-    for (day, minutes) in way { work[day] += minutes }
+    for (day, minutes) in way { work[day].minutes += minutes }
     if best_from(jobs[1..], period, trips, edit work) is some(score) and score < best {
       best = score
     }
 
-    for (day, minutes) in way { work[day] -= minutes }
+    for (day, minutes) in way { work[day].minutes -= minutes }
   }
 
   best
 }
 
 // Works backward, so that `from_day[d]` is the least travel for the work on day d and later.
-fn least_travel(trips: [Trip], work: [Int]) -> Score? {
+fn least_travel(trips: [Trip], work: [Need]) -> Score? {
   var from_day = List<Score?>.filled(work.size + 1, none), untried = trips.size
   from_day[work.size] = (0, 0, 0)
   for day in reverse 0..work.size {
-    if work[day] == 0 { from_day[day] = from_day[day + 1] }
+    if work[day].minutes == 0 { from_day[day] = from_day[day + 1] }
     while untried > 0 and trips[untried - 1].first == day {
       untried -= 1
-      room = trips[untried].room
-      if any night, minutes in room { work[day + night] > minutes } { continue }
+      free = trips[untried].free
+      if any night, hours in free { not hours.meets(work[day + night]) } { continue }
 
-      (_, crossings, nights) = from_day[day + room.size] else continue
-      score = (0, crossings + 2, nights + room.size - 1)
+      (_, crossings, nights) = from_day[day + free.size] else continue
+      score = (0, crossings + 2, nights + free.size - 1)
       if from_day[day] is some(best) and best <= score { continue }
       from_day[day] = score
     }

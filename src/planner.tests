@@ -1,5 +1,5 @@
 import ./draft { Draft, Unplaced }
-import ./islands { odd_request, random_request, tight_request, wide_gap_request }
+import ./islands { odd_request, random_request, tight_request, wide_gap_request, with_hours }
 import ./model
 import ./reader
 import ./report
@@ -119,6 +119,25 @@ test "a job is only listed if it can't be added, and with the true reason" (
   set_time_limit(120s)
   expect_true_reasons(odd_request(seed, job_count))
   expect_true_reasons(tight_request(seed, job_count))
+}
+
+test "with gaps in hours, reasons are true, and visits are in order and as early as they can be" (
+  seed: u64,
+  job_count: FewJobs,
+) {
+  set_time_limit(120s)
+  for days_only in [
+    random_request(seed, job_count),
+    odd_request(seed, job_count),
+    tight_request(seed, job_count),
+    wide_gap_request(seed, job_count),
+  ] {
+    asked = with_hours(seed, days_only)
+    made = make_plan(asked).draft
+    expect made.unplaced.map(listed => some(listed.reason)) == model.reasons(asked, made)
+    expect made.visits().map(visit => (Int(visit.job), Int(visit.hours.from)))
+      == model.right_starts(asked, made)
+  }
 }
 
 // Each of these once listed a job with a false reason, or one that could have been added.
