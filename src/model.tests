@@ -24,11 +24,30 @@ data Task { job: Int, day: Int, minutes: Int }
 // The visits that are booked on a day.
 data Booked { times: List<Span> = [], keeps_times: Bool = false }
 
+// A search through every way to book the jobs. `tasks` and `work` are for those booked so far.
+type Trial {
+  jobs: [Job],
+  period: Period,
+  trips: [Trip],
+  tasks: List<Task>,
+  work: List<Need>,
+  best: Score,
+}
+
 pub fn best_score(asked: Request) -> Score {
   period = asked.ferry.period()
-  var work = List.filled(period.size(), Need {})
-  best_from(asked.jobs, period, every_trip(asked), edit work)
-    else panic("she can always stay at home")
+  trips = every_trip(asked)
+  var trial = Trial {
+    jobs: asked.jobs,
+    period,
+    trips,
+    tasks: [],
+    work: List.filled(period.size(), Need {}),
+    best: (asked.jobs.size, 0, 0),  // She can always stay at home.
+  }
+
+  trial.try_bookings(next: 0, listed: 0)
+  trial.best
 }
 
 // Returns the reason to give for each job that the draft lists. That's none for a job that could be
@@ -281,22 +300,62 @@ fn ways_to_do(job: Job, period: Period) -> List<List<(Int, Int)>> {
   ways.filter(way => way.all(((day, _)) => 0 <= day < period.size()))
 }
 
-fn best_from(jobs: [Job], period: Period, trips: [Trip], edit work: List<Need>) -> Score? {
-  travel = try least_travel(trips, work)
-  job = jobs.first() else return travel
+// Returns the score with no more work or hours than it has now, if that's better than the best.
+fn Trial.better_score(self, listed: Int) -> Score? {
+  (_, crossings, nights) = try least_travel(@trips, @work)
+  if (listed, crossings, nights) < @best { (listed, crossings, nights) } else { none }
+}
 
-  without = try best_from(jobs[1..], period, trips, edit work)
-  var best = (without.0 + 1, without.1, without.2)
-  for way in ways_to_do(job, period) {
-    for (day, minutes) in way { work[day].minutes += minutes }
-    if best_from(jobs[1..], period, trips, edit work) is some(score) and score < best {
-      best = score
-    }
-
-    for (day, minutes) in way { work[day].minutes -= minutes }
+fn Trial.try_bookings(edit self, next: Int, listed: Int) {
+  if @better_score(listed) is none { return }
+  if next == @jobs.size {
+    hourly = @tasks.filter(task => gap_in_hours(@jobs[task.job]) is not none)
+    days = Set.of(hourly.map(task => task.day)).keys().sorted()
+    @try_hours(days, done: 0, listed: listed)
+    return
   }
 
-  best
+  for way in ways_to_do(@jobs[next], @period) {
+    for (day, minutes) in way {
+      @tasks.push(Task { job: next, day, minutes })
+      @work[day].minutes += minutes
+    }
+
+    @try_bookings(next + 1, listed)
+    for (day, minutes) in way {
+      _ = @tasks.pop()
+      @work[day].minutes -= minutes
+    }
+  }
+
+  @try_bookings(next + 1, listed + 1)
+}
+
+// `days` are those that have half of a pair with a gap in hours.
+fn Trial.try_hours(edit self, days: [Int], done: Int, listed: Int) {
+  score = @better_score(listed) else return
+  if done == days.size {
+    if @has_order(@tasks.filter(task => days.has(task.day)), []) { @best = score }
+    return
+  }
+
+  day = days[done]
+  for hours in hours_on_offer(@trips, day, @work[day]) {
+    @work[day].hours = hours
+    @try_hours(days, done + 1, listed)
+  }
+
+  @work[day].hours = none
+}
+
+// Returns whether the rest of the tasks can follow these, in any order that keeps their days.
+fn Trial.has_order(self, rest: [Task], order: [Task]) -> Bool {
+  if earliest_starts(@jobs, order, @work) is none { return false }
+
+  day = rest.map(task => task.day).min() else return true
+  rest.any(next => {
+    next.day == day and @has_order(rest.filter(task => task != next), order + [next])
+  })
 }
 
 // Works backward, so that `from_day[d]` is the least travel for the work on day d and later.

@@ -86,6 +86,13 @@ test "a job on its own is booked if it can be, in the best way" (seed: u64) {
   expect score(asked) == model.best_score(asked)
 }
 
+test "a pair with a gap in hours on its own is booked if it can be, in the best way" (seed: u64) {
+  for days_only in [wide_gap_request(seed, 1), tight_request(seed, 1), odd_request(seed, 1)] {
+    asked = with_hours(seed, days_only)
+    expect score(asked) == model.best_score(asked)
+  }
+}
+
 // The search doesn't promise the best plan for every request, so these are a fixed sample.
 test "small requests get the best possible plan" {
   set_time_limit(120s)
@@ -103,6 +110,16 @@ test "small requests get the best possible plan, however wide their gaps" {
   })
 
   expect not_best == []
+}
+
+test "small requests get the best possible plan with gaps in hours too" {
+  set_time_limit(120s)
+  for seed in u64(0)..150 {
+    for days_only in [random_request(seed, 5), wide_gap_request(seed, 3), tight_request(seed, 5)] {
+      asked = with_hours(seed, days_only)
+      expect (seed, score(asked)) == (seed, model.best_score(asked))
+    }
+  }
 }
 
 fn expect_true_reasons(asked: Request) {
