@@ -8,6 +8,9 @@ import ./dates { Day, Hours, Minute }
 import ./draft { Part, Visit }
 import ./request { Job, Minutes }
 
+// Checking one visit takes about as long as this many of the diary's steps.
+const effort_per_check = 10
+
 // A visit that has a day, but no time yet.
 pub data Call { job: Size, part: Part, minutes: Minutes }
 
@@ -34,23 +37,34 @@ pub fn Agenda.span_on(self, day: Day) -> Hours? {
 
 // Puts these calls in place of the day's visits, in this order and from the start of these hours,
 // and then delays any visit that has to wait. Returns none if no waits would keep every gap.
-pub fn Agenda.with_day(self, jobs: [Job], day: Day, calls: [Call], hours: Hours) -> Agenda? {
+pub fn Agenda.with_day(
+  self,
+  jobs: [Job],
+  day: Day,
+  calls: [Call],
+  hours: Hours,
+  edit effort: Int,
+) -> Agenda? {
   from = @place_of(day)
+  effort += @visits.size
   var visits = copy @visits
   visits.replace_range(from, @place_of(day + 1), one_after_another(calls, day, hours))
-  if not keep_gaps(edit visits, jobs, from, from + calls.size) { return none }
+  if not keep_gaps(edit visits, jobs, from, from + calls.size, edit effort) { return none }
   Agenda { visits }
 }
 
 // Starts each visit as early as it can in the same order. `soonest` has a time for each, which is
 // no later than its start.
 pub fn Agenda.brought_forward(self, jobs: [Job], soonest: [Minute]) -> Agenda {
-  var visits = copy @visits
+  var visits = copy @visits, effort = 0
   for at, edit visit in visits {
     visit.hours = Hours { from: soonest[at], until: soonest[at] + visit.hours.minutes() }
   }
 
-  if not keep_gaps(edit visits, jobs, 0, visits.size) { panic("the times that it had would do") }
+  if not keep_gaps(edit visits, jobs, 0, visits.size, edit effort) {
+    panic("the times that it had would do")
+  }
+
   Agenda { visits }
 }
 
@@ -108,11 +122,19 @@ pub fn one_after_another(calls: [Call], day: Day, hours: Hours) -> List<Visit> {
 
 // Delays visits as little as it can, until none overlap and every gap is kept. Only the visits
 // `from..until` may be at fault to begin with. Returns false if one would run past midnight.
-fn keep_gaps(edit visits: List<Visit>, jobs: [Job], from: Size, until: Size) -> Bool {
-  var unsure = List<Size>.filled_by(until - from, done => until - 1 - done)
-  while unsure.last() is some(at) {
+fn keep_gaps(
+  edit visits: List<Visit>,
+  jobs: [Job],
+  from: Size,
+  until: Size,
+  edit effort: Int,
+) -> Bool {
+  // They're checked in turn, so that a day's delays pass along it once, and not once each.
+  var unsure = List<Size>.filled_by(until - from, offset => from + offset), checked = 0
+  while unsure.get(checked) is some(at) {
+    effort += effort_per_check
     delay = find_overlap(visits, at) else find_broken_gap(visits, jobs, at) else {
-      _ = unsure.pop()
+      checked += 1
       continue
     }
 

@@ -22,8 +22,9 @@ const plain = Call { job: 2, part: :first, minutes: 180 }
 // Sets Monday's visits and then Thursday's, each from the hour that's given.
 fn two_days(monday: [Call], monday_from: Int, thursday: [Call], thursday_from: Int) -> Agenda? {
   jobs = sample_jobs()
-  half = try Agenda.new().with_day(jobs, october(18), monday, hours(monday_from, 23))
-  half.with_day(jobs, october(21), thursday, hours(thursday_from, 23))
+  var effort = 0
+  half = try Agenda.new().with_day(jobs, october(18), monday, hours(monday_from, 23), edit effort)
+  half.with_day(jobs, october(21), thursday, hours(thursday_from, 23), edit effort)
 }
 
 fn start_hours(made: Agenda?) -> List<Int>? {

@@ -42,14 +42,10 @@ test "a stay grows to keep her ashore at the set time of day" {
 
 test "the agenda's visits start as early as the stays allow" {
   jobs = autumn_request("nights 3\njob A, 1h, 2027-10-18\nthen a, 1h, 70 to 74 hours later").jobs
-  var diary = empty_diary(nights: 3)
+  var diary = empty_diary(nights: 3), effort = 0
   for (date, part) in [(18, Part.first), (21, Part.follow_up)] {
-    late = diary.agenda.with_day(
-      jobs,
-      october(date),
-      [Call { job: 0, part, minutes: 60 }],
-      hours(14, 15),
-    )
+    calls = [Call { job: 0, part, minutes: 60 }]
+    late = diary.agenda.with_day(jobs, october(date), calls, hours(14, 15), edit effort)
     expect diary.add_work(october(date), 60) and diary.set_agenda(late else panic("it's in time"))
   }
 

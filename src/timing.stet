@@ -108,8 +108,10 @@ fn Trial.arrange(self, edit diary: Diary, times: Agenda, done: Size, first: Leew
       if own.soonest - earlier.latest > 60 * range.most { continue }
     }
 
-    diary.add_effort(times.visits.size + 100)
-    next = times.with_day(@jobs, newcomer.day, newcomer.in_place(place), hours) else continue
+    var effort = 0
+    moved = times.with_day(@jobs, newcomer.day, newcomer.in_place(place), hours, edit effort)
+    diary.add_effort(effort)
+    next = moved else continue
     if @ends_in_time(next, done + 1) and @arrange(edit diary, next, done + 1, own) { return true }
   }
 
