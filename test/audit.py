@@ -7,7 +7,7 @@ from collections import Counter
 from datetime import date
 from typing import NamedTuple
 
-from reasons import Island
+from reasons import Booked, Island
 from vet_file import WEEKDAYS, Hours, Period, hours
 
 
@@ -40,6 +40,7 @@ def audited_score(request):
         check_stay(request, title, stay)
     check_order(stays)
     check_jobs(request.jobs, visits, [name for name, _ in listed])
+    check_starts(request, stays)
     check_reasons(request, visits, listed)
 
     score = Score(len(request.jobs) - len(listed), 2 * len(stays), sum(map(nights_of, stays)))
@@ -112,18 +113,63 @@ def check_jobs(jobs, visits, listed):
 
 
 def check_pair(name, job, visit, reading):
-    assert job.reading.least <= (reading.day - visit.day).days <= job.reading.most, reading
+    if job.is_hourly():
+        assert 60 * job.reading.least <= start_of(reading) - start_of(visit) <= 60 * job.reading.most, reading
+    else:
+        assert job.reading.least <= (reading.day - visit.day).days <= job.reading.most, reading
     assert reading.hours.ends - reading.hours.starts == job.reading.minutes, reading
     assert visit.what == f"{name} (reading on {day_text(reading.day)})", visit
     assert reading.what == f"{name}: reading (follows {day_text(visit.day)})", reading
 
 
-def check_reasons(request, visits, listed):
-    booked_work = Counter()
+def start_of(entry):
+    return 1440 * entry.day.toordinal() + entry.hours.starts
+
+
+def job_name(visit):
+    return visit.what.split(" (")[0].removesuffix(": reading")
+
+
+def timed_days(request, visits):
+    return {visit.day for visit in visits if request.jobs[job_name(visit)].is_hourly()}
+
+
+def check_starts(request, stays):
+    """Works out the earliest starts in the printed order, which is the file's unless the day is timed."""
+    visits = [visit for stay in stays for visit in stay[1:-1]]
+    numbers = {name: number for number, name in enumerate(request.jobs)}
+    timed = timed_days(request, visits)
+    waits = []  # Each is (a, b, minutes), where b starts at least so long after a.
+    for earlier, later in zip(visits, visits[1:]):
+        if earlier.day == later.day:
+            assert earlier.day in timed or numbers[job_name(earlier)] < numbers[job_name(later)], later
+            waits.append((earlier, later, earlier.hours.ends - earlier.hours.starts))
+
+    firsts = {}
     for visit in visits:
-        booked_work[visit.day] += visit.hours.ends - visit.hours.starts
+        job, first = request.jobs[job_name(visit)], firsts.setdefault(job_name(visit), visit)
+        if job.is_hourly() and first != visit:
+            waits += [(first, visit, 60 * job.reading.least), (visit, first, -60 * job.reading.most)]
+
+    starts = {
+        visit: max(
+            1440 * out.day.toordinal() + out.hours.ends, 1440 * visit.day.toordinal() + request.work_hours.starts
+        )
+        for out, *stay_visits, _ in stays
+        for visit in stay_visits
+    }
+    while late := [(b, starts[a] + minutes) for a, b, minutes in waits if starts[b] < starts[a] + minutes]:
+        starts.update(late)
+    for visit in visits:
+        assert start_of(visit) == starts[visit], visit
+
+
+def check_reasons(request, visits, listed):
+    booked = Booked({}, timed_days(request, visits))
+    for visit in visits:
+        booked.visits.setdefault(visit.day, []).append(visit.hours)
 
     island = Island(request)
     for name, printed in listed:
-        expected = island.reason(request.jobs[name], booked_work)
+        expected = island.reason(request.jobs[name], booked)
         assert printed == expected, (name, printed, expected or "it could be added")

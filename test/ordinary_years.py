@@ -5,7 +5,7 @@ from concurrent.futures import ProcessPoolExecutor
 from datetime import timedelta
 
 from audit import Score, audited_score
-from reasons import Island
+from reasons import Island, length
 from vet_file import SUMMER, WINTER, Job, Period, Reading, Request, Season, period, random_period
 
 
@@ -42,8 +42,8 @@ def year_with_known_plan(job_count, max_nights):
     spare, nights = {}, []
     for start in range(0, len(island.days) - 27, 28):
         end = start + 27 - max_nights
-        choices = [(first, room) for first in range(start, end) for room in island.stays_from[first] if room[0]]
-        first, room = rng.choice(choices)
+        rooms = [(first, list(map(length, stay))) for first in range(start, end) for stay in island.stays_from[first]]
+        first, room = rng.choice([(first, room) for first, room in rooms if room[0]])
         spare.update((island.days[first + n], minutes) for n, minutes in enumerate(room))
         nights.append(len(room) - 1)
         spare[island.days[first]] -= 30

@@ -43,12 +43,21 @@ class Reading(NamedTuple):
     minutes: int
     least: int
     most: int
+    unit: str = "days"  # or "hours"
+
+    def day_gaps(self):
+        if self.unit == "days":
+            return range(self.least, self.most + 1)
+        return range(self.least // 24, self.most // 24 + 2)
 
 
 class Job(NamedTuple):
     minutes: int
     window: Period
     reading: Reading | None = None
+
+    def is_hourly(self):
+        return bool(self.reading) and self.reading.unit == "hours"
 
 
 def period(first, last=None):
@@ -121,7 +130,8 @@ class Request:
         for name, job in self.jobs.items():
             yield f"job {name}, {job.minutes}m, {job.window}"
             if job.reading:
-                yield f"then reading, {job.reading.minutes}m, {job.reading.least} to {job.reading.most} days later"
+                minutes, least, most, unit = job.reading
+                yield f"then reading, {minutes}m, {least} to {most} {unit} later"
 
 
 def random_period(rng, within, longest):
