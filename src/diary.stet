@@ -98,7 +98,7 @@ pub fn Diary.add_work(edit self, day: Day, minutes: Int) -> Bool {
     and @try_work(day, Work { ..work, minutes: work.minutes + minutes })
 }
 
-// Keeps her ashore and free for these hours of the day, in place of any that were set before.
+// Keeps her free for these hours while the day has work, in place of any that were set before.
 // Returns false, and changes nothing, if no choice of stays does.
 pub fn Diary.set_span(edit self, day: Day, span: Hours?) -> Bool {
   proved require @is_sound()

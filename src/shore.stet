@@ -93,7 +93,7 @@ pub spec fn Shore.fits(self, day: Int, work: Work, arrives: Bool, leaves: Bool) 
 
 pub spec fn ShoreDay.fits(self, work: Work, arrives: Bool, leaves: Bool) -> Bool {
   work.minutes <= @room(arrives, leaves)
-    and if work.span is some(span) {
+    and if work.minutes > 0 and work.span is some(span) {
       @working_hours(arrives, leaves) is some(hours)
         and hours.from <= span.from
         and span.until <= hours.until
@@ -160,7 +160,7 @@ pub fn ShoreDay.allows(self, work: Work, arrives: Bool, leaves: Bool) -> Bool {
     return false
   }
 
-  if work.minutes == 0 and work.span is none { return true }
+  if work.minutes == 0 { return true }
 
   hours = @working_hours(arrives, leaves) else return false
   work.minutes <= hours.minutes() and if work.span is some(span) { hours.holds(span) } else { true }
