@@ -14,23 +14,41 @@ const effort_per_check = 10
 // A visit that has a day, but no time yet.
 pub data Call { job: Size, part: Part, minutes: Minutes }
 
-pub type Agenda { pub readonly visits: List<Visit> }  // in order
+pub type Agenda { pub readonly visits: List<Visit> }
+  claim are_lined_up(@visits) and never_overlap(@visits)
 
 // The visit at this position has to start so much later.
 data Delay { at: Size, minutes: Minutes }
 
 pub fn Agenda.new() -> Agenda { Agenda { visits: [] } }
 
-pub fn Agenda.on(self, day: Day) -> [Visit] { @visits[@place_of(day)..@place_of(day + 1)] }
+pub fn Agenda.on(self, day: Day) -> [Visit] {
+  claim are_lined_up(result) and never_overlap(result)
+  claim every visit in result { visit.day == day and @visits.has(visit) }
+  claim every visit in @visits { visit.day != day or result.has(visit) }
+
+  @visits[@place_of(day)..@place_of(day + 1)]
+}
 
 pub fn Agenda.calls_on(self, day: Day) -> List<Call> {
-  @on(day).map(visit => Call { job: visit.job, part: visit.part, minutes: visit.hours.minutes() })
+  claim are_for_different_jobs(result) and (result.size > 0) == @has_day(day)
+  claim every call: Call { result.has(call) == @has(day, call) }
+
+  @on(day).map(call_for)
+}
+
+pub fn call_for(visit: Visit) -> Call {
+  Call { job: visit.job, part: visit.part, minutes: visit.hours.minutes() }
 }
 
 pub fn Agenda.has_job(self, id: Size) -> Bool { @visits.any(visit => visit.job == id) }
 
 // Returns the hours from the start of the day's first visit to the end of its last.
 pub fn Agenda.span_on(self, day: Day) -> Hours? {
+  claim every visit in @visits {
+    if visit.day == day { result is some(span) and span.holds(visit.hours) }
+  }
+
   todays = @on(day)
   Hours { from: (try todays.first()).hours.from, until: (try todays.last()).hours.until }
 }
@@ -45,6 +63,17 @@ pub fn Agenda.with_day(
   hours: Hours,
   edit effort: Int,
 ) -> Agenda? {
+  require calls.sum(call => call.minutes) <= hours.minutes()
+  proved require keep_their_gaps(@visits, jobs)
+  proved require are_for_different_jobs(calls) and every call in calls { @admits(day, call) }
+  claim if result is some(next) {
+    keep_their_gaps(next.visits, jobs) and every other: Day {
+      every call: Call {
+        next.has(other, call) == if other == day { calls.has(call) } else { @has(other, call) }
+      }
+    }
+  }
+
   from = @place_of(day)
   effort += @visits.size
   var visits = copy @visits
@@ -56,6 +85,19 @@ pub fn Agenda.with_day(
 // Starts each visit as early as it can in the same order. `soonest` has a time for each, which is
 // no later than its start.
 pub fn Agenda.brought_forward(self, jobs: [Job], soonest: [Minute]) -> Agenda {
+  claim are_alike(result.visits, @visits) and keep_their_gaps(result.visits, jobs)
+  claim every i, visit in result.visits { i < soonest.size and soonest[i] <= visit.hours.from }
+
+  // No other times for these visits, in this order, start any of them earlier.
+  claim every others: List<Visit> {
+    if are_alike(others, @visits)
+        and never_overlap(others)
+        and keep_their_gaps(others, jobs)
+        and every i, other in others { i < soonest.size and soonest[i] <= other.hours.from } {
+      every i, other in others { result.visits[i].hours.from <= other.hours.from }
+    }
+  }
+
   var visits = copy @visits, effort = 0
   for at, edit visit in visits {
     visit.hours = Hours { from: soonest[at], until: soonest[at] + visit.hours.minutes() }
@@ -70,6 +112,15 @@ pub fn Agenda.brought_forward(self, jobs: [Job], soonest: [Minute]) -> Agenda {
 
 // Leaves out the job's visits, and the rest of each day that then has no half of such a pair.
 pub fn Agenda.without(self, jobs: [Job], id: Size) -> Agenda {
+  claim if keep_their_gaps(@visits, jobs) { keep_their_gaps(result.visits, jobs) }
+  claim every visit in result.visits { visit.job != id and @visits.has(visit) }
+  claim every visit in @visits {
+    if visit.job != id
+        and (result.has_day(visit.day) or (jobs.get(visit.job) is some(job) and job.is_hourly())) {
+      result.visits.has(visit)
+    }
+  }
+
   var visits = @visits.filter(visit => visit.job != id)
   for gone in @visits {
     if gone.job == id
@@ -83,13 +134,21 @@ pub fn Agenda.without(self, jobs: [Job], id: Size) -> Agenda {
 
 // Returns every day on which the two differ, and perhaps some others between those.
 pub fn Agenda.changed_days(self, other: Agenda) -> List<Day> {
+  claim every visit in other.visits { @visits.has(visit) or result.has(visit.day) }
+
   var ours = @visits[..], theirs = other.visits[..]
   while ours.first() is some(visit) and theirs.first() == visit {
+    invariant (every each in ours { @visits.has(each) })
+      and every each in other.visits { @visits.has(each) or theirs.has(each) }
+
     ours = ours[1..]
     theirs = theirs[1..]
   }
 
   while ours.last() is some(visit) and theirs.last() == visit {
+    invariant (every each in ours { @visits.has(each) })
+      and every each in other.visits { @visits.has(each) or theirs.has(each) }
+
     ours = ours[..ours.size - 1]
     theirs = theirs[..theirs.size - 1]
   }
@@ -101,7 +160,11 @@ pub fn Agenda.changed_days(self, other: Agenda) -> List<Day> {
 }
 
 // Returns how many visits are on earlier days.
-fn Agenda.place_of(self, day: Int) -> Size { @visits.partition_point(visit => visit.day < day) }
+fn Agenda.place_of(self, day: Int) -> Size {
+  claim result <= @visits.size and every i, visit in @visits { (i < result) == (visit.day < day) }
+
+  @visits.partition_point(visit => visit.day < day)
+}
 
 pub fn one_after_another(calls: [Call], day: Day, hours: Hours) -> List<Visit> {
   proved require minutes_of(calls) <= hours.until - hours.from
@@ -129,26 +192,79 @@ fn keep_gaps(
   until: Size,
   edit effort: Int,
 ) -> Bool {
+  proved require are_lined_up(visits) and from <= until <= visits.size
+  proved require every j in 0..visits.size {
+    every i in 0..j {
+      from <= i < until or from <= j < until or agree(visits, jobs, i, j)
+    }
+  }
+
+  claim if result { mends(visits, old visits, jobs) }
+  claim every delayed: List<Visit> {
+    if mends(delayed, old visits, jobs) { result and mends(delayed, visits, jobs) }
+  }
+
   // They're checked in turn, so that a day's delays pass along it once, and not once each.
   var unsure = List<Size>.filled_by(until - from, offset => from + offset), checked = 0
+  prove every at in from..until { unsure[at - from] == at }
   while unsure.get(checked) is some(at) {
+    invariant are_alike(visits, old visits) and are_lined_up(visits) and 0 <= checked <= unsure.size
+    invariant every i, visit in visits { (old visits)[i].hours.from <= visit.hours.from }
+    invariant every j in 0..visits.size {
+      every i in 0..j {
+        agree(visits, jobs, i, j)
+          or any n in checked..unsure.size { unsure[n] == i or unsure[n] == j }
+      }
+    }
+
+    invariant every delayed: List<Visit> {
+      if mends(delayed, old visits, jobs) { mends(delayed, visits, jobs) }
+    }
+
+    decreases 2 * visits.sum(visit => 24 * 60 - visit.hours.until) + unsure.size - checked
+
     effort += effort_per_check
     delay = find_overlap(visits, at) else find_broken_gap(visits, jobs, at) else {
+      prove every j in 0..visits.size {
+        every i in 0..j { (i != at and j != at) or agree(visits, jobs, i, j) }
+      }
+
       checked += 1
       continue
     }
 
+    spec before = visits
+    spec queue = unsure
     edit hours = visits[delay.at].hours
     if delay.minutes >= 24 * 60 - hours.until { return false }
 
     hours = Hours { from: hours.from + delay.minutes, until: hours.until + delay.minutes }
     unsure.push(delay.at)
+    prove unsure[unsure.size - 1] == delay.at
+      and every n in checked..queue.size { unsure[n] == queue[n] }
+    prove every j in 0..visits.size {
+      every i in 0..j {
+        i == delay.at or j == delay.at or agree(visits, jobs, i, j) == agree(before, jobs, i, j)
+      }
+    }
   }
 
+  proof neighbors_decide(visits, jobs)
   true
 }
 
 fn find_overlap(visits: [Visit], at: Size) -> Delay? {
+  claim if result is some(delay) {
+    every jobs: List<Job> { delay.is_needed(visits, jobs) }
+  }
+
+  claim if result is none {
+    every later in max(at, 1)..min(at + 2, visits.size) {
+      visits[later - 1].day != visits[later].day
+        or visits[later - 1].hours.until <= visits[later].hours.from
+    }
+  }
+
   for later in max(at, 1)..min(at + 2, visits.size) {
     overlap = visits[later - 1].hours.until - visits[later].hours.from
     if visits[later - 1].day == visits[later].day and overlap > 0 {
@@ -160,6 +276,16 @@ fn find_overlap(visits: [Visit], at: Size) -> Delay? {
 }
 
 fn find_broken_gap(visits: [Visit], jobs: [Job], at: Size) -> Delay? {
+  proved require are_lined_up(visits)
+  claim if result is some(delay) { delay.is_needed(visits, jobs) }
+  claim if result is none {
+    every j, later in visits {
+      every i in 0..j {
+        (i != at and j != at) or keep_any_gap(visits[i], later, jobs)
+      }
+    }
+  }
+
   job = visits[at].job
   gap = try jobs[job].hour_gap()
   (first, second) = match visits[at].part {

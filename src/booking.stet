@@ -1,5 +1,7 @@
 // Puts one job into a diary. Both halves of a pair go in together, or neither does.
-import ./agenda { Call }
+part proofs/booking
+
+import ./agenda { Agenda, Call }
 import ./cover { Cost }
 import ./dates { Day, Period }
 import ./diary { Diary, less_work_fits }
@@ -52,6 +54,7 @@ spec fn Offer.is_good(self, diary: Diary, job: Job, already: Int) -> Bool {
   @booking.has_right_follow_up(job, diary.shore.period)
     and @tried.is_sound()
     and identical(@tried.shore, diary.shore)
+    and @tried.has_times_of(diary)
     and every day: Day {
       @tried.minutes_on(day)
         == diary.minutes_on(day)
@@ -83,9 +86,15 @@ pub fn follow_up_days(diary: Diary, gap: Gap, first: Day) -> List<Day> {
 
 // Books the job on whichever of `days` adds least to the cost, or on the first of those that tie.
 pub fn book(edit diary: Diary, candidate: Candidate, days: [Day]) -> Booking? {
-  proved require diary.is_sound() and every day in days { candidate.job().window.has(day) }
+  proved require diary.is_sound() and candidate.is_missing_from(diary)
+  proved require every day in days { candidate.job().window.has(day) }
   claim diary.is_sound() and diary.follows(old diary)
-  claim if result is some(made) { made.is_right_for(candidate.job(), diary.shore.period) }
+  claim if result is some(made) {
+    made.is_right_for(candidate.job(), diary.shore.period) and candidate.is_booked_in(diary, made)
+  } else {
+    diary.page() == old diary.page()
+  }
+
   claim every day: Day {
     diary.minutes_on(day)
       == old diary.minutes_on(day)
@@ -110,8 +119,15 @@ pub fn book(edit diary: Diary, candidate: Candidate, days: [Day]) -> Booking? {
 
 // Books the job on just these days, whatever that costs. Returns false if they have no room for it.
 pub fn book_exactly(edit diary: Diary, candidate: Candidate, booking: Booking) -> Bool {
-  proved require diary.is_sound() and booking.is_right_for(candidate.job(), diary.shore.period)
+  proved require diary.is_sound() and candidate.is_missing_from(diary)
+  proved require booking.is_right_for(candidate.job(), diary.shore.period)
   claim diary.is_sound() and diary.follows(old diary)
+  claim if result {
+    candidate.is_booked_in(diary, booking)
+  } else {
+    diary.page() == old diary.page()
+  }
+
   claim every day: Day {
     diary.minutes_on(day)
       == old diary.minutes_on(day)
@@ -135,8 +151,14 @@ pub fn book_exactly(edit diary: Diary, candidate: Candidate, booking: Booking) -
 }
 
 pub fn cancel(edit diary: Diary, jobs: [Job], id: Size, booking: Booking) {
-  proved require diary.is_sound()
-  claim diary.is_sound() and diary.follows(old diary)
+  proved require diary.is_sound() and diary.holds_agenda() and id < jobs.size
+  claim diary.is_sound() and diary.follows(old diary) and diary.holds_agenda()
+  claim every outcomes: List<Outcome> {
+    if id < outcomes.size and has_times_for(old diary.agenda, jobs, outcomes) {
+      has_times_for(diary.agenda, jobs, outcomes.with_item_at(id, :listed(:crowded_out)))
+    }
+  }
+
   claim every day: Day {
     diary.minutes_on(day) == old diary.minutes_on(day) - booking.minutes_on(jobs[id], day)
   }
@@ -155,7 +177,7 @@ pub fn cancel(edit diary: Diary, jobs: [Job], id: Size, booking: Booking) {
 // Returns why the job couldn't be booked even if it were the only one. The diary is left empty.
 pub fn obstacle(edit diary: Diary, vet: Vet, job: Job) -> Reason? {
   require diary.stays.is_empty()
-  proved require diary.is_sound()
+  proved require diary.is_sound() and diary.agenda.visits.size == 0
   claim diary.is_back_at(old diary)
 
   days = due_days(diary, job)
@@ -167,7 +189,7 @@ pub fn obstacle(edit diary: Diary, vet: Vet, job: Job) -> Reason? {
 }
 
 fn can_book(edit diary: Diary, job: Job, days: [Day]) -> Bool {
-  proved require diary.is_sound()
+  proved require diary.is_sound() and diary.agenda.visits.size == 0
   claim diary.is_back_at(old diary)
 
   jobs = [job]
@@ -185,7 +207,7 @@ inline fn add(edit diary: Diary, day: Day, minutes: Int) {
 
 // Tries each day, and leaves the diary as it was.
 fn cheapest(edit diary: Diary, candidate: Candidate, days: [Day]) -> Offer? {
-  proved require diary.is_sound()
+  proved require diary.is_sound() and candidate.is_missing_from(diary)
   claim diary.is_back_at(old diary)
   claim if result is some(offer) {
     days.has(offer.booking.first) and offer.is_good(old diary, candidate.job(), already: 0)
@@ -212,7 +234,7 @@ fn cheapest(edit diary: Diary, candidate: Candidate, days: [Day]) -> Offer? {
 
 // Finds the best day for the follow-up of a job whose first visit is already in the diary.
 fn complete(edit diary: Diary, candidate: Candidate, first: Day) -> Offer? {
-  proved require diary.is_sound()
+  proved require diary.is_sound() and candidate.is_missing_from(diary)
   claim diary.is_back_at(old diary)
   claim if result is some(offer) {
     offer.booking.first == first
@@ -245,35 +267,63 @@ fn complete(edit diary: Diary, candidate: Candidate, first: Day) -> Offer? {
 // Returns the cost with times for a booking whose minutes are in the diary, and leaves it as it
 // was.
 fn offer_for(edit diary: Diary, candidate: Candidate, booking: Booking) -> Offer? {
-  spec tried = diary
+  proved require diary.is_sound()
+    and candidate.is_missing_from(diary)
+    and booking.is_whole(candidate.job())
+  claim diary.is_back_at(old diary)
+  claim if result is some(offer) {
+    offer.booking == booking and identical(offer.tried, old diary)
+  }
+
   start = diary.mark()
   if not set_times(edit diary, candidate, booking) { return none }
 
   cost = diary.cost
   diary.undo_to(start)
-  Offer { booking, cost, tried: proof_only(tried) }
+  Offer { booking, cost, tried: proof_only(old diary) }
 }
 
 // Puts those of the booking's visits that need set times into the agenda. Their minutes have to be
 // in the diary already. Returns false, and changes nothing, if there are no times for them.
 fn set_times(edit diary: Diary, candidate: Candidate, booking: Booking) -> Bool {
-  job = candidate.job()
-  if diary.agenda.visits.is_empty() and not job.is_hourly() { return true }
-
-  var newcomers = List<Newcomer>()
-  for part in Part.all {
-    (day, call) = booking.call(job, candidate.id, part) else continue
-    var others = diary.agenda.calls_on(day)
-    if others.is_empty() {
-      if not job.is_hourly() { continue }
-      others = calls_on(candidate.jobs, candidate.outcomes, day)
-      diary.add_effort(candidate.jobs.size)
-    }
-
-    newcomers.push(Newcomer { day, call, others })
+  proved require diary.is_sound()
+    and candidate.is_missing_from(diary)
+    and booking.is_whole(candidate.job())
+  claim diary.is_sound() and diary.follows(old diary) and diary.has_minutes_of(old diary)
+  claim if result {
+    candidate.is_booked_in(diary, booking)
+  } else {
+    diary.page() == old diary.page()
   }
 
-  newcomers.is_empty() or timing.fit(edit diary, candidate.jobs, newcomers)
+  if diary.agenda.visits.is_empty() and not candidate.job().is_hourly() { return true }
+
+  first = candidate.newcomer(diary.agenda, booking, :first)
+  second = candidate.newcomer(diary.agenda, booking, :follow_up)
+  var newcomers = List<Newcomer>()
+  if first is some(newcomer) { newcomers.push(newcomer) }
+  if second is some(newcomer) { newcomers.push(newcomer) }
+
+  proof newcomers_complete_the_agenda(candidate, diary.agenda, booking, newcomers)
+  if newcomers.is_empty() { return true }
+
+  diary.add_effort(candidate.jobs.size)
+  timing.fit(edit diary, candidate.jobs, newcomers)
+}
+
+// Returns this half of the booking with the rest of its day, unless it needs no set time.
+fn Candidate.newcomer(self, times: Agenda, booking: Booking, part: Part) -> Newcomer? {
+  proved require @is_missing_from_agenda(times) and booking.is_whole(@job())
+  claim (result is not none) == @needs_time(times, booking, part)
+  claim if result is some(newcomer) {
+    newcomer.call.part == part and @is_newcomer(newcomer, booking)
+  }
+
+  (day, call) = try booking.call(@job(), @id, part)
+  timed = times.calls_on(day)
+  if not timed.is_empty() { return Newcomer { day, call, others: timed } }
+  if not @job().is_hourly() { return none }
+  Newcomer { day, call, others: calls_on(@jobs, @outcomes, day) }
 }
 
 // Returns this half of the booking, if it has one.
@@ -286,8 +336,17 @@ fn Booking.call(self, job: Job, id: Size, part: Part) -> (Day, Call)? {
 
 // They're in the order of the jobs.
 fn calls_on(jobs: [Job], outcomes: [Outcome], day: Day) -> List<Call> {
+  proved require has_whole_pairs(jobs, outcomes)
+  claim agenda.are_for_different_jobs(result)
+  claim every call: Call { result.has(call) == is_booked_on(call, day, jobs, outcomes) }
+
   var calls = List<Call>()
   for id, outcome in outcomes {
+    invariant agenda.are_for_different_jobs(calls)
+    invariant every call: Call {
+      calls.has(call) == (call.job < id and is_booked_on(call, day, jobs, outcomes))
+    }
+
     :booked(made) = outcome else continue
     part = if made.first == day { Part.first } else { Part.follow_up }
     if made.call(jobs[id], id, part) is some((its_day, call)) and its_day == day {

@@ -42,6 +42,21 @@ pub spec fn Diary.is_sound(self) -> Bool {
     and cover.covers(@shore, @stays, @shore.period.first, @work)
 }
 
+// She's kept free for each visit of its agenda.
+pub spec fn Diary.holds_agenda(self) -> Bool {
+  every visit in @agenda.visits {
+    @span_on(visit.day) is some(span) and span.holds(visit.hours)
+  }
+}
+
+pub spec fn Diary.has_times_of(self, other: Diary) -> Bool {
+  @agenda == other.agenda and every day: Day { @span_on(day) == other.span_on(day) }
+}
+
+pub spec fn Diary.has_minutes_of(self, other: Diary) -> Bool {
+  every day: Day { @minutes_on(day) == other.minutes_on(day) }
+}
+
 // These stays would have time for its work, and for so much more on this day.
 pub spec fn Diary.would_fit(self, stays: [Period], day: Day, minutes: Int) -> Bool {
   @minutes_on(day) + minutes <= 24 * 60
@@ -71,7 +86,7 @@ spec fn Diary.page_at(self, size: Int) -> Page {
 }
 
 pub fn Diary.new(take shore: Shore) -> Diary {
-  claim result.is_sound() and identical(result.shore, old shore)
+  claim result.is_sound() and identical(result.shore, old shore) and result.agenda.visits.size == 0
   claim every day: Day { result.minutes_on(day) == 0 }
 
   work = List.filled(shore.period.size(), Work {})
@@ -82,7 +97,7 @@ pub fn Diary.new(take shore: Shore) -> Diary {
 // The day has to be in the timetable.
 pub fn Diary.add_work(edit self, day: Day, minutes: Int) -> Bool {
   proved require @is_sound() and minutes > 0
-  claim @is_sound() and @follows(old self)
+  claim @is_sound() and @follows(old self) and @has_times_of(old self)
   claim if result { @shore.period.has(day) } else { @page() == old @page() }
   claim every stays: List<Period> {
     if (old self).would_fit(stays, day, minutes) { result }
@@ -102,43 +117,54 @@ pub fn Diary.add_work(edit self, day: Day, minutes: Int) -> Bool {
 // Returns false, and changes nothing, if no choice of stays does.
 pub fn Diary.set_span(edit self, day: Day, span: Hours?) -> Bool {
   proved require @is_sound()
-  claim @is_sound() and @follows(old self)
+  claim @is_sound() and @follows(old self) and @has_minutes_of(old self) and @agenda == old @agenda
   claim if not result { @page() == old @page() }
   claim every stays: List<Period> {
     if (old self).would_take(stays, day, Work { minutes: old @minutes_on(day), span }) { result }
   }
 
   claim every other: Day {
-    @minutes_on(other) == old @minutes_on(other)
-      and @span_on(other) == if result and other == day { span } else { old @span_on(other) }
+    @span_on(other) == if result and other == day { span } else { old @span_on(other) }
   }
 
   @effort += 1
   work = @work_on(day)
-  wanted = Work { ..work, span }
-  span == work.span
-    or (@shore.on(day).allows(wanted, arrives: false, leaves: false) and @try_work(day, wanted))
+  span == work.span or @try_work(day, Work { ..work, span })
 }
 
 // Keeps her ashore and free for all of its visits. Returns false, and changes nothing, if it finds
 // no stays that do.
-pub fn Diary.set_agenda(edit self, take agenda: Agenda) -> Bool {
+pub fn Diary.set_agenda(edit self, take times: Agenda) -> Bool {
+  proved require @is_sound() and @holds_agenda()
+  claim @is_sound() and @follows(old self) and @has_minutes_of(old self) and @holds_agenda()
+  claim if result { @agenda == old times } else { @page() == old @page() }
+
   before = @mark()
-  for day in @agenda.changed_days(agenda) {
-    if not @set_span(day, agenda.span_on(day)) {
+  days = @agenda.changed_days(times)
+  for at, day in days {
+    invariant @is_sound()
+      and @follows(old self)
+      and @has_minutes_of(old self)
+      and @agenda == old @agenda
+    invariant every other: Day {
+      @span_on(other)
+        == if days[..at].has(other) { times.span_on(other) } else { old @span_on(other) }
+    }
+
+    if not @set_span(day, times.span_on(day)) {
       @undo_to(before)
       return false
     }
   }
 
-  @history.push(:replaced_agenda(replace(edit @agenda, agenda)))
+  @history.push(:replaced_agenda(replace(edit @agenda, times)))
   true
 }
 
 pub fn Diary.remove_work(edit self, day: Day, minutes: Int) {
   require minutes <= @work_on(day).minutes
   proved require @is_sound() and minutes > 0
-  claim @is_sound() and @follows(old self)
+  claim @is_sound() and @follows(old self) and @has_times_of(old self)
   claim every Diary.choose_stays_around(_, _, _) returned is_chosen { is_chosen }
   claim every other: Day {
     @minutes_on(other) == old @minutes_on(other) - if other == day { minutes } else { 0 }
@@ -153,6 +179,11 @@ pub fn Diary.remove_work(edit self, day: Day, minutes: Int) {
 
 // Starts each visit of the agenda as early as the stays allow, and leaves those as they are.
 pub fn Diary.start_early(edit self, jobs: [Job]) {
+  proved require @is_sound() and @holds_agenda()
+  claim @is_sound() and @follows(old self) and @has_minutes_of(old self) and @holds_agenda()
+  claim agenda.are_alike(@agenda.visits, old @agenda.visits)
+    and agenda.keep_their_gaps(@agenda.visits, jobs)
+
   soonest = @agenda.visits.map(visit => @hours_on(visit.day).from)
   if not @set_agenda(@agenda.brought_forward(jobs, soonest)) {
     panic("a visit that starts earlier in the same working hours fits the same stay")
@@ -198,7 +229,7 @@ fn Diary.hours_on(self, day: Day) -> Hours {
 
 fn Diary.try_work(edit self, day: Day, work: Work) -> Bool {
   proved require @is_sound() and work.minutes >= @minutes_on(day)
-  claim @is_sound() and @follows(old self) and @shore.period.has(day)
+  claim @is_sound() and @follows(old self) and @shore.period.has(day) and @agenda == old @agenda
   claim if result {
     @work == (old @work).with_item_at(day - @shore.period.first, work)
   } else {
@@ -223,6 +254,7 @@ fn Diary.try_work(edit self, day: Day, work: Work) -> Bool {
 fn Diary.change_work(edit self, day: Day, work: Work) {
   claim @follows(old self) and @stays == old @stays and @shore.period.has(day)
   claim @work == (old @work).with_item_at(day - @shore.period.first, work)
+    and @agenda == old @agenda
 
   @history.push(:changed_work(day, @work_on(day)))
   @work[day - @shore.period.first] = work
@@ -233,7 +265,7 @@ fn Diary.change_work(edit self, day: Day, work: Work) {
 // it reaches the whole timetable.
 fn Diary.make_room(edit self, day: Day) -> Bool {
   proved require @is_sound_but_for(day) and @shore.period.has(day)
-  claim @follows(old self) and @work == old @work
+  claim @follows(old self) and @work == old @work and @agenda == old @agenda
   claim if result { @is_sound() }
   claim every stays: List<Period> {
     if cover.have_time(@shore, stays, @shore.period.first, @work) { result }
@@ -290,7 +322,7 @@ fn Diary.could_fit_alone(edit self, day: Day, reach: Int) -> Bool {
 // quick in a long diary as in a short one, though it can miss a saving that would move them all.
 fn Diary.choose_stays_around(edit self, day: Day, reach: Int) -> Bool {
   proved require @is_sound_but_for(day) and @shore.period.has(day) and reach >= 0
-  claim @follows(old self) and @work == old @work
+  claim @follows(old self) and @work == old @work and @agenda == old @agenda
   claim if result { @is_sound() } else { @stays == old @stays }
   claim if cover.have_time(@shore, old @stays, @shore.period.first, @work) { result }
   claim every stays: List<Period> {

@@ -2,7 +2,7 @@
 part proofs/itinerary
 
 import ./agenda { Agenda, Call, makes, minutes_of, one_after_another }
-import ./booking { Outcome }
+import ./booking { Outcome, day_of, has_whole_pairs, is_booked_on }
 import ./checks
 import ./cover
 import ./dates { Day, Hours, Period }
@@ -19,8 +19,11 @@ pub fn lay_out(asked: Request, shore: Shore, schedule: Schedule) -> Draft {
   claim if result.visits() returns _ { checks.is_sound(asked, result) }
 
   calls = calls_by_day(asked.jobs, schedule.outcomes)
-  prove every days in schedule.stays { has_time_for(shore, days, calls) } by {
+  prove every days in schedule.stays {
+    has_time_for(shore, days, calls) and has_good_times(schedule.agenda, shore, days, calls)
+  } by {
     stay_has_time(asked.jobs, shore, schedule, calls, days)
+    stay_has_good_times(asked.jobs, shore, schedule, calls, days)
   }
 
   var stays = List<Stay>()
@@ -79,20 +82,20 @@ fn unplaced(outcomes: [Outcome]) -> List<Unplaced> {
 
 fn lay_out_stay(shore: Shore, days: Period, calls: Calls, times: Agenda) -> Stay {
   proved require has_time_for(shore, days, calls) and has_no_empty_day(calls)
-  claim is_laid_out(result, shore, days, calls)
+  proved require has_good_times(times, shore, days, calls)
+  claim is_laid_out(result, shore, days, calls) and keep_their_times(result.visits, times)
   claim never panics
 
   var visits = List<Visit>()
   for day in days.first..days.last + 1 {
-    invariant are_visits_before(day, visits, shore, days, calls)
+    invariant are_visits_before(day, visits, shore, days, calls) and keep_their_times(visits, times)
 
     todays = calls.get(day) else continue
     prove minutes_of(todays) > 0
     hours = shore.on(day).working_hours(arrives: day == days.first, leaves: day == days.last)
       else panic("work is only booked on a day that has time for it")
 
-    timed = times.on(day)
-    visits.append(if timed.is_empty() { one_after_another(todays, day, hours) } else { copy timed })
+    visits.append(lay_out_day(todays, day, hours, times))
   }
 
   free_from = if visits.last() is some(last) and last.day == days.last {
@@ -110,4 +113,28 @@ fn lay_out_stay(shore: Shore, days: Period, calls: Calls, times: Agenda) -> Stay
     back: Sailing { direction: :back, day: days.last, hours: back },
     visits,
   }
+}
+
+fn lay_out_day(calls: [Call], day: Day, hours: Hours, times: Agenda) -> List<Visit> {
+  proved require minutes_of(calls) <= hours.until - hours.from and are_in_job_order(calls)
+  proved require every visit in times.visits { visit.day != day or hours.holds(visit.hours) }
+  proved require if times.has_day(day) {
+    every call: Call { times.has(day, call) == calls.has(call) }
+  }
+
+  claim are_in_order(result) and keep_their_times(result, times)
+  claim every visit in result { visit.day == day and hours.holds(visit.hours) }
+  claim every visit in result {
+    any call in calls { makes(visit, call) }
+  }
+
+  claim every call in calls {
+    any visit in result { makes(visit, call) }
+  }
+
+  claim never panics
+
+  timed = times.on(day)
+  proof agenda.days_have_calls(times)
+  if timed.is_empty() { one_after_another(calls, day, hours) } else { copy timed }
 }

@@ -32,7 +32,8 @@ pub data Schedule {
 
 type Search { jobs: [Job], diary: Diary, outcomes: List<Outcome>, effort_outside_diary: Int = 0 }
 
-// Each booking is right for its job, and the stays have time for them all.
+// Each booking is right for its job, and the stays have time for them all, at any times that
+// are set.
 pub spec fn Schedule.is_workable(self, jobs: [Job], shore: Shore) -> Bool {
   are_right_for(jobs, @outcomes, shore.period)
     and @work.size == shore.period.size()
@@ -40,6 +41,10 @@ pub spec fn Schedule.is_workable(self, jobs: [Job], shore: Shore) -> Bool {
       work.minutes == minutes_booked(jobs, @outcomes, shore.period.first + offset)
     })
     and cover.covers(shore, @stays, shore.period.first, @work)
+    and booking.has_times_for(@agenda, jobs, @outcomes)
+    and every visit in @agenda.visits {
+      @work.get(visit.day - shore.period.first)?.span is some(span) and span.holds(visit.hours)
+    }
 }
 
 pub spec fn are_right_for(jobs: [Job], outcomes: [Outcome], timetable: Period) -> Bool {
@@ -52,11 +57,15 @@ pub spec fn minutes_booked(jobs: [Job], outcomes: [Outcome], day: Int) -> Int {
   range_list(0, min(jobs.size, outcomes.size)).sum(id => outcomes[id].minutes_on(jobs[id], day))
 }
 
-// The diary holds just the work of the jobs that are booked.
+// The diary holds just the work and the times of the jobs that are booked.
 spec fn Search.is_sound(self) -> Bool {
-  @diary.is_sound() and are_right_for(@jobs, @outcomes, @diary.shore.period) and every day: Day {
-    @diary.minutes_on(day) == minutes_booked(@jobs, @outcomes, day)
-  }
+  @diary.is_sound()
+    and @diary.holds_agenda()
+    and booking.has_times_for(@diary.agenda, @jobs, @outcomes)
+    and are_right_for(@jobs, @outcomes, @diary.shore.period)
+    and every day: Day {
+      @diary.minutes_on(day) == minutes_booked(@jobs, @outcomes, day)
+    }
 }
 
 spec fn Search.continues(self, earlier: Search) -> Bool {
@@ -71,7 +80,7 @@ pub fn find(asked: Request, shore: Shore) -> Schedule {
   var outcomes = List<Outcome>()
   for id, job in asked.jobs {
     invariant outcomes.size == id and every outcome in outcomes { outcome is :listed(_) }
-    invariant diary.is_sound() and identical(diary.shore, shore)
+    invariant diary.is_sound() and identical(diary.shore, shore) and diary.agenda.visits.size == 0
     invariant every day: Day { diary.minutes_on(day) == 0 }
 
     outcomes.push(:listed(booking.obstacle(edit diary, asked.vet, job) else Reason.crowded_out))
@@ -105,7 +114,7 @@ fn Search.waiting(self) -> List<Size> {
 // that the most of the remaining windows share.
 fn Search.book_waiting(edit self) {
   proved require @is_sound()
-  claim @continues(old self)
+  claim @continues(old self) and @listed_count() <= old @listed_count()
 
   for id in @waiting().sorted_by(id => -@jobs[id].window.first) {
     @book(id, booking.due_days(@diary, @jobs[id]))
@@ -163,20 +172,26 @@ fn Search.bring_forward(edit self, hopeful: [Size]) {
 // Gives the visits their final times. Those may leave room for another job, and booking that may
 // change the stays, so it goes on until no more are booked.
 fn Search.finish(edit self) {
+  proved require @is_sound()
+  claim @continues(old self)
+
   loop {
+    invariant @continues(old self)
+    decreases @listed_count()
+
+    listed = @listed_count()
     @diary.start_early(@jobs)
-    waiting = @waiting().size
     @book_waiting()
-    if @waiting().size == waiting { return }
+    if @listed_count() == listed { return }
   }
 }
 
 fn Search.effort(self) -> Int { @diary.effort + @effort_outside_diary }
 
 // Lower is better.
-fn Search.score(self) -> (Int, Cost) {
-  (@outcomes.count(outcome => outcome is :listed(_)), @diary.cost)
-}
+fn Search.score(self) -> (Int, Cost) { (@listed_count(), @diary.cost) }
+
+fn Search.listed_count(self) -> Int { @outcomes.count(outcome => outcome is :listed(_)) }
 
 // Picks a day when this job is due, cancels the work near it, and books that again in a random
 // order.
@@ -248,6 +263,7 @@ fn Search.book(edit self, id: Size, days: [Day]) {
   proved require every day in days { id < @jobs.size and @jobs[id].window.has(day) }
   claim @continues(old self) and @diary.follows(old @diary)
   claim @outcomes == (old @outcomes).with_item_at(id, @outcomes[id])
+  claim @listed_count() <= old @listed_count()
 
   if @outcomes[id] is :booked(_) { return }
 

@@ -1,5 +1,7 @@
 // Finds an order and times for a day's visits when a job joins them, so that every gap in hours is
 // kept. The visits that are there already may be delayed, but they keep their order.
+part proofs/timing
+
 import ./agenda { Agenda, Call }
 import ./cover { Cost }
 import ./dates { Day, Hours }
@@ -21,12 +23,29 @@ type Trial { jobs: [Job], newcomers: [Newcomer], places: [List<Place>], hours: [
 // Puts one job's visits into the agenda, at the least cost that it finds. Their minutes have to be
 // in the diary already. Returns false, and changes nothing, if there are no times for them.
 pub fn fit(edit diary: Diary, jobs: [Job], newcomers: [Newcomer]) -> Bool {
+  proved require diary.is_sound() and diary.holds_agenda()
+  proved require agenda.keep_their_gaps(diary.agenda.visits, jobs)
+    and can_join(diary.agenda, newcomers, 0)
+  claim diary.is_sound() and diary.follows(old diary) and diary.has_minutes_of(old diary)
+  claim if result {
+    diary.holds_agenda()
+      and agenda.keep_their_gaps(diary.agenda.visits, jobs)
+      and have_joined(diary.agenda, old diary.agenda, newcomers, 0)
+  } else {
+    diary.page() == old diary.page()
+  }
+
   start = diary.mark()
   cost_before = diary.cost
   before = copy diary.agenda
   places = newcomers.map(newcomer => places_for(before, newcomer))
   var best: (Cost, Agenda)? = none
   for hours in choices_of_hours(diary, newcomers) {
+    invariant diary.is_back_at(old diary)
+    invariant if best is some((_, times)) {
+      agenda.keep_their_gaps(times.visits, jobs) and have_joined(times, before, newcomers, 0)
+    }
+
     cost = cost_of_being_free(edit diary, newcomers, hours) else continue
     if best is some((least, _)) and least <= cost { continue }
 
@@ -83,9 +102,14 @@ fn Newcomer.day_minutes(self) -> Int { @others.sum(call => call.minutes) + @call
 
 // Returns the diary's cost if she had to be free for all of these hours, and leaves it as it was.
 fn cost_of_being_free(edit diary: Diary, newcomers: [Newcomer], hours: [Hours]) -> Cost? {
+  proved require diary.is_sound()
+  claim diary.is_back_at(old diary)
+
   start = diary.mark()
   var cost: Cost? = none
   for at, newcomer in newcomers {
+    invariant diary.is_sound() and diary.follows(old diary)
+
     cost = if diary.set_span(newcomer.day, hours[at]) { diary.cost } else { none }
     if cost is none { break }
   }
@@ -97,10 +121,25 @@ fn cost_of_being_free(edit diary: Diary, newcomers: [Newcomer], hours: [Hours]) 
 // Gives the diary the first agenda that works. `times` has the first `done` newcomers in it, and
 // `first` is when the one before could start.
 fn Trial.arrange(self, edit diary: Diary, times: Agenda, done: Size, first: Leeway?) -> Bool {
+  proved require diary.is_sound() and diary.holds_agenda()
+  proved require agenda.keep_their_gaps(times.visits, @jobs) and can_join(times, @newcomers, done)
+  claim diary.is_sound() and diary.follows(old diary) and diary.has_minutes_of(old diary)
+  claim if result {
+    diary.holds_agenda()
+      and agenda.keep_their_gaps(diary.agenda.visits, @jobs)
+      and have_joined(diary.agenda, times, @newcomers, done)
+  } else {
+    diary.page() == old diary.page()
+  }
+
+  decreases max(@newcomers.size - done, 0)
+
   newcomer = @newcomers.get(done) else return diary.set_agenda(times)
   hours = @hours[done]
   gap = @jobs[newcomer.call.job].hour_gap()
   for place in @places[done] {
+    invariant diary.is_back_at(old diary)
+
     soonest = newcomer.day * 24 * 60 + hours.from + place.minutes
     own = Leeway { soonest, latest: soonest + hours.minutes() - newcomer.day_minutes() }
     if first is some(earlier) and gap is some(range) {
@@ -125,6 +164,11 @@ fn Trial.ends_in_time(self, times: Agenda, count: Size) -> Bool {
 }
 
 fn Newcomer.in_place(self, place: Place) -> List<Call> {
+  proved require agenda.are_for_different_jobs(@others)
+    and every other in @others { other.job != @call.job }
+  claim agenda.are_for_different_jobs(result)
+    and every call: Call { result.has(call) == @has(call) }
+
   @others.filter(call => place.ahead.has(call.job))
     + [@call]
     + @others.filter(call => not place.ahead.has(call.job))

@@ -7,28 +7,6 @@ spec fn has_no_empty_day(calls: Calls) -> Bool {
   every _, todays in calls { todays.size > 0 }
 }
 
-spec fn has_whole_pairs(jobs: [Job], outcomes: [Outcome]) -> Bool {
-  outcomes.size == jobs.size and every id, outcome in outcomes {
-    if outcome is :booked(made) {
-      (made.follow_up is none) == (jobs[id].follow_up is none) and made.follow_up != made.first
-    }
-  }
-}
-
-spec fn day_of(outcome: Outcome, part: Part) -> Day? {
-  :booked(made) = outcome else return none
-  if part is :first { made.first } else { made.follow_up }
-}
-
-spec fn is_booked_on(call: Call, day: Day, jobs: [Job], outcomes: [Outcome]) -> Bool {
-  job = jobs.get(call.job) else return false
-  outcome = outcomes.get(call.job) else return false
-  day_of(outcome, call.part) == day and match call.part {
-    :first => call.minutes == job.minutes
-    :follow_up => job.follow_up is some(follow_up) and call.minutes == follow_up.minutes
-  }
-}
-
 // These are just the calls of the first `count` jobs, and each day's are in the order of the jobs.
 spec fn are_calls_for(calls: Calls, jobs: [Job], outcomes: [Outcome], count: Int) -> Bool {
   0 <= count <= jobs.size
@@ -81,7 +59,7 @@ spec fn are_in_order(visits: [Visit]) -> Bool {
 spec fn comes_before(earlier: Visit, later: Visit) -> Bool {
   earlier.day < later.day
     or (earlier.day == later.day
-      and earlier.job < later.job
+      and earlier.job != later.job
       and earlier.hours.until <= later.hours.from)
 }
 
@@ -92,6 +70,23 @@ spec fn is_in_free_time(visit: Visit, shore: Shore, days: Period) -> Bool {
       is some(hours)
     and hours.from <= visit.hours.from
     and visit.hours.until <= hours.until
+}
+
+// On each of the stay's days that it has, its visits are in free time, and make just the day's
+// calls.
+spec fn has_good_times(times: Agenda, shore: Shore, days: Period, calls: Calls) -> Bool {
+  (every visit in times.visits {
+    not days.has(visit.day) or is_in_free_time(visit, shore, days)
+  })
+    and every day: Day {
+      if times.has_day(day) {
+        every call: Call { times.has(day, call) == calls_on(calls, day).has(call) }
+      }
+    }
+}
+
+spec fn keep_their_times(visits: [Visit], times: Agenda) -> Bool {
+  every visit in visits { not times.has_day(visit.day) or times.visits.has(visit) }
 }
 
 // These are the visits for just the calls on the stay's days before `end`.
@@ -137,6 +132,36 @@ proof fn stay_has_time(jobs: [Job], shore: Shore, schedule: Schedule, calls: Cal
   claim any day in days.first..days.last + 1 { calls_on(calls, day).size > 0 }
 }
 
+proof fn stay_has_good_times(
+  jobs: [Job],
+  shore: Shore,
+  schedule: Schedule,
+  calls: Calls,
+  days: Period,
+) {
+  require schedule.is_workable(jobs, shore), schedule.stays.has(days)
+  require are_calls_for(calls, jobs, schedule.outcomes, jobs.size)
+  claim has_good_times(schedule.agenda, shore, days, calls)
+
+  spec times = schedule.agenda
+  prove every day: Day {
+    every call: Call {
+      calls_on(calls, day).has(call) == is_booked_on(call, day, jobs, schedule.outcomes)
+    }
+  }
+
+  prove every visit in times.visits {
+    if days.has(visit.day) { is_in_free_time(visit, shore, days) }
+  } by {
+    prove times.has(visit.day, agenda.call_for(visit))
+    prove calls_on(calls, visit.day).has(agenda.call_for(visit))
+    prove minutes_of(calls_on(calls, visit.day)) > 0
+    spec work = schedule.work[visit.day - shore.period.first]
+    prove work.minutes > 0
+    prove shore.fits(visit.day, work, visit.day == days.first, visit.day == days.last)
+  }
+}
+
 proof fn draft_is_sound(
   asked: Request,
   shore: Shore,
@@ -148,6 +173,7 @@ proof fn draft_is_sound(
   require are_calls_for(calls, asked.jobs, schedule.outcomes, asked.jobs.size)
   require made.stays.size == schedule.stays.size
   require every i, stay in made.stays { is_laid_out(stay, shore, schedule.stays[i], calls) }
+  require every stay in made.stays { keep_their_times(stay.visits, schedule.agenda) }
   require lists_just(made.unplaced, schedule.outcomes, asked.jobs.size)
   require made.visits() returns _
   claim checks.is_sound(asked, made)
@@ -184,6 +210,7 @@ proof fn draft_is_sound(
     booking_is_visited(jobs, shore, schedule, calls, made.stays, id, :follow_up)
   }
 
+  prove keep_their_times(visits, schedule.agenda)
   prove every id, job in jobs {
     checks.accounts_for_job(
       job,
@@ -191,6 +218,7 @@ proof fn draft_is_sound(
       made.unplaced.count(each => each.job == id),
     )
   } by {
+    hours_are_kept(visits, jobs, outcomes, schedule.agenda, id)
     own_visits_are_whole(visits, id, job, outcomes[id], shore.period)
   }
 }
@@ -281,6 +309,42 @@ proof fn booking_is_visited(
   }
 }
 
+spec fn keep_hours(visits: [Visit], id: Int, job: Job) -> Bool {
+  every first in visits {
+    every second in visits {
+      if first.job == id
+          and second.job == id
+          and first.day < second.day
+          and job.hour_gap() is some(gap) {
+        gap.allows((second.day - first.day) * 24 * 60 + second.hours.from - first.hours.from)
+      }
+    }
+  }
+}
+
+// Both halves of a pair with a gap in hours are in the agenda, which keeps that gap.
+proof fn hours_are_kept(visits: [Visit], jobs: [Job], outcomes: [Outcome], times: Agenda, id: Int) {
+  require 0 <= id < jobs.size, has_whole_pairs(jobs, outcomes)
+  require booking.has_times_for(times, jobs, outcomes), keep_their_times(visits, times)
+  require every visit in visits {
+    if visit.job == id { day_of(outcomes[id], visit.part) == visit.day }
+  }
+
+  claim keep_hours(visits, id, jobs[id])
+
+  prove every visit in visits {
+    if visit.job == id and jobs[id].is_hourly() { times.visits.has(visit) }
+  } by {
+    spec minutes = if visit.part is :follow_up and jobs[id].follow_up is some(later) {
+      later.minutes
+    } else {
+      jobs[id].minutes
+    }
+
+    prove times.has(visit.day, Call { job: visit.job, part: visit.part, minutes })
+  }
+}
+
 proof fn own_visits_are_whole(
   visits: [Visit],
   id: Int,
@@ -299,6 +363,8 @@ proof fn own_visits_are_whole(
       any visit in visits { visit.job == id and visit.part == part }
     }
   }
+
+  require keep_hours(visits, id, job)
 
   spec own = visits.filter(visit => visit.job == id)
   claim checks.accounts_for_job(job, own, if outcome is :listed(_) { 1 } else { 0 })
