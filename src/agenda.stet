@@ -138,9 +138,6 @@ pub fn Agenda.changed_days(self, other: Agenda) -> List<Day> {
 
   var ours = @visits[..], theirs = other.visits[..]
   while ours.first() is some(visit) and theirs.first() == visit {
-    invariant (every each in ours { @visits.has(each) })
-      and every each in other.visits { @visits.has(each) or theirs.has(each) }
-
     ours = ours[1..]
     theirs = theirs[1..]
   }
@@ -209,7 +206,8 @@ fn keep_gaps(
   prove every at in from..until { unsure[at - from] == at }
   while unsure.get(checked) is some(at) {
     invariant are_alike(visits, old visits) and are_lined_up(visits) and 0 <= checked <= unsure.size
-    invariant every i, visit in visits { (old visits)[i].hours.from <= visit.hours.from }
+
+    // If two visits clash, one of them has still to be checked.
     invariant every j in 0..visits.size {
       every i in 0..j {
         agree(visits, jobs, i, j)
@@ -217,6 +215,7 @@ fn keep_gaps(
       }
     }
 
+    // No delay so far could have been avoided.
     invariant every delayed: List<Visit> {
       if mends(delayed, old visits, jobs) { mends(delayed, visits, jobs) }
     }
@@ -225,28 +224,15 @@ fn keep_gaps(
 
     effort += effort_per_check
     delay = find_overlap(visits, at) else find_broken_gap(visits, jobs, at) else {
-      prove every j in 0..visits.size {
-        every i in 0..j { (i != at and j != at) or agree(visits, jobs, i, j) }
-      }
-
       checked += 1
       continue
     }
 
-    spec before = visits
-    spec queue = unsure
     edit hours = visits[delay.at].hours
     if delay.minutes >= 24 * 60 - hours.until { return false }
 
     hours = Hours { from: hours.from + delay.minutes, until: hours.until + delay.minutes }
     unsure.push(delay.at)
-    prove unsure[unsure.size - 1] == delay.at
-      and every n in checked..queue.size { unsure[n] == queue[n] }
-    prove every j in 0..visits.size {
-      every i in 0..j {
-        i == delay.at or j == delay.at or agree(visits, jobs, i, j) == agree(before, jobs, i, j)
-      }
-    }
   }
 
   proof neighbors_decide(visits, jobs)

@@ -342,7 +342,6 @@ fn calls_on(jobs: [Job], outcomes: [Outcome], day: Day) -> List<Call> {
 
   var calls = List<Call>()
   for id, outcome in outcomes {
-    invariant agenda.are_for_different_jobs(calls)
     invariant every call: Call {
       calls.has(call) == (call.job < id and is_booked_on(call, day, jobs, outcomes))
     }

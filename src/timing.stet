@@ -108,8 +108,6 @@ fn cost_of_being_free(edit diary: Diary, newcomers: [Newcomer], hours: [Hours]) 
   start = diary.mark()
   var cost: Cost? = none
   for at, newcomer in newcomers {
-    invariant diary.is_sound() and diary.follows(old diary)
-
     cost = if diary.set_span(newcomer.day, hours[at]) { diary.cost } else { none }
     if cost is none { break }
   }

@@ -110,12 +110,6 @@ proof fn newcomers_complete_the_agenda(
 
   prove every visit in times.visits {
     is_booked_on(agenda.call_for(visit), visit.day, jobs, candidate.outcomes)
-  } by {
-    prove times.has(visit.day, agenda.call_for(visit))
-  }
-
-  if newcomers.size == 0 {
-    joining_completes_the_agenda(candidate, times, made, newcomers, times)
   }
 }
 

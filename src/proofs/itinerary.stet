@@ -153,9 +153,7 @@ proof fn stay_has_good_times(
   prove every visit in times.visits {
     if days.has(visit.day) { is_in_free_time(visit, shore, days) }
   } by {
-    prove times.has(visit.day, agenda.call_for(visit))
     prove calls_on(calls, visit.day).has(agenda.call_for(visit))
-    prove minutes_of(calls_on(calls, visit.day)) > 0
     spec work = schedule.work[visit.day - shore.period.first]
     prove work.minutes > 0
     prove shore.fits(visit.day, work, visit.day == days.first, visit.day == days.last)
