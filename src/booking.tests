@@ -102,4 +102,6 @@ test "each obstacle is named" {
   expect obstacle_to("job A, 1h, 2027-11-02\nthen a, 1h, 7 to 3652058 days later") == :no_follow_up
   expect obstacle_to("job A, 1h, 2027-10-18\nthen a, 1h, 78 hours later") is none
   expect obstacle_to("job A, 1h, 2027-10-18\nthen a, 1h, 79 hours later") == :no_follow_up
+  expect obstacle_to("job A, 1h, 2027-10-18\nthen a, 1h, {1 << 56} hours later") == :no_follow_up
+  expect obstacle_to("job A, 1h, 2027-10-18\nthen a, 1h, 24 to {1 << 56} hours later") is none
 }

@@ -114,10 +114,14 @@ pub fn day_count(text: Str) -> DayCount {
 fn parse_day_count(text: Str) -> DayCount? { DayCount.of(try text.parse_digits(10)) }
 
 pub fn gap(text: Str) -> Gap {
-  if text.strip_suffix("hours later") is some(range) and ends(range) is some((from, to)) {
-    return :hours(hour_gap(from, to))
+  match text.words().list() {
+    [only, "hours", "later"] => :hours(hour_gap(only, only))
+    [from, "to", to, "hours", "later"] => :hours(hour_gap(from, to))
+    else => :days(day_gap(text))
   }
+}
 
+fn day_gap(text: Str) -> DayGap {
   (from, to) = day_gap_ends(text)
     else fail expected(`a gap such as "3 days later" or "68 to 76 hours later"`, text)
   least = day_count(from)
@@ -127,7 +131,7 @@ pub fn gap(text: Str) -> Gap {
   }
 
   if most < least { fail BadLine { message: "{most} is less than {least}" } }
-  :days(DayGap { least, most })
+  DayGap { least, most }
 }
 
 fn day_gap_ends(text: Str) -> (Str, Str)? {

@@ -56,6 +56,12 @@ test "the search finds a sound plan for odd requests too" (seed: u64, job_count:
   expect made.visits().count(visit => visit.part is :first) + made.unplaced.size == job_count
 }
 
+test "the search finds a sound plan with gaps in hours too" (seed: u64, job_count: JobCount) {
+  set_time_limit(120s)
+  made = make_plan(with_hours(seed, odd_request(seed, job_count))).draft
+  expect made.visits().count(visit => visit.part is :first) + made.unplaced.size == job_count
+}
+
 test "a damaged file is refused or planned, and never causes a panic" (
   position: u16,
   new_byte: u8?,
@@ -66,6 +72,8 @@ test "a damaged file is refused or planned, and never causes a panic" (
     away 2027-10-12
     job A, 1h30m, 2027-10-11 to 2027-10-25
     then a, 45m, 3 to 4 days later
+    job B, 2h, 2027-10-18
+    then b, 1h, 68 to 76 hours later
     """
 
   var bytes = copy "{autumn_lines}\n{lines}".bytes

@@ -99,6 +99,10 @@ test "a mistake in a job is reported with its line" {
     ("then b, 1h, 4 to 3 days later", "3 is less than 4"),
     ("then b, 1h, 9999999 days later", `expected a whole number such as 3, but found "9999999"`),
     ("then b, 1h, 23 to 76 hours later", "a follow-up has to be at least 24 hours later"),
+    (
+      "then b, 1h, 72hours later",
+      `expected a gap such as "3 days later" or "68 to 76 hours later", but found "72hours later"`,
+    ),
     ("then b, 1h, 76 to 68 hours later", "68 is less than 76"),
     ("then b, 1h, 71.5 hours later", `expected a whole number such as 72, but found "71.5"`),
     ("then b, 1h, 68 to 3d hours later", `expected a whole number such as 72, but found "3d"`),
