@@ -16,18 +16,18 @@ The last of those prints:
 
 ```
 Stay of 3 nights
-  Mon 2027-10-18  07:15-09:30  Ferry out
-  Mon 2027-10-18  09:30-13:30  Kilbride TB test (reading on Thu 2027-10-21)
-  Tue 2027-10-19  08:00-14:00  Ardmore scanning
-  Tue 2027-10-19  14:00-15:30  Balnahard calf vaccine (booster on Tue 2027-11-16)
-  Thu 2027-10-21  08:00-10:30  Kilbride TB test: reading (follows Mon 2027-10-18)
-  Thu 2027-10-21  16:45-19:00  Ferry back
+  Wed 2027-10-20  07:15-09:30  Ferry out
+  Wed 2027-10-20  09:30-13:30  Kilbride TB test (reading on Sat 2027-10-23)
+  Wed 2027-10-20  13:30-15:00  Balnahard calf vaccine (booster on Fri 2027-11-12)
+  Thu 2027-10-21  08:00-14:00  Ardmore scanning
+  Sat 2027-10-23  08:00-10:30  Kilbride TB test: reading (follows Wed 2027-10-20)
+  Sat 2027-10-23  16:45-19:00  Ferry back
 
 Day trip
-  Tue 2027-11-16  09:00-11:15  Ferry out
-  Tue 2027-11-16  11:15-12:15  Balnahard calf vaccine: booster (follows Tue 2027-10-19)
-  Tue 2027-11-16  12:15-14:15  North Croft dehorning
-  Tue 2027-11-16  14:30-16:45  Ferry back
+  Fri 2027-11-12  09:00-11:15  Ferry out
+  Fri 2027-11-12  11:15-12:15  Balnahard calf vaccine: booster (follows Wed 2027-10-20)
+  Fri 2027-11-12  12:15-14:15  North Croft dehorning
+  Fri 2027-11-12  14:30-16:45  Ferry back
 
 Not placed
   Hill Farm TB test: no possible stay fits its follow-up at the required gap

@@ -63,8 +63,7 @@ pub fn Agenda.with_day(
   hours: Hours,
   edit effort: Int,
 ) -> Agenda? {
-  require calls.sum(call => call.minutes) <= hours.minutes()
-  proved require keep_their_gaps(@visits, jobs)
+  proved require minutes_of(calls) <= hours.minutes() and keep_their_gaps(@visits, jobs)
   proved require are_for_different_jobs(calls) and every call in calls { @admits(day, call) }
   claim if result is some(next) {
     keep_their_gaps(next.visits, jobs) and every other: Day {
@@ -130,6 +129,21 @@ pub fn Agenda.without(self, jobs: [Job], id: Size) -> Agenda {
   }
 
   Agenda { visits }
+}
+
+pub fn Agenda.without_days(self, days: [Day]) -> Agenda {
+  claim every jobs: List<Job> {
+    if keep_their_gaps(@visits, jobs) { keep_their_gaps(result.visits, jobs) }
+  }
+
+  claim every visit in result.visits { @visits.has(visit) }
+  claim every day: Day {
+    every call: Call {
+      result.has(day, call) == (@has(day, call) and not days.has(day))
+    }
+  }
+
+  Agenda { visits: @visits.filter(visit => not days.has(visit.day)) }
 }
 
 // Returns every day on which the two differ, and perhaps some others between those.

@@ -13,8 +13,9 @@ pub data Booking { first: Day, follow_up: Day? }
 
 pub type Outcome = booked(Booking) | listed(Reason)
 
-// The job at `id`, which isn't booked yet, among all of the jobs and their outcomes.
-pub data Candidate { id: Size, jobs: [Job], outcomes: [Outcome] }
+// The job at `id`, which isn't booked yet, among all of the jobs and their outcomes. `shuffle` is a
+// seed for choosing its place among a day's visits, where it would otherwise go as late as it can.
+pub data Candidate { id: Size, jobs: [Job], outcomes: [Outcome], shuffle: u64? = none }
 
 // `tried` is the diary as it was with the booking's minutes in it, which shows that they fit.
 data Offer { booking: Booking, cost: Cost, tried: ProofOnly<Diary> }
@@ -308,7 +309,7 @@ fn set_times(edit diary: Diary, candidate: Candidate, booking: Booking) -> Bool 
   if newcomers.is_empty() { return true }
 
   diary.add_effort(candidate.jobs.size)
-  timing.fit(edit diary, candidate.jobs, newcomers)
+  timing.fit(edit diary, candidate.jobs, newcomers, candidate.shuffle)
 }
 
 // Returns this half of the booking with the rest of its day, unless it needs no set time.

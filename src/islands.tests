@@ -104,6 +104,42 @@ pub fn with_hours(seed: u64, take asked: Request) -> Request {
   asked
 }
 
+// Its jobs compete for two days, three days apart, so the order of their visits decides what fits.
+pub fn crowded_request(seed: u64, job_count: Int) -> Request {
+  var rng = random.stream(seed, 3)
+  services = List.filled_by(8, index => {
+    departs = if index < 4 { rng.between(6, 10) } else { rng.between(13, 18) }
+    Service {
+      direction: if index < 4 { :out } else { :back },
+      weekdays: [dates.weekday([0, 1, 3, 4][index % 4] + if index < 4 { 0 } else { 1 })],
+      hours: hours(departs, departs + 2),
+    }
+  })
+
+  season = Season { name: "one week", period: Period { first: 0, last: 6 }, services }
+  ferry = Timetable.new([season], canceled: []) catch _ { panic("there's one season") }
+  vet = Vet { weekdays: Weekday.all, hours: hours(8, 18), max_nights: rng.between(0, 5) }
+  jobs = List.filled_by(job_count, id => {
+    is_pair = rng.chance(0.7)
+    day = if is_pair or rng.chance(0.5) { 1 } else { 4 }
+    least = rng.between(67, 75)
+    follow_up = FollowUp {
+      name: "follow-up",
+      minutes: 30 * rng.between(1, 5),
+      gap: :hours(HourGap { least, most: least + [0, 1, 2, 8][rng.below(4)] }),
+    }
+
+    Job {
+      name: "job {id}",
+      minutes: 30 * rng.between(1, 6),
+      window: Period { first: day, last: day },
+      follow_up: if is_pair { follow_up } else { none },
+    }
+  })
+
+  Request { ferry, vet, jobs }
+}
+
 // A request of any shape that a file can give: up to ten weeks anywhere in the calendar, with times
 // to the minute, and anything from no boats to several a day.
 pub fn odd_request(seed: u64, job_count: Int) -> Request {

@@ -1,5 +1,7 @@
 import ./draft { Draft, Unplaced }
-import ./islands { odd_request, random_request, tight_request, wide_gap_request, with_hours }
+import ./islands {
+  crowded_request, odd_request, random_request, tight_request, wide_gap_request, with_hours,
+}
 import ./model
 import ./reader
 import ./report
@@ -130,6 +132,16 @@ test "small requests get the best possible plan with gaps in hours too" {
   }
 }
 
+test "jobs that compete for two days get the best possible plan" {
+  set_time_limit(120s)
+
+  // Each of these once missed it, since times never moved earlier or a visit always went last.
+  for seed in [127, 131, 164, 166, 378, 482, 571, 730, 909] + List.filled_by(41, seed => seed) {
+    asked = crowded_request(u64(seed), job_count: 5)
+    expect (seed, score(asked)) == (seed, model.best_score(asked))
+  }
+}
+
 fn expect_true_reasons(asked: Request) {
   made = make_plan(asked).draft
   expect made.unplaced.map(listed => some(listed.reason)) == model.reasons(asked, made)
@@ -151,13 +163,14 @@ test "with gaps in hours, reasons are true, and visits are in order and as early
   job_count: FewJobs,
 ) {
   set_time_limit(120s)
-  for days_only in [
+  for generated in [
     random_request(seed, job_count),
     odd_request(seed, job_count),
     tight_request(seed, job_count),
     wide_gap_request(seed, job_count),
+    crowded_request(seed, job_count),
   ] {
-    asked = with_hours(seed, days_only)
+    asked = with_hours(seed, generated)
     made = make_plan(asked).draft
     expect made.unplaced.map(listed => some(listed.reason)) == model.reasons(asked, made)
     expect made.visits().map(visit => (Int(visit.job), Int(visit.hours.from)))

@@ -217,12 +217,14 @@ fn Search.rebook_around(edit self, leader: Size, edit rng: Rng) {
   if rng.chance(0.5) { @book_at_any_cost(leader, day, edit rng) }
   if @outcomes[leader] is :listed(_) { ids.push(leader) }
 
+  // Going last whenever that fits would never put two pairs in opposite orders on their two days.
+  is_shuffled = @jobs[leader].is_hourly() and rng.chance(0.5)
   rng.shuffle(edit ids)
   for id in ids {
     var days = booking.due_days(@diary, @jobs[id])
     rng.shuffle(edit days)
     @effort_outside_diary += days.size
-    @book(id, days)
+    @book(id, days, shuffle: if is_shuffled { rng.next() } else { none })
   }
 }
 
@@ -258,7 +260,7 @@ fn Search.cancel(edit self, id: Size) {
 }
 
 // A job that's already booked stays as it is.
-fn Search.book(edit self, id: Size, days: [Day]) {
+fn Search.book(edit self, id: Size, days: [Day], shuffle: u64? = none) {
   proved require @is_sound()
   proved require every day in days { id < @jobs.size and @jobs[id].window.has(day) }
   claim @continues(old self) and @diary.follows(old @diary)
@@ -267,7 +269,7 @@ fn Search.book(edit self, id: Size, days: [Day]) {
 
   if @outcomes[id] is :booked(_) { return }
 
-  candidate = Candidate { id, jobs: @jobs, outcomes: @outcomes }
+  candidate = Candidate { id, jobs: @jobs, outcomes: @outcomes, shuffle }
   made = booking.book(edit @diary, candidate, days) else return
   proof total_follows_outcome(@jobs, @outcomes, id, :booked(made))
   @outcomes[id] = :booked(made)

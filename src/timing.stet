@@ -2,6 +2,7 @@
 // kept. The visits that are there already may be delayed, but they keep their order.
 part proofs/timing
 
+import random
 import ./agenda { Agenda, Call }
 import ./cover { Cost }
 import ./dates { Day, Hours }
@@ -21,8 +22,9 @@ data Leeway { soonest: Int, latest: Int }
 type Trial { jobs: [Job], newcomers: [Newcomer], places: [List<Place>], hours: [Hours] }
 
 // Puts one job's visits into the agenda, at the least cost that it finds. Their minutes have to be
-// in the diary already. Returns false, and changes nothing, if there are no times for them.
-pub fn fit(edit diary: Diary, jobs: [Job], newcomers: [Newcomer]) -> Bool {
+// in the diary already. Returns false, and changes nothing, if there are no times for them. With
+// a seed in `shuffle`, it tries their places and hours in a random order.
+pub fn fit(edit diary: Diary, jobs: [Job], newcomers: [Newcomer], shuffle: u64? = none) -> Bool {
   proved require diary.is_sound() and diary.holds_agenda()
   proved require agenda.keep_their_gaps(diary.agenda.visits, jobs)
     and can_join(diary.agenda, newcomers, 0)
@@ -37,10 +39,19 @@ pub fn fit(edit diary: Diary, jobs: [Job], newcomers: [Newcomer]) -> Bool {
 
   start = diary.mark()
   cost_before = diary.cost
-  before = copy diary.agenda
-  places = newcomers.map(newcomer => places_for(before, newcomer))
+  var places = newcomers.map(newcomer => places_for(diary.agenda, newcomer))
+  var choices = choices_of_hours(diary, newcomers)
+  if shuffle is some(seed) {
+    var rng = random.new(seed)
+    rng.shuffle(edit choices)
+    for edit each in places { rng.shuffle(edit each) }
+  }
+
+  // Both days are laid out afresh, or the old times of each would keep the other's from moving
+  // earlier.
+  before = diary.agenda.without_days(newcomers.map(newcomer => newcomer.day))
   var best: (Cost, Agenda)? = none
-  for hours in choices_of_hours(diary, newcomers) {
+  for hours in choices {
     invariant diary.is_back_at(old diary)
     invariant if best is some((_, times)) {
       agenda.keep_their_gaps(times.visits, jobs) and have_joined(times, before, newcomers, 0)
@@ -84,8 +95,12 @@ fn places_for(times: Agenda, newcomer: Newcomer) -> List<Place> {
 // Returns each way to choose working hours for the newcomers' days, which depend on whether she
 // arrives or leaves on them. The shortest come first, since they leave the most stays possible.
 fn choices_of_hours(diary: Diary, newcomers: [Newcomer]) -> List<List<Hours>> {
+  claim every hours in result { have_room(newcomers, hours) }
+
   var choices: List<List<Hours>> = [[]]
-  for newcomer in newcomers {
+  for at, newcomer in newcomers {
+    invariant every hours in choices { have_room(newcomers[..at], hours) }
+
     var long_enough = List<Hours>()
     for (arrives, leaves) in [(true, true), (true, false), (false, true), (false, false)] {
       hours = diary.shore.on(newcomer.day).working_hours(arrives, leaves) else continue
@@ -121,6 +136,7 @@ fn cost_of_being_free(edit diary: Diary, newcomers: [Newcomer], hours: [Hours]) 
 fn Trial.arrange(self, edit diary: Diary, times: Agenda, done: Size, first: Leeway?) -> Bool {
   proved require diary.is_sound() and diary.holds_agenda()
   proved require agenda.keep_their_gaps(times.visits, @jobs) and can_join(times, @newcomers, done)
+  proved require have_room(@newcomers, @hours)
   claim diary.is_sound() and diary.follows(old diary) and diary.has_minutes_of(old diary)
   claim if result {
     diary.holds_agenda()
@@ -164,6 +180,7 @@ fn Trial.ends_in_time(self, times: Agenda, count: Size) -> Bool {
 fn Newcomer.in_place(self, place: Place) -> List<Call> {
   proved require agenda.are_for_different_jobs(@others)
     and every other in @others { other.job != @call.job }
+  claim agenda.minutes_of(result) == agenda.minutes_of(@others) + @call.minutes
   claim agenda.are_for_different_jobs(result)
     and every call: Call { result.has(call) == @has(call) }
 

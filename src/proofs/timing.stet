@@ -43,3 +43,10 @@ pub spec fn have_joined(times: Agenda, before: Agenda, newcomers: [Newcomer], fr
       }
     }
 }
+
+// There are hours for each, which are long enough for all of its day's work.
+spec fn have_room(newcomers: [Newcomer], hours: [Hours]) -> Bool {
+  hours.size == newcomers.size and every at, newcomer in newcomers {
+    agenda.minutes_of(newcomer.others) + newcomer.call.minutes <= hours[at].minutes()
+  }
+}
