@@ -74,6 +74,7 @@ pub fn cheapest_stays(shore: Shore, period: Period, work: [Work]) -> List<Period
   var ways = List<Way?>()
   ways.reserve(work.size + 1)
   ways.push(Way { cost: Cost {} })
+  var last_useful = -1  // A stay that ends any later would have none of the work so far.
   for done in 0..work.size {
     invariant ways.size == done + 1 and misses_nothing(shore, ways, period.first, work)
     invariant every days in 1..done + 1 { ends_well(shore, ways, days, period.first, work) }
@@ -85,7 +86,15 @@ pub fn cheapest_stays(shore: Shore, period: Period, work: [Work]) -> List<Period
       }
     }
 
-    var best = cheapest_way_home(shore, period.first, work[..done + 1], ways)
+    invariant every i in 0..done { work[i].minutes == 0 or i + shore.max_nights <= last_useful }
+
+    if work[done].minutes > 0 { last_useful = done + shore.max_nights }
+
+    var best: Way? = none
+    if done <= last_useful {
+      best = cheapest_way_home(shore, period.first, work[..done + 1], ways)
+    }
+
     if work[done].minutes == 0 and ways[done] is some(at_home) and is_better(at_home.cost, best) {
       best = Way { cost: at_home.cost }
     }
