@@ -41,7 +41,8 @@ line, and 3 if the output was lost or Python gave wrong dates.
 It tries first to book the most jobs, then to make the fewest crossings, and then to spend the fewest
 nights. The search is a heuristic, so a better plan may exist. A file always gets the same plan, and a
 year's work takes a few seconds, or up to about ten if it's overbooked. A timetable of many decades can
-take minutes or more if `nights` is in the thousands too.
+take minutes or more if `nights` is in the thousands too. So can a week with hundreds of visits of a few
+minutes each, if many have gaps in hours.
 
 ## The file
 [examples/autumn.txt](examples/autumn.txt) is a whole one. A line that begins with `#` is a comment,
@@ -72,7 +73,7 @@ shorter than the printed times say in spring, and an hour longer in autumn.
 In every plan (src/plan.stet):
 
 - The first half of a pair is booked only with exactly one follow-up, at the required gap, and a
-  follow-up is never booked alone.
+  follow-up is never booked alone. A gap in hours is kept from one printed start to the other.
 - Every stay begins with a sailing out and ends with a sailing back, each of which its date's season
   runs on that weekday at that time, and neither of which is on a `no-ferry` day.
 - Each visit gets its full duration, in working hours, after the ferry lands and before it leaves.
@@ -87,8 +88,12 @@ And also:
   title, sailings and visits, the other half's date in brackets, the listed jobs and the totals. It then
   gives the exit code 0 if no job is listed, and 1 otherwise. A failure never gives either of those.
 - When the search tries a visit on a day, it only finds no room if no choice of stays, on the boats that
-  it was given, has time for that visit and the others (src/diary.stet). A day's time is all of her
-  working hours between its first landing and its last boat back (src/shore.stet).
+  it was given, has time for that visit and the others, at any times of day that are already set
+  (src/diary.stet). A day's time is all of her working hours between its first landing and its last boat
+  back (src/shore.stet). That it then finds an order and times that keep a gap in hours, if there are any,
+  is only tested.
+- Given each day's order and when she's free to start, visits wait no longer than the gaps in hours need
+  (src/agenda.stet). That the printed times are those earliest ones is only tested.
 - A timetable's seasons meet exactly, so that no day is in two.
 
 ### Where the proofs stop
@@ -107,16 +112,20 @@ And also:
 
 ### Only tested
 - **Reading the file,** weekdays, the spelling of dates and times, and what `sailings` prints. The scripts
-  also check every line that's printed for 14 files of 30 to 1,500 jobs, with their own calendar
-  (test/audit.py). All but one have `no-ferry` and `away` days.
+  also check every line that's printed for 19 files of 30 to 1,500 jobs, with their own calendar
+  (test/audit.py). All but two have `no-ferry` and `away` days, and five have gaps in hours.
+- **Order and waits.** Each visit's start is compared with the earliest that the rules allow, on generated
+  requests and on those 19 files. A day with no half of a pair in hours has to keep the file's order.
 - **Listed jobs.** Each reason is compared with a brute-force model, on generated requests and on those
-  14 files. So is that a job with no room can't be added, on any stays, while the booked visits keep their
-  days. Moving other visits might still make room for it, if the days are nearly full.
+  19 files. So is that a job with no room can't be added, on any stays, while the booked visits keep their
+  days, and their times too on a day that has half of a pair in hours. Moving other visits might still make
+  room for it, if the days are nearly full.
 - **Few crossings.** The search matches a brute-force model on generated requests with one job, and on
-  fixed samples of 300 with five jobs and 300 with three pairs whose gaps are wide. On four years of 30
-  to 150 jobs that are built around a known plan, it makes the fewest crossings possible, with no more
-  nights than that plan. Eight random years of that size, and two overbooked files, have limits on jobs,
-  crossings and nights that come from the search's own results. Those catch it getting worse, but don't
-  show how near it is to the best.
+  fixed samples of 300 with five jobs, 300 with three pairs whose gaps are wide, and 500 with three or five
+  jobs where most gaps are in hours. On four years of 30 to 150 jobs that are built around a known plan, it
+  makes the fewest crossings possible, with no more nights than that plan. Eight random years of that size,
+  two overbooked files and the five files with gaps in hours have limits on jobs, crossings and nights that
+  come from the search's own results. Those catch it getting worse, but don't show how near it is to the
+  best.
 - **That it doesn't panic,** on generated requests of up to 25 jobs and ten weeks, with times to the
   minute, and on damaged files.

@@ -48,7 +48,7 @@ def overbooked_summer():
     return request
 
 
-# Each limit is the search's own worst result with three seeds, and isn't known to be the best.
+# The limits come from the search's own results with a few seeds, and aren't known to be the best.
 if __name__ == "__main__":
     cases = [
         (year(60, 0, 68, 76), Score(booked=55, crossings=58, nights=0)),
