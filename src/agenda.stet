@@ -249,7 +249,6 @@ fn keep_gaps(
     unsure.push(delay.at)
   }
 
-  proof neighbors_decide(visits, jobs)
   true
 }
 

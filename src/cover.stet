@@ -76,6 +76,7 @@ pub fn cheapest_stays(shore: Shore, period: Period, work: [Work]) -> List<Period
   ways.push(Way { cost: Cost {} })
   var last_useful = -1  // A stay that ends any later would have none of the work so far.
   for done in 0..work.size {
+    // If any stays get her through the days so far, there's a way for them.
     invariant ways.size == done + 1 and misses_nothing(shore, ways, period.first, work)
     invariant every days in 1..done + 1 { ends_well(shore, ways, days, period.first, work) }
 

@@ -273,6 +273,7 @@ fn Diary.make_room(edit self, day: Day) -> Bool {
 
   var reach: Int = @shore.max_nights
   while not @choose_stays_around(day, reach) {
+    // A try that fails changes nothing.
     invariant reach >= @shore.max_nights and @follows(old self) and @page() == old @page()
     decreases max(@work.size + @shore.max_nights - reach, 0)
 

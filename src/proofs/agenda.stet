@@ -114,15 +114,6 @@ pub spec fn Agenda.admits(self, day: Int, call: Call) -> Bool {
   }
 }
 
-proof fn neighbors_decide(visits: [Visit], jobs: [Job]) {
-  require are_lined_up(visits)
-  require every j in 0..visits.size {
-    every i in 0..j { agree(visits, jobs, i, j) }
-  }
-
-  claim never_overlap(visits) and keep_their_gaps(visits, jobs)
-}
-
 pub proof fn days_have_calls(times: Agenda) {
   claim every visit in times.visits { times.has(visit.day, call_for(visit)) }
   claim every day: Day {
