@@ -16,6 +16,18 @@ pub fn split_last(text: Str, form: Str) -> (Str, Str) {
   (before.trim(), after.trim())
 }
 
+// Splits "NAME, WHEN", unless the season's first day might end up in the name.
+pub fn split_season(text: Str) -> (Str, Str) {
+  (title, when) = split_last(text, "season NAME, DATE to DATE")
+  if title.cut_last(',') is (_, some(tail)) and parse_day(unicode.trim(tail)) is not none {
+    fail BadLine {
+      message: "the name ends in the date \"{tail.trim()}\", so write the season's days as DATE to DATE",
+    }
+  }
+
+  (title, when)
+}
+
 // Splits "NAME, DURATION, WHEN", unless a part of the duration might end up in the name.
 pub fn split_visit(text: Str, form: Str) -> (Str, Str, Str) {
   (front, when) = split_last(text, form)

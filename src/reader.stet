@@ -93,7 +93,7 @@ fn Reader.add_comment(edit self, line: Str) {
 fn is_line_break(char: Char) -> Bool { char is '\n'..='\r' | '\u{85}' | '\u{2028}' | '\u{2029}' }
 
 fn Reader.add_season(edit self, text: Str) {
-  (name, period) = fields.split_last(text, "season NAME, DATE to DATE")
+  (name, period) = fields.split_season(text)
   @seasons.push(Season { name: fields.name(name), period: fields.period(period), services: [] })
   @is_season_commented_out = false
 }

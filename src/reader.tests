@@ -298,3 +298,16 @@ test "the first line of days off that misses the timetable is the one that's rep
   lines = "away 2027-01-01 to 2027-10-11\nno-ferry 2027-11-07 to 2028-01-01\naway 2027-11-08"
   expect mistake_in("{lines}\nno-ferry 2027-10-10").starts_with("line 10: ")
 }
+
+test "a season's first day isn't read as a part of its name" {
+  expect mistake_in("season spring, 2027-11-08, 2027-12-01")
+    == `line 8: the name ends in the date "2027-11-08", so write the season's days as DATE to DATE`
+
+  name = each("summer,2027-03-26", "a, b , 2027-03-26 ", "summer,\u{a0}2027-03-26", ", 2027-03-26")
+  expect read_timetable("season {name}, 2027-10-24 to 2027-10-25") fails BadFile { line: 1, .. }
+}
+
+test "a season's name may have a date anywhere else" {
+  name = each("2027-03-26", "summer, 2027", "summer, from 2027-03-26", "a, 2027-03-26, b")
+  expect read_timetable("season {name}, 2027-10-24").seasons[0].name == name
+}
