@@ -182,6 +182,7 @@ pub fn obstacle(edit diary: Diary, vet: Vet, job: Job) -> Reason? {
   claim diary.is_back_at(old diary)
 
   days = due_days(diary, job)
+  if vet.starts_after(job.window.last) { return :overdue }
   if max(job.minutes, job.follow_up?.minutes else 0) > vet.hours.minutes() { return :too_long }
   if days.is_empty() { return :outside_timetable }
   if not can_book(edit diary, Job { ..job, follow_up: none }, days) { return :no_stay }

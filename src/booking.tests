@@ -105,3 +105,10 @@ test "each obstacle is named" {
   expect obstacle_to("job A, 1h, 2027-10-18\nthen a, 1h, {1 << 56} hours later") == :no_follow_up
   expect obstacle_to("job A, 1h, 2027-10-18\nthen a, 1h, 24 to {1 << 56} hours later") is none
 }
+
+test "a job whose window ends before the start is overdue, whatever else is wrong" {
+  expect obstacle_to("start 2027-10-18\njob A, 1h, 2027-10-18") is none
+  expect obstacle_to("start 2027-10-19\njob A, 1h, 2027-10-18") == :overdue
+  expect obstacle_to("start 2027-10-19\njob A, 11h, 2026-10-18") == :overdue
+  expect obstacle_to("start 2027-10-19\njob A, 1h, 2027-10-18 to 2027-10-19") == :no_stay
+}

@@ -31,6 +31,7 @@ fn has_real_sailings(ferry: Timetable, stay: Stay) -> Bool {
 fn suits_vet(vet: Vet, stay: Stay) -> Bool {
   0 <= stay.nights() <= vet.max_nights
     and vet.away.all(away => away.last < stay.out.day or stay.back.day < away.first)
+    and not (vet.start is some(start) and stay.out.day < start)
 }
 
 fn is_ashore(stay: Stay, visit: Visit) -> Bool {

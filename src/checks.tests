@@ -149,3 +149,8 @@ test "a job that's lost, repeated, both booked and listed, or made up" {
   job = each(0..5)
   expect is_refused(draft => draft.unplaced.push(Unplaced { job, reason: :crowded_out }))
 }
+
+test "a stay that begins before the plan starts" {
+  expect is_refused_under(asked => asked.vet.start = october(19))
+  expect not is_refused_under(asked => asked.vet.start = october(18))
+}

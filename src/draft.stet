@@ -12,6 +12,7 @@ pub data Visit { job: Size, part: Part, day: Day, hours: Hours }
 pub data Stay { out: Sailing, back: Sailing, visits: List<Visit> }
 
 pub table Reason    | explanation: Str {
+  overdue           | "it was due before the plan starts"
   too_long          | "it has a visit that's longer than a working day"
   outside_timetable | "its window is outside the timetable's seasons"
   no_stay           | "no possible stay has enough working time in its window"

@@ -78,7 +78,7 @@ pub fn period(text: Str) -> Period {
   Period { first, last }
 }
 
-fn day(text: Str) -> Day {
+pub fn day(text: Str) -> Day {
   parse_day(text) else fail expected("a date such as 2027-03-26", text)
 }
 

@@ -67,7 +67,9 @@ pub fn reasons(asked: Request, made: Draft) -> List<Reason?> {
   working_day = asked.vet.hours.until - asked.vet.hours.from
   made.unplaced.map(listed => {
     job = asked.jobs[listed.job]
-    if job.minutes > working_day or (job.follow_up?.minutes else 0) > working_day {
+    if asked.vet.start is some(start) and job.window.last < start {
+      some(Reason.overdue)
+    } else if job.minutes > working_day or (job.follow_up?.minutes else 0) > working_day {
       some(Reason.too_long)
     } else if job.window.last < period.first or period.last < job.window.first {
       some(Reason.outside_timetable)
@@ -258,6 +260,7 @@ fn every_trip(asked: Request) -> List<Trip> {
     for back in sailings.filter(sailing => sailing.direction is :back) {
       if not (0 <= back.day - out.day <= vet.max_nights) { continue }
       if vet.away.any(away => away.first <= back.day and out.day <= away.last) { continue }
+      if vet.start is some(start) and out.day < start { continue }
 
       free = List.filled_by(back.day - out.day + 1, night => {
         free_time(asked, out, back, out.day + night)

@@ -59,6 +59,11 @@ pub type Plan { pub readonly asked: Request, pub readonly draft: Draft }
       }
   }
 
+  // **No trip begins before the plan starts.**
+  claim every stay in @draft.stays {
+    if @asked.vet.start is some(start) { start <= stay.out.day }
+  }
+
 pub spec fn visits_of(draft: Draft) -> [Visit] { draft.stays.flat_map(stay => stay.visits) }
 
 spec fn instant(day: Int, minute: Int) -> Int { day * 24 * 60 + minute }

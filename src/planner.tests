@@ -223,3 +223,9 @@ test "a request always gets the same plan" {
   asked = random_request(1, job_count: 12)
   expect make_plan(asked).draft == make_plan(asked).draft
 }
+
+test "she starts from home" {
+  lines = "nights 3\njob A, 1h, 2027-10-19"
+  expect planned("start 2027-10-18\n{lines}").unplaced == []
+  expect planned("start 2027-10-19\n{lines}").unplaced == [Unplaced { job: 0, reason: :no_stay }]
+}

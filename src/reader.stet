@@ -1,6 +1,6 @@
 // Reads the vet's file, in which each line begins with a keyword. README.md describes it.
 import unicode
-import ./dates { DayCount, Hours, Period, Weekday }
+import ./dates { Day, DayCount, Hours, Period, Weekday }
 import ./fields { BadLine }
 import ./request { FollowUp, Job, Request, Vet }
 import ./timetable { Direction, Season, Service, Timetable }
@@ -21,6 +21,7 @@ type Reader {
   work: (List<Weekday>, Hours)? = none,
   max_nights: DayCount? = none,
   away: List<Period> = [],
+  start: Day? = none,
   days_off: List<(Int, Period)> = [],  // each no-ferry or away line, with its number
   jobs: List<Job> = [],
   job_name_keys: Set<Text> = Set(),
@@ -64,10 +65,13 @@ fn Reader.add_line(edit self, number: Int, line: Str) {
     "work" => @set_work(rest)
     "nights" => @set_nights(rest)
     "away" => @away.push(@note_days_off(number, rest))
+    "start" => @set_start(rest)
     "job" => @add_job(rest)
     "then" => @add_follow_up(rest)
-    else =>
-      fail fields.expected("season, out, back, no-ferry, work, nights, away, job or then", keyword)
+    else => fail fields.expected(
+      "season, out, back, no-ferry, work, nights, away, start, job or then",
+      keyword,
+    )
   }
 
   @previous_keyword = keyword
@@ -130,6 +134,11 @@ fn Reader.set_nights(edit self, text: Str) {
   @max_nights = fields.day_count(text)
 }
 
+fn Reader.set_start(edit self, text: Str) {
+  if @start is not none { fail BadLine { message: "there's already a start line" } }
+  @start = fields.day(text)
+}
+
 fn Reader.add_job(edit self, text: Str) {
   (name, duration, window) = fields.split_visit(text, "job NAME, DURATION, DATE to DATE")
 
@@ -171,7 +180,7 @@ fn Reader.add_follow_up(edit self, text: Str) {
 fn Reader.vet(self) -> Vet {
   (weekdays, hours) = @work else fail missing_line("work mon tue wed thu fri, 08:00 to 18:00")
   max_nights = @max_nights else fail missing_line("nights 3")
-  Vet { weekdays, hours, max_nights, away: @away }
+  Vet { weekdays, hours, max_nights, away: @away, start: @start }
 }
 
 fn missing_line(example: Str) -> BadFile {

@@ -311,3 +311,11 @@ test "a season's name may have a date anywhere else" {
   name = each("2027-03-26", "summer, 2027", "summer, from 2027-03-26", "a, 2027-03-26, b")
   expect read_timetable("season {name}, 2027-10-24").seasons[0].name == name
 }
+
+test "a start may be given once, on any line" {
+  var lines = "{autumn_lines}\nwork mon, 08:00 to 18:00\nnights 0".lines().map(line => "{line}")
+  lines.insert(each(0..=lines.size), "start 2027-10-19")
+  expect read_request(lines.join("\n")).vet.start == day("2027-10-19")
+  expect mistake_in("start 2027-10-19\nstart 2027-10-19") == "line 9: there's already a start line"
+  expect mistake_in("start 2027-10-19 to 2027-10-20").starts_with("line 8: expected a date")
+}

@@ -23,6 +23,7 @@ pub data Vet {
   hours: Hours,
   max_nights: DayCount,
   away: List<Period> = [],
+  start: Day? = none,  // No trip begins before this day.
 }
 
 pub data Request { ferry: Timetable, vet: Vet, jobs: List<Job> }
@@ -48,3 +49,9 @@ pub fn Job.hour_gap(self) -> HourGap? {
 pub fn Job.is_hourly(self) -> Bool { @hour_gap() is not none }
 
 pub fn Vet.works_on(self, day: Day) -> Bool { @weekdays.has(dates.weekday(day)) }
+
+pub fn Vet.starts_after(self, day: Int) -> Bool { @start is some(start) and day < start }
+
+pub fn Vet.is_away(self, day: Day) -> Bool {
+  @starts_after(day) or @away.any(away => away.has(day))
+}

@@ -28,7 +28,7 @@ pub spec fn Shore.is_true_to(self, asked: Request) -> Bool {
 }
 
 pub spec fn ShoreDay.is_true_to(self, asked: Request, day: Day) -> Bool {
-  @is_away == asked.vet.away.any(away => away.has(day))
+  @is_away == asked.vet.is_away(day)
     and (if @work is some(hours) { hours == asked.vet.hours and asked.vet.works_on(day) })
     and (if @boat_out is some(hours) {
       asked.ferry.is_real(Sailing { direction: :out, day, hours })
@@ -106,17 +106,14 @@ pub fn Shore.new(asked: Request, sailings: [Sailing]) -> Shore {
   claim result.is_true_to(asked)
   claim result.period == asked.ferry.period()
   claim every day in result.period.first..=result.period.last {
-    asked.vet.away.any(away => away.has(day)) or result.wastes_no_time(asked.vet, sailings, day)
+    asked.vet.is_away(day) or result.wastes_no_time(asked.vet, sailings, day)
   }
 
   period = asked.ferry.period()
   vet = asked.vet
   var days = List.filled_by(period.size(), offset => {
     day = period.first + offset
-    ShoreDay {
-      is_away: vet.away.any(away => away.has(day)),
-      work: if vet.works_on(day) { vet.hours } else { none },
-    }
+    ShoreDay { is_away: vet.is_away(day), work: if vet.works_on(day) { vet.hours } else { none } }
   })
 
   for at, sailing in sailings {
