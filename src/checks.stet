@@ -1,7 +1,7 @@
 // Decides whether a draft keeps the rules. It shares none of the search's code, so the search can
 // be as clever as it likes.
 import ./draft { Draft, Stay, Visit }
-import ./request { Gap, Job, Request, Vet }
+import ./request { FollowUp, Gap, Job, Request, Vet }
 import ./timetable { Timetable }
 
 pub fn is_sound(asked: Request, draft: Draft) -> Bool {
@@ -71,11 +71,15 @@ fn accounts_for_jobs(jobs: [Job], draft: Draft) -> Bool {
 pub fn accounts_for_job(job: Job, visits: [Visit], times_listed: Int) -> Bool {
   match visits {
     [] => times_listed == 1
-    [only] => times_listed == 0 and only.part is :first and job.follow_up is none
+    [only] => times_listed == 0 and match only.part {
+      :first => job.follow_up is none
+      :follow_up => job.follow_up is some(follow_up) and is_owed_then(follow_up, only)
+    }
     [first, second] => times_listed == 0
       and first.part is :first
       and second.part is :follow_up
       and job.follow_up is some(follow_up)
+      and follow_up.first_done is none
       and keeps_gap(follow_up.gap, first, second)
     else => false
   }
@@ -86,5 +90,15 @@ fn keeps_gap(gap: Gap, first: Visit, second: Visit) -> Bool {
   match gap {
     :days(range) => range.allows(days)
     :hours(range) => range.allows(days * 24 * 60 + second.hours.from - first.hours.from)
+  }
+}
+
+fn is_owed_then(follow_up: FollowUp, visit: Visit) -> Bool {
+  done = follow_up.first_done else return false
+  days = visit.day - done.day
+  match follow_up.gap {
+    :days(range) => range.allows(days)
+    :hours(range) =>
+      done.time is some(began) and range.allows(days * 24 * 60 + visit.hours.from - began)
   }
 }

@@ -2,7 +2,7 @@
 import ./dates { Hours }
 import ./draft { Part, Unplaced }
 import ./reader
-import ./request { HourGap }
+import ./request { DayGap, Done, HourGap }
 import ./samples { autumn_lines, hours, october, period }
 import ./timetable { Direction, Sailing }
 
@@ -153,4 +153,46 @@ test "a job that's lost, repeated, both booked and listed, or made up" {
 test "a stay that begins before the plan starts" {
   expect is_refused_under(asked => asked.vet.start = october(19))
   expect not is_refused_under(asked => asked.vet.start = october(18))
+}
+
+fn with_reading_owed(gap: Gap, done: Done) -> Request {
+  var asked = sample_request()
+  asked.jobs[0].follow_up = FollowUp { name: "reading", minutes: 60, gap, first_done: done }
+  asked
+}
+
+// The reading is at 15:00 on the 21st.
+fn draft_with_no_test() -> Draft {
+  var draft = sound_draft()
+  draft.stays[0].visits.remove_range(0, 1)
+  draft
+}
+
+test "an owed follow-up that's a day outside its gap" {
+  (date, is_in_time) = each((16, false), (17, true), (18, true), (19, false))
+  done = Done { day: october(date), time: none }
+  asked = with_reading_owed(:days(DayGap { least: 3, most: 4 }), done)
+  expect is_sound(asked, draft_with_no_test()) == is_in_time
+}
+
+test "an owed follow-up that's a minute outside its gap" {
+  (time, is_in_time) = each((659, false), (660, true), (1140, true), (1141, false))
+  done = Done { day: october(18), time }
+  asked = with_reading_owed(:hours(HourGap { least: 68, most: 76 }), done)
+  expect is_sound(asked, draft_with_no_test()) == is_in_time
+}
+
+test "a done visit that's booked again, or an owed follow-up that's lost, repeated or listed too" {
+  done = Done { day: october(18), time: none }
+  asked = with_reading_owed(:days(DayGap { least: 3, most: 9 }), done)
+  expect not is_sound(asked, sound_draft())
+
+  var draft = draft_with_no_test()
+  match each(0..3) {
+    0 => draft.stays[0].visits.truncate(1)
+    1 => draft.stays[1].visits.push(visit(0, :follow_up, 27, 9, 10))
+    else => draft.unplaced.push(Unplaced { job: 0, reason: :crowded_out })
+  }
+
+  expect not is_sound(asked, draft)
 }

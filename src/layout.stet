@@ -1,7 +1,8 @@
 // What a printed plan has to say, line by line. report.stet is proved to print just this.
 import ./dates { Day, Hours }
 import ./draft { Part, Stay, Unplaced, Visit }
-import ./plan { Plan, visits_of }
+import ./plan { Plan, part_due, visits_of }
+import ./request { FollowUp, Job }
 
 pub spec fn whole_plan(made: Plan) -> [u8] {
   made.draft.stays.flat_map(stay => itinerary(made, stay) + "\n".bytes)
@@ -25,18 +26,20 @@ pub spec fn entry(day: Day, hours: Hours, what: [u8]) -> [u8] {
   "{dates.day_text(day)}  {hours}  ".bytes + what
 }
 
-// The date in brackets is that of the pair's other visit.
+// The date in brackets is that of the pair's other visit, which may be done.
 pub spec fn work(made: Plan, visit: Visit) -> [u8] {
   job = made.asked.jobs.get(visit.job) else return []
   follow_up = job.follow_up else return job.name.bytes
-  other = visits_of(made.draft)
-      .first_where(each => each.job == visit.job and each.part != visit.part)
-    else return []
-
+  other = other_day(made, visit, follow_up) else return []
   match visit.part {
-    :first => "{job.name} ({follow_up.name} on {dates.day_text(other.day)})".bytes
-    :follow_up => "{job.name}: {follow_up.name} (follows {dates.day_text(other.day)})".bytes
+    :first => "{job.name} ({follow_up.name} on {dates.day_text(other)})".bytes
+    :follow_up => "{job.name}: {follow_up.name} (follows {dates.day_text(other)})".bytes
   }
+}
+
+spec fn other_day(made: Plan, visit: Visit, follow_up: FollowUp) -> Day? {
+  if follow_up.first_done is some(done) { return done.day }
+  visits_of(made.draft).first_where(each => each.job == visit.job and each.part != visit.part)?.day
 }
 
 pub spec fn not_placed(made: Plan) -> [u8] {
@@ -48,10 +51,10 @@ pub spec fn reason(made: Plan, listed: Unplaced) -> [u8] {
   "{job.name}: {listed.reason.explanation}".bytes
 }
 
-// A job counts as booked if its first visit is in one of the stays.
+// A job counts as booked if its first visit, or its owed follow-up, is in one of the stays.
 pub spec fn totals(made: Plan) -> [u8] {
   stays = made.draft.stays
-  decimal_with_commas(visits_of(made.draft).count(visit => visit.part is :first))
+  decimal_with_commas(visits_of(made.draft).count(visit => counts_for_job(visit, made.asked.jobs)))
     + " of ".bytes
     + counted(made.asked.jobs.size, "job")
     + " booked, with ".bytes
@@ -59,6 +62,10 @@ pub spec fn totals(made: Plan) -> [u8] {
     + " and ".bytes
     + counted(stays.sum(stay => stay.back.day - stay.out.day), "night")
     + " on the island.\n".bytes
+}
+
+pub spec fn counts_for_job(visit: Visit, jobs: [Job]) -> Bool {
+  jobs.get(visit.job) is some(job) and visit.part == part_due(job)
 }
 
 pub spec fn indented(line: [u8]) -> [u8] { "  ".bytes + line + "\n".bytes }

@@ -3,11 +3,16 @@
 import ./checks
 import ./dates
 import ./draft { Draft, Part, Stay, Visit }
-import ./request { Job, Request }
+import ./request { Done, Gap, Job, Request }
 
 pub type Plan { pub readonly asked: Request, pub readonly draft: Draft }
   // **Pairs stay whole.**
-  claim every id, job in @asked.jobs { keeps_pair_whole(visits_of(@draft), id, job) }
+  claim every id, job in @asked.jobs {
+    job.is_owed() or keeps_pair_whole(visits_of(@draft), id, job)
+  }
+
+  // **A done visit isn't booked again, and its follow-up is at the required gap from it.**
+  claim every id, job in @asked.jobs { books_only_what_is_owed(visits_of(@draft), id, job) }
 
   // **Real sailings.**
   claim every stay in @draft.stays {
@@ -38,8 +43,10 @@ pub type Plan { pub readonly asked: Request, pub readonly draft: Draft }
   }
 
   // **Each job is booked once or listed.**
-  claim every id in 0..@asked.jobs.size {
-    times_booked(visits_of(@draft), id, :first) + @draft.unplaced.count(each => each.job == id) == 1
+  claim every id, job in @asked.jobs {
+    times_booked(visits_of(@draft), id, part_due(job))
+        + @draft.unplaced.count(each => each.job == id)
+      == 1
   }
 
   claim every each in @draft.unplaced { each.job < @asked.jobs.size }
@@ -86,6 +93,15 @@ spec fn is_as_asked(visit: Visit, job: Job) -> Bool {
   }
 }
 
+// The visit that a job is counted by.
+pub spec fn part_due(job: Job) -> Part {
+  if job.follow_up is some(follow_up) and follow_up.first_done is not none {
+    :follow_up
+  } else {
+    :first
+  }
+}
+
 spec fn times_booked(visits: [Visit], id: Int, part: Part) -> Int {
   visits.count(visit => visit.job == id and visit.part == part)
 }
@@ -109,6 +125,24 @@ spec fn keeps_pair_whole(visits: [Visit], id: Int, job: Job) -> Bool {
     }
 }
 
+spec fn books_only_what_is_owed(visits: [Visit], id: Int, job: Job) -> Bool {
+  if job.follow_up is some(follow_up) and follow_up.first_done is some(done) {
+    every visit in visits {
+      if visit.job == id {
+        visit.part is :follow_up and is_at_gap_from(done, follow_up.gap, visit)
+      }
+    }
+  }
+}
+
+spec fn is_at_gap_from(done: Done, required: Gap, visit: Visit) -> Bool {
+  match required {
+    :days(gap) => gap.least <= visit.day - done.day <= gap.most
+    :hours(gap) => done.time is some(time)
+      and 60 * gap.least <= starts(visit) - instant(done.day, time) <= 60 * gap.most
+  }
+}
+
 // Returns none if the draft breaks a rule.
 pub fn Plan.checked(take asked: Request, take draft: Draft) -> Plan? {
   claim (result is not none) == old checks.is_sound(asked, draft)
@@ -116,12 +150,15 @@ pub fn Plan.checked(take asked: Request, take draft: Draft) -> Plan? {
 
   if not checks.is_sound(asked, draft) { return none }
 
-  prove every id, job in asked.jobs { keeps_pair_whole(visits_of(draft), id, job) } by {
+  prove every id, job in asked.jobs {
+    job.is_owed() or keeps_pair_whole(visits_of(draft), id, job)
+  } by {
     own_visits_decide(visits_of(draft), id)
   }
 
-  prove every id in 0..asked.jobs.size {
-    times_booked(visits_of(draft), id, :first) + draft.unplaced.count(each => each.job == id) == 1
+  prove every id, job in asked.jobs {
+    times_booked(visits_of(draft), id, part_due(job)) + draft.unplaced.count(each => each.job == id)
+      == 1
   } by {
     own_visits_decide(visits_of(draft), id)
   }

@@ -5,6 +5,7 @@ import ./dates { Day, Hours }
 import ./draft { Part, Stay, Unplaced, Visit }
 import ./layout
 import ./plan { Plan, visits_of }
+import ./request { Job }
 import ./timetable { Sailing }
 
 // The day of each booked part of each job.
@@ -72,7 +73,9 @@ fn describe(made: Plan, visit: Visit, days: VisitDays) -> Text {
   job = made.asked.jobs[visit.job]
   follow_up = job.follow_up else return job.name
   proof has_other_half(made, visit)
-  first = days.get((visit.job, :first)) else panic("a plan's pairs are whole")
+  first = follow_up.first_done?.day
+    else days.get((visit.job, :first))
+    else panic("a plan's pairs are whole")
   second = days.get((visit.job, :follow_up)) else panic("a plan's pairs are whole")
   match visit.part {
     :first => "{job.name} ({follow_up.name} on {dates.day_text(second)})"

@@ -13,7 +13,12 @@ pub data HourGap { least: Size, most: Size } where 24 <= least <= most
 
 pub type Gap = days(DayGap) | hours(HourGap)
 
-pub data FollowUp { name: Text, minutes: Minutes, gap: Gap }
+// When a visit that has been made began.
+pub data Done { day: Day, time: Minute? }
+
+// It's owed if its job's first visit is done.
+pub data FollowUp { name: Text, minutes: Minutes, gap: Gap, first_done: Done? = none }
+  where gap is :days(_) or first_done is none or first_done?.time is not none
 
 // `window` holds the days on which the first visit is due. A follow-up may be after it.
 pub data Job { name: Text, minutes: Minutes, window: Period, follow_up: FollowUp? = none }
@@ -47,6 +52,10 @@ pub fn Job.hour_gap(self) -> HourGap? {
 }
 
 pub fn Job.is_hourly(self) -> Bool { @hour_gap() is not none }
+
+pub fn Job.first_done(self) -> Done? { (try @follow_up).first_done }
+
+pub fn Job.is_owed(self) -> Bool { @first_done() is not none }
 
 pub fn Vet.works_on(self, day: Day) -> Bool { @weekdays.has(dates.weekday(day)) }
 

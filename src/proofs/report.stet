@@ -14,7 +14,7 @@ proof fn parts_are_booked_once(made: Plan) {
       if one.job == other.job and one.part == other.part { one.day == other.day }
     }
   } by {
-    // A job has at most one first visit, and no more follow-ups than that.
+    // A job has at most one first visit, and at most one follow-up.
     only_one(visits, one.job, :first)
     only_one(visits, one.job, :follow_up)
   }
@@ -35,28 +35,29 @@ proof fn has_other_half(made: Plan, visit: Visit) {
   require visits.has(visit), visit.job < made.asked.jobs.size
   require made.asked.jobs[visit.job].follow_up is not none
 
-  claim any other in visits { other.job == visit.job and other.part != visit.part }
+  claim made.asked.jobs[visit.job].is_owed()
+    or any other in visits { other.job == visit.job and other.part != visit.part }
 }
 
-// Each of the first `count` jobs adds one to the first visits or to the listed jobs.
-proof fn jobs_add_up(visits: [Visit], listed: [Unplaced], count: Int) {
+// Each of the first `count` jobs adds one to the visits that count or to the listed jobs.
+proof fn jobs_add_up(jobs: [Job], visits: [Visit], listed: [Unplaced], count: Int) {
   require count >= 0
   require every id in 0..count {
-    visits.count(visit => visit.job == id and visit.part == :first)
+    visits.count(visit => visit.job == id and layout.counts_for_job(visit, jobs))
         + listed.count(each => each.job == id)
       == 1
   }
 
-  claim visits.count(visit => visit.job < count and visit.part == :first)
+  claim visits.count(visit => visit.job < count and layout.counts_for_job(visit, jobs))
       + listed.count(each => each.job < count)
     == count
 
   if count > 0 {
     spec id = count - 1
-    jobs_add_up(visits, listed, id)
-    prove visits.count(visit => visit.job < count and visit.part == :first)
-      == visits.count(visit => visit.job < id and visit.part == :first)
-        + visits.count(visit => visit.job == id and visit.part == :first)
+    jobs_add_up(jobs, visits, listed, id)
+    prove visits.count(visit => visit.job < count and layout.counts_for_job(visit, jobs))
+      == visits.count(visit => visit.job < id and layout.counts_for_job(visit, jobs))
+        + visits.count(visit => visit.job == id and layout.counts_for_job(visit, jobs))
   }
 }
 
@@ -65,9 +66,9 @@ proof fn totals_add_up(made: Plan) {
   spec listed = made.draft.unplaced
   spec count = made.asked.jobs.size
 
-  claim visits.count(visit => visit.part is :first) == count - listed.size
+  claim visits.count(visit => layout.counts_for_job(visit, made.asked.jobs)) == count - listed.size
 
-  jobs_add_up(visits, listed, count)
+  jobs_add_up(made.asked.jobs, visits, listed, count)
 }
 
 // A blank line between sections is the same as one after each but the last.
