@@ -1,7 +1,7 @@
 // The visits whose times of day are set, which are all those on a day that has half of a pair with
 // a gap in hours. Once each day's order is chosen, a visit only ever has to wait for another: for
 // the one before it to end, or so as not to start too long before its follow-up, or too soon after
-// its first visit.
+// its first visit, which may be one that's done.
 part proofs/agenda
 
 import ./dates { Day, Hours, Minute }
@@ -195,7 +195,8 @@ pub fn one_after_another(calls: [Call], day: Day, hours: Hours) -> List<Visit> {
 }
 
 // Delays visits as little as it can, until none overlap and every gap is kept. Only the visits
-// `from..until` may be at fault to begin with. Returns false if one would run past midnight.
+// `from..until` may be at fault to begin with. Returns false if one would run past midnight, or an
+// owed follow-up would be too late.
 fn keep_gaps(
   edit visits: List<Visit>,
   jobs: [Job],
@@ -210,6 +211,7 @@ fn keep_gaps(
     }
   }
 
+  proved require every i, visit in visits { from <= i < until or keeps_owed_gap(visit, jobs) }
   claim if result { mends(visits, old visits, jobs) }
   claim every delayed: List<Visit> {
     if mends(delayed, old visits, jobs) { result and mends(delayed, visits, jobs) }
@@ -227,6 +229,10 @@ fn keep_gaps(
         agree(visits, jobs, i, j)
           or any n in checked..unsure.size { unsure[n] == i or unsure[n] == j }
       }
+    }
+
+    invariant every i, visit in visits {
+      keeps_owed_gap(visit, jobs) or any n in checked..unsure.size { unsure[n] == i }
     }
 
     // No delay so far could have been avoided.
@@ -285,8 +291,18 @@ fn find_broken_gap(visits: [Visit], jobs: [Job], at: Size) -> Delay? {
     }
   }
 
+  claim if result is none { at < visits.size and keeps_owed_gap(visits[at], jobs) }
+
   job = visits[at].job
   gap = try jobs[job].hour_gap()
+  if jobs[job].owed_starts() is some((soonest, latest)) {
+    start = starts(visits[at])
+    if start < soonest { return Delay { at, minutes: soonest - start } }
+
+    // The done visit can't wait for this one, so no time today will do.
+    return if start > latest { Delay { at, minutes: 24 * 60 } } else { none }
+  }
+
   (first, second) = match visits[at].part {
     :first => (at, at + 1 + try visits[at + 1..].find_where(visit => visit.job == job))
     :follow_up => (try visits[..at].find_last_where(visit => visit.job == job), at)

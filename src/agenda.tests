@@ -1,3 +1,4 @@
+import ./request { Done }
 import ./samples { autumn_request, hours, october }
 
 fn sample_jobs() -> List<Job> {
@@ -54,4 +55,20 @@ test "a day leaves the agenda with its last half of a pair" {
   fewer = full.without(sample_jobs(), 0)
   expect fewer.visits == full.visits.filter(visit => visit.job != 0)
   expect fewer.without(sample_jobs(), 1).visits == []
+}
+
+// Sets Thursday's visits from 08:00, when A's test was done on Monday at this time.
+fn after_done_test(time: Minute, thursday: [Call]) -> Agenda? {
+  var jobs = sample_jobs(), effort = 0
+  if edit jobs[0].follow_up is some(reading) {
+    reading.first_done = Done { day: october(18), time }
+  }
+
+  Agenda.new().with_day(jobs, october(21), thursday, hours(8, 23), edit effort)
+}
+
+test "an owed reading waits for its gap, and is refused once that has run out" {
+  expect start_hours(after_done_test(14 * 60, [read_a, plain])) == [10, 11]
+  expect start_hours(after_done_test(7 * 60, [plain, read_a])) == [8, 11]
+  expect after_done_test(7 * 60 - 1, [plain, read_a]) is none
 }

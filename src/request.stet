@@ -57,6 +57,15 @@ pub fn Job.first_done(self) -> Done? { (try @follow_up).first_done }
 
 pub fn Job.is_owed(self) -> Bool { @first_done() is not none }
 
+// Returns the soonest and the latest start of a follow-up that's owed at a gap in hours, in minutes
+// since the start of day 0.
+pub fn Job.owed_starts(self) -> (Int, Int)? {
+  done = try @first_done()
+  gap = try @hour_gap()
+  began = done.day * 24 * 60 + try done.time
+  (began + 60 * gap.least, began + 60 * gap.most)
+}
+
 pub fn Vet.works_on(self, day: Day) -> Bool { @weekdays.has(dates.weekday(day)) }
 
 pub fn Vet.starts_after(self, day: Int) -> Bool { @start is some(start) and day < start }

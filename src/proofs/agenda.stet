@@ -52,8 +52,14 @@ pub spec fn never_overlap(visits: [Visit]) -> Bool {
 }
 
 pub spec fn keep_their_gaps(visits: [Visit], jobs: [Job]) -> Bool {
-  every j, later in visits {
+  (every visit in visits { keeps_owed_gap(visit, jobs) }) and every j, later in visits {
     every i in 0..j { keep_any_gap(visits[i], later, jobs) }
+  }
+}
+
+pub spec fn keeps_owed_gap(visit: Visit, jobs: [Job]) -> Bool {
+  if jobs.get(visit.job) is some(job) and job.owed_starts() is some((soonest, latest)) {
+    soonest <= visit.day * 24 * 60 + visit.hours.from <= latest
   }
 }
 
