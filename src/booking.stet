@@ -9,7 +9,8 @@ import ./draft { Part, Reason }
 import ./request { Gap, Job, Vet }
 import ./timing { Newcomer }
 
-pub data Booking { first: Day, follow_up: Day? }
+// An owed follow-up's has no first visit.
+pub data Booking { first: Day?, follow_up: Day? }
 
 pub type Outcome = booked(Booking) | listed(Reason)
 
@@ -20,14 +21,22 @@ pub data Candidate { id: Size, jobs: [Job], outcomes: [Outcome], shuffle: u64? =
 // `tried` is the diary as it was with the booking's minutes in it, which shows that they fit.
 data Offer { booking: Booking, cost: Cost, tried: ProofOnly<Diary> }
 
-// Its first visit is due, and it has a follow-up at the required gap just if the job needs one.
+// Its next visit is due, and it has just the visits that the job needs, at the required gap.
 pub spec fn Booking.is_right_for(self, job: Job, timetable: Period) -> Bool {
-  job.window.has(@first) and timetable.has(@first) and @has_right_follow_up(job, timetable)
+  @next_day() is some(day)
+    and job.is_due(day)
+    and timetable.has(day)
+    and @has_right_parts(job, timetable)
 }
 
-spec fn Booking.has_right_follow_up(self, job: Job, timetable: Period) -> Bool {
+spec fn Booking.next_day(self) -> Day? { @first else @follow_up }
+
+spec fn Booking.has_right_parts(self, job: Job, timetable: Period) -> Bool {
+  if job.is_owed() { return @first is none and @follow_up is not none }
+
+  first = @first else return false
   follow_up = job.follow_up else return @follow_up is none
-  @follow_up is some(day) and timetable.has(day) and suits_days(follow_up.gap, day - @first)
+  @follow_up is some(day) and timetable.has(day) and suits_days(follow_up.gap, day - first)
 }
 
 // It's the times of day that keep a gap in hours.
@@ -50,9 +59,9 @@ pub spec fn Outcome.minutes_on(self, job: Job, day: Int) -> Int {
 }
 
 // Its follow-up is right, and it was tried in this diary. That `already` has so many minutes of its
-// first visit.
+// next visit.
 spec fn Offer.is_good(self, diary: Diary, job: Job, already: Int) -> Bool {
-  @booking.has_right_follow_up(job, diary.shore.period)
+  @booking.has_right_parts(job, diary.shore.period)
     and @tried.is_sound()
     and identical(@tried.shore, diary.shore)
     and @tried.has_times_of(diary)
@@ -60,21 +69,31 @@ spec fn Offer.is_good(self, diary: Diary, job: Job, already: Int) -> Bool {
       @tried.minutes_on(day)
         == diary.minutes_on(day)
           + @booking.minutes_on(job, day)
-          - if day == @booking.first { already } else { 0 }
+          - if @booking.next_day() == day { already } else { 0 }
     }
 }
 
+// Returns a booking of just the job's next visit.
+pub fn Booking.of_next(job: Job, day: Day) -> Booking {
+  if job.is_owed() {
+    Booking { first: none, follow_up: day }
+  } else {
+    Booking { first: day, follow_up: none }
+  }
+}
+
 pub fn Booking.has_visit_in(self, period: Period) -> Bool {
-  period.has(@first) or (@follow_up is some(day) and period.has(day))
+  (@first is some(first) and period.has(first)) or (@follow_up is some(day) and period.has(day))
 }
 
 pub fn Candidate.job(self) -> read Job { @jobs[@id] }
 
-// Returns the days of the job's window that the timetable covers, in order.
+// Returns the days of the timetable on which the job's next visit is due, in order.
 pub fn due_days(diary: Diary, job: Job) -> List<Day> {
-  claim every day in result { job.window.has(day) and diary.shore.period.has(day) }
+  claim every day in result { job.is_due(day) and diary.shore.period.has(day) }
 
-  diary.shore.period.days_between(job.window.first, job.window.last)
+  (first, last) = job.days_due()
+  diary.shore.period.days_between(first, last)
 }
 
 // Returns the days of the timetable that could be at the required gap from a first visit, in order.
@@ -88,7 +107,7 @@ pub fn follow_up_days(diary: Diary, gap: Gap, first: Day) -> List<Day> {
 // Books the job on whichever of `days` adds least to the cost, or on the first of those that tie.
 pub fn book(edit diary: Diary, candidate: Candidate, days: [Day]) -> Booking? {
   proved require diary.is_sound() and candidate.is_missing_from(diary)
-  proved require every day in days { candidate.job().window.has(day) }
+  proved require every day in days { candidate.job().is_due(day) }
   claim diary.is_sound() and diary.follows(old diary)
   claim if result is some(made) {
     made.is_right_for(candidate.job(), diary.shore.period) and candidate.is_booked_in(diary, made)
@@ -104,8 +123,11 @@ pub fn book(edit diary: Diary, candidate: Candidate, days: [Day]) -> Booking? {
 
   job = candidate.job()
   Offer { booking, tried, .. } = try cheapest(edit diary, candidate, days)
-  proof less_work_fits(diary, tried, booking.first, job.minutes)
-  add(edit diary, booking.first, job.minutes)
+  if booking.first is some(day) {
+    proof less_work_fits(diary, tried, day, job.minutes)
+    add(edit diary, day, job.minutes)
+  }
+
   if booking.follow_up is some(day) and job.follow_up is some(follow_up) {
     proof less_work_fits(diary, tried, day, follow_up.minutes)
     add(edit diary, day, follow_up.minutes)
@@ -137,7 +159,7 @@ pub fn book_exactly(edit diary: Diary, candidate: Candidate, booking: Booking) -
 
   job = candidate.job()
   start = diary.mark()
-  if not diary.add_work(booking.first, job.minutes) { return false }
+  if booking.first is some(day) and not diary.add_work(day, job.minutes) { return false }
   if booking.follow_up is some(day) and job.follow_up is some(follow_up) {
     if not diary.add_work(day, follow_up.minutes) {
       diary.undo_to(start)
@@ -169,7 +191,7 @@ pub fn cancel(edit diary: Diary, jobs: [Job], id: Size, booking: Booking) {
     panic("the stays that had time for more visits have time for fewer")
   }
 
-  diary.remove_work(booking.first, job.minutes)
+  if booking.first is some(day) { diary.remove_work(day, job.minutes) }
   if booking.follow_up is some(day) and job.follow_up is some(follow_up) {
     diary.remove_work(day, follow_up.minutes)
   }
@@ -182,10 +204,16 @@ pub fn obstacle(edit diary: Diary, vet: Vet, job: Job) -> Reason? {
   claim diary.is_back_at(old diary)
 
   days = due_days(diary, job)
-  if vet.starts_after(job.window.last) { return :overdue }
-  if max(job.minutes, job.follow_up?.minutes else 0) > vet.hours.minutes() { return :too_long }
-  if days.is_empty() { return :outside_timetable }
-  if not can_book(edit diary, Job { ..job, follow_up: none }, days) { return :no_stay }
+  if vet.starts_after(job.days_due().1) { return :overdue }
+  if max(job.minutes_due(), job.follow_up?.minutes else 0) > vet.hours.minutes() {
+    return :too_long
+  }
+
+  if not job.is_owed() {
+    if days.is_empty() { return :outside_timetable }
+    if not can_book(edit diary, Job { ..job, follow_up: none }, days) { return :no_stay }
+  }
+
   if not can_book(edit diary, job, days) { return :no_follow_up }
   none
 }
@@ -212,18 +240,21 @@ fn cheapest(edit diary: Diary, candidate: Candidate, days: [Day]) -> Offer? {
   proved require diary.is_sound() and candidate.is_missing_from(diary)
   claim diary.is_back_at(old diary)
   claim if result is some(offer) {
-    days.has(offer.booking.first) and offer.is_good(old diary, candidate.job(), already: 0)
+    offer.booking.next_day() is some(day)
+      and days.has(day)
+      and offer.is_good(old diary, candidate.job(), already: 0)
   }
 
   start = diary.mark()
   cost_before = diary.cost
+  minutes = candidate.job().minutes_due()
   var best: Offer? = none
-  for first in days {
+  for day in days {
     invariant diary.is_back_at(old diary)
 
-    if not diary.add_work(first, candidate.job().minutes) { continue }
+    if not diary.add_work(day, minutes) { continue }
 
-    if beats(diary.cost, best) and complete(edit diary, candidate, first) is some(offer) {
+    if beats(diary.cost, best) and complete(edit diary, candidate, day) is some(offer) {
       if beats(offer.cost, best) { best = offer }
     }
 
@@ -234,18 +265,19 @@ fn cheapest(edit diary: Diary, candidate: Candidate, days: [Day]) -> Offer? {
   best
 }
 
-// Finds the best day for the follow-up of a job whose first visit is already in the diary.
+// Finds the best day for any follow-up to the job's next visit, which is already in the diary.
 fn complete(edit diary: Diary, candidate: Candidate, first: Day) -> Offer? {
   proved require diary.is_sound() and candidate.is_missing_from(diary)
   claim diary.is_back_at(old diary)
   claim if result is some(offer) {
-    offer.booking.first == first
-      and offer.is_good(old diary, candidate.job(), already: candidate.job().minutes)
+    offer.booking.next_day() == first
+      and offer.is_good(old diary, candidate.job(), already: candidate.job().minutes_due())
   }
 
   cost_before = diary.cost
-  follow_up = candidate.job().follow_up
-    else return offer_for(edit diary, candidate, Booking { first, follow_up: none })
+  job = candidate.job()
+  follow_up =
+    job.second_visit() else return offer_for(edit diary, candidate, Booking.of_next(job, first))
 
   start = diary.mark()
   var best: Offer? = none
@@ -331,7 +363,7 @@ fn Candidate.newcomer(self, times: Agenda, booking: Booking, part: Part) -> Newc
 // Returns this half of the booking, if it has one.
 fn Booking.call(self, job: Job, id: Size, part: Part) -> (Day, Call)? {
   match part {
-    :first => (@first, Call { job: id, part, minutes: job.minutes })
+    :first => (try @first, Call { job: id, part, minutes: job.minutes })
     :follow_up => (try @follow_up, Call { job: id, part, minutes: (try job.follow_up).minutes })
   }
 }

@@ -1,7 +1,7 @@
 // Random requests.
 import random { Rng }
 import ./dates { Hours, Period, Weekday }
-import ./request { DayGap, FollowUp, HourGap, Job, Request, Vet }
+import ./request { DayGap, Done, FollowUp, HourGap, Job, Request, Vet }
 import ./samples { hours }
 import ./timetable { Direction, Season, Service, Timetable }
 
@@ -98,6 +98,23 @@ pub fn with_hours(seed: u64, take asked: Request) -> Request {
       }
 
       follow_up.gap = :hours(HourGap { least, most: least + width })
+    }
+  }
+
+  asked
+}
+
+// Starts the plan a few days in, with many of the pairs' first visits done. Most of their
+// follow-ups are due in the next few days, and some are overdue.
+pub fn under_way(seed: u64, take asked: Request) -> Request {
+  var rng = random.stream(seed, 4)
+  start = min(asked.ferry.period().first + rng.between(1, 4), latest_day)
+  asked.vet.start = start
+  for edit job in asked.jobs {
+    if edit job.follow_up is some(follow_up) and rng.chance(0.6) {
+      day = max(start - 1 - rng.below(follow_up.gap.in_days(leeway: 0).1 + 1), earliest_day)
+      time = if rng.chance(0.8) { odd_minutes(edit rng, 8, 17) } else { rng.below(24 * 60) }
+      follow_up.first_done = Done { day, time }
     }
   }
 

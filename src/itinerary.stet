@@ -50,7 +50,10 @@ fn calls_by_day(jobs: [Job], outcomes: [Outcome]) -> Calls {
     invariant are_calls_for(calls, jobs, outcomes, id) and has_no_empty_day(calls)
 
     :booked(made) = outcomes[id] else continue
-    add_call(edit calls, made.first, Call { job: id, part: :first, minutes: job.minutes })
+    if made.first is some(day) {
+      add_call(edit calls, day, Call { job: id, part: :first, minutes: job.minutes })
+    }
+
     if made.follow_up is some(day) and job.follow_up is some(follow_up) {
       add_call(edit calls, day, Call { job: id, part: :follow_up, minutes: follow_up.minutes })
     }

@@ -67,13 +67,15 @@ pub fn reasons(asked: Request, made: Draft) -> List<Reason?> {
   working_day = asked.vet.hours.until - asked.vet.hours.from
   made.unplaced.map(listed => {
     job = asked.jobs[listed.job]
-    if asked.vet.start is some(start) and job.window.last < start {
+    is_owed = job.follow_up?.first_done is not none
+    if asked.vet.start is some(start) and was_due_before(job, start) {
       some(Reason.overdue)
-    } else if job.minutes > working_day or (job.follow_up?.minutes else 0) > working_day {
+    } else if (not is_owed and job.minutes > working_day)
+        or (job.follow_up?.minutes else 0) > working_day {
       some(Reason.too_long)
-    } else if job.window.last < period.first or period.last < job.window.first {
+    } else if not is_owed and (job.window.last < period.first or period.last < job.window.first) {
       some(Reason.outside_timetable)
-    } else if not can_add(Job { ..job, follow_up: none }, period, trips, no_work) {
+    } else if not is_owed and not can_add(Job { ..job, follow_up: none }, period, trips, no_work) {
       some(Reason.no_stay)
     } else if not can_add(job, period, trips, no_work) {
       some(Reason.no_follow_up)
@@ -83,6 +85,21 @@ pub fn reasons(asked: Request, made: Draft) -> List<Reason?> {
       none
     }
   })
+}
+
+fn was_due_before(job: Job, start: Int) -> Bool {
+  later = job.follow_up else return job.window.last < start
+  done = later.first_done else return job.window.last < start
+  match later.gap {
+    :days(gap) => done.day + gap.most < start
+    :hours(gap) => done_at(job, origin: start) is some(began) and began + 60 * gap.most < 0
+  }
+}
+
+// Returns when the job's first visit began, if it's done, in minutes since the start of `origin`.
+fn done_at(job: Job, origin: Int) -> Int? {
+  done = try job.follow_up?.first_done
+  1440 * (done.day - origin) + try done.time
 }
 
 // `work` has the minutes for each day of the timetable.
@@ -110,7 +127,7 @@ pub fn right_starts(asked: Request, made: Draft) -> List<(Int, Int)>? {
     }
   }
 
-  starts = try earliest_starts(asked.jobs, order, free)
+  starts = try earliest_starts(asked.jobs, origin, order, free)
   List.filled_by(order.size, at => (order[at].job, starts[at]))
 }
 
@@ -119,10 +136,16 @@ fn gap_in_hours(job: Job) -> HourGap? {
 }
 
 // Returns each task's start in this order, or none if some would have to end after its day's hours.
-fn earliest_starts(jobs: [Job], order: [Task], work: [Need]) -> List<Int>? {
+fn earliest_starts(jobs: [Job], origin: Int, order: [Task], work: [Need]) -> List<Int>? {
   var starts = List<Int>(), ends_by = List<Int>()
   for task in order {
-    hours = try work[task.day].hours
+    var hours = try work[task.day].hours
+    job = jobs[task.job]
+    if gap_in_hours(job) is some(gap) and done_at(job, origin + task.day) is some(began) {
+      hours.from = max(hours.from, began + 60 * gap.least)
+      hours.until = min(hours.until, began + 60 * gap.most + task.minutes)
+    }
+
     starts.push(hours.from)
     ends_by.push(hours.until)
   }
@@ -146,10 +169,16 @@ fn earliest_starts(jobs: [Job], order: [Task], work: [Need]) -> List<Int>? {
 }
 
 fn can_add(job: Job, period: Period, trips: [Trip], booked: [Booked]) -> Bool {
+  done: List<(Int, Int)> = if done_at(job, period.first) is some(began) {
+    [(began, began)]
+  } else {
+    []
+  }
+
   ways_to_do(job, period).any(way => {
     var work = booked.map(day => day.need())
     for (day, minutes) in way { work[day].minutes += minutes }
-    least_travel(trips, work) is not none and has_times(job, way, trips, booked, edit work, [])
+    least_travel(trips, work) is not none and has_times(job, way, trips, booked, edit work, done)
   })
 }
 
@@ -285,7 +314,8 @@ fn free_time(asked: Request, out: Sailing, back: Sailing, day: Int) -> Span {
 // Returns each way to do the job, as a list of (day, minutes).
 fn ways_to_do(job: Job, period: Period) -> List<List<(Int, Int)>> {
   var ways = List<List<(Int, Int)>>()
-  for due in job.window.first..=job.window.last {
+  done = job.follow_up?.first_done?.day
+  for due in (done else job.window.first)..=(done else job.window.last) {
     day = due - period.first
     match job.follow_up {
       none => ways.push([(day, job.minutes)])
@@ -295,7 +325,8 @@ fn ways_to_do(job: Job, period: Period) -> List<List<(Int, Int)>> {
           :hours(range) => (range.least / 24, range.most / 24 + 1)
         }
 
-        for gap in least..=most { ways.push([(day, job.minutes), (day + gap, later.minutes)]) }
+        first: List<(Int, Int)> = if done is none { [(day, job.minutes)] } else { [] }
+        for gap in least..=most { ways.push(first + [(day + gap, later.minutes)]) }
       }
     }
   }
@@ -353,7 +384,7 @@ fn Trial.try_hours(edit self, days: [Int], done: Int, listed: Int) {
 
 // Returns whether the rest of the tasks can follow these, in any order that keeps their days.
 fn Trial.has_order(self, rest: [Task], order: [Task]) -> Bool {
-  if earliest_starts(@jobs, order, @work) is none { return false }
+  if earliest_starts(@jobs, @period.first, order, @work) is none { return false }
 
   day = rest.map(task => task.day).min() else return true
   rest.any(next => {

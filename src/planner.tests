@@ -1,6 +1,7 @@
 import ./draft { Draft, Unplaced }
 import ./islands {
-  crowded_request, odd_request, random_request, tight_request, wide_gap_request, with_hours,
+  crowded_request, odd_request, random_request, tight_request, under_way, wide_gap_request,
+  with_hours,
 }
 import ./model
 import ./reader
@@ -228,4 +229,35 @@ test "she starts from home" {
   lines = "nights 3\njob A, 1h, 2027-10-19"
   expect planned("start 2027-10-18\n{lines}").unplaced == []
   expect planned("start 2027-10-19\n{lines}").unplaced == [Unplaced { job: 0, reason: :no_stay }]
+}
+
+fn every_kind(seed: u64, job_count: Int) -> List<Request> {
+  [
+    random_request(seed, job_count),
+    odd_request(seed, job_count),
+    tight_request(seed, job_count),
+    wide_gap_request(seed, job_count),
+    crowded_request(seed, job_count),
+  ].map(asked => with_hours(seed, asked))
+}
+
+test "an owed follow-up on its own is booked if it can be, in the best way" (seed: u64) {
+  for fresh in every_kind(seed, job_count: 1) {
+    asked = under_way(seed, fresh)
+    expect score(asked) == model.best_score(asked)
+  }
+}
+
+test "with follow-ups owed, reasons are true, and visits are in order and as early as they can be" (
+  seed: u64,
+  job_count: FewJobs,
+) {
+  set_time_limit(120s)
+  for fresh in every_kind(seed, job_count) {
+    asked = under_way(seed, fresh)
+    made = make_plan(asked).draft
+    expect made.unplaced.map(listed => some(listed.reason)) == model.reasons(asked, made)
+    expect made.visits().map(visit => (Int(visit.job), Int(visit.hours.from)))
+      == model.right_starts(asked, made)
+  }
 }

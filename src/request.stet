@@ -66,6 +66,28 @@ pub fn Job.owed_starts(self) -> (Int, Int)? {
   (began + 60 * gap.least, began + 60 * gap.most)
 }
 
+// Returns the first and the last day for its next visit, which is its first unless that's done.
+pub fn Job.days_due(self) -> (Int, Int) {
+  if @owed_starts() is some((soonest, latest)) {
+    (soonest.floor_div(24 * 60), latest.floor_div(24 * 60))
+  } else if @first_done() is some(done) and @follow_up?.gap is some(:days(gap)) {
+    (done.day + gap.least, done.day + gap.most)
+  } else {
+    (@window.first, @window.last)
+  }
+}
+
+pub spec fn Job.is_due(self, day: Int) -> Bool { @days_due().0 <= day <= @days_due().1 }
+
+pub fn Job.minutes_due(self) -> Minutes {
+  if @follow_up is some(follow_up) and @is_owed() { follow_up.minutes } else { @minutes }
+}
+
+// Returns its follow-up, if both of its visits have still to be made.
+pub fn Job.second_visit(self) -> read FollowUp? {
+  if @follow_up is some(follow_up) and not @is_owed() { follow_up } else { none }
+}
+
 pub fn Vet.works_on(self, day: Day) -> Bool { @weekdays.has(dates.weekday(day)) }
 
 pub fn Vet.starts_after(self, day: Int) -> Bool { @start is some(start) and day < start }

@@ -116,7 +116,7 @@ fn Search.book_waiting(edit self) {
   proved require @is_sound()
   claim @continues(old self) and @listed_count() <= old @listed_count()
 
-  for id in @waiting().sorted_by(id => -@jobs[id].window.first) {
+  for id in @waiting().sorted_by(id => -@jobs[id].days_due().0) {
     @book(id, booking.due_days(@diary, @jobs[id]))
     @diary.keep_changes()
   }
@@ -244,8 +244,14 @@ fn Search.area_around(self, day: Day, edit rng: Rng) -> Period {
 }
 
 fn could_use(job: Job, area: Period) -> Bool {
-  reach = if job.follow_up is some(follow_up) { follow_up.gap.in_days(24 * 60 - 1).1 } else { 0 }
-  job.window.first <= area.last and area.first <= job.window.last + reach
+  reach = if job.second_visit() is some(follow_up) {
+    follow_up.gap.in_days(24 * 60 - 1).1
+  } else {
+    0
+  }
+
+  (first, last) = job.days_due()
+  first <= area.last and area.first <= last + reach
 }
 
 fn Search.cancel(edit self, id: Size) {
@@ -262,7 +268,7 @@ fn Search.cancel(edit self, id: Size) {
 // A job that's already booked stays as it is.
 fn Search.book(edit self, id: Size, days: [Day], shuffle: u64? = none) {
   proved require @is_sound()
-  proved require every day in days { id < @jobs.size and @jobs[id].window.has(day) }
+  proved require every day in days { id < @jobs.size and @jobs[id].is_due(day) }
   claim @continues(old self) and @diary.follows(old @diary)
   claim @outcomes == (old @outcomes).with_item_at(id, @outcomes[id])
   claim @listed_count() <= old @listed_count()
@@ -275,15 +281,15 @@ fn Search.book(edit self, id: Size, days: [Day], shuffle: u64? = none) {
   @outcomes[id] = :booked(made)
 }
 
-// Books the first visit on this day, and any follow-up on a random day of its gap, if they have
+// Books the next visit on this day, and any follow-up on a random day of its gap, if they have
 // room.
 fn Search.book_at_any_cost(edit self, id: Size, first: Day, edit rng: Rng) {
   proved require @is_sound() and id < @jobs.size and @outcomes[id] is :listed(_)
-  proved require @jobs[id].window.has(first) and @diary.shore.period.has(first)
+  proved require @jobs[id].is_due(first) and @diary.shore.period.has(first)
   claim @continues(old self) and @diary.follows(old @diary)
 
-  var made = Booking { first, follow_up: none }
-  if @jobs[id].follow_up is some(follow_up) {
+  var made = Booking.of_next(@jobs[id], first)
+  if @jobs[id].second_visit() is some(follow_up) {
     day = rng.choice(booking.follow_up_days(@diary, follow_up.gap, first)) else return
     made.follow_up = day
   }

@@ -8,8 +8,11 @@ pub spec fn has_whole_pairs(jobs: [Job], outcomes: [Outcome]) -> Bool {
 }
 
 pub spec fn Booking.is_whole(self, job: Job) -> Bool {
+  if job.is_owed() { return @first is none and @follow_up is not none }
+
+  first = @first else return false
   if @follow_up is some(day) {
-    job.follow_up is not none and day > @first
+    job.follow_up is not none and day > first
   } else {
     job.follow_up is none
   }
