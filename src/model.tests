@@ -1,12 +1,17 @@
 // Finds the best possible score, or why a job can't be booked, by trying every way to book the
 // jobs. It's written from the spec, and uses none of the planner's code.
 import ./dates { Period }
-import ./draft { Draft, Reason }
+import ./draft { Draft, Reason, Visit }
 import ./request { HourGap, Job, Request }
 import ./timetable { Sailing }
 
-// Jobs not placed, crossings and nights. Lower is better.
-pub type Score = (Int, Int, Int)
+// Owed follow-ups not placed, and jobs not placed, which include those.
+pub data Losses { owed: Int = 0, jobs: Int = 0 }
+
+pub Losses is Ordered
+
+// Those, and then crossings and nights. Lower is better.
+pub type Score = (Losses, Int, Int)
 
 // Minutes since midnight. It's empty if `until` isn't after `from`.
 data Span { from: Int, until: Int }
@@ -31,7 +36,7 @@ type Trial {
   trips: [Trip],
   tasks: List<Task>,
   work: List<Need>,
-  best: Score,
+  best: Score?,
 }
 
 pub fn best_score(asked: Request) -> Score {
@@ -43,31 +48,27 @@ pub fn best_score(asked: Request) -> Score {
     trips,
     tasks: [],
     work: List.filled(period.size(), Need {}),
-    best: (asked.jobs.size, 0, 0),  // She can always stay at home.
+    best: none,
   }
 
-  trial.try_bookings(next: 0, listed: 0)
-  trial.best
+  trial.try_bookings(next: 0, losses: Losses {})
+  trial.best else panic("she can always stay at home")
 }
 
 // Returns the reason to give for each job that the draft lists. That's none for a job that could be
 // added, on any stays, with the draft's visits left on their days. On a day that has half of a pair
-// with a gap in hours, they're left at their times too.
+// with a gap in hours, they're left at their times too. Only other owed follow-ups may be in the
+// way of one that's owed.
 pub fn reasons(asked: Request, made: Draft) -> List<Reason?> {
   period = asked.ferry.period()
   trips = every_trip(asked)
   no_work = List.filled(period.size(), Booked {})
-  var booked_work = copy no_work
-  for visit in made.visits() {
-    edit booked = booked_work[visit.day - period.first]
-    booked.times.push(Span { from: visit.hours.from, until: visit.hours.until })
-    if gap_in_hours(asked.jobs[visit.job]) is not none { booked.keeps_times = true }
-  }
-
+  all_work = booked_work(asked, made.visits())
+  owed_work = booked_work(asked, made.visits().filter(visit => owes(asked.jobs[visit.job])))
   working_day = asked.vet.hours.until - asked.vet.hours.from
   made.unplaced.map(listed => {
     job = asked.jobs[listed.job]
-    is_owed = job.follow_up?.first_done is not none
+    is_owed = owes(job)
     if asked.vet.start is some(start) and was_due_before(job, start) {
       some(Reason.overdue)
     } else if (not is_owed and job.minutes > working_day)
@@ -79,13 +80,27 @@ pub fn reasons(asked: Request, made: Draft) -> List<Reason?> {
       some(Reason.no_stay)
     } else if not can_add(job, period, trips, no_work) {
       some(Reason.no_follow_up)
-    } else if not can_add(job, period, trips, booked_work) {
+    } else if not can_add(job, period, trips, if is_owed { owed_work } else { all_work }) {
       some(Reason.crowded_out)
     } else {
       none
     }
   })
 }
+
+fn booked_work(asked: Request, visits: [Visit]) -> List<Booked> {
+  period = asked.ferry.period()
+  var work = List.filled(period.size(), Booked {})
+  for visit in visits {
+    edit booked = work[visit.day - period.first]
+    booked.times.push(Span { from: visit.hours.from, until: visit.hours.until })
+    if gap_in_hours(asked.jobs[visit.job]) is not none { booked.keeps_times = true }
+  }
+
+  work
+}
+
+pub fn owes(job: Job) -> Bool { job.follow_up?.first_done is not none }
 
 fn was_due_before(job: Job, start: Int) -> Bool {
   later = job.follow_up else return job.window.last < start
@@ -335,17 +350,18 @@ fn ways_to_do(job: Job, period: Period) -> List<List<(Int, Int)>> {
 }
 
 // Returns the score with no more work or hours than it has now, if that's better than the best.
-fn Trial.better_score(self, listed: Int) -> Score? {
-  (_, crossings, nights) = try least_travel(@trips, @work)
-  if (listed, crossings, nights) < @best { (listed, crossings, nights) } else { none }
+fn Trial.better_score(self, losses: Losses) -> Score? {
+  (crossings, nights) = try least_travel(@trips, @work)
+  score = (losses, crossings, nights)
+  if @best is some(best) and best <= score { none } else { score }
 }
 
-fn Trial.try_bookings(edit self, next: Int, listed: Int) {
-  if @better_score(listed) is none { return }
+fn Trial.try_bookings(edit self, next: Int, losses: Losses) {
+  if @better_score(losses) is none { return }
   if next == @jobs.size {
     hourly = @tasks.filter(task => gap_in_hours(@jobs[task.job]) is not none)
     days = Set.of(hourly.map(task => task.day)).keys().sorted()
-    @try_hours(days, done: 0, listed: listed)
+    @try_hours(days, done: 0, losses: losses)
     return
   }
 
@@ -355,19 +371,22 @@ fn Trial.try_bookings(edit self, next: Int, listed: Int) {
       @work[day].minutes += minutes
     }
 
-    @try_bookings(next + 1, listed)
+    @try_bookings(next + 1, losses)
     for (day, minutes) in way {
       _ = @tasks.pop()
       @work[day].minutes -= minutes
     }
   }
 
-  @try_bookings(next + 1, listed + 1)
+  @try_bookings(next + 1, Losses {
+    owed: losses.owed + if owes(@jobs[next]) { 1 } else { 0 },
+    jobs: losses.jobs + 1,
+  })
 }
 
 // `days` are those that have half of a pair with a gap in hours.
-fn Trial.try_hours(edit self, days: [Int], done: Int, listed: Int) {
-  score = @better_score(listed) else return
+fn Trial.try_hours(edit self, days: [Int], done: Int, losses: Losses) {
+  score = @better_score(losses) else return
   if done == days.size {
     if @has_order(@tasks.filter(task => days.has(task.day)), []) { @best = score }
     return
@@ -376,7 +395,7 @@ fn Trial.try_hours(edit self, days: [Int], done: Int, listed: Int) {
   day = days[done]
   for hours in hours_on_offer(@trips, day, @work[day]) {
     @work[day].hours = hours
-    @try_hours(days, done + 1, listed)
+    @try_hours(days, done + 1, losses)
   }
 
   @work[day].hours = none
@@ -392,10 +411,11 @@ fn Trial.has_order(self, rest: [Task], order: [Task]) -> Bool {
   })
 }
 
-// Works backward, so that `from_day[d]` is the least travel for the work on day d and later.
-fn least_travel(trips: [Trip], work: [Need]) -> Score? {
-  var from_day = List<Score?>.filled(work.size + 1, none), untried = trips.size
-  from_day[work.size] = (0, 0, 0)
+// Works backward, so that `from_day[d]` is the least crossings and nights for the work from day d
+// on.
+fn least_travel(trips: [Trip], work: [Need]) -> (Int, Int)? {
+  var from_day = List<(Int, Int)?>.filled(work.size + 1, none), untried = trips.size
+  from_day[work.size] = (0, 0)
   for day in reverse 0..work.size {
     if work[day].minutes == 0 { from_day[day] = from_day[day + 1] }
     while untried > 0 and trips[untried - 1].first == day {
@@ -403,8 +423,8 @@ fn least_travel(trips: [Trip], work: [Need]) -> Score? {
       free = trips[untried].free
       if any night, hours in free { not hours.meets(work[day + night]) } { continue }
 
-      (_, crossings, nights) = from_day[day + free.size] else continue
-      score = (0, crossings + 2, nights + free.size - 1)
+      (crossings, nights) = from_day[day + free.size] else continue
+      score = (crossings + 2, nights + free.size - 1)
       if from_day[day] is some(best) and best <= score { continue }
       from_day[day] = score
     }

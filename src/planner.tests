@@ -89,7 +89,12 @@ test "a damaged file is refused or planned, and never causes a panic" (
 
 fn score(asked: Request) -> model.Score {
   made = make_plan(asked).draft
-  (made.unplaced.size, 2 * made.stays.size, made.stays.sum(stay => stay.nights()))
+  losses = model.Losses {
+    owed: made.unplaced.count(listed => model.owes(asked.jobs[listed.job])),
+    jobs: made.unplaced.size,
+  }
+
+  (losses, 2 * made.stays.size, made.stays.sum(stay => stay.nights()))
 }
 
 test "a job on its own is booked if it can be, in the best way" (seed: u64) {
@@ -260,4 +265,23 @@ test "with follow-ups owed, reasons are true, and visits are in order and as ear
     expect made.visits().map(visit => (Int(visit.job), Int(visit.hours.from)))
       == model.right_starts(asked, made)
   }
+}
+
+test "small requests get the best possible plan with follow-ups owed too" {
+  set_time_limit(120s)
+  for seed in u64(0)..60 {
+    for kind, fresh in small_requests(seed) {
+      asked = under_way(seed, fresh)
+      expect (seed, kind, score(asked)) == (seed, kind, model.best_score(asked))
+    }
+  }
+}
+
+fn small_requests(seed: u64) -> List<Request> {
+  [
+    random_request(seed, 5),
+    wide_gap_request(seed, 3),
+    tight_request(seed, 5),
+    crowded_request(seed, 4),
+  ].map(asked => with_hours(seed, asked))
 }

@@ -1,5 +1,6 @@
-// Chooses the day of each visit. It tries to book the most jobs, then to make the fewest crossings,
-// and then to spend the fewest nights. It doesn't always find the best plan.
+// Chooses the day of each visit. It tries to book the most owed follow-ups, then the most jobs,
+// then to make the fewest crossings, and then to spend the fewest nights. It doesn't always find
+// the best plan.
 part proofs/search
 
 import random { Rng }
@@ -30,7 +31,13 @@ pub data Schedule {
   work: ProofOnly<List<Work>>,
 }
 
-type Search { jobs: [Job], diary: Diary, outcomes: List<Outcome>, effort_outside_diary: Int = 0 }
+type Search {
+  jobs: [Job],
+  owed: List<Size> = [],
+  diary: Diary,
+  outcomes: List<Outcome>,
+  effort_outside_diary: Int = 0,
+}
 
 // Each booking is right for its job, and the stays have time for them all, at any times that
 // are set.
@@ -88,10 +95,11 @@ pub fn find(asked: Request, shore: Shore) -> Schedule {
 
   var search = Search { jobs: asked.jobs, diary, outcomes }
   hopeful = search.waiting()
-  search.book_waiting()
-  search.improve(hopeful)
-  search.bring_forward(hopeful)
-  search.finish()
+  owed = hopeful.filter(id => asked.jobs[id].is_owed())
+  search.owed = owed
+  search.book_waiting(owed)
+  search.improve(owed)
+  search.complete(hopeful)
   Schedule {
     stays: search.diary.stays,
     outcomes: search.outcomes,
@@ -110,13 +118,50 @@ fn Search.waiting(self) -> List<Size> {
   ids
 }
 
+// Books what it can of these jobs, and makes the best plan of them that it finds.
+fn Search.complete(edit self, hopeful: [Size]) {
+  proved require @is_sound()
+  claim @continues(old self)
+
+  // It only starts again once it has booked another of those that are owed.
+  for _ in 0..@owed.size + 1 {
+    invariant @continues(old self)
+
+    @book_waiting(hopeful)
+    @improve(hopeful)
+    @bring_forward(hopeful)
+    @finish(hopeful)
+    if not @make_way_for_owed() { return }
+  }
+}
+
+// Cancels every job that isn't owed, if that makes room for one that is. Returns whether it did.
+fn Search.make_way_for_owed(edit self) -> Bool {
+  proved require @is_sound()
+  claim @continues(old self)
+
+  missed = @missed_count()
+  if missed == 0 { return false }
+
+  var trial = copy self
+  for id, job in @jobs {
+    if not job.is_owed() { trial.cancel(id) }
+  }
+
+  trial.book_waiting(@owed)
+  if trial.missed_count() == missed { return false }
+
+  self = trial
+  true
+}
+
 // Takes the windows that open last first, and books each job as early as it can. That's the day
 // that the most of the remaining windows share.
-fn Search.book_waiting(edit self) {
+fn Search.book_waiting(edit self, hopeful: [Size]) {
   proved require @is_sound()
   claim @continues(old self) and @listed_count() <= old @listed_count()
 
-  for id in @waiting().sorted_by(id => -@jobs[id].days_due().0) {
+  for id in hopeful.sorted_by(id => -@jobs[id].days_due().0) {
     @book(id, booking.due_days(@diary, @jobs[id]))
     @diary.keep_changes()
   }
@@ -137,7 +182,7 @@ fn Search.improve(edit self, hopeful: [Size]) {
     start = @diary.mark()
     score = @score()
     outcomes = copy @outcomes
-    @rebook_around(hopeful[rng.below(hopeful.size)], edit rng)
+    @rebook_around(hopeful[rng.below(hopeful.size)], hopeful, edit rng)
     if @score() > score {
       @diary.undo_to(start)
       @outcomes = outcomes
@@ -171,7 +216,7 @@ fn Search.bring_forward(edit self, hopeful: [Size]) {
 
 // Gives the visits their final times. Those may leave room for another job, and booking that may
 // change the stays, so it goes on until no more are booked.
-fn Search.finish(edit self) {
+fn Search.finish(edit self, hopeful: [Size]) {
   proved require @is_sound()
   claim @continues(old self)
 
@@ -181,7 +226,7 @@ fn Search.finish(edit self) {
 
     listed = @listed_count()
     @diary.start_early(@jobs)
-    @book_waiting()
+    @book_waiting(hopeful)
     if @listed_count() == listed { return }
   }
 }
@@ -189,13 +234,15 @@ fn Search.finish(edit self) {
 fn Search.effort(self) -> Int { @diary.effort + @effort_outside_diary }
 
 // Lower is better.
-fn Search.score(self) -> (Int, Cost) { (@listed_count(), @diary.cost) }
+fn Search.score(self) -> (Int, Int, Cost) { (@missed_count(), @listed_count(), @diary.cost) }
+
+fn Search.missed_count(self) -> Int { @owed.count(id => @outcomes[id] is :listed(_)) }
 
 fn Search.listed_count(self) -> Int { @outcomes.count(outcome => outcome is :listed(_)) }
 
 // Picks a day when this job is due, cancels the work near it, and books that again in a random
 // order.
-fn Search.rebook_around(edit self, leader: Size, edit rng: Rng) {
+fn Search.rebook_around(edit self, leader: Size, hopeful: [Size], edit rng: Rng) {
   proved require @is_sound()
   claim @continues(old self) and @diary.follows(old @diary)
 
@@ -204,7 +251,9 @@ fn Search.rebook_around(edit self, leader: Size, edit rng: Rng) {
   area = @area_around(day, edit rng)
   @effort_outside_diary += @jobs.size
 
-  waiting = @waiting().filter(id => id != leader and could_use(@jobs[id], area))
+  waiting = hopeful.filter(
+    id => id != leader and @outcomes[id] is :listed(_) and could_use(@jobs[id], area)
+  )
   var ids = rng.sample(waiting, min(waiting.size, max_waiting_tried))
   for id in 0..@jobs.size {
     if id != leader and @outcomes[id] is :booked(made) and made.has_visit_in(area) { ids.push(id) }
