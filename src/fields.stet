@@ -2,7 +2,7 @@
 import time
 import unicode
 import ./dates { Day, DayCount, Hours, Minute, Period, Weekday }
-import ./request { DayGap, Gap, HourGap, Minutes }
+import ./request { DayGap, Done, Gap, HourGap, Minutes }
 
 pub data BadLine { message: Text }
 
@@ -101,6 +101,15 @@ fn minute(text: Str) -> Minute {
   }
 
   fail expected("a time such as 07:15", text)
+}
+
+// Reads "DATE" or "DATE, HH:MM".
+pub fn done(text: Str) -> Done {
+  (date, clock) = text.cut(',')
+  Done {
+    day: day(date.trim()),
+    time: if clock is some(given) { minute(given.trim()) } else { none },
+  }
 }
 
 pub fn weekdays(text: Str) -> List<Weekday> {

@@ -2,7 +2,7 @@
 import unicode
 import ./dates { Day, DayCount, Hours, Period, Weekday }
 import ./fields { BadLine }
-import ./request { FollowUp, Job, Request, Vet }
+import ./request { Done, FollowUp, Job, Request, Vet }
 import ./timetable { Direction, Season, Service, Timetable }
 
 // `line` is none for a mistake in the file as a whole.
@@ -14,6 +14,8 @@ BadFile is Shown {
   }
 }
 
+data DoneLine { number: Int, began: Done }
+
 // What the lines so far have said.
 type Reader {
   seasons: List<Season> = [],
@@ -24,24 +26,36 @@ type Reader {
   start: Day? = none,
   days_off: List<(Int, Period)> = [],  // each no-ferry or away line, with its number
   jobs: List<Job> = [],
+  done: Map<Size, List<DoneLine>> = Map(),  // by the job's position
   job_name_keys: Set<Text> = Set(),
   previous_keyword: Text = "",
   is_season_commented_out: Bool = false,
   is_job_commented_out: Bool = false,
+  is_follow_up_commented_out: Bool = false,
 }
 
 pub fn read_timetable(text: Str) -> Timetable { read_lines(text).timetable() }
 
 pub fn read_request(text: Str) -> Request {
   reader = read_lines(text)
-  Request { ferry: reader.timetable(), vet: reader.vet(), jobs: reader.jobs }
+  var asked = Request { ferry: reader.timetable(), vet: reader.vet(), jobs: [] }
+  for id, job in reader.jobs {
+    visit_count = if job.follow_up is none { 1 } else { 2 }
+    if reader.done.get(id)?.size == visit_count {
+      asked.finished.push(job)
+    } else {
+      asked.jobs.push(job)
+    }
+  }
+
+  asked
 }
 
 fn read_lines(text: Str) -> Reader {
   var reader = Reader {}
   for index, line in text.trim_prefix("\u{feff}").lines() {
     number = index + 1
-    reader.add_line(number, line.trim()) catch e {
+    reader.add_line(number, line.trim()) catch BadLine(e) {
       fail BadFile { line: number, message: e.message }
     }
   }
@@ -68,13 +82,15 @@ fn Reader.add_line(edit self, number: Int, line: Str) {
     "start" => @set_start(rest)
     "job" => @add_job(rest)
     "then" => @add_follow_up(rest)
+    "done" => @add_done(number, rest)
     else => fail fields.expected(
-      "season, out, back, no-ferry, work, nights, away, start, job or then",
+      "season, out, back, no-ferry, work, nights, away, start, job, then or done",
       keyword,
     )
   }
 
   @previous_keyword = keyword
+  @is_follow_up_commented_out = false
 }
 
 const comment_marks = ascii_set("# \t")
@@ -84,13 +100,14 @@ fn Reader.add_comment(edit self, line: Str) {
     fail BadLine { message: "this comment has an unusual line break in it, which may hide a line" }
   }
 
-  // The lines below a season or a job that's commented out mustn't go to the one above it. Both
-  // kinds of line have a comma, which tells them from most notes that begin with the same word.
+  // The lines below a season, a job or a follow-up that's commented out mustn't go to what's above
+  // it. Each has a comma, which tells it from most notes that begin with the same word.
   if not line.has(',') { return }
 
   keyword = line.trim_chars(comment_marks).words().first()
   if keyword == "season" { @is_season_commented_out = true }
   if keyword == "job" { @is_job_commented_out = true }
+  if keyword == "then" { @is_follow_up_commented_out = true }
 }
 
 // An editor may start a new line at any of these, though the file is only split at LF.
@@ -163,17 +180,50 @@ fn Reader.add_follow_up(edit self, text: Str) {
     fail BadLine { message: "this follow-up is below a job that's commented out" }
   }
 
-  if @previous_keyword != "job" {
+  if @previous_keyword is not "job" | "done" or @jobs[@jobs.size - 1].follow_up is not none {
     fail BadLine {
       message: "a follow-up has to be directly below its job, which can have just one",
     }
   }
 
   (name, duration, gap) = fields.split_visit(text, "then NAME, DURATION, N days later")
-  @jobs[@jobs.size - 1].follow_up = FollowUp {
+  var follow_up = FollowUp {
     name: fields.name(name),
     minutes: fields.duration(duration),
     gap: fields.gap(gap),
+  }
+
+  if @done.get(@jobs.size - 1) is some([first]) {
+    if follow_up.gap is :hours(_) and first.began.time is none {
+      fail BadFile {
+        line: first.number,
+        message: `this visit's follow-up has a gap in hours, so write "done DATE, HH:MM"`,
+      }
+    }
+
+    follow_up.first_done = first.began
+  }
+
+  @jobs[@jobs.size - 1].follow_up = follow_up
+}
+
+fn Reader.add_done(edit self, number: Int, text: Str) {
+  if @objection_to_done() is some(message) { fail BadLine { message } }
+  @done.get_or_insert(@jobs.size - 1, []).push(DoneLine { number, began: fields.done(text) })
+}
+
+fn Reader.objection_to_done(self) -> Text? {
+  if @is_job_commented_out { return "this done line is below a job that's commented out" }
+  if @is_follow_up_commented_out {
+    return "this done line is below a follow-up that's commented out"
+  }
+
+  match @previous_keyword {
+    "job" => none
+    "then" if @done.has(@jobs.size - 1) => none
+    "then" => "this follow-up can't be done, since its job's first visit isn't"
+    "done" => "there's already a done line for this visit"
+    else => "a done line has to be directly below its job or its follow-up"
   }
 }
 
@@ -189,16 +239,31 @@ fn missing_line(example: Str) -> BadFile {
 
 fn Reader.timetable(self) -> Timetable {
   ferry = Timetable.new(@seasons, @canceled) catch e { fail BadFile { line: none, message: "{e}" } }
-  Period { first, last } = ferry.period()
-  for (number, days) in @days_off {
-    if days.last < first or last < days.first {
-      fail BadFile {
-        line: number,
-        message: "this line has no day inside the timetable's seasons, "
-          + "which run from {dates.date(first)} to {dates.date(last)}",
-      }
-    }
+  mistakes = [@stray_days_off(ferry.period()), @done_too_late()].filter_map(mistake => mistake)
+  if mistakes.min_by(mistake => mistake.0) is some((line, message)) {
+    fail BadFile { line, message }
   }
 
   ferry
+}
+
+// Returns the first such line's number, and what's wrong with it.
+fn Reader.stray_days_off(self, seasons: Period) -> (Int, Text)? {
+  Period { first, last } = seasons
+  (number, _) = try @days_off.first_where(((_, days)) => days.last < first or last < days.first)
+  message = "this line has no day inside the timetable's seasons, "
+    + "which run from {dates.date(first)} to {dates.date(last)}"
+
+  (number, message)
+}
+
+fn Reader.done_too_late(self) -> (Int, Text)? {
+  for line in @done.values().flat_map(lines => lines) {
+    start = @start else return (line.number, "a file with a done line needs a start line too")
+    if line.began.day >= start {
+      return (line.number, "a done visit has to be before the start, which is {dates.date(start)}")
+    }
+  }
+
+  none
 }

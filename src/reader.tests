@@ -319,3 +319,66 @@ test "a start may be given once, on any line" {
   expect mistake_in("start 2027-10-19\nstart 2027-10-19") == "line 9: there's already a start line"
   expect mistake_in("start 2027-10-19 to 2027-10-20").starts_with("line 8: expected a date")
 }
+
+test "a job whose visits are all done is set aside, and a follow-up that isn't done is owed" {
+  lines = """
+    work mon, 08:00 to 18:00
+    nights 0
+    job A, 1h, 2027-10-11
+      done 2020-02-29, 23:59
+    job B, 1h, 2027-10-11
+      # It rained.
+      done 2027-10-18,14:00
+      then b, 1h, 72 hours later
+    job C, 1h, 2027-10-11
+      done 2027-10-18
+      then c, 1h, 3 days later
+      done 2027-10-12
+    job D, 1h, 2027-10-11
+      then d, 1h, 3 days later
+    start 2027-10-19
+    """
+
+  asked = read_request("{autumn_lines}\n{lines}")
+  expect asked.finished.map(job => job.name) == ["A", "C"]
+  expect asked.jobs.map(job => job.name) == ["B", "D"]
+  expect asked.jobs[0].first_done() == Done { day: day("2027-10-18"), time: 14 * 60 }
+  expect not asked.jobs[1].is_owed()
+}
+
+test "both commands refuse a wrong done line, by its number" {
+  job = "job A, 1h, 2027-10-11"
+  reading = "then a, 1h, 72 hours later"
+  done = "done 2027-10-18, 14:00"
+  (lines, number, words) = each(
+    ("{done}", 1, "directly below"),
+    ("{job}\nnights 1\n{done}", 3, "directly below"),
+    ("{job}\n{done}\n{done}", 3, "already"),
+    ("{job}\n{done}\n{reading}\n{done}\n{done}", 5, "already"),
+    ("{job}\n# job B, 1h, 2027-10-11\n{done}", 3, "a job that's commented out"),
+    ("{job}\n# {reading}\n{done}", 3, "a follow-up that's commented out"),
+    ("{job}\ndone 2027-10-18\n\n{reading}", 2, "HH:MM"),
+    ("{job}\ndone 2027-10-15\n{reading}\n{done}", 2, "HH:MM"),
+    ("{job}\n{reading}\n{done}", 3, "first visit isn't"),
+    ("{job}\ndone 2027-10-19\naway 2020-01-01", 2, "before the start"),
+    ("away 2020-01-01\n{job}\ndone 2027-10-19", 1, "no day inside"),
+    ("{job}\n{done}\n{reading}\ndone 2027-10-21", 4, "before the start"),
+    ("{job}\n{done}\n{reading}\n{done}\n{reading}", 5, "just one"),
+    ("{job}\ndone", 2, "expected a date"),
+    ("{job}\ndone 2027-10-18 14:00", 2, "expected a date"),
+    ("{job}\ndone 2027-10-18,", 2, "expected a time"),
+  )
+
+  file = "{lines}\nstart 2027-10-19\n{autumn_lines}"
+  expect read_timetable(file) fails BadFile { line, message }
+    and line == number
+    and message.contains(words)
+  expect read_request(file) fails BadFile { line, message }
+    and line == number
+    and message.contains(words)
+}
+
+test "a done line needs a start" {
+  expect mistake_in("job A, 1h, 2027-10-11\ndone 2027-10-11")
+    == "line 9: a file with a done line needs a start line too"
+}

@@ -31,7 +31,8 @@ pub data Vet {
   start: Day? = none,  // No trip begins before this day.
 }
 
-pub data Request { ferry: Timetable, vet: Vet, jobs: List<Job> }
+// `finished` has the jobs whose visits are all done, which aren't among `jobs`.
+pub data Request { ferry: Timetable, vet: Vet, jobs: List<Job>, finished: List<Job> = [] }
 
 pub fn DayGap.allows(self, days: Int) -> Bool { @least <= days <= @most }
 
