@@ -1,0 +1,90 @@
+import ./samples { autumn_lines, hours, october }
+
+const whole = """
+  Stay of 3 nights
+    Mon 2027-10-18  07:00-09:00  Ferry out
+    Mon 2027-10-18  09:00-11:00  Kilbride (top) (reading on Thu 2027-10-21)
+    Tue 2027-10-19  08:00-09:00  Ferry back
+    Thu 2027-10-21  08:00-09:00  Kilbride (top): reading (follows Mon 2027-10-18)
+    Thu 2027-10-21  16:00-18:00  Ferry back
+
+  Day trip
+    Mon 2027-10-25  07:00-09:00  Ferry out
+    Mon 2027-10-25  09:00-10:00  Glebe: booster (follows Fri 2027-10-01)
+    Mon 2027-10-25  16:00-18:00  Ferry back
+
+  Not placed
+    Croft: it was due before the plan starts
+
+  Moved
+    Croft (was Mon 2027-10-11, now not placed)
+    Ferry back (was Mon 2027-10-11, now Tue 2027-10-19)
+
+  3 of 4 jobs booked, with 4 crossings and 3 nights on the island.
+  """
+
+fn mistake_in(text: Str) -> Text {
+  _ = read_visits(text) catch e { return "{e}" }
+  "nothing"
+}
+
+expect read_visits("0 of 0 jobs booked, with 0 crossings and 0 nights on the island.\n") == []
+
+test "a plan's visits are read, with what each may mean" {
+  visits = read_visits(whole)
+  expect visits.map(visit => (visit.day, visit.hours)) == [
+    (october(18), hours(9, 11)),
+    (october(19), hours(8, 9)),
+    (october(21), hours(8, 9)),
+    (october(25), hours(9, 10)),
+  ]
+
+  expect visits[1].meanings == [Meaning { job: "Ferry back" }]
+  expect visits.flat_map(visit => visit.meanings[1..]) == [
+    Meaning { job: "Kilbride (top)", is_paired: true },
+    Meaning { job: "Kilbride (top)", follow_up: ("reading", october(18)), is_paired: true },
+    Meaning { job: "Glebe", follow_up: ("booster", october(11) - 10) },
+  ]
+}
+
+test "a Windows editor's habits make no difference" {
+  expect read_visits("\u{feff}{whole}\n\n".replace("\n", " \r\n")) == read_visits(whole)
+}
+
+test "a plan is refused wherever it's cut short, at either end" {
+  for size in 0..whole.size {
+    expect read_visits(whole.first_bytes(size)) fails BadFile { .. }
+    expect read_visits(whole.last_bytes(size)) fails BadFile { .. }
+  }
+}
+
+test "what isn't a plan is refused" {
+  wrong_totals = "expected a plan's trip, or totals that go with the lines above"
+  expect mistake_in(" \n") == "it's empty"
+  expect mistake_in(whole.lines()[..6].join("\n")) == "the plan is cut short"
+  expect mistake_in(autumn_lines) == "line 1: {wrong_totals}"
+  expect mistake_in("Mon 2027-10-11  07:00-09:00  Ferry out\n") == "line 1: {wrong_totals}"
+  expect mistake_in(whole.replace("3 of 4", "2 of 3")) == "line 20: {wrong_totals}"
+  expect mistake_in("{whole}\n{whole}") == "line 21: expected nothing after the totals"
+  expect mistake_in(whole.replace("now not", "not"))
+    == `line 17: expected a line of the section "Moved"`
+
+  (right, wrong) = each(("Tue", "Wed"), ("of 3", "of 2"), ("10-19", "10-26"), ("Ferry out", "Boat"))
+  expect mistake_in(whole.replace(right, wrong)) == "line 1: this isn't a whole trip"
+}
+
+test "a visit can't hide behind a control character" {
+  expect read_visits(whole.replace("back\n  Thu", "back\x00  Thu")) fails BadFile { line: 1, .. }
+}
+
+test "a damaged plan is refused or has all of its visits" (position: u16, new_byte: u8) {
+  var bytes = copy whole.bytes
+  was_line_break = replace(edit bytes[Int(position) % whole.size], new_byte) == '\n'
+  text = bytes.utf8() else return  // The command refuses such a file as unreadable.
+  visits = read_visits(text) catch _ { return }
+
+  // Two lines that run together are just what's printed for a job with that long name.
+  if was_line_break and new_byte is ' '..='~' and visits.size == 3 { return }
+
+  expect visits.map(visit => visit.day) == read_visits(whole).map(visit => visit.day)
+}
