@@ -4,9 +4,15 @@ import ./draft { Part, Stay, Unplaced, Visit }
 import ./plan { Plan, part_due, visits_of }
 import ./request { FollowUp, Job }
 
-pub spec fn whole_plan(made: Plan) -> [u8] {
+// `promised` has an old plan's visits that have still to be made, in that plan's order.
+pub spec fn whole_plan(made: Plan, promised: [Visit]) -> [u8] {
   made.draft.stays.flat_map(stay => itinerary(made, stay) + "\n".bytes)
     + (if made.draft.unplaced.size == 0 { [] } else { not_placed(made) + "\n".bytes })
+    + (if moved(made, promised).size == 0 {
+      []
+    } else {
+      moves(made, moved(made, promised)) + "\n".bytes
+    })
     + totals(made)
 }
 
@@ -49,6 +55,32 @@ pub spec fn not_placed(made: Plan) -> [u8] {
 pub spec fn reason(made: Plan, listed: Unplaced) -> [u8] {
   job = made.asked.jobs.get(listed.job) else return []
   "{job.name}: {listed.reason.explanation}".bytes
+}
+
+// A visit has moved unless the plan has it on the same day.
+pub spec fn moved(made: Plan, promised: [Visit]) -> [Visit] {
+  promised.filter(was => {
+    not visits_of(made.draft)
+      .any(now => now.job == was.job and now.part == was.part and now.day == was.day)
+  })
+}
+
+pub spec fn moves(made: Plan, visits: [Visit]) -> [u8] {
+  "Moved\n".bytes + visits.flat_map(was => indented(move(made, was)))
+}
+
+pub spec fn move(made: Plan, was: Visit) -> [u8] {
+  now = visits_of(made.draft).first_where(each => each.job == was.job and each.part == was.part)
+  visit_name(made, was)
+    + " (was {dates.day_text(was.day)}, now ".bytes
+    + (if now is some(visit) { dates.day_text(visit.day).bytes } else { "not placed".bytes })
+    + ")".bytes
+}
+
+pub spec fn visit_name(made: Plan, visit: Visit) -> [u8] {
+  job = made.asked.jobs.get(visit.job) else return []
+  follow_up = job.follow_up else return job.name.bytes
+  if visit.part is :first { job.name.bytes } else { "{job.name}: {follow_up.name}".bytes }
 }
 
 // A job counts as booked if its first visit, or its owed follow-up, is in one of the stays.

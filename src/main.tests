@@ -356,3 +356,112 @@ test "a done test needs its time if its gap is in hours" with scenarios {
     + "so write \"done DATE, HH:MM\"\n"
   expect_run("plan in", file, CommandResult { exit_code: 2, stderr })
 }
+
+fn expect_replan(file: Str, printed: [u8], expected: CommandResult) {
+  scenarios.run(main, autostart: false, () => {
+    write_file("in", file)
+    write_file("old.txt", printed)
+    expect run_command("plan in --keep old.txt") == expected
+  })
+}
+
+test "a missed visit has moved, and the old plan's own moves are ignored" with scenarios {
+  file = """
+    season autumn, 2027-10-01 to 2028-01-31
+      out mon thu, 07:15 to 09:30
+      back mon thu, 16:45 to 19:00
+    no-ferry 2027-10-21 to 2027-10-21
+    work mon tue wed thu fri, 08:00 to 18:00
+    nights 0
+    start 2027-10-26
+    job Kilbride TB test, 3h, 2027-10-18 to 2027-10-25
+      done 2027-10-25, 09:30
+      then reading, 2h, 68 to 76 hours later
+    job Ardmore scanning, 2h, 2027-10-18 to 2027-11-01
+    job Glebe scanning, 315m, 2027-10-28 to 2027-10-28
+    """
+
+  printed = """
+    Day trip
+      Mon 2027-10-18  07:15-09:30  Ferry out
+      Mon 2027-10-18  09:30-11:30  Ardmore scanning
+      Mon 2027-10-18  16:45-19:00  Ferry back
+
+    Day trip
+      Mon 2027-10-25  07:15-09:30  Ferry out
+      Mon 2027-10-25  09:30-12:30  Kilbride TB test (reading on Thu 2027-10-28)
+      Mon 2027-10-25  16:45-19:00  Ferry back
+
+    Day trip
+      Thu 2027-10-28  07:15-09:30  Ferry out
+      Thu 2027-10-28  09:30-11:30  Kilbride TB test: reading (follows Mon 2027-10-25)
+      Thu 2027-10-28  16:45-19:00  Ferry back
+
+    Not placed
+      North Croft dehorning: no possible stay has enough working time in its window
+
+    Moved
+      Kilbride TB test (was Mon 2027-10-18, now Mon 2027-10-25)
+      North Croft dehorning (was Thu 2027-10-21, now not placed)
+      Kilbride TB test: reading (was Thu 2027-10-21, now Thu 2027-10-28)
+
+    2 of 3 jobs booked, with 6 crossings and 0 nights on the island.
+
+    """
+
+  stdout = """
+    Day trip
+      Thu 2027-10-28  07:15-09:30  Ferry out
+      Thu 2027-10-28  09:30-11:30  Kilbride TB test: reading (follows Mon 2027-10-25)
+      Thu 2027-10-28  11:30-16:45  Glebe scanning
+      Thu 2027-10-28  16:45-19:00  Ferry back
+
+    Day trip
+      Mon 2027-11-01  07:15-09:30  Ferry out
+      Mon 2027-11-01  09:30-11:30  Ardmore scanning
+      Mon 2027-11-01  16:45-19:00  Ferry back
+
+    Moved
+      Ardmore scanning (was Mon 2027-10-18, now Mon 2027-11-01)
+
+    3 of 3 jobs booked, with 4 crossings and 0 nights on the island.
+
+    """
+
+  expect_replan(file, printed, CommandResult { stdout })
+}
+
+test "an old plan with no totals is refused" with scenarios {
+  file = """
+    season autumn, 2027-10-01 to 2028-01-31
+      out mon thu, 07:15 to 09:30
+      back mon thu, 16:45 to 19:00
+    work mon tue wed thu fri, 08:00 to 18:00
+    nights 0
+    job Ardmore scanning, 4h, 2027-10-18 to 2027-10-29
+    job North Croft dehorning, 2h, 2027-10-28 to 2027-10-29
+    """
+
+  printed = """
+    Day trip
+      Mon 2027-10-18  07:15-09:30  Ferry out
+      Mon 2027-10-18  09:30-13:30  Ardmore scanning
+      Mon 2027-10-18  16:45-19:00  Ferry back
+
+    """
+
+  stderr = "vetcross: can't keep \"old.txt\": the plan is cut short\n"
+  expect_replan(file, printed, CommandResult { exit_code: 2, stderr })
+}
+
+test "an old plan that's missing, empty, not text or not a plan is refused by name" with scenarios {
+  scenarios.run(main, autostart: false, () => {
+    write_file("in", with_terms(""))
+    write_file("empty", "")
+    write_file("binary", [u8(0xff), 0xfe])
+    for name in ["missing", "empty", "binary", "in"] {
+      ran = run_command("plan in --keep {name}")
+      expect ran.exit_code == 2 and ran.stdout == "" and ran.stderr.contains("\"{name}\": ")
+    }
+  })
+}

@@ -15,8 +15,8 @@ pub fn sailings_text(sailings: [Sailing]) -> Text {
   sailings.map(sailing => "{sailing_line(sailing)}\n").join("")
 }
 
-pub fn plan_text(made: Plan) -> Text {
-  claim result == layout.whole_plan(made)
+pub fn plan_text(made: Plan, promised: [Visit] = []) -> Text {
+  claim result == layout.whole_plan(made, promised)
 
   days = Map.of(made.draft.visits(), visit => ((visit.job, visit.part), visit.day))
   prove has_days_of(days, made) by { parts_are_booked_once(made) }
@@ -33,6 +33,8 @@ pub fn plan_text(made: Plan) -> Text {
   }
 
   if not made.draft.unplaced.is_empty() { sections.push(unplaced_section(made)) }
+  moved = promised.filter(was => days.get((was.job, was.part)) != was.day)
+  if not moved.is_empty() { sections.push(moved_section(made, moved, days)) }
   totals = summary(made)
   proof blank_lines(sections, totals)
   sections.push(totals)
@@ -89,6 +91,25 @@ fn unplaced_section(made: Plan) -> Text {
   lines =
     made.draft.unplaced.map(each => "{made.asked.jobs[each.job].name}: {each.reason.explanation}")
   section("Not placed", lines)
+}
+
+fn moved_section(made: Plan, moved: [Visit], days: VisitDays) -> Text {
+  proved require has_days_of(days, made)
+  claim result == layout.moves(made, moved)
+
+  section("Moved", moved.map(was => describe_move(made, was, days)))
+}
+
+fn describe_move(made: Plan, was: Visit, days: VisitDays) -> Text {
+  proved require has_days_of(days, made)
+  claim result == layout.move(made, was)
+
+  job = made.asked.jobs[was.job]
+  var name = copy job.name
+  if was.part is :follow_up and job.follow_up is some(follow_up) { name.add(": {follow_up.name}") }
+
+  now = if days.get((was.job, was.part)) is some(day) { dates.day_text(day) } else { "not placed" }
+  "{name} (was {dates.day_text(was.day)}, now {now})"
 }
 
 fn summary(made: Plan) -> Text {
