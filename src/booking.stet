@@ -7,19 +7,28 @@ import ./dates { Day, Period }
 import ./diary { Diary, less_work_fits }
 import ./draft { Part, Reason }
 import ./request { Gap, Job, Vet }
-import ./timing { Newcomer }
+import ./timing { Newcomer, Preference }
 
 // An owed follow-up's has no first visit.
-pub data Booking { first: Day?, follow_up: Day? }
+pub data Booking { first: Day? = none, follow_up: Day? = none }
 
 pub type Outcome = booked(Booking) | listed(Reason)
 
-// The job at `id`, which isn't booked yet, among all of the jobs and their outcomes. `shuffle` is a
-// seed for choosing its place among a day's visits, where it would otherwise go as late as it can.
-pub data Candidate { id: Size, jobs: [Job], outcomes: [Outcome], shuffle: u64? = none }
+// The job at `id`, which isn't booked yet, among all of the jobs and their outcomes. `wish` has
+// any days that an old plan gave it.
+pub data Candidate {
+  id: Size,
+  jobs: [Job],
+  outcomes: [Outcome],
+  wish: Booking = Booking {},
+  preference: Preference = :latest,
+}
+
+// How many of the job's visits would move, and then the diary's cost. Lower is better.
+type Price = (Int, Cost)
 
 // `tried` is the diary as it was with the booking's minutes in it, which shows that they fit.
-data Offer { booking: Booking, cost: Cost, tried: ProofOnly<Diary> }
+data Offer { booking: Booking, price: Price, tried: ProofOnly<Diary> }
 
 // Its next visit is due, and it has just the visits that the job needs, at the required gap.
 pub spec fn Booking.is_right_for(self, job: Job, timetable: Period) -> Bool {
@@ -75,15 +84,22 @@ spec fn Offer.is_good(self, diary: Diary, job: Job, already: Int) -> Bool {
 
 // Returns a booking of just the job's next visit.
 pub fn Booking.of_next(job: Job, day: Day) -> Booking {
-  if job.is_owed() {
-    Booking { first: none, follow_up: day }
-  } else {
-    Booking { first: day, follow_up: none }
-  }
+  if job.is_owed() { Booking { follow_up: day } } else { Booking { first: day } }
 }
 
 pub fn Booking.has_visit_in(self, period: Period) -> Bool {
   (@first is some(first) and period.has(first)) or (@follow_up is some(day) and period.has(day))
+}
+
+pub fn Booking.day_for(self, part: Part) -> Day? {
+  if part is :first { @first } else { @follow_up }
+}
+
+// Returns how many of this booking's visits are on another day than the wish has for them.
+fn Candidate.moves(self, booking: Booking) -> Int {
+  Part.all.count(part => {
+    @wish.day_for(part) is some(wished) and booking.day_for(part) is some(day) and day != wished
+  })
 }
 
 pub fn Candidate.job(self) -> read Job { @jobs[@id] }
@@ -104,7 +120,7 @@ pub fn follow_up_days(diary: Diary, gap: Gap, first: Day) -> List<Day> {
   diary.shore.period.days_between(first + least, first + most)
 }
 
-// Books the job on whichever of `days` adds least to the cost, or on the first of those that tie.
+// Books the job on whichever of `days` has the lowest price, or on the first of those that tie.
 pub fn book(edit diary: Diary, candidate: Candidate, days: [Day]) -> Booking? {
   proved require diary.is_sound() and candidate.is_missing_from(diary)
   proved require every day in days { candidate.job().is_due(day) }
@@ -252,14 +268,15 @@ fn cheapest(edit diary: Diary, candidate: Candidate, days: [Day]) -> Offer? {
   for day in days {
     invariant diary.is_back_at(old diary)
 
-    if not diary.add_work(day, minutes) { continue }
+    moves = candidate.moves(Booking.of_next(candidate.job(), day))
+    if not beats((moves, cost_before), best) or not diary.add_work(day, minutes) { continue }
 
-    if beats(diary.cost, best) and complete(edit diary, candidate, day) is some(offer) {
-      if beats(offer.cost, best) { best = offer }
+    if beats((moves, diary.cost), best) and complete(edit diary, candidate, day) is some(offer) {
+      if beats(offer.price, best) { best = offer }
     }
 
     diary.undo_to(start)
-    if not beats(cost_before, best) { break }  // It's free, so there's no need to look further.
+    if not beats((0, cost_before), best) { break }  // It's free, so nothing can be better.
   }
 
   best
@@ -284,21 +301,25 @@ fn complete(edit diary: Diary, candidate: Candidate, first: Day) -> Offer? {
   for day in follow_up_days(diary, follow_up.gap, first) {
     invariant diary.is_back_at(old diary)
 
-    if not diary.add_work(day, follow_up.minutes) { continue }
-
     booking = Booking { first, follow_up: day }
-    if beats(diary.cost, best) and offer_for(edit diary, candidate, booking) is some(offer) {
-      if beats(offer.cost, best) { best = offer }
+    moves = candidate.moves(booking)
+    if not beats((moves, cost_before), best) or not diary.add_work(day, follow_up.minutes) {
+      continue
+    }
+
+    if beats((moves, diary.cost), best)
+        and offer_for(edit diary, candidate, booking) is some(offer) {
+      if beats(offer.price, best) { best = offer }
     }
 
     diary.undo_to(start)
-    if not beats(cost_before, best) { break }
+    if not beats((0, cost_before), best) { break }
   }
 
   best
 }
 
-// Returns the cost with times for a booking whose minutes are in the diary, and leaves it as it
+// Returns the price with times for a booking whose minutes are in the diary, and leaves it as it
 // was.
 fn offer_for(edit diary: Diary, candidate: Candidate, booking: Booking) -> Offer? {
   proved require diary.is_sound()
@@ -312,9 +333,9 @@ fn offer_for(edit diary: Diary, candidate: Candidate, booking: Booking) -> Offer
   start = diary.mark()
   if not set_times(edit diary, candidate, booking) { return none }
 
-  cost = diary.cost
+  price = (candidate.moves(booking), diary.cost)
   diary.undo_to(start)
-  Offer { booking, cost, tried: proof_only(old diary) }
+  Offer { booking, price, tried: proof_only(old diary) }
 }
 
 // Puts those of the booking's visits that need set times into the agenda. Their minutes have to be
@@ -342,7 +363,7 @@ fn set_times(edit diary: Diary, candidate: Candidate, booking: Booking) -> Bool 
   if newcomers.is_empty() { return true }
 
   diary.add_effort(candidate.jobs.size)
-  timing.fit(edit diary, candidate.jobs, newcomers, candidate.shuffle)
+  timing.fit(edit diary, candidate.jobs, newcomers, candidate.preference)
 }
 
 // Returns this half of the booking with the rest of its day, unless it needs no set time.
@@ -390,6 +411,6 @@ fn calls_on(jobs: [Job], outcomes: [Outcome], day: Day) -> List<Call> {
   calls
 }
 
-fn beats(cost: Cost, best: Offer?) -> Bool {
-  if best is some(offer) { cost < offer.cost } else { true }
+fn beats(price: Price, best: Offer?) -> Bool {
+  if best is some(offer) { price < offer.price } else { true }
 }

@@ -1,5 +1,6 @@
+import ./draft { Visit }
 import ./request { HourGap }
-import ./samples { autumn_request, october, shore_for }
+import ./samples { autumn_request, hours, october, shore_for }
 
 // Books the jobs in the order of their lines.
 fn book_all(lines: Str) -> (List<Booking?>, Diary) {
@@ -111,4 +112,39 @@ test "a job whose window ends before the start is overdue, whatever else is wron
   expect obstacle_to("start 2027-10-19\njob A, 1h, 2027-10-18") == :overdue
   expect obstacle_to("start 2027-10-19\njob A, 11h, 2026-10-18") == :overdue
   expect obstacle_to("start 2027-10-19\njob A, 1h, 2027-10-18 to 2027-10-19") == :no_stay
+}
+
+test "a pair keeps as many of its old days as it can, whatever that costs" {
+  asked =
+    autumn_request("nights 3\njob A, 1h, 2027-10-11 to 2027-10-21\nthen a, 1h, 3 to 7 days later")
+  (wished, booked) =
+    each(((21, 25), (21, 25)), ((21, 31), (21, 25)), ((14, 18), (11, 18)), ((14, 31), (18, 21)))
+
+  var diary = Diary.new(shore_for(asked))
+  outcomes = [Outcome.listed(:crowded_out)]
+  wish = Booking { first: october(wished.0), follow_up: october(wished.1) }
+  pair = Candidate { id: 0, jobs: asked.jobs, outcomes, wish }
+  expect book(edit diary, pair, due_days(diary, pair.job()))
+    == Booking { first: october(booked.0), follow_up: october(booked.1) }
+}
+
+test "two pairs go back into the opposite orders that they had on their two days" {
+  pair = "1h, 2027-10-18\nthen reading, 1h, 68 to 76 hours later"
+  asked = autumn_request("nights 0\njob A, {pair}\njob B, {pair}")
+  visits: List<Visit> = [
+    Visit { job: 0, part: :first, day: october(18), hours: hours(10, 11) },
+    Visit { job: 1, part: :first, day: october(18), hours: hours(11, 12) },
+    Visit { job: 1, part: :follow_up, day: october(21), hours: hours(9, 10) },
+    Visit { job: 0, part: :follow_up, day: october(21), hours: hours(10, 11) },
+  ]
+
+  var diary = Diary.new(shore_for(asked))
+  var outcomes = asked.jobs.map(_ => Outcome.listed(:crowded_out))
+  for id in 0..2 {
+    candidate = Candidate { id, jobs: asked.jobs, outcomes, preference: :as_in(visits) }
+    made = book(edit diary, candidate, [october(18)]) else panic("it fits")
+    outcomes[id] = :booked(made)
+  }
+
+  expect diary.agenda.visits == visits
 }

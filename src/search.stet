@@ -12,6 +12,7 @@ import ./diary { Diary }
 import ./draft { Reason }
 import ./request { Job, Request }
 import ./shore { Shore, Work }
+import ./timing { Preference }
 
 // The search stops after so many rounds or so much effort, and never by the clock, so that a file
 // always gets the same plan.
@@ -273,7 +274,7 @@ fn Search.rebook_around(edit self, leader: Size, hopeful: [Size], edit rng: Rng)
     var days = booking.due_days(@diary, @jobs[id])
     rng.shuffle(edit days)
     @effort_outside_diary += days.size
-    @book(id, days, shuffle: if is_shuffled { rng.next() } else { none })
+    @book(id, days, if is_shuffled { :shuffled(rng.next()) } else { :latest })
   }
 }
 
@@ -315,7 +316,7 @@ fn Search.cancel(edit self, id: Size) {
 }
 
 // A job that's already booked stays as it is.
-fn Search.book(edit self, id: Size, days: [Day], shuffle: u64? = none) {
+fn Search.book(edit self, id: Size, days: [Day], preference: Preference = :latest) {
   proved require @is_sound()
   proved require every day in days { id < @jobs.size and @jobs[id].is_due(day) }
   claim @continues(old self) and @diary.follows(old @diary)
@@ -324,7 +325,7 @@ fn Search.book(edit self, id: Size, days: [Day], shuffle: u64? = none) {
 
   if @outcomes[id] is :booked(_) { return }
 
-  candidate = Candidate { id, jobs: @jobs, outcomes: @outcomes, shuffle }
+  candidate = Candidate { id, jobs: @jobs, outcomes: @outcomes, preference }
   made = booking.book(edit @diary, candidate, days) else return
   proof total_follows_outcome(@jobs, @outcomes, id, :booked(made))
   @outcomes[id] = :booked(made)

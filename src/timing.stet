@@ -7,10 +7,17 @@ import ./agenda { Agenda, Call }
 import ./cover { Cost }
 import ./dates { Day, Hours }
 import ./diary { Diary }
+import ./draft { Visit }
 import ./request { Job }
 
 // A visit that's to join the others on its day, which are in their present order.
 pub data Newcomer { day: Day, call: Call, others: List<Call> }
+
+// Which places and hours are tried first for a newcomer.
+pub type Preference =
+  | latest          // as late among the day's visits as it can go
+  | shuffled(u64)   // at random, from this seed
+  | as_in([Visit])  // those that it had among these visits, whatever that costs
 
 // The jobs whose visits go ahead of a newcomer, and the time that those take.
 data Place { ahead: List<Size>, minutes: Int }
@@ -22,9 +29,13 @@ data Leeway { soonest: Int, latest: Int }
 type Trial { jobs: [Job], newcomers: [Newcomer], places: [List<Place>], hours: [Hours] }
 
 // Puts one job's visits into the agenda, at the least cost that it finds. Their minutes have to be
-// in the diary already. Returns false, and changes nothing, if there are no times for them. With
-// a seed in `shuffle`, it tries their places and hours in a random order.
-pub fn fit(edit diary: Diary, jobs: [Job], newcomers: [Newcomer], shuffle: u64? = none) -> Bool {
+// in the diary already. Returns false, and changes nothing, if there are no times for them.
+pub fn fit(
+  edit diary: Diary,
+  jobs: [Job],
+  newcomers: [Newcomer],
+  preference: Preference = :latest,
+) -> Bool {
   proved require diary.is_sound() and diary.holds_agenda()
   proved require agenda.keep_their_gaps(diary.agenda.visits, jobs)
     and can_join(diary.agenda, newcomers, 0)
@@ -40,11 +51,15 @@ pub fn fit(edit diary: Diary, jobs: [Job], newcomers: [Newcomer], shuffle: u64? 
   start = diary.mark()
   cost_before = diary.cost
   var places = newcomers.map(newcomer => places_for(diary.agenda, newcomer))
-  var choices = choices_of_hours(diary, newcomers)
-  if shuffle is some(seed) {
-    var rng = random.new(seed)
-    rng.shuffle(edit choices)
-    for edit each in places { rng.shuffle(edit each) }
+  var choices = choices_of_hours(diary, newcomers, preference)
+  match preference {
+    :latest => {}
+    :shuffled(seed) => {
+      var rng = random.new(seed)
+      rng.shuffle(edit choices)
+      for edit each in places { rng.shuffle(edit each) }
+    }
+    :as_in(visits) => for at, edit each in places { newcomers[at].sort_as_in(visits, edit each) }
   }
 
   // Both days are laid out afresh, or the old times of each would keep the other's from moving
@@ -62,7 +77,7 @@ pub fn fit(edit diary: Diary, jobs: [Job], newcomers: [Newcomer], shuffle: u64? 
 
     trial = Trial { jobs, newcomers, places, hours }
     if not trial.arrange(edit diary, before, done: 0, first: none) { continue }
-    if diary.cost <= cost_before { return true }
+    if diary.cost <= cost_before or preference is :as_in(_) { return true }
 
     if best is none or (best is some((least, _)) and diary.cost < least) {
       best = (diary.cost, diary.agenda)
@@ -92,9 +107,32 @@ fn places_for(times: Agenda, newcomer: Newcomer) -> List<Place> {
   places.sorted_by(place => -place.minutes)
 }
 
+// Puts first the places that change least who is ahead of it, compared with these visits.
+fn Newcomer.sort_as_in(self, visits: [Visit], edit places: List<Place>) {
+  order = visits.filter(visit => visit.day == @day).map(visit => visit.job)
+  position = order.find(@call.job) else return
+  places.sort_by_int(place => {
+    @others.count(other => place.ahead.has(other.job) != order[..position].has(other.job))
+  })
+}
+
+// Returns the hours from the start of the day's first visit to the end of its last.
+fn span_of(visits: [Visit], day: Day) -> Hours? {
+  todays = visits.filter(visit => visit.day == day)
+  Hours {
+    from: try todays.map(visit => visit.hours.from).min(),
+    until: try todays.map(visit => visit.hours.until).max(),
+  }
+}
+
 // Returns each way to choose working hours for the newcomers' days, which depend on whether she
 // arrives or leaves on them. The shortest come first, since they leave the most stays possible.
-fn choices_of_hours(diary: Diary, newcomers: [Newcomer]) -> List<List<Hours>> {
+// Any hours that are preferred come before those.
+fn choices_of_hours(
+  diary: Diary,
+  newcomers: [Newcomer],
+  preference: Preference,
+) -> List<List<Hours>> {
   claim every hours in result { have_room(newcomers, hours) }
 
   var choices: List<List<Hours>> = [[]]
@@ -102,6 +140,10 @@ fn choices_of_hours(diary: Diary, newcomers: [Newcomer]) -> List<List<Hours>> {
     invariant every hours in choices { have_room(newcomers[..at], hours) }
 
     var long_enough = List<Hours>()
+    if preference is :as_in(visits) and span_of(visits, newcomer.day) is some(hours) {
+      if newcomer.day_minutes() <= hours.minutes() { long_enough.push(hours) }
+    }
+
     for (arrives, leaves) in [(true, true), (true, false), (false, true), (false, false)] {
       hours = diary.shore.on(newcomer.day).working_hours(arrives, leaves) else continue
       if newcomer.day_minutes() <= hours.minutes() { long_enough.push_unique(hours) }
