@@ -38,8 +38,6 @@ pub spec fn Booking.is_right_for(self, job: Job, timetable: Period) -> Bool {
     and @has_right_parts(job, timetable)
 }
 
-spec fn Booking.next_day(self) -> Day? { @first else @follow_up }
-
 spec fn Booking.has_right_parts(self, job: Job, timetable: Period) -> Bool {
   if job.is_owed() { return @first is none and @follow_up is not none }
 
@@ -90,6 +88,8 @@ pub fn Booking.of_next(job: Job, day: Day) -> Booking {
 pub fn Booking.has_visit_in(self, period: Period) -> Bool {
   (@first is some(first) and period.has(first)) or (@follow_up is some(day) and period.has(day))
 }
+
+pub fn Booking.next_day(self) -> Day? { @first else @follow_up }
 
 pub fn Booking.day_for(self, part: Part) -> Day? {
   if part is :first { @first } else { @follow_up }

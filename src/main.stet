@@ -62,7 +62,7 @@ fn print_plan(file: cli.File, keep: cli.File?) -> u8 {
 
   asked = reader.read_request(io.read_text(file.path()))
   promised = read_promised(asked, keep)
-  made = planner.make_plan(asked)
+  made = planner.make_plan(asked, promised)
   print(report.plan_text(made, promised))
   if made.draft.unplaced.is_empty() { 0 } else { exit_some_unplaced }
 }

@@ -465,3 +465,106 @@ test "an old plan that's missing, empty, not text or not a plan is refused by na
     }
   })
 }
+
+test "a date is kept, though that costs another trip" with scenarios {
+  file = """
+    season autumn, 2027-10-01 to 2028-01-31
+      out mon thu, 07:15 to 09:30
+      back mon thu, 16:45 to 19:00
+    work mon tue wed thu fri, 08:00 to 18:00
+    nights 0
+    job Ardmore scanning, 4h, 2027-10-18 to 2027-10-29
+    job North Croft dehorning, 2h, 2027-10-28 to 2027-10-29
+    """
+
+  printed = """
+    Day trip
+      Mon 2027-10-18  07:15-09:30  Ferry out
+      Mon 2027-10-18  09:30-13:30  Ardmore scanning
+      Mon 2027-10-18  16:45-19:00  Ferry back
+
+    1 of 1 job booked, with 2 crossings and 0 nights on the island.
+
+    """
+
+  stdout = """
+    Day trip
+      Mon 2027-10-18  07:15-09:30  Ferry out
+      Mon 2027-10-18  09:30-13:30  Ardmore scanning
+      Mon 2027-10-18  16:45-19:00  Ferry back
+
+    Day trip
+      Thu 2027-10-28  07:15-09:30  Ferry out
+      Thu 2027-10-28  09:30-11:30  North Croft dehorning
+      Thu 2027-10-28  16:45-19:00  Ferry back
+
+    2 of 2 jobs booked, with 4 crossings and 0 nights on the island.
+
+    """
+
+  expect_replan(file, printed, CommandResult { stdout })
+}
+
+test "a canceled boat moves just its own visits, which are listed in their old order"
+    with scenarios {
+  file = """
+    season autumn, 2027-10-01 to 2028-01-31
+      out mon thu, 07:15 to 09:30
+      back mon thu, 16:45 to 19:00
+    no-ferry 2027-10-21 to 2027-10-21
+    work mon tue wed thu fri, 08:00 to 18:00
+    nights 0
+    job North Croft dehorning, 2h, 2027-10-21 to 2027-10-22
+    job Kilbride TB test, 3h, 2027-10-18 to 2027-10-25
+      then reading, 2h, 68 to 76 hours later
+    job Ardmore scanning, 2h, 2027-10-18 to 2027-10-29
+    """
+
+  printed = """
+    Day trip
+      Mon 2027-10-18  07:15-09:30  Ferry out
+      Mon 2027-10-18  09:30-12:30  Kilbride TB test (reading on Thu 2027-10-21)
+      Mon 2027-10-18  12:30-14:30  Ardmore scanning
+      Mon 2027-10-18  14:30-15:30  Glebe health plan
+      Mon 2027-10-18  16:45-19:00  Ferry back
+
+    Day trip
+      Thu 2027-10-21  07:15-09:30  Ferry out
+      Thu 2027-10-21  09:30-11:30  North Croft dehorning
+      Thu 2027-10-21  11:30-13:30  Kilbride TB test: reading (follows Mon 2027-10-18)
+      Thu 2027-10-21  16:45-19:00  Ferry back
+
+    4 of 4 jobs booked, with 4 crossings and 0 nights on the island.
+
+    """
+
+  stdout = """
+    Day trip
+      Mon 2027-10-18  07:15-09:30  Ferry out
+      Mon 2027-10-18  09:30-11:30  Ardmore scanning
+      Mon 2027-10-18  16:45-19:00  Ferry back
+
+    Day trip
+      Mon 2027-10-25  07:15-09:30  Ferry out
+      Mon 2027-10-25  09:30-12:30  Kilbride TB test (reading on Thu 2027-10-28)
+      Mon 2027-10-25  16:45-19:00  Ferry back
+
+    Day trip
+      Thu 2027-10-28  07:15-09:30  Ferry out
+      Thu 2027-10-28  09:30-11:30  Kilbride TB test: reading (follows Mon 2027-10-25)
+      Thu 2027-10-28  16:45-19:00  Ferry back
+
+    Not placed
+      North Croft dehorning: no possible stay has enough working time in its window
+
+    Moved
+      Kilbride TB test (was Mon 2027-10-18, now Mon 2027-10-25)
+      North Croft dehorning (was Thu 2027-10-21, now not placed)
+      Kilbride TB test: reading (was Thu 2027-10-21, now Thu 2027-10-28)
+
+    2 of 3 jobs booked, with 6 crossings and 0 nights on the island.
+
+    """
+
+  expect_replan(file, printed, CommandResult { exit_code: 1, stdout })
+}

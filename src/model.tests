@@ -5,8 +5,8 @@ import ./draft { Draft, Reason, Visit }
 import ./request { HourGap, Job, Request }
 import ./timetable { Sailing }
 
-// Owed follow-ups not placed, and jobs not placed, which include those.
-pub data Losses { owed: Int = 0, jobs: Int = 0 }
+// Owed follow-ups not placed, jobs not placed, which include those, and moved visits.
+pub data Losses { owed: Int = 0, jobs: Int = 0, moved: Int = 0 }
 
 pub Losses is Ordered
 
@@ -32,6 +32,7 @@ data Booked { times: List<Span> = [], keeps_times: Bool = false }
 // A search through every way to book the jobs. `tasks` and `work` are for those booked so far.
 type Trial {
   jobs: [Job],
+  promised: [Visit],
   period: Period,
   trips: [Trip],
   tasks: List<Task>,
@@ -39,11 +40,12 @@ type Trial {
   best: Score?,
 }
 
-pub fn best_score(asked: Request) -> Score {
+pub fn best_score(asked: Request, promised: [Visit] = []) -> Score {
   period = asked.ferry.period()
   trips = every_trip(asked)
   var trial = Trial {
     jobs: asked.jobs,
+    promised,
     period,
     trips,
     tasks: [],
@@ -365,13 +367,19 @@ fn Trial.try_bookings(edit self, next: Int, losses: Losses) {
     return
   }
 
+  promised = @promised.filter(was => was.job == next)
   for way in ways_to_do(@jobs[next], @period) {
     for (day, minutes) in way {
       @tasks.push(Task { job: next, day, minutes })
       @work[day].minutes += minutes
     }
 
-    @try_bookings(next + 1, losses)
+    moved = promised.count(was => {
+      (day, _) = way[if was.part is :first { 0 } else { way.size - 1 }]
+      @period.first + day != was.day
+    })
+
+    @try_bookings(next + 1, Losses { ..losses, moved: losses.moved + moved })
     for (day, minutes) in way {
       _ = @tasks.pop()
       @work[day].minutes -= minutes
@@ -381,6 +389,7 @@ fn Trial.try_bookings(edit self, next: Int, losses: Losses) {
   @try_bookings(next + 1, Losses {
     owed: losses.owed + if owes(@jobs[next]) { 1 } else { 0 },
     jobs: losses.jobs + 1,
+    moved: losses.moved + promised.size,
   })
 }
 

@@ -1,4 +1,5 @@
 // The whole way from a request to a checked plan.
+import ./draft { Visit }
 import ./itinerary
 import ./plan { Plan }
 import ./request { Request }
@@ -6,7 +7,8 @@ import ./sailings
 import ./search
 import ./shore { Shore }
 
-pub fn make_plan(asked: Request) -> Plan {
+// `promised` has the visits of an old plan whose days it should keep, if it can.
+pub fn make_plan(asked: Request, promised: [Visit] = []) -> Plan {
   claim if succeeds { identical(result.asked, asked) }
 
   // The search's draft always passes the check, so long as its visits fit in one list.
@@ -15,6 +17,6 @@ pub fn make_plan(asked: Request) -> Plan {
   }
 
   island = Shore.new(asked, sailings.expand(asked.ferry))
-  draft = itinerary.lay_out(asked, island, search.find(asked, island))
-  Plan.checked(asked, draft) else panic("the search's plan breaks a rule, so it isn't shown")
+  proposal = itinerary.lay_out(asked, island, search.find(asked, island, promised))
+  Plan.checked(asked, proposal) else panic("the search's plan breaks a rule, so it isn't shown")
 }

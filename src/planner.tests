@@ -1,3 +1,4 @@
+import ./dates { Period }
 import ./draft { Draft, Unplaced }
 import ./islands {
   crowded_request, odd_request, random_request, tight_request, under_way, wide_gap_request,
@@ -87,11 +88,16 @@ test "a damaged file is refused or planned, and never causes a panic" (
   expect report.plan_text(make_plan(asked)).ends_with("on the island.\n")
 }
 
-fn score(asked: Request) -> model.Score {
-  made = make_plan(asked).draft
+fn score(asked: Request, promised: [Visit] = []) -> model.Score {
+  score_of(asked, make_plan(asked, promised).draft, promised)
+}
+
+fn score_of(asked: Request, made: Draft, promised: [Visit]) -> model.Score {
+  days = made.visits().map(visit => (visit.job, visit.part, visit.day))
   losses = model.Losses {
     owed: made.unplaced.count(listed => model.owes(asked.jobs[listed.job])),
     jobs: made.unplaced.size,
+    moved: promised.count(was => not days.has((was.job, was.part, was.day))),
   }
 
   (losses, 2 * made.stays.size, made.stays.sum(stay => stay.nights()))
@@ -284,4 +290,57 @@ fn small_requests(seed: u64) -> List<Request> {
     tight_request(seed, 5),
     crowded_request(seed, 4),
   ].map(asked => with_hours(seed, asked))
+}
+
+test "replanning with its own plan moves nothing and costs no more, unless it books more" (
+  seed: u64,
+  job_count: FewJobs,
+) {
+  set_time_limit(120s)
+  for fresh in every_kind(seed, job_count) {
+    asked = if seed % 2 == 0 { fresh } else { under_way(seed, fresh) }
+    made = make_plan(asked).draft
+    expect score(asked, made.visits()) <= score_of(asked, made, made.visits())
+  }
+}
+
+// Returns a plan's visits from before its last job was added, and its first was made longer.
+fn earlier_visits(take asked: Request) -> List<Visit> {
+  asked.jobs[0].minutes = asked.jobs[0].minutes.ceil_div(2)
+  _ = asked.jobs.pop()
+  make_plan(asked).draft.visits()
+}
+
+// Returns a request that has changed since it was planned, and what's left of that plan.
+fn changed(seed: u64, fresh: Request) -> (Request, List<Visit>) {
+  visits = earlier_visits(fresh)
+  var asked = if seed % 3 == 0 { under_way(seed, fresh) } else { copy fresh }
+  if seed % 3 == 1 and visits.last() is some(lost) {
+    asked.vet.away.push(Period { first: lost.day, last: lost.day })
+  }
+
+  promised = visits.filter(was => was.part is :follow_up or not model.owes(asked.jobs[was.job]))
+  (asked, promised)
+}
+
+test "small replans move the fewest visits possible" {
+  set_time_limit(120s)
+  for seed in u64(0)..90 {
+    for kind, fresh in small_requests(seed) {
+      (asked, promised) = changed(seed, fresh)
+      expect (seed, kind, score(asked, promised)) == (seed, kind, model.best_score(asked, promised))
+    }
+  }
+}
+
+test "in a replan, reasons are true, and visits are in order and as early as they can be" (
+  seed: u64,
+  job_count: FewJobs,
+) {
+  set_time_limit(120s)
+  (asked, promised) = changed(seed, every_kind(seed, job_count)[Int(seed % 5)])
+  made = make_plan(asked, promised).draft
+  expect made.unplaced.map(listed => some(listed.reason)) == model.reasons(asked, made)
+  expect made.visits().map(visit => (Int(visit.job), Int(visit.hours.from)))
+    == model.right_starts(asked, made)
 }

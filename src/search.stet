@@ -1,6 +1,6 @@
 // Chooses the day of each visit. It tries to book the most owed follow-ups, then the most jobs,
-// then to make the fewest crossings, and then to spend the fewest nights. It doesn't always find
-// the best plan.
+// then to move the fewest of an old plan's visits, then to make the fewest crossings, and then to
+// spend the fewest nights. It doesn't always find the best plan.
 part proofs/search
 
 import random { Rng }
@@ -9,7 +9,7 @@ import ./booking { Booking, Candidate, Outcome }
 import ./cover { Cost }
 import ./dates { Day, Period }
 import ./diary { Diary }
-import ./draft { Reason }
+import ./draft { Reason, Visit }
 import ./request { Job, Request }
 import ./shore { Shore, Work }
 import ./timing { Preference }
@@ -35,6 +35,7 @@ pub data Schedule {
 type Search {
   jobs: [Job],
   owed: List<Size> = [],
+  promised: [Visit] = [],  // an old plan's visits
   diary: Diary,
   outcomes: List<Outcome>,
   effort_outside_diary: Int = 0,
@@ -80,7 +81,7 @@ spec fn Search.continues(self, earlier: Search) -> Bool {
   @is_sound() and identical(@jobs, earlier.jobs) and identical(@diary.shore, earlier.diary.shore)
 }
 
-pub fn find(asked: Request, shore: Shore) -> Schedule {
+pub fn find(asked: Request, shore: Shore, promised: [Visit]) -> Schedule {
   claim result.is_workable(asked.jobs, shore)
   claim terminates
 
@@ -95,12 +96,9 @@ pub fn find(asked: Request, shore: Shore) -> Schedule {
   }
 
   var search = Search { jobs: asked.jobs, diary, outcomes }
-  hopeful = search.waiting()
-  owed = hopeful.filter(id => asked.jobs[id].is_owed())
-  search.owed = owed
-  search.book_waiting(owed)
-  search.improve(owed)
-  search.complete(hopeful)
+  search.owed = search.waiting().filter(id => asked.jobs[id].is_owed())
+  if promised.is_empty() { search.plan_afresh() } else { search.replan(promised) }
+
   Schedule {
     stays: search.diary.stays,
     outcomes: search.outcomes,
@@ -117,6 +115,62 @@ fn Search.waiting(self) -> List<Size> {
   }
 
   ids
+}
+
+fn Search.plan_afresh(edit self) {
+  proved require @is_sound()
+  claim @continues(old self)
+
+  hopeful = @waiting()
+  @book_waiting(@owed)
+  @improve(@owed)
+  @complete(hopeful)
+}
+
+fn Search.replan(edit self, promised: [Visit]) {
+  from promised
+
+  proved require @is_sound()
+  claim @continues(old self)
+
+  hopeful = @waiting()
+  var fresh = copy self
+  @promised = promised
+  @restore(hopeful)
+  @complete(hopeful)
+  if @waiting().is_empty() { return }
+
+  // Making room may take a run of moves, each of which looks like a loss. So if a plan with no
+  // promises books more, it works back from that one.
+  fresh.plan_afresh()
+  if (fresh.missed_count(), fresh.listed_count()) < (@missed_count(), @listed_count()) {
+    self = Search { ..fresh, promised }
+    @complete(hopeful)
+  }
+}
+
+// Books each job on the day that it was promised, if it can. That puts back the whole of a plan
+// that still keeps the rules, since each day gets its old order within its old hours. The pairs
+// with gaps in hours go first, as a day's order is only kept once it has one of those.
+fn Search.restore(edit self, ids: [Size]) {
+  proved require @is_sound()
+  claim @continues(old self) and @diary.follows(old @diary)
+
+  for id in ids.sorted_by(id => not @jobs[id].is_hourly()) {
+    promised_day = @wish(id).next_day() else continue
+    days = booking.due_days(@diary, @jobs[id]).filter(day => day == promised_day)
+    @book(id, days, :as_in(@promised))
+  }
+}
+
+fn Search.wish(self, id: Size) -> Booking {
+  var wish = Booking {}
+  for visit in @promised {
+    if visit.job != id { continue }
+    if visit.part is :first { wish.first = visit.day } else { wish.follow_up = visit.day }
+  }
+
+  wish
 }
 
 // Books what it can of these jobs, and makes the best plan of them that it finds.
@@ -201,11 +255,11 @@ fn Search.bring_forward(edit self, hopeful: [Size]) {
   for id in hopeful {
     :booked(made) = @outcomes[id] else continue
     start = @diary.mark()
-    cost = @diary.cost
+    score = @score()
     spec before = self
     @cancel(id)
     @book(id, booking.due_days(@diary, @jobs[id]))
-    if @outcomes[id] is :listed(_) or @diary.cost > cost {
+    if @score() > score {
       @diary.undo_to(start)
       @outcomes[id] = :booked(made)
       prove @diary.is_back_at(before.diary)
@@ -235,7 +289,15 @@ fn Search.finish(edit self, hopeful: [Size]) {
 fn Search.effort(self) -> Int { @diary.effort + @effort_outside_diary }
 
 // Lower is better.
-fn Search.score(self) -> (Int, Int, Cost) { (@missed_count(), @listed_count(), @diary.cost) }
+fn Search.score(self) -> (Int, Int, Int, Cost) {
+  (@missed_count(), @listed_count(), @moved_count(), @diary.cost)
+}
+
+fn Search.moved_count(self) -> Int {
+  @promised.count(
+    was => not (@outcomes[was.job] is :booked(now) and now.day_for(was.part) == was.day)
+  )
+}
 
 fn Search.missed_count(self) -> Int { @owed.count(id => @outcomes[id] is :listed(_)) }
 
@@ -250,7 +312,7 @@ fn Search.rebook_around(edit self, leader: Size, hopeful: [Size], edit rng: Rng)
   day = rng.choice(booking.due_days(@diary, @jobs[leader]))
     else panic("a hopeful job has a due day")
   area = @area_around(day, edit rng)
-  @effort_outside_diary += @jobs.size
+  @effort_outside_diary += @jobs.size + @promised.size
 
   waiting = hopeful.filter(
     id => id != leader and @outcomes[id] is :listed(_) and could_use(@jobs[id], area)
@@ -258,6 +320,12 @@ fn Search.rebook_around(edit self, leader: Size, hopeful: [Size], edit rng: Rng)
   var ids = rng.sample(waiting, min(waiting.size, max_waiting_tried))
   for id in 0..@jobs.size {
     if id != leader and @outcomes[id] is :booked(made) and made.has_visit_in(area) { ids.push(id) }
+  }
+
+  for was in @promised {
+    if was.job != leader and area.has(was.day) and @outcomes[was.job] is :booked(_) {
+      ids.push_unique(was.job)
+    }
   }
 
   @cancel(leader)
@@ -270,6 +338,8 @@ fn Search.rebook_around(edit self, leader: Size, hopeful: [Size], edit rng: Rng)
   // Going last whenever that fits would never put two pairs in opposite orders on their two days.
   is_shuffled = @jobs[leader].is_hourly() and rng.chance(0.5)
   rng.shuffle(edit ids)
+  if not @promised.is_empty() and rng.chance(0.5) { @restore(ids) }
+
   for id in ids {
     var days = booking.due_days(@diary, @jobs[id])
     rng.shuffle(edit days)
@@ -325,7 +395,7 @@ fn Search.book(edit self, id: Size, days: [Day], preference: Preference = :lates
 
   if @outcomes[id] is :booked(_) { return }
 
-  candidate = Candidate { id, jobs: @jobs, outcomes: @outcomes, preference }
+  candidate = Candidate { id, jobs: @jobs, outcomes: @outcomes, wish: @wish(id), preference }
   made = booking.book(edit @diary, candidate, days) else return
   proof total_follows_outcome(@jobs, @outcomes, id, :booked(made))
   @outcomes[id] = :booked(made)
