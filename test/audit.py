@@ -5,10 +5,11 @@ import subprocess
 import tempfile
 from collections import Counter
 from datetime import date
+from pathlib import Path
 from typing import NamedTuple
 
 from reasons import Booked, Island
-from vet_file import WEEKDAYS, Hours, Period, hours
+from vet_file import WEEKDAYS, Done, Hours, Period, hours
 
 
 class Entry(NamedTuple):
@@ -23,14 +24,33 @@ class Score(NamedTuple):
     nights: int
 
 
-def audited_score(request):
-    with tempfile.NamedTemporaryFile("w", dir=".") as file:
-        file.write("\n".join(request.lines()))
-        file.flush()
-        run = subprocess.run([os.environ["PROGRAM"], "plan", file.name], capture_output=True, text=True)
+class Plan(NamedTuple):
+    text: str
+    visits: dict  # by name, in order
+    score: Score
+    moved: int
 
+
+def run_plan(request, old):
+    with tempfile.TemporaryDirectory(dir=".") as folder:
+        command = [os.environ["PROGRAM"], "plan", f"{folder}/file"]
+        Path(folder, "file").write_text("\n".join(request.lines()))
+        if old:
+            command += ["--keep", f"{folder}/old"]
+            Path(folder, "old").write_text(old.text)
+        return subprocess.run(command, capture_output=True, text=True)
+
+
+def audited_score(request):
+    return audited_plan(request).score
+
+
+def audited_plan(request, old=None):
+    """`old` is an earlier Plan, whose dates are to be kept."""
+    run = run_plan(request, old)
     assert run.stderr == "", run.stderr
     *trips, [summary] = [section.splitlines() for section in run.stdout.split("\n\n")]
+    moved = trips.pop() if trips and trips[-1][0] == "Moved" else []
     not_placed = trips.pop()[1:] if trips and trips[-1][0] == "Not placed" else []
     listed = [re.fullmatch(r"  (.+): (.+)", line).groups() for line in not_placed]
     stays = [[parse_entry(line) for line in lines] for _, *lines in trips]
@@ -39,17 +59,29 @@ def audited_score(request):
     for (title, *_), stay in zip(trips, stays):
         check_stay(request, title, stay)
     check_order(stays)
-    check_jobs(request.jobs, visits, [name for name, _ in listed])
+    jobs = request.unfinished_jobs()
+    check_jobs(jobs, visits, [name for name, _ in listed])
     check_starts(request, stays)
     check_reasons(request, visits, listed)
+    by_name = {visit.what.split(" (")[0]: visit for visit in visits}
+    moves = list(expected_moves(jobs, old.visits if old else {}, by_name))
+    assert moved == (["Moved"] + moves if moves else []), (moved, moves)
 
-    score = Score(len(request.jobs) - len(listed), 2 * len(stays), sum(map(nights_of, stays)))
+    score = Score(len(jobs) - len(listed), 2 * len(stays), sum(map(nights_of, stays)))
     assert summary == (
-        f"{score.booked:,} of {counted(len(request.jobs), 'job')} booked, with "
+        f"{score.booked:,} of {counted(len(jobs), 'job')} booked, with "
         f"{counted(score.crossings, 'crossing')} and {counted(score.nights, 'night')} on the island."
     ), summary
     assert run.returncode == (1 if listed else 0), run.returncode
-    return score
+    return Plan(run.stdout, by_name, score, len(moves))
+
+
+def expected_moves(jobs, old_visits, new_visits):
+    for name, was in old_visits.items():
+        job, now = jobs.get(job_name(was)), new_visits.get(name)
+        is_still_due = job and (job.reading if name.endswith(": reading") else not job.done)
+        if is_still_due and not (now and now.day == was.day):
+            yield f"  {name} (was {day_text(was.day)}, now {day_text(now.day) if now else 'not placed'})"
 
 
 def counted(number, noun):
@@ -97,29 +129,33 @@ def check_order(stays):
 
 def check_jobs(jobs, visits, listed):
     names = [visit.what.split(" (")[0] for visit in visits]
-    expected = Counter(list(jobs))
+    expected = Counter(name for name, job in jobs.items() if name in listed or not job.is_owed())
     expected.update(f"{name}: reading" for name, job in jobs.items() if job.reading and name not in listed)
     assert Counter(names + listed) == expected
 
     by_name = dict(zip(names, visits))
     for name in jobs.keys() - set(listed):
-        job, visit = jobs[name], by_name[name]
+        job, visit = jobs[name], by_name.get(name)
+        if job.is_owed():
+            check_reading(name, job, job.done[0], by_name[f"{name}: reading"])
+            continue
         assert job.window.has(visit.day), visit
         assert visit.hours.ends - visit.hours.starts == job.minutes, visit
         if job.reading:
-            check_pair(name, job, visit, by_name[f"{name}: reading"])
+            reading = by_name[f"{name}: reading"]
+            assert visit.what == f"{name} (reading on {day_text(reading.day)})", visit
+            check_reading(name, job, Done(visit.day, visit.hours.starts), reading)
         else:
             assert visit.what == name, visit
 
 
-def check_pair(name, job, visit, reading):
+def check_reading(name, job, first, reading):
     if job.is_hourly():
-        assert 60 * job.reading.least <= start_of(reading) - start_of(visit) <= 60 * job.reading.most, reading
+        assert 60 * job.reading.least <= start_of(reading) - first.instant() <= 60 * job.reading.most, reading
     else:
-        assert job.reading.least <= (reading.day - visit.day).days <= job.reading.most, reading
+        assert job.reading.least <= (reading.day - first.day).days <= job.reading.most, reading
     assert reading.hours.ends - reading.hours.starts == job.reading.minutes, reading
-    assert visit.what == f"{name} (reading on {day_text(reading.day)})", visit
-    assert reading.what == f"{name}: reading (follows {day_text(visit.day)})", reading
+    assert reading.what == f"{name}: reading (follows {day_text(first.day)})", reading
 
 
 def start_of(entry):
@@ -158,18 +194,27 @@ def check_starts(request, stays):
         for out, *stay_visits, _ in stays
         for visit in stay_visits
     }
+    for visit in visits:
+        job = request.jobs[job_name(visit)]
+        if job.is_owed() and job.is_hourly():
+            starts[visit] = max(starts[visit], job.done[0].instant() + 60 * job.reading.least)
     while late := [(b, starts[a] + minutes) for a, b, minutes in waits if starts[b] < starts[a] + minutes]:
         starts.update(late)
     for visit in visits:
         assert start_of(visit) == starts[visit], visit
 
 
-def check_reasons(request, visits, listed):
+def booked_work(request, visits):
     booked = Booked({}, timed_days(request, visits))
     for visit in visits:
         booked.visits.setdefault(visit.day, []).append(visit.hours)
+    return booked
 
+
+def check_reasons(request, visits, listed):
+    booked = booked_work(request, visits)
+    owed = booked_work(request, [visit for visit in visits if request.jobs[job_name(visit)].is_owed()])
     island = Island(request)
     for name, printed in listed:
-        expected = island.reason(request.jobs[name], booked)
+        expected = island.reason(request.jobs[name], owed if request.jobs[name].is_owed() else booked)
         assert printed == expected, (name, printed, expected or "it could be added")

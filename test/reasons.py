@@ -6,6 +6,7 @@ from typing import NamedTuple
 
 from vet_file import Hours
 
+OVERDUE = "it was due before the plan starts"
 TOO_LONG = "it has a visit that's longer than a working day"
 OUTSIDE_TIMETABLE = "its window is outside the timetable's seasons"
 NO_STAY = "no possible stay has enough working time in its window"
@@ -57,6 +58,14 @@ def can_keep_hours(reading, days_apart, firsts, seconds):
     )
 
 
+def is_overdue(job, start):
+    if not job.is_owed():
+        return job.window.last < start
+    if job.is_hourly():
+        return job.done[0].instant() + 60 * job.reading.most < 1440 * start.toordinal()
+    return job.done[0].day + timedelta(job.reading.most) < start
+
+
 class Island:
     def __init__(self, request):
         self.request = request
@@ -104,8 +113,8 @@ class Island:
 
     def can_add(self, job, booked):
         work, spans = booked.work(), booked.spans()
-        for day in job.window.days():
-            first = {day: job.minutes}
+        for day in [job.done[0].day] if job.is_owed() else job.window.days():
+            first = {} if job.is_owed() else {day: job.minutes}
             if not self.has_stays_for(work + Counter(first), spans):
                 continue
             ways = [first]
@@ -120,9 +129,11 @@ class Island:
     def has_times(self, job, way, booked, work, spans):
         """Tries all the hours that a stay could give her on the way's one or two days."""
         offers = [[free for free in self.hours_on_offer[day] if holds(free, spans.get(day))] for day in way]
+        days = [done.day for done in job.done] + list(way)
         for choice in product(*offers):
-            starts = [booked.openings(day, free, way[day]) for day, free in zip(way, choice)]
-            if job.is_hourly() and not can_keep_hours(job.reading, (max(way) - min(way)).days, *starts):
+            starts = [[(done.minute, done.minute)] for done in job.done]
+            starts += [booked.openings(day, free, way[day]) for day, free in zip(way, choice)]
+            if job.is_hourly() and not can_keep_hours(job.reading, (max(days) - min(days)).days, *starts):
                 continue
             if all(starts) and self.has_stays_for(work, spans | dict(zip(way, choice))):
                 return True
@@ -131,11 +142,13 @@ class Island:
     def reason(self, job, booked):
         """Returns None if the job could be added, with the booked visits left where they are."""
         work = self.request.work_hours
-        if max(job.minutes, job.reading.minutes if job.reading else 0) > work.ends - work.starts:
+        if is_overdue(job, self.request.start):
+            return OVERDUE
+        if max(0 if job.is_owed() else job.minutes, job.reading.minutes if job.reading else 0) > work.ends - work.starts:
             return TOO_LONG
-        if not any(map(self.request.period().has, job.window.days())):
+        if not job.is_owed() and not any(map(self.request.period().has, job.window.days())):
             return OUTSIDE_TIMETABLE
-        if not self.can_add(job._replace(reading=None), NOTHING_BOOKED):
+        if not job.is_owed() and not self.can_add(job._replace(reading=None), NOTHING_BOOKED):
             return NO_STAY
         if not self.can_add(job, NOTHING_BOOKED):
             return NO_FOLLOW_UP

@@ -51,10 +51,28 @@ class Reading(NamedTuple):
         return range(self.least // 24, self.most // 24 + 2)
 
 
+class Done(NamedTuple):
+    day: date
+    minute: int
+
+    def instant(self):
+        return 1440 * self.day.toordinal() + self.minute
+
+    def __str__(self):
+        return f"done {self.day}, {self.minute // 60:02}:{self.minute % 60:02}"
+
+
 class Job(NamedTuple):
     minutes: int
     window: Period
     reading: Reading | None = None
+    done: tuple = ()  # a Done for each visit that has been made
+
+    def is_finished(self):
+        return len(self.done) == (2 if self.reading else 1)
+
+    def is_owed(self):
+        return bool(self.done) and not self.is_finished()
 
     def is_hourly(self):
         return bool(self.reading) and self.reading.unit == "hours"
@@ -99,6 +117,10 @@ class Request:
     jobs: dict = field(default_factory=dict)  # by name
     work_days: str = "mon tue wed thu fri sat"
     work_hours: Hours = hours("08:00", "18:00")
+    start: date = date.min
+
+    def unfinished_jobs(self):
+        return {name: job for name, job in self.jobs.items() if not job.is_finished()}
 
     def period(self):
         return Period(self.seasons[0].period.first, self.seasons[-1].period.last)
@@ -117,7 +139,7 @@ class Request:
         return WEEKDAYS[day.weekday()] in self.work_days
 
     def is_away(self, day):
-        return any(days.has(day) for days in self.away)
+        return day < self.start or any(days.has(day) for days in self.away)
 
     def lines(self):
         for number, season in enumerate(self.seasons):
@@ -127,11 +149,15 @@ class Request:
         yield f"work {self.work_days}, {self.work_hours}"
         yield f"nights {self.max_nights}"
         yield from (f"away {days}" for days in self.away)
+        if self.start != date.min:
+            yield f"start {self.start}"
         for name, job in self.jobs.items():
             yield f"job {name}, {job.minutes}m, {job.window}"
+            yield from map(str, job.done[:1])
             if job.reading:
                 minutes, least, most, unit = job.reading
                 yield f"then reading, {minutes}m, {least} to {most} {unit} later"
+                yield from map(str, job.done[1:])
 
 
 def random_period(rng, within, longest):
