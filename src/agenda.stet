@@ -300,7 +300,7 @@ fn find_broken_gap(visits: [Visit], jobs: [Job], at: Size) -> Delay? {
     if start < soonest { return Delay { at, minutes: soonest - start } }
 
     // The done visit can't wait for this one, so no time today will do.
-    return if start > latest { Delay { at, minutes: 24 * 60 } } else { none }
+    if start > latest { return Delay { at, minutes: 24 * 60 } }
   }
 
   (first, second) = match visits[at].part {

@@ -53,7 +53,7 @@ fn print_plan(file: cli.File, keep: cli.File?) -> u8 {
   // All that's printed is a checked plan for the request that was read.
   claim if succeeds {
     last reader.read_request returned asked
-      and last read_promised returned promised
+      and last read_promised(_, keep) returned promised
       and last planner.make_plan returned made
       and identical(made.asked, asked)
       and io.printed() == layout.whole_plan(made, promised)

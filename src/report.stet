@@ -34,6 +34,7 @@ pub fn plan_text(made: Plan, promised: [Visit] = []) -> Text {
 
   if not made.draft.unplaced.is_empty() { sections.push(unplaced_section(made)) }
   moved = promised.filter(was => days.get((was.job, was.part)) != was.day)
+  prove moved == layout.moved(made, promised)
   if not moved.is_empty() { sections.push(moved_section(made, moved, days)) }
   totals = summary(made)
   proof blank_lines(sections, totals)
@@ -94,14 +95,21 @@ fn unplaced_section(made: Plan) -> Text {
 }
 
 fn moved_section(made: Plan, moved: [Visit], days: VisitDays) -> Text {
-  proved require has_days_of(days, made)
+  proved require has_days_of(days, made) and has_no_other_days(days, made)
   claim result == layout.moves(made, moved)
 
-  section("Moved", moved.map(was => describe_move(made, was, days)))
+  lines = moved.map(was => describe_move(made, was, days))
+  proof flat_map_same(
+    lines,
+    line => layout.indented(line),
+    moved,
+    was => layout.indented(layout.move(made, was)),
+  )
+  section("Moved", lines)
 }
 
 fn describe_move(made: Plan, was: Visit, days: VisitDays) -> Text {
-  proved require has_days_of(days, made)
+  proved require has_days_of(days, made) and has_no_other_days(days, made)
   claim result == layout.move(made, was)
 
   job = made.asked.jobs[was.job]

@@ -308,19 +308,24 @@ proof fn booking_is_visited(
 }
 
 spec fn keep_hours(visits: [Visit], id: Int, job: Job) -> Bool {
-  every first in visits {
-    every second in visits {
-      if first.job == id
-          and second.job == id
-          and first.day < second.day
-          and job.hour_gap() is some(gap) {
-        gap.allows((second.day - first.day) * 24 * 60 + second.hours.from - first.hours.from)
+  (every visit in visits {
+    if visit.job == id and job.owed_starts() is some((soonest, latest)) {
+      soonest <= visit.day * 24 * 60 + visit.hours.from <= latest
+    }
+  })
+    and every first in visits {
+      every second in visits {
+        if first.job == id
+            and second.job == id
+            and first.day < second.day
+            and job.hour_gap() is some(gap) {
+          gap.allows((second.day - first.day) * 24 * 60 + second.hours.from - first.hours.from)
+        }
       }
     }
-  }
 }
 
-// Both halves of a pair with a gap in hours are in the agenda, which keeps that gap.
+// Each booked half of a pair with a gap in hours is in the agenda, which keeps that gap.
 proof fn hours_are_kept(visits: [Visit], jobs: [Job], outcomes: [Outcome], times: Agenda, id: Int) {
   require 0 <= id < jobs.size, has_whole_pairs(jobs, outcomes)
   require booking.has_times_for(times, jobs, outcomes), keep_their_times(visits, times)

@@ -5,6 +5,12 @@ spec fn has_days_of(days: VisitDays, made: Plan) -> Bool {
   every visit in visits_of(made.draft) { days.get((visit.job, visit.part)) == visit.day }
 }
 
+spec fn has_no_other_days(days: VisitDays, made: Plan) -> Bool {
+  every key, _ in days {
+    any visit in visits_of(made.draft) { key == (visit.job, visit.part) }
+  }
+}
+
 // So a job and a part are enough to look a day up by.
 proof fn parts_are_booked_once(made: Plan) {
   spec visits = visits_of(made.draft)
