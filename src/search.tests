@@ -1,23 +1,21 @@
-import ./request { Done }
-import ./samples { autumn_request, october, shore_for }
+import ./islands { crowded_request, tight_request, under_way, with_hours }
+import ./planner
+import ./samples { autumn_request, shore_for }
 
 test "other jobs make way for an owed follow-up, but another that's owed doesn't" {
   lines = """
     nights 0
+    start 2027-10-19
     job A, 4h, 2027-10-21
     job B, 1h, 2027-10-18
+      done 2027-10-18
       then b, 4h, 3 days later
     job C, 1h, 2027-10-18
+      done 2027-10-18
       then c, 4h, 3 days later
     """
 
-  var asked = autumn_request(lines)
-  for edit job in asked.jobs {
-    if edit job.follow_up is some(later) {
-      later.first_done = Done { day: october(18), time: none }
-    }
-  }
-
+  asked = autumn_request(lines)
   outcomes = asked.jobs.map(_ => Outcome.listed(:crowded_out))
   var search = Search {
     jobs: asked.jobs,
@@ -29,4 +27,18 @@ test "other jobs make way for an owed follow-up, but another that's owed doesn't
   search.book_waiting([0])
   expect search.make_way_for_owed() and search.waiting() == [0, 2]
   expect not search.make_way_for_owed() and search.waiting() == [0, 2]
+}
+
+// The later rounds would often hide a visit that wasn't put back.
+test "every visit of a full plan is put back on its day, before any search" (seed: u64) {
+  set_time_limit(120s)
+  var asked =
+    with_hours(seed, if seed % 2 == 0 { crowded_request(seed, 7) } else { tight_request(seed, 10) })
+  if seed % 3 == 0 { asked = under_way(seed, asked) }
+
+  promised = planner.make_plan(asked).draft.visits()
+  outcomes = asked.jobs.map(_ => Outcome.listed(:crowded_out))
+  var search = Search { jobs: asked.jobs, promised, diary: Diary.new(shore_for(asked)), outcomes }
+  search.restore(search.waiting())
+  expect search.moved_count() == 0
 }
