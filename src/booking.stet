@@ -97,9 +97,11 @@ pub fn Booking.day_for(self, part: Part) -> Day? {
 
 // Returns how many of this booking's visits are on another day than the wish has for them.
 fn Candidate.moves(self, booking: Booking) -> Int {
-  Part.all.count(part => {
-    @wish.day_for(part) is some(wished) and booking.day_for(part) is some(day) and day != wished
-  })
+  move_count(@wish.first, booking.first) + move_count(@wish.follow_up, booking.follow_up)
+}
+
+fn move_count(wished: Day?, booked: Day?) -> Int {
+  if wished is some(was) and booked is some(now) and now != was { 1 } else { 0 }
 }
 
 pub fn Candidate.job(self) -> read Job { @jobs[@id] }
