@@ -8,7 +8,7 @@ import ./request { Done, Gap, Job, Request }
 pub type Plan { pub readonly asked: Request, pub readonly draft: Draft }
   // **Pairs stay whole.**
   claim every id, job in @asked.jobs {
-    job.is_owed() or keeps_pair_whole(visits_of(@draft), id, job)
+    part_due(job) is :follow_up or keeps_pair_whole(visits_of(@draft), id, job)
   }
 
   // **A done visit isn't booked again, and its follow-up is at the required gap from it.**
@@ -151,7 +151,7 @@ pub fn Plan.checked(take asked: Request, take draft: Draft) -> Plan? {
   if not checks.is_sound(asked, draft) { return none }
 
   prove every id, job in asked.jobs {
-    job.is_owed() or keeps_pair_whole(visits_of(draft), id, job)
+    part_due(job) is :follow_up or keeps_pair_whole(visits_of(draft), id, job)
   } by {
     own_visits_decide(visits_of(draft), id)
   }

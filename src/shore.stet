@@ -106,7 +106,9 @@ pub fn Shore.new(asked: Request, sailings: [Sailing]) -> Shore {
   claim result.is_true_to(asked)
   claim result.period == asked.ferry.period()
   claim every day in result.period.first..=result.period.last {
-    asked.vet.is_away(day) or result.wastes_no_time(asked.vet, sailings, day)
+    asked.vet.away.any(away => away.has(day))
+      or (asked.vet.start is some(start) and day < start)
+      or result.wastes_no_time(asked.vet, sailings, day)
   }
 
   period = asked.ferry.period()
