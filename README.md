@@ -35,14 +35,50 @@ Not placed
 4 of 5 jobs booked, with 4 crossings and 3 nights on the island.
 ```
 
-It exits with 0 if every job is booked, 1 if some aren't, 2 for a mistake in the file or the command
+It exits with 0 if every job is booked, 1 if some aren't, 2 for a mistake in a file or the command
 line, and 3 if the output was lost or Python gave wrong dates.
 
-It tries first to book the most jobs, then to make the fewest crossings, and then to spend the fewest
+Its aims, in order, are the most owed follow-ups, the most jobs, and the fewest moved visits, crossings and
 nights. The search is a heuristic, so a better plan may exist. A file always gets the same plan, and a
 year's work takes a few seconds, or up to about ten if it's overbooked. A timetable of many decades can
 take minutes or more if `nights` is in the thousands too. So can a week with hundreds of visits of a few
 minutes each, if many have gaps in hours.
+
+## Replanning
+In the middle of the year, add a `start` line, and a `done` line for each visit that she has made, as
+[examples/replan.txt](examples/replan.txt) does. To keep the dates that farmers were given, pass the plan
+that was printed before. Save the new plan under another name, or the shell will empty the old one first.
+
+    tmp/vetcross plan examples/autumn.txt > tmp/old.txt
+    tmp/vetcross plan examples/replan.txt --keep tmp/old.txt
+
+```
+Day trip
+  Tue 2027-11-16  09:00-11:15  Ferry out
+  Tue 2027-11-16  11:15-12:15  Balnahard calf vaccine: booster (follows Wed 2027-10-20)
+  Tue 2027-11-16  12:15-14:15  North Croft dehorning
+  Tue 2027-11-16  14:30-16:45  Ferry back
+
+Not placed
+  Hill Farm TB test: no possible stay fits its follow-up at the required gap
+
+Moved
+  Balnahard calf vaccine: booster (was Fri 2027-11-12, now Tue 2027-11-16)
+  North Croft dehorning (was Fri 2027-11-12, now Tue 2027-11-16)
+
+2 of 3 jobs booked, with 2 crossings and 0 nights on the island.
+```
+
+- A job whose visits are all done is left out. If only a pair's first visit is done, its follow-up is
+  **owed**. That counts as one job, and only other owed follow-ups can crowd it out.
+- A job whose window ends before `start` is listed, and so is an owed follow-up whose gap runs out by then.
+- The old plan is only a wish, and the file's rules always win. Booking one more job is worth any number of
+  moves, so an overbooked year may have many.
+- Visits are matched by name. One has **moved** if it now has another day, or none, unless it's done or no
+  longer in the file. A new time on the same day isn't a move. Moves don't affect the exit code.
+- An old plan that's unreadable, empty, cut short or not a plan is refused.
+
+A replan takes about as long as a plan, or two or three times that if some job has no room.
 
 ## The file
 [examples/autumn.txt](examples/autumn.txt) is a whole one. A line that begins with `#` is a comment,
@@ -56,10 +92,12 @@ and indenting is optional. A range of dates includes both ends, and can be a sin
 | `no-ferry 2027-12-24 to 2028-01-02` | Nothing sails on these days, though a stay can span them. |
 | `work mon tue wed, 08:00 to 18:00` | When she can work on the island. It's needed once. |
 | `nights 3` | The most nights in one stay, or 0 for only day trips. It's needed once. |
-| `away 2027-10-04 to 2027-10-10` | No trip may touch these days. The planner doesn't know today's date, so use this for days that have passed, too. |
+| `away 2027-10-04 to 2027-10-10` | No trip may touch these days. |
+| `start 2027-10-19` | No trip begins before this day, and she starts from home. It may appear once, anywhere. |
 | `job Kilbride TB test, 2h30m, 2027-10-01 to 2027-10-22` | A name, a duration that includes any driving, and the window when it's due. |
 | `then reading, 1h, 3 days later` | A follow-up to the job directly above. The gap can be a range, as in `21 to 28 days later`. |
 | `then reading, 1h, 68 to 76 hours later` | The same, with a gap of 24 or more whole hours. It can be exact, as in `72 hours later`. |
+| `done 2027-10-18, 14:00` | When the visit of the `job` or `then` directly above began. The file needs a `start` on a later day. The time is optional, except for the first visit of a pair in hours. |
 
 A gap in hours runs from the start of the first visit to the start of the follow-up, by the printed times,
 and includes both ends. To keep it, the visits on those two days may change places, she may wait before
@@ -73,11 +111,14 @@ shorter than the printed times say in spring, and an hour longer in autumn.
 In every plan (src/plan.stet):
 
 - The first half of a pair is booked only with exactly one follow-up, at the required gap, and a
-  follow-up is never booked alone. A gap in hours is kept from one printed start to the other.
+  follow-up is never booked alone unless it's owed. A gap in hours is kept from one printed start to the other.
+- An owed follow-up is booked once, at the required gap from the done visit, or else its job is listed once.
+  Its done visit isn't booked again. That a job whose visits are all done is left out is only tested.
+- No trip begins before `start`.
 - Every stay begins with a sailing out and ends with a sailing back, each of which its date's season
   runs on that weekday at that time, and neither of which is on a `no-ferry` day.
 - Each visit gets its full duration, in working hours, after the ferry lands and before it leaves.
-- Each job is either booked once, with its first visit inside its window, or listed once.
+- Each other job is either booked once, with its first visit inside its window, or listed once.
 - A stay's visits never overlap, and no two stays share a day.
 - Every stay has some work, keeps to the limit on nights, and touches no `away` day.
 
@@ -85,8 +126,10 @@ And also:
 
 - Whatever the request, the search ends, and its plan passes the check of those rules (src/planner.stet).
 - Unless it fails, the `plan` command prints just that plan, as src/layout.stet lays it out: each stay's
-  title, sailings and visits, the other half's date in brackets, the listed jobs and the totals. It then
-  gives the exit code 0 if no job is listed, and 1 otherwise. A failure never gives either of those.
+  title, sailings and visits, the other half's date in brackets, the listed jobs, the moves and the totals.
+  It then gives the exit code 0 if no job is listed, and 1 otherwise. A failure never gives either of those.
+- Of the old plan's visits that were matched with the file's, `Moved` names exactly those that now have
+  another day or none, in order and with both days. Reading and matching them is only tested.
 - When the search tries a visit on a day, it only finds no room if no choice of stays, on the boats that
   it was given, has time for that visit and the others, at any times of day that are already set
   (src/diary.stet). A day's time is all of her working hours between its first landing and its last boat
@@ -97,13 +140,13 @@ And also:
 - A timetable's seasons meet exactly, so that no day is in two.
 
 ### Where the proofs stop
-- They start once the command line and the file have been read. They take a date's weekday, and the
+- They start once the command line, the file and any old plan have been read. They take a date's weekday, and the
   spelling of a date or a time, as given.
 - They're about runs that finish. It isn't proved how long the search takes, that Python answers, or that
   the program never panics or runs out of memory.
 - The search is proved to be given only real sailings. That it's given all of them is only tested.
-- A plan that listed every job would keep the rules above. That jobs get booked, with few crossings, and
-  that a listed job's reason is true, are only tested.
+- A plan that listed every job would keep the rules above. That jobs get booked, with few moves and
+  crossings, and that a listed job's reason is true, are only tested.
 
 ### Checked on every run
 - Python's dates, for any that's outside its season, on the wrong weekday, repeated or missing.
@@ -127,5 +170,11 @@ And also:
   two overbooked files and the five files with gaps in hours have limits on jobs, crossings and nights that
   come from the search's own results. Those catch it getting worse, but don't show how near it is to the
   best.
+- **Replanning.** An unchanged file moves nothing unless it books more, on generated requests and on five
+  files of 60 to 150 jobs. Those five are also replanned after an extra job and after a storm, with every
+  printed line checked, and with limits on jobs and moves from the search's own results (test/replans.py).
+  The search matches the brute-force model on fixed samples of 240 small requests with follow-ups owed, and
+  360 small replans. On generated ones, the model checks the reasons and the starts, and that a listed owed
+  follow-up has no room even beside just the other owed ones.
 - **That it doesn't panic,** on generated requests of up to 25 jobs and ten weeks, with times to the
   minute, and on damaged files.

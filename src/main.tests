@@ -568,3 +568,34 @@ test "a canceled boat moves just its own visits, which are listed in their old o
 
   expect_replan(file, printed, CommandResult { exit_code: 1, stdout })
 }
+
+const replan_example: [u8] = embed "../examples/replan.txt"
+
+test "the README's replan moves two visits, and then no more" with scenarios {
+  moved = """
+    Moved
+      Balnahard calf vaccine: booster (was Fri 2027-11-12, now Tue 2027-11-16)
+      North Croft dehorning (was Fri 2027-11-12, now Tue 2027-11-16)
+
+
+    """
+
+  scenarios.run(main, autostart: false, () => {
+    write_file("in", example)
+    write_file("old", run_command("plan in").stdout)
+    write_file("in", replan_example)
+    second = run_command("plan in --keep old").stdout
+    expect second.contains(moved)
+
+    write_file("old", second)
+    expect run_command("plan in --keep old").stdout == second.replace(moved, "")
+  })
+}
+
+test "the sailings are the same with start and done lines" with scenarios {
+  scenarios.run(main, autostart: false, () => {
+    write_file("before", autumn_lines)
+    write_file("after", with_terms("start 2027-10-26\njob A, 1h, 2027-10-11\ndone 2027-10-11"))
+    expect run_command("sailings after") == run_command("sailings before")
+  })
+}
