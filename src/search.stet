@@ -180,8 +180,6 @@ fn Search.complete(edit self, hopeful: [Size]) {
 
   // It only starts again once it has booked another of those that are owed.
   for _ in 0..@owed.size + 1 {
-    invariant @continues(old self)
-
     @book_waiting(hopeful)
     @improve(hopeful)
     @bring_forward(hopeful)

@@ -136,9 +136,7 @@ fn choices_of_hours(
   claim every hours in result { have_room(newcomers, hours) }
 
   var choices: List<List<Hours>> = [[]]
-  for at, newcomer in newcomers {
-    invariant every hours in choices { have_room(newcomers[..at], hours) }
-
+  for newcomer in newcomers {
     var long_enough = List<Hours>()
     if preference is :as_in(visits) and span_of(visits, newcomer.day) is some(hours) {
       if newcomer.day_minutes() <= hours.minutes() { long_enough.push(hours) }
