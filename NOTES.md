@@ -1,9 +1,9 @@
 # Notes
 
 ## Open questions about the spec
-- **May a file have a `done` line and no `start`?** A `done` is refused if its "date isn't before a `start`
-  in the file". That's taken to need a `start`, since trips could otherwise be planned before a visit
-  that has already happened.
+- **If `not-on` lines leave just one half of a pair with no day, is the other half booked?** The ticket
+  drops the visit that has no day, and plans "every other visit" as usual. That would book a test with no
+  reading, against rule 1, and book a job that's listed, against rule 4. So neither half is booked.
 
 ## Rules that must always hold
 1. The first half of a paired job is never booked without its follow-up at the required gap. A gap in
@@ -26,6 +26,7 @@
 9. `Moved` names exactly the visits that moved.
 10. Replanning an unchanged file with its own plan moves nothing, unless that books more owed follow-ups
     or more jobs.
+11. No visit is booked on one of its job's `not-on` days. A done visit is a fact, whatever they say.
 
 ## Other rules that a user would notice
 - Every job that isn't owed counts the same, and a pair counts as one job. Booking one more is worth any
@@ -38,8 +39,9 @@
 - A visit isn't split across days, so one that's longer than a working day is listed.
 - If several reasons fit a listed job, it gets the first of these: due before the plan starts, a visit
   that's too long, a window outside the timetable, no stay for its first visit, no stay for its follow-up,
-  and no room. A pair that can't keep its hours even alone has no stay for its follow-up, and nor has an
-  owed follow-up whose gap is outside the timetable.
+  no day that its farm can take, and no room. The first five are judged without its `not-on` lines. A pair
+  that can't keep its hours even alone has no stay for its follow-up, and nor has an owed follow-up whose
+  gap is outside the timetable.
 - On a day that has half of a pair with a gap in hours, the visits may come in any order, and she may wait
   before any of them. Given the stays, the days and each day's order, every visit starts as early as the
   rules allow. On other days, the visits are in the order of the file, with no break between them.
@@ -54,13 +56,18 @@
 - A `job` or `then` line is refused if what follows the last comma in its name would do as a visit's
   duration, or if the comma before its duration has a digit directly on each side.
 - A `season` line is refused if what follows the last comma in its name is a date.
-- If a `season`, `job` or `then` line is commented out, the sailings, follow-up or `done` that would
-  belong to it are refused. A comment counts as such a line if it begins with that word and has a comma.
+- If a `season`, `job` or `then` line is commented out, the sailings, follow-up, `done` or `not-on` that
+  would belong to it are refused. A comment counts as such a line if it begins with that word and has a
+  comma. A `not-on` belongs to the job, so it may be below a `then` that's commented out.
 - Both commands refuse a `done` that's misplaced, repeated, not before `start`, or for a follow-up whose
   first visit isn't done. The first visit of a pair in hours needs its time even if both are done.
+- Both commands refuse a file that has a `done` line and no `start`.
+- Both commands refuse a misplaced `not-on`. If it's above its job's `then` or `done`, it's the `not-on`
+  that's reported.
 - `start` may be outside the seasons.
 - A line ends with LF or CR LF. A comment with any other line break in it is refused.
-- Both commands refuse a `no-ferry` or `away` line that has no day inside the timetable's seasons.
+- Both commands refuse a `no-ferry`, `away` or `not-on` line that has no day inside the timetable's
+  seasons, even if its job is done. A `not-on` needn't touch its job's window.
 - Only the first mistake in a file is reported. Those days are compared with the seasons, and `done` with
   `start`, once every line has been read, so a line that can't be read is reported before them.
 - `sailings` doesn't need the `work` and `nights` lines.
