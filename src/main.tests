@@ -599,3 +599,46 @@ test "the sailings are the same with start and done lines" with scenarios {
     expect run_command("sailings after") == run_command("sailings before")
   })
 }
+
+fn in_october(lines: Str) -> Text {
+  """
+    season autumn, 2027-10-01 to 2027-10-31
+      out mon thu, 07:00 to 09:00
+      back mon thu, 16:00 to 18:00
+    work mon tue wed thu fri, 08:00 to 18:00
+    {lines}
+    """
+}
+
+test "a not-on line isn't given to the job above one that's commented out" with scenarios {
+  lines = """
+    nights 0
+    job Ardmore scanning, 180m, 2027-10-04 to 2027-10-07
+    # job North Croft dehorning, 2h, 2027-10-04 to 2027-10-07
+      not-on 2027-10-04
+    """
+
+  stderr = "vetcross: line 8: this not-on line is below a job that's commented out\n"
+  expect_run("plan in", in_october(lines), CommandResult { exit_code: 2, stderr })
+}
+
+test "a not-on line in the wrong year is refused" with scenarios {
+  lines = """
+    nights 0
+    job Ardmore scanning, 180m, 2027-10-04 to 2027-10-07
+      not-on 2027-10-04
+      not-on 2026-10-07
+    """
+
+  stderr = "vetcross: line 8: this line has no day inside the timetable's seasons, "
+    + "which run from 2027-10-01 to 2027-10-31\n"
+  expect_run("sailings in", in_october(lines), CommandResult { exit_code: 2, stderr })
+}
+
+test "the sailings are the same with not-on lines" with scenarios {
+  scenarios.run(main, autostart: false, () => {
+    write_file("before", autumn_lines)
+    write_file("after", with_terms("job A, 1h, 2027-10-11\nnot-on 2027-10-11 to 2027-11-07"))
+    expect run_command("sailings after") == run_command("sailings before")
+  })
+}

@@ -24,11 +24,12 @@ type Reader {
   max_nights: DayCount? = none,
   away: List<Period> = [],
   start: Day? = none,
-  days_off: List<(Int, Period)> = [],  // each no-ferry or away line, with its number
+  days_off: List<(Int, Period)> = [],  // each no-ferry, away or not-on line, with its number
   jobs: List<Job> = [],
   done: Map<Size, List<DoneLine>> = Map(),  // by the job's position
   job_name_keys: Set<Text> = Set(),
-  previous_keyword: Text = "",
+  previous_keyword: Text = "",  // other than not-on
+  first_not_on: Int? = none,    // the number of the latest job's first not-on line
   is_season_commented_out: Bool = false,
   is_job_commented_out: Bool = false,
   is_follow_up_commented_out: Bool = false,
@@ -81,15 +82,16 @@ fn Reader.add_line(edit self, number: Int, line: Str) {
     "away" => @away.push(@note_days_off(number, rest))
     "start" => @set_start(rest)
     "job" => @add_job(rest)
-    "then" => @add_follow_up(rest)
+    "then" => @add_follow_up(number, rest)
     "done" => @add_done(number, rest)
+    "not-on" => @add_not_on(number, rest)
     else => fail fields.expected(
-      "season, out, back, no-ferry, work, nights, away, start, job, then or done",
+      "season, out, back, no-ferry, work, nights, away, start, job, then, done or not-on",
       keyword,
     )
   }
 
-  @previous_keyword = keyword
+  if keyword != "not-on" { @previous_keyword = keyword }
   @is_follow_up_commented_out = false
 }
 
@@ -171,11 +173,12 @@ fn Reader.add_job(edit self, text: Str) {
   })
 
   @is_job_commented_out = false
+  @first_not_on = none
 }
 
 // A `then` anywhere else might be meant for a job that was deleted, so it isn't given to an earlier
 // one.
-fn Reader.add_follow_up(edit self, text: Str) {
+fn Reader.add_follow_up(edit self, number: Int, text: Str) {
   if @is_job_commented_out {
     fail BadLine { message: "this follow-up is below a job that's commented out" }
   }
@@ -186,6 +189,7 @@ fn Reader.add_follow_up(edit self, text: Str) {
     }
   }
 
+  @refuse_not_on_above(number)
   (name, duration, gap) = fields.split_visit(text, "then NAME, DURATION, N days later")
   var follow_up = FollowUp {
     name: fields.name(name),
@@ -209,6 +213,7 @@ fn Reader.add_follow_up(edit self, text: Str) {
 
 fn Reader.add_done(edit self, number: Int, text: Str) {
   if @objection_to_done() is some(message) { fail BadLine { message } }
+  @refuse_not_on_above(number)
   @done.get_or_insert(@jobs.size - 1, []).push(DoneLine { number, began: fields.done(text) })
 }
 
@@ -225,6 +230,27 @@ fn Reader.objection_to_done(self) -> Text? {
     "done" => "there's already a done line for this visit"
     else => "a done line has to be directly below its job or its follow-up"
   }
+}
+
+fn Reader.add_not_on(edit self, number: Int, text: Str) {
+  if @is_job_commented_out {
+    fail BadLine { message: "this not-on line is below a job that's commented out" }
+  }
+
+  if @previous_keyword is not "job" | "then" | "done" { fail BadLine { message: misplaced_not_on } }
+
+  days = @note_days_off(number, text)
+  @jobs[@jobs.size - 1].not_on.push(days)
+  if @first_not_on is none { @first_not_on = number }
+}
+
+const misplaced_not_on =
+  "a not-on line has to be directly below the last of its job's job, then and done lines"
+
+// A not-on line is only found to be too early when its job turns out to have another line.
+fn Reader.refuse_not_on_above(self, number: Int) {
+  line = @first_not_on else return
+  fail BadFile { line, message: "{misplaced_not_on}, but it's above line {number}" }
 }
 
 fn Reader.vet(self) -> Vet {

@@ -382,3 +382,66 @@ test "a done line needs a start" {
   expect mistake_in("job A, 1h, 2027-10-11\ndone 2027-10-11")
     == "line 9: a file with a done line needs a start line too"
 }
+
+test "a job's not-on lines are read, below whichever of its lines is the last" {
+  pair = "then a, 1h, 3 days later"
+  above = each("", pair, "# {pair}", "done 2027-10-11\n{pair}")
+  lines = """
+    work mon, 08:00 to 18:00
+    nights 0
+    start 2027-10-12
+    job A, 1h, 2027-10-11
+    {above}
+      not-on 2027-10-20 to 2028-01-01
+
+      # The sales
+      not-on 2027-10-21
+    job B, 1h, 2027-10-18
+      then b, 1h, 3 days later
+    job C, 1h, 2027-10-11
+      done 2027-10-11
+      not-on 2027-10-11
+    """
+
+  asked = read_request("{autumn_lines}\n{lines}")
+  expect asked.jobs.map(job => job.not_on)
+    == [[period("2027-10-20", "2028-01-01"), period("2027-10-21", "2027-10-21")], []]
+  expect asked.finished.map(job => job.name) == ["C"] and asked.vet.away == []
+}
+
+test "both commands refuse a wrong not-on line, by its number" {
+  job = "job A, 1h, 2027-10-11"
+  reading = "then a, 1h, 3 days later"
+  done = "done 2027-10-18"
+  not_on = "not-on 2027-10-21"
+  (lines, number, words) = each(
+    ("{not_on}\n{job}", 1, "directly below"),
+    ("{job}\nnights 1\n{not_on}", 3, "directly below"),
+    ("{job}\n{not_on}\naway 2027-10-21\n{not_on}", 4, "directly below"),
+    ("{job}\n{not_on}\n{not_on}\n{reading}", 2, "above line 4"),
+    ("{job}\n{not_on}\n{done}", 2, "above line 3"),
+    ("{job}\n{done}\n{not_on}\n{reading}", 3, "above line 4"),
+    ("{job}\n{done}\n{reading}\n{not_on}\n{done}", 4, "above line 5"),
+    ("{job}\n# job B, 1h, 2027-10-11\n{not_on}", 3, "a job that's commented out"),
+    ("{job}\n{not_on}\n# job B, 1h, 2027-10-11\n# {reading}\n{not_on}", 5, "commented out"),
+    ("{job}\nnot-on 2027-01-01 to 2027-10-10", 2, "no day inside"),
+    ("{job}\n{done}\n{not_on}\nnot-on 2027-11-08", 4, "no day inside"),
+    ("{job}\nnot-on", 2, "expected a date"),
+    ("{job}\nnot-on 2027-10-21 to 2027-10-20", 2, "is before"),
+  )
+
+  file = "{lines}\nstart 2027-10-19\n{autumn_lines}"
+  expect read_timetable(file) fails BadFile { line, message }
+    and line == number
+    and message.contains(words)
+  expect read_request(file) fails BadFile { line, message }
+    and line == number
+    and message.contains(words)
+}
+
+test "a not-on line isn't blamed for a line below it that would be wrong anyway" {
+  pair = "job A, 1h, 2027-10-11\nthen a, 1h, 3 days later\nnot-on 2027-10-21"
+  below =
+    each("then b, 1h, 3 days later", "done 2027-10-11", "# job B, 1h, 2027-10-11\ndone 2027-10-11")
+  expect mistake_in("{pair}\n{below}").starts_with("line {10 + below.lines().size}: ")
+}

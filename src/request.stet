@@ -21,7 +21,13 @@ pub data FollowUp { name: Text, minutes: Minutes, gap: Gap, first_done: Done? = 
   where gap is :days(_) or first_done is none or first_done?.time is not none
 
 // `window` holds the days on which the first visit is due. A follow-up may be after it.
-pub data Job { name: Text, minutes: Minutes, window: Period, follow_up: FollowUp? = none }
+pub data Job {
+  name: Text,
+  minutes: Minutes,
+  window: Period,
+  follow_up: FollowUp? = none,
+  not_on: List<Period> = [],  // when its farm can't take either visit
+}
 
 pub data Vet {
   weekdays: List<Weekday>,
