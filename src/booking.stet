@@ -43,7 +43,10 @@ spec fn Booking.has_right_parts(self, job: Job, timetable: Period) -> Bool {
 
   first = @first else return false
   follow_up = job.follow_up else return @follow_up is none
-  @follow_up is some(day) and timetable.has(day) and suits_days(follow_up.gap, day - first)
+  @follow_up is some(day)
+    and timetable.has(day)
+    and job.suits_farm(day)
+    and suits_days(follow_up.gap, day - first)
 }
 
 // It's the times of day that keep a gap in hours.
@@ -106,20 +109,22 @@ fn move_count(wished: Day?, booked: Day?) -> Int {
 
 pub fn Candidate.job(self) -> read Job { @jobs[@id] }
 
-// Returns the days of the timetable on which the job's next visit is due, in order.
+// Returns the open days on which the job's next visit is due, in order.
 pub fn due_days(diary: Diary, job: Job) -> List<Day> {
   claim every day in result { job.is_due(day) and diary.shore.period.has(day) }
 
   (first, last) = job.days_due()
-  diary.shore.period.days_between(first, last)
+  job.open_days(diary.shore.period, first, last)
 }
 
-// Returns the days of the timetable that could be at the required gap from a first visit, in order.
-pub fn follow_up_days(diary: Diary, gap: Gap, first: Day) -> List<Day> {
-  claim every day in result { diary.shore.period.has(day) and suits_days(gap, day - first) }
+// Returns the job's open days that could be at the required gap from a first visit, in order.
+pub fn follow_up_days(diary: Diary, job: Job, gap: Gap, first: Day) -> List<Day> {
+  claim every day in result {
+    diary.shore.period.has(day) and job.suits_farm(day) and suits_days(gap, day - first)
+  }
 
   (least, most) = gap.in_days(leeway: diary.shore.on(first).most_minutes())
-  diary.shore.period.days_between(first + least, first + most)
+  job.open_days(diary.shore.period, first + least, first + most)
 }
 
 // Books the job on whichever of `days` has the lowest price, or on the first of those that tie.
@@ -221,6 +226,19 @@ pub fn obstacle(edit diary: Diary, vet: Vet, job: Job) -> Reason? {
   proved require diary.is_sound() and diary.agenda.visits.size == 0
   claim diary.is_back_at(old diary)
 
+  if obstacle_if_farm_is_open(edit diary, vet, Job { ..job, not_on: [] }) is some(reason) {
+    return reason
+  }
+
+  if job.not_on.is_empty() or can_book(edit diary, job, due_days(diary, job)) { return none }
+  :farm_closed
+}
+
+// The job has no not-on days.
+fn obstacle_if_farm_is_open(edit diary: Diary, vet: Vet, job: Job) -> Reason? {
+  proved require diary.is_sound() and diary.agenda.visits.size == 0
+  claim diary.is_back_at(old diary)
+
   days = due_days(diary, job)
   if vet.starts_after(job.days_due().1) { return :overdue }
   if max(job.minutes_due(), job.follow_up?.minutes else 0) > vet.hours.minutes() {
@@ -300,7 +318,7 @@ fn complete(edit diary: Diary, candidate: Candidate, first: Day) -> Offer? {
 
   start = diary.mark()
   var best: Offer? = none
-  for day in follow_up_days(diary, follow_up.gap, first) {
+  for day in follow_up_days(diary, job, follow_up.gap, first) {
     invariant diary.is_back_at(old diary)
 
     booking = Booking { first, follow_up: day }

@@ -59,8 +59,9 @@ test "a pair is booked on just the days that are asked for, or not at all" {
 
 test "a gap in hours spans just the days that her working hours allow" {
   (least, most, dates) = each((68, 76, [21, 21]), (58, 86, [20, 22]), (59, 85, [21, 21]))
-  diary = Diary.new(shore_for(autumn_request("nights 3")))
-  days = follow_up_days(diary, :hours(HourGap { least, most }), october(18))
+  asked = autumn_request("nights 3\njob A, 1h, 2027-10-18")
+  diary = Diary.new(shore_for(asked))
+  days = follow_up_days(diary, asked.jobs[0], :hours(HourGap { least, most }), october(18))
   expect days.first() == october(dates[0]) and days.last() == october(dates[1])
 }
 
@@ -147,4 +148,26 @@ test "two pairs go back into the opposite orders that they had on their two days
   }
 
   expect diary.agenda.visits == visits
+}
+
+test "the farm is the obstacle only if the job could be booked without its not-on lines" {
+  always = "not-on 0001-01-01 to 9999-12-31"
+  expect obstacle_to("job A, 1h, 2027-10-18\n{always}") == :farm_closed
+  expect obstacle_to("start 2027-10-19\njob A, 1h, 2027-10-18\n{always}") == :overdue
+  expect obstacle_to("job A, 11h, 2027-10-18\n{always}") == :too_long
+  expect obstacle_to("job A, 1h, 2027-11-08\n{always}") == :outside_timetable
+  expect obstacle_to("job A, 1h, 2027-10-12\n{always}") == :no_stay
+  expect obstacle_to("job A, 1h, 2027-10-11\nthen a, 1h, 3 days later\n{always}") == :no_follow_up
+}
+
+test "a pair needs a day that its farm can take for each half that isn't done" {
+  gap = each("3 days", "68 to 76 hours")
+  pair = "job A, 1h, 2027-10-18\nthen a, 1h, {gap} later"
+  expect obstacle_to("{pair}\nnot-on 2027-10-19 to 2027-10-20") is none
+  expect obstacle_to("{pair}\nnot-on 2027-10-18") == :farm_closed
+  expect obstacle_to("{pair}\nnot-on 2027-10-21") == :farm_closed
+
+  owed = "start 2027-10-19\n" + pair.replace("\n", "\ndone 2027-10-18, 09:00\n")
+  expect obstacle_to("{owed}\nnot-on 2027-10-18") is none
+  expect obstacle_to("{owed}\nnot-on 2027-10-21") == :farm_closed
 }

@@ -48,6 +48,8 @@ fn is_in_working_hours(vet: Vet, visit: Visit) -> Bool {
 
 fn does_its_job(jobs: [Job], visit: Visit) -> Bool {
   job = jobs.get(visit.job) else return false
+  if job.not_on.any(days => days.first <= visit.day <= days.last) { return false }
+
   minutes = visit.hours.until - visit.hours.from
   match visit.part {
     :first => minutes == job.minutes and job.window.has(visit.day)

@@ -196,3 +196,10 @@ test "a done visit that's booked again, or an owed follow-up that's lost, repeat
 
   expect not is_sound(asked, draft)
 }
+
+test "either half of a pair on a day when its farm can't take it" {
+  (first, last, has_visit) =
+    each((11, 17, false), (11, 18, true), (19, 20, false), (21, 31, true), (22, 31, false))
+  closed = [period("2027-10-26", "2027-10-26"), period("2027-10-{first}", "2027-10-{last}")]
+  expect is_refused_under(asked => asked.jobs[0].not_on = closed) == has_visit
+}

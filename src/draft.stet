@@ -17,6 +17,7 @@ pub table Reason    | explanation: Str {
   outside_timetable | "its window is outside the timetable's seasons"
   no_stay           | "no possible stay has enough working time in its window"
   no_follow_up      | "no possible stay fits its follow-up at the required gap"
+  farm_closed       | "its farm can't take it on any day that would do"
   crowded_out       | "no room was found for it beside the jobs that are booked"
 }
 

@@ -84,7 +84,27 @@ pub fn Job.days_due(self) -> (Int, Int) {
   }
 }
 
-pub spec fn Job.is_due(self, day: Int) -> Bool { @days_due().0 <= day <= @days_due().1 }
+pub spec fn Job.is_due(self, day: Int) -> Bool {
+  @days_due().0 <= day <= @days_due().1 and @suits_farm(day)
+}
+
+pub spec fn Job.suits_farm(self, day: Int) -> Bool {
+  every days in @not_on { not days.has(day) }
+}
+
+// Returns the timetable's days from `first` through `last` that its farm can take, in order.
+pub fn Job.open_days(self, timetable: Period, first: Int, last: Int) -> List<Day> {
+  claim every day in result {
+    first <= day <= last and timetable.has(day) and @suits_farm(day)
+  }
+
+  var days = timetable.days_between(first, last)
+  for closed in @not_on {
+    if closed.first <= last and first <= closed.last { days.retain(day => not closed.has(day)) }
+  }
+
+  days
+}
 
 pub fn Job.minutes_due(self) -> Minutes {
   if @follow_up is some(follow_up) and @is_owed() { follow_up.minutes } else { @minutes }

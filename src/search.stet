@@ -408,7 +408,7 @@ fn Search.book_at_any_cost(edit self, id: Size, first: Day, edit rng: Rng) {
 
   var made = Booking.of_next(@jobs[id], first)
   if @jobs[id].second_visit() is some(follow_up) {
-    day = rng.choice(booking.follow_up_days(@diary, follow_up.gap, first)) else return
+    day = rng.choice(booking.follow_up_days(@diary, @jobs[id], follow_up.gap, first)) else return
     made.follow_up = day
   }
 
