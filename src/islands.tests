@@ -121,6 +121,18 @@ pub fn under_way(seed: u64, take asked: Request) -> Request {
   asked
 }
 
+// Gives most jobs a few not-on periods near their visits. They're in no order, and may overlap.
+pub fn with_not_on(seed: u64, take asked: Request) -> Request {
+  var rng = random.stream(seed, 5)
+  for edit job in asked.jobs {
+    reach = job.follow_up?.gap.in_days(leeway: 0).1 else 0
+    near = Period { first: job.window.first, last: min(job.window.last + reach, latest_day) }
+    job.not_on = odd_days_off(edit rng, near)
+  }
+
+  asked
+}
+
 // Its jobs compete for two days, three days apart, so the order of their visits decides what fits.
 pub fn crowded_request(seed: u64, job_count: Int) -> Request {
   var rng = random.stream(seed, 3)

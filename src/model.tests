@@ -70,6 +70,7 @@ pub fn reasons(asked: Request, made: Draft) -> List<Reason?> {
   working_day = asked.vet.hours.until - asked.vet.hours.from
   made.unplaced.map(listed => {
     job = asked.jobs[listed.job]
+    any_day = Job { ..job, not_on: [] }
     is_owed = owes(job)
     if asked.vet.start is some(start) and was_due_before(job, start) {
       some(Reason.overdue)
@@ -78,10 +79,13 @@ pub fn reasons(asked: Request, made: Draft) -> List<Reason?> {
       some(Reason.too_long)
     } else if not is_owed and (job.window.last < period.first or period.last < job.window.first) {
       some(Reason.outside_timetable)
-    } else if not is_owed and not can_add(Job { ..job, follow_up: none }, period, trips, no_work) {
+    } else if not is_owed
+        and not can_add(Job { ..any_day, follow_up: none }, period, trips, no_work) {
       some(Reason.no_stay)
-    } else if not can_add(job, period, trips, no_work) {
+    } else if not can_add(any_day, period, trips, no_work) {
       some(Reason.no_follow_up)
+    } else if not can_add(job, period, trips, no_work) {
+      some(Reason.farm_closed)
     } else if not can_add(job, period, trips, if is_owed { owed_work } else { all_work }) {
       some(Reason.crowded_out)
     } else {
@@ -348,7 +352,12 @@ fn ways_to_do(job: Job, period: Period) -> List<List<(Int, Int)>> {
     }
   }
 
-  ways.filter(way => way.all(((day, _)) => 0 <= day < period.size()))
+  ways.retain(way => way.all(((day, _)) => 0 <= day < period.size()))
+  for days in job.not_on {
+    ways.retain(way => not way.any(((day, _)) => days.first <= period.first + day <= days.last))
+  }
+
+  ways
 }
 
 // Returns the score with no more work or hours than it has now, if that's better than the best.

@@ -2,7 +2,7 @@ import ./dates { Period }
 import ./draft { Draft, Unplaced }
 import ./islands {
   crowded_request, odd_request, random_request, tight_request, under_way, wide_gap_request,
-  with_hours,
+  with_hours, with_not_on,
 }
 import ./model
 import ./reader
@@ -343,4 +343,53 @@ test "in a replan, reasons are true, and visits are in order and as early as the
   expect made.unplaced.map(listed => some(listed.reason)) == model.reasons(asked, made)
   expect made.visits().map(visit => (Int(visit.job), Int(visit.hours.from)))
     == model.right_starts(asked, made)
+}
+
+fn with_farms_closed(seed: u64, fresh: Request) -> Request {
+  with_not_on(seed, if seed % 3 == 0 { under_way(seed, fresh) } else { copy fresh })
+}
+
+test "a job with not-on days on its own is booked if it can be, in the best way" (seed: u64) {
+  for fresh in every_kind(seed, job_count: 1) {
+    asked = with_farms_closed(seed, fresh)
+    expect score(asked) == model.best_score(asked)
+  }
+}
+
+test "with not-on days, reasons are true, starts are earliest, and a replan moves nothing" (
+  seed: u64,
+  job_count: FewJobs,
+) {
+  set_time_limit(120s)
+  asked = with_farms_closed(seed, every_kind(seed, job_count)[Int(seed % 5)])
+  made = make_plan(asked).draft
+  expect made.unplaced.map(listed => some(listed.reason)) == model.reasons(asked, made)
+  expect made.visits().map(visit => (Int(visit.job), Int(visit.hours.from)))
+    == model.right_starts(asked, made)
+  expect score(asked, made.visits()) <= score_of(asked, made, made.visits())
+}
+
+test "small requests get the best possible plan with not-on days too" {
+  set_time_limit(120s)
+  for seed in u64(0)..60 {
+    for kind, fresh in small_requests(seed) {
+      asked = with_farms_closed(seed, fresh)
+      expect (seed, kind, score(asked)) == (seed, kind, model.best_score(asked))
+    }
+  }
+}
+
+test "when a farm can't keep its day, a small replan moves the fewest visits possible" {
+  set_time_limit(120s)
+  for seed in u64(0)..40 {
+    for kind, fresh in small_requests(seed) {
+      promised = make_plan(fresh).draft.visits()
+      if promised.is_empty() { continue }
+
+      lost = promised[Int(seed) % promised.size]
+      var asked = copy fresh
+      asked.jobs[lost.job].not_on.push(Period { first: lost.day, last: lost.day })
+      expect (seed, kind, score(asked, promised)) == (seed, kind, model.best_score(asked, promised))
+    }
+  }
 }
