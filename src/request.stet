@@ -99,10 +99,18 @@ pub fn Job.open_days(self, timetable: Period, first: Int, last: Int) -> List<Day
   }
 
   var days = timetable.days_between(first, last)
+  if @not_on.is_empty() { return days }
+
+  // Trying every line on every day would be slow for a long window that has many.
+  from = max(first, timetable.first)
+  var is_open = List.filled(days.size, true)
   for closed in @not_on {
-    if closed.first <= last and first <= closed.last { days.retain(day => not closed.has(day)) }
+    for at in max(closed.first - from, 0)..min(closed.last + 1 - from, days.size) {
+      is_open[at] = false
+    }
   }
 
+  days.retain(day => is_open[day - from])
   days
 }
 
