@@ -133,6 +133,9 @@ def check_jobs(jobs, visits, listed):
     expected.update(f"{name}: reading" for name, job in jobs.items() if job.reading and name not in listed)
     assert Counter(names + listed) == expected
 
+    for visit in visits:
+        assert not jobs[job_name(visit)].is_closed_on(visit.day), visit
+
     by_name = dict(zip(names, visits))
     for name in jobs.keys() - set(listed):
         job, visit = jobs[name], by_name.get(name)

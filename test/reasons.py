@@ -11,6 +11,7 @@ TOO_LONG = "it has a visit that's longer than a working day"
 OUTSIDE_TIMETABLE = "its window is outside the timetable's seasons"
 NO_STAY = "no possible stay has enough working time in its window"
 NO_FOLLOW_UP = "no possible stay fits its follow-up at the required gap"
+FARM_CLOSED = "its farm can't take it on any day that would do"
 CROWDED_OUT = "no room was found for it beside the jobs that are booked"
 
 
@@ -121,6 +122,8 @@ class Island:
             if job.reading:
                 ways = [first | {day + timedelta(gap): job.reading.minutes} for gap in job.reading.day_gaps()]
             for way in ways:
+                if any(map(job.is_closed_on, way)):
+                    continue
                 more = work + Counter(way)
                 if self.has_stays_for(more, spans) and self.has_times(job, way, booked, more, spans):
                     return True
@@ -148,10 +151,12 @@ class Island:
             return TOO_LONG
         if not job.is_owed() and not any(map(self.request.period().has, job.window.days())):
             return OUTSIDE_TIMETABLE
-        if not job.is_owed() and not self.can_add(job._replace(reading=None), NOTHING_BOOKED):
+        if not job.is_owed() and not self.can_add(job._replace(reading=None, not_on=()), NOTHING_BOOKED):
             return NO_STAY
-        if not self.can_add(job, NOTHING_BOOKED):
+        if not self.can_add(job._replace(not_on=()), NOTHING_BOOKED):
             return NO_FOLLOW_UP
+        if not self.can_add(job, NOTHING_BOOKED):
+            return FARM_CLOSED
         if not self.can_add(job, booked):
             return CROWDED_OUT
         return None

@@ -67,6 +67,10 @@ class Job(NamedTuple):
     window: Period
     reading: Reading | None = None
     done: tuple = ()  # a Done for each visit that has been made
+    not_on: tuple = ()  # of Periods
+
+    def is_closed_on(self, day):
+        return any(days.has(day) for days in self.not_on)
 
     def is_finished(self):
         return len(self.done) == (2 if self.reading else 1)
@@ -158,6 +162,7 @@ class Request:
                 minutes, least, most, unit = job.reading
                 yield f"then reading, {minutes}m, {least} to {most} {unit} later"
                 yield from map(str, job.done[1:])
+            yield from (f"not-on {days}" for days in job.not_on)
 
 
 def random_period(rng, within, longest):

@@ -1,0 +1,42 @@
+#!/usr/bin/env python3
+"""Plans whole years with not-on lines, and checks what's printed."""
+import random
+from concurrent.futures import ProcessPoolExecutor
+from dataclasses import replace
+
+from audit import Score, audited_plan, job_name
+from ordinary_years import check, random_year
+from tb_years import year
+from vet_file import Period
+
+
+def with_closed_days(request, share):
+    """Each job has a line for that share of the year's days, in no order."""
+    rng = random.Random(share)
+    days = [Period(day, day) for day in request.period().days()]
+    count = round(share * len(days))
+    jobs = {name: job._replace(not_on=tuple(rng.sample(days, count))) for name, job in request.jobs.items()}
+    return replace(request, jobs=jobs)
+
+
+def check_phone_call(request, booked, moved):
+    """A farmer can't keep the day of a test that's a third of the way through the plan."""
+    plan = audited_plan(request)
+    visits = list(plan.visits.values())
+    test = next(visit for visit in visits[len(visits) // 3 :] if " (reading on " in visit.what)
+    job = request.jobs[job_name(test)]._replace(not_on=(Period(test.day, test.day),))
+    replan = audited_plan(replace(request, jobs=request.jobs | {job_name(test): job}), old=plan)
+    assert (-replan.score.booked, replan.moved) <= (-booked, moved), (replan.score, replan.moved)
+
+
+# The limits are the search's own results, and not known to be the best.
+if __name__ == "__main__":
+    with ProcessPoolExecutor(4) as pool:
+        runs = [
+            pool.submit(check, (with_closed_days(year(150, 3, 68, 76), 0.15), Score(147, 42, 51))),
+            pool.submit(check, (with_closed_days(random_year(150, 3), 0.7), Score(132, 62, 57))),
+            pool.submit(check_phone_call, year(150, 3, 68, 76), booked=148, moved=2),
+            pool.submit(check_phone_call, random_year(60, 4), booked=60, moved=2),
+        ]
+        for run in runs:
+            run.result()
