@@ -42,6 +42,15 @@ pub type Plan { pub readonly asked: Request, pub readonly draft: Draft }
     }
   }
 
+  // **No visit is on a day when its farm can't take it.**
+  claim every stay in @draft.stays {
+    every visit in stay.visits {
+      visit.job < @asked.jobs.size and every days in @asked.jobs[visit.job].not_on {
+        visit.day < days.first or days.last < visit.day
+      }
+    }
+  }
+
   // **Each job is booked once or listed.**
   claim every id, job in @asked.jobs {
     times_booked(visits_of(@draft), id, part_due(job))

@@ -98,6 +98,11 @@ pub fn Job.open_days(self, timetable: Period, first: Int, last: Int) -> List<Day
     first <= day <= last and timetable.has(day) and @suits_farm(day)
   }
 
+  // A job loses no day but those that its own lines name.
+  claim every day in max(first, timetable.first)..=min(last, timetable.last) {
+    result.has(day) or any closed in @not_on { closed.first <= day <= closed.last }
+  }
+
   var days = timetable.days_between(first, last)
   if @not_on.is_empty() { return days }
 
