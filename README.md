@@ -98,6 +98,11 @@ and indenting is optional. A range of dates includes both ends, and can be a sin
 | `then reading, 1h, 3 days later` | A follow-up to the job directly above. The gap can be a range, as in `21 to 28 days later`. |
 | `then reading, 1h, 68 to 76 hours later` | The same, with a gap of 24 or more whole hours. It can be exact, as in `72 hours later`. |
 | `done 2027-10-18, 14:00` | When the visit of the `job` or `then` directly above began. The file needs a `start` on a later day. The time is optional, except for the first visit of a pair in hours. |
+| `not-on 2027-10-21` | None of this job's visits may be on this day, or range of days. A job can have any number, directly after the last of its `job`, `then` and `done` lines. |
+
+Use `not-on` when one farm can't have her, since she can still see the others on those days. If it leaves no
+way to book a job that could otherwise be booked alone, the job is listed with "its farm can't take it on any
+day that would do". If either half of a pair has no day, neither is booked. A done visit isn't affected.
 
 A gap in hours runs from the start of the first visit to the start of the follow-up, by the printed times,
 and includes both ends. To keep it, the visits on those two days may change places, she may wait before
@@ -115,6 +120,7 @@ In every plan (src/plan.stet):
 - An owed follow-up is booked once, at the required gap from the done visit, or else its job is listed once.
   Its done visit isn't booked again. That a job whose visits are all done is left out is only tested.
 - No trip begins before `start`.
+- No visit is booked on one of its job's `not-on` days.
 - Every stay begins with a sailing out and ends with a sailing back, each of which its date's season
   runs on that weekday at that time, and neither of which is on a `no-ferry` day.
 - Each visit gets its full duration, in working hours, after the ferry lands and before it leaves.
@@ -135,6 +141,8 @@ And also:
   (src/diary.stet). A day's time is all of her working hours between its first landing and its last boat
   back (src/shore.stet). That it then finds an order and times that keep a gap in hours, if there are any,
   is only tested.
+- When the search lists the days to try for a visit, `not-on` lines take away only the days that they name
+  (src/request.stet).
 - Given each day's order and when she's free to start, visits wait no longer than the gaps in hours need
   (src/agenda.stet). That the printed times are those earliest ones is only tested.
 - A timetable's seasons meet exactly, so that no day is in two.
@@ -155,12 +163,13 @@ And also:
 
 ### Only tested
 - **Reading the file,** weekdays, the spelling of dates and times, and what `sailings` prints. The scripts
-  also check every line that's printed for 19 files of 30 to 1,500 jobs, with their own calendar
-  (test/audit.py). All but two have `no-ferry` and `away` days, and five have gaps in hours.
+  also check every line that's printed for 21 files of 30 to 1,500 jobs, with their own calendar
+  (test/audit.py). All but two have `no-ferry` and `away` days, six have gaps in hours, and two have
+  thousands of `not-on` lines.
 - **Order and waits.** Each visit's start is compared with the earliest that the rules allow, on generated
-  requests and on those 19 files. A day with no half of a pair in hours has to keep the file's order.
+  requests and on those 21 files. A day with no half of a pair in hours has to keep the file's order.
 - **Listed jobs.** Each reason is compared with a brute-force model, on generated requests and on those
-  19 files. So is that a job with no room can't be added, on any stays, while the booked visits keep their
+  21 files. So is that a job with no room can't be added, on any stays, while the booked visits keep their
   days, and their times too on a day that has half of a pair in hours. Moving other visits might still make
   room for it, if the days are nearly full.
 - **Few crossings.** The search matches a brute-force model on generated requests with one job, and on
@@ -176,5 +185,9 @@ And also:
   The search matches the brute-force model on fixed samples of 240 small requests with follow-ups owed, and
   360 small replans. On generated ones, the model checks the reasons and the starts, and that a listed owed
   follow-up has no room even beside just the other owed ones.
+- **Days when a farm can't have her.** With `not-on` lines, the search matches the brute-force model on
+  generated requests with one job, on 240 small requests, and on up to 160 small replans in which a visit
+  loses its day. The model checks the reasons on generated ones. Two years with many such lines, and two
+  replans after one is added, have limits from the search's own results (test/closed_farms.py).
 - **That it doesn't panic,** on generated requests of up to 25 jobs and ten weeks, with times to the
   minute, and on damaged files.
