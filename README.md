@@ -136,23 +136,26 @@ And also:
   It then gives the exit code 0 if no job is listed, and 1 otherwise. A failure never gives either of those.
 - Of the old plan's visits that were matched with the file's, `Moved` names exactly those that now have
   another day or none, in order and with both days. Reading and matching them is only tested.
-- When the search tries a visit on a day, it only finds no room if no choice of stays, on the boats that
-  it was given, has time for that visit and the others, at any times of day that are already set
-  (src/diary.stet). A day's time is all of her working hours between its first landing and its last boat
-  back (src/shore.stet). That it then finds an order and times that keep a gap in hours, if there are any,
-  is only tested.
-- When the search lists the days to try for a visit, `not-on` lines take away only the days that they name
-  (src/request.stet).
-- Given each day's order and when she's free to start, visits wait no longer than the gaps in hours need
-  (src/agenda.stet). That the printed times are those earliest ones is only tested.
 - A timetable's seasons meet exactly, so that no day is in two.
 
+These steps of the search are proved, each by itself:
+
+- A day offers all of her working hours between its first landing and its last boat back (src/shore.stet).
+- `not-on` lines take only the days that they name out of a job's window or gap (src/request.stet).
+- A day is only found too full for a visit if no choice of stays has time for it, while the booked visits
+  keep their days and any times that are already set (src/diary.stet).
+- Given each day's order and when she's free to start, visits wait no longer than the gaps in hours need
+  (src/agenda.stet).
+
+How the search uses those steps is only tested: that it's given every sailing, tries every day that would do,
+finds an order and times that keep a gap in hours, and prints the earliest times.
+
 ### Where the proofs stop
-- They start once the command line, the file and any old plan have been read. They take a date's weekday, and the
-  spelling of a date or a time, as given.
+- They start once the command line, the file and any old plan have been read. So it isn't proved that each
+  line goes to the right job or season, or that a damaged old plan is refused.
+- They take a date's weekday, and the spelling of a date or a time, as given.
 - They're about runs that finish. It isn't proved how long the search takes, that Python answers, or that
   the program never panics or runs out of memory.
-- The search is proved to be given only real sailings. That it's given all of them is only tested.
 - A plan that listed every job would keep the rules above. That jobs get booked, with few moves and
   crossings, and that a listed job's reason is true, are only tested.
 
