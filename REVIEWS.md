@@ -80,3 +80,66 @@ README.md, NOTES.md or a ticket allows each of these, but they could hurt.
 - An old plan that's cut at each byte, doubled, piped in, behind a link or has CR LF; and files that aren't UTF-8.
 - 100 to 300 pairs, with windows up to a year and gaps of months, took up to 5 s. With `nights 365` it took 31 s,
   and a few jobs in a timetable that runs to 2099 or 9999 took up to 33 s.
+
+## 2027-01-08, again, at dea8e74
+No new bug. The code hasn't changed since the review above, so its two bugs still stand.
+
+### For the owner to decide
+README.md, NOTES.md or a ticket allows each of these, but they could hurt. Those after the first use the
+seasons, `work` and `nights` of examples/autumn.txt, unless they say otherwise.
+
+1. **A plan can list a fifth of the jobs when all of them fit.** This books 79 of 100 TB tests, and says that
+   no room was found for the rest. Replanning the unchanged file books all 100, with the same 4 crossings.
+
+       printf '%s\n' 'season all, 2027-03-26 to 2027-10-24' 'out tue wed thu sat, 09:30 to 10:15' \
+         'back mon thu, 10:00 to 12:30' 'back wed thu, 12:45 to 14:00' \
+         'work mon tue wed thu fri sat, 08:00 to 18:00' 'nights 12' > tmp/tb.txt
+       for i in $(seq 100); do
+         echo "job f$i, $((10 + i * 2 % 51))m, 2027-04-05 to 2027-04-18"
+         echo "then reading, $((10 + i * 11 % 51))m, 68 to 76 hours later"
+       done >> tmp/tb.txt
+       tmp/vetcross plan tmp/tb.txt > tmp/old.txt
+       tmp/vetcross plan tmp/tb.txt --keep tmp/old.txt
+
+   Rule 7 holds. But README.md only warns of this "if the days are nearly full", and here she's ashore all of
+   April 13 for 43 minutes' work. It happens in small files too: with those boats, `nights 6`, and eight
+   pairs of 3h visits due on April 6 to 12, it books six, and a replan books all eight. Among files of identical
+   jobs, a replan booked more in 5 of about 130 with those boats, and in none of about 1,250 with the example's
+   boats or random ones. Is that good enough?
+2. **Anything extra on a line can replace what the line says,** since all that's before the last values is taken
+   as a name. Each of these is accepted. Should a name with a duration or a range of dates between its commas,
+   or after its last one, be refused?
+   - `job Glebe, 6h, 2027-10-11 to 2027-10-22  # in spring, 2h, 2027-04-12` books two hours on April 12.
+   - `then reading, 1h, 68 to 76 hours later, then booster, 1h, 21 to 28 days later` books one follow-up,
+     22 days after a test on October 18. Both of those exit with 0, and only the long name shows the slip.
+   - `season winter, 2027-01-01 to 2027-03-25, 2027-10-25 to 2027-12-31` loses January to March, so a job in
+     February is listed as "outside the timetable's seasons". A season's name is never in the plan.
+3. **A replan made on the island can drop a TB reading that she's there for.** A 4h test on Tue 2027-11-02 gets
+   its 4h reading on the Friday of the same stay. Add `done 2027-11-02, 11:15` and `start 2027-11-03`, and it's
+   listed with "no possible stay fits its follow-up", since she starts from home. Should she be able to say
+   that she's ashore?
+4. **`Moved` isn't everyone whom she has to phone.** Should these be shown too?
+   - A job that comes back. Add `away 2027-11-01 to 2027-11-30` to the example, and North Croft is "now not
+     placed". Take it out and keep that second plan, and it's booked on November 2, with no `Moved` section.
+   - A new time. Replanning an unchanged file changed some times in 22 of 30 random years, some with other
+     boats. In one, 66 of 140 visits changed, by up to 8h35m, and the totals were the same.
+5. **Three slips of the pen pass with no warning.** Should any be refused?
+   - `start 2027-01-10` for 2028-01-10, in a file with no `done`, books a job due from December to February on
+     2027-12-03, which has passed. A `no-ferry` with that slip is refused.
+   - `not-on 2027-11-18` for 2027-10-18, on a job due on October 18 to 23, leaves it booked on October 18.
+   - `2.30h` for two and a half hours books 2h18m, and `1.45h` books 1h27m.
+
+### What else was tried, with no bug found
+- Chains of four replans on 1,200 small files and 120 of 25 to 80 jobs, with up to four seasons and several
+  boats a day. Between replans I changed the boats, her hours or nights, a duration, a gap or the jobs' order,
+  dropped a job, or marked visits as done, late or missed. test/audit.py passed every plan, and a change that
+  only eased the rules never moved a visit without booking more. One plan's days had stays with fewer crossings.
+- 4,200 files of up to 33 jobs, each built round a known plan with waits, owed follow-ups and pairs that span
+  stays. Every job was booked, and all but one had no more crossings than that plan.
+- The tickets' "same answer as before, as quickly". 300 plans were the same as at e30255a and 8f291d5, and 300
+  replans the same as at e30255a, in about the same time.
+- Files with dozens of short visits a day, and gaps of up to 2,000 hours. A plan took up to 12 s, and a replan up
+  to 37 s. A few replans took four to six times as long as their plans, where README.md says two or three.
+- The program behind a link, moved, with no environment or with a false `calendar.py` on PYTHONPATH; closed
+  streams; wrong command lines; and every sailing of the years 1 to 9999. Without vetcross.foreign it exits with
+  2, and if Python is killed it panics with 101. Both say why and print no plan, though README.md lists neither.
