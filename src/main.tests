@@ -841,3 +841,37 @@ test "a test isn't booked if its farm can't take the reading" with scenarios {
 
   expect_run("plan in", in_october(lines), CommandResult { exit_code: 1, stdout })
 }
+
+fn expect_both_refuse(file: Str, mistake: Str) {
+  command = each("plan", "sailings")
+  expect_run("{command} in", file, CommandResult { exit_code: 2, stderr: "vetcross: {mistake}\n" })
+}
+
+test "a done line isn't given to the job above one that's commented out with a note"
+    with scenarios {
+  lines = """
+    nights 0
+    start 2027-10-10
+    job Ardmore scanning, 1h, 2027-10-18
+    # finished: Job North Croft dehorning, 1h, 2027-10-04
+      done 2027-10-04
+    """
+
+  expect_both_refuse(
+    in_october(lines),
+    "line 9: this done line is below a job that's commented out",
+  )
+}
+
+test "a no-break space doesn't hide a season that's commented out" with scenarios {
+  file = """
+    season autumn, 2027-10-01 to 2027-10-31
+      out mon thu, 07:00 to 09:00
+      back mon thu, 16:00 to 18:00
+    #\u{a0}season winter, 2027-11-01 to 2028-03-23
+      out tue fri, 09:00 to 11:15
+      back tue fri, 14:30 to 16:45
+    """
+
+  expect_both_refuse(file, "line 5: this sailing is below a season that's commented out")
+}
