@@ -1,3 +1,4 @@
+import random { Rng }
 import ./request { DayGap, HourGap }
 import ./samples { autumn_lines, autumn_timetable, day, hours, period }
 
@@ -204,6 +205,50 @@ test "whichever lines are commented out, each of the rest stays with its own job
   }
 
   expect seasons_and_jobs(file) == if has_orphan { none } else { some((seasons, jobs)) }
+}
+
+// Tabs, each of Unicode's spaces that has a width, and two that have none.
+const spaces = " \t\u{a0}\u{1680}\u{2000}\u{2001}\u{2002}\u{2003}\u{2004}\u{2005}\u{2006}\u{2007}"
+  + "\u{2008}\u{2009}\u{200a}\u{202f}\u{205f}\u{3000}\u{200b}\u{feff}"
+
+fn any_spaces(edit rng: Rng, least: Size) -> Text {
+  rng.sample(spaces.char_list(), rng.between(least, 2)).map(space => "{space}").join("")
+}
+
+// It may get a note in front, other capitals and other spaces.
+fn commented_out(edit rng: Rng, line: Str) -> Text {
+  notes = ["", "#", "finished: ", "sold, 2027 ", "M\u{f2}r\u{2014}", "(", "jobs seasons thence "]
+  var comment = "#{any_spaces(edit rng, 0)}"
+  for char in "{notes[rng.below(notes.size)]}{line}".chars {
+    if char == ' ' {
+      comment.add(any_spaces(edit rng, if comment.ends_with(",") { 0 } else { 1 }))
+    } else {
+      comment.push_char(if rng.chance(0.2) { unicode.upper_char(char) } else { char })
+    }
+  }
+
+  comment
+}
+
+test "however a line is commented out, what belongs to it is refused and never handed on" (
+  seed: u64,
+) {
+  seasons = ["season a, 2027-10-01 to 2027-10-10", "season b, 2027-10-11 to 2027-10-20"]
+  jobs = ["job A, 1h, 2027-10-18", "job Hill Farm, lower herd, 2h, 2027-10-04"]
+  (above, heading, below) = each(
+    (seasons[0], seasons[1], "out tue, 08:00 to 10:00"),
+    (seasons[0], seasons[1], "back tue, 16:00 to 18:00"),
+    (jobs[0], jobs[1], "then b, 1h, 3 days later"),
+    (jobs[0], jobs[1], "done 2027-10-04"),
+    (jobs[0], jobs[1], "not-on 2027-10-04"),
+    (jobs[0], "then a, 1h, 3 days later", "done 2027-10-04"),
+  )
+
+  var rng = random.new(seed)
+  expect read_lines("{above}\n{below}") succeeds
+
+  file = "{above}\n{commented_out(edit rng, heading)}\n\n# A note\n{below}"
+  expect read_lines(file) fails BadFile { line: 5, message } and message.ends_with("commented out")
 }
 
 test "a job isn't lost in a comment that ends with an odd line break" {
