@@ -27,6 +27,7 @@
 10. Replanning an unchanged file with its own plan moves nothing, unless that books more owed follow-ups
     or more jobs.
 11. No visit is booked on one of its job's `not-on` days. A done visit is a fact, whatever they say.
+12. A line below what counts as a commented-out job or season never goes to another.
 
 ## Other rules that a user would notice
 - Every job that isn't owed counts the same, and a pair counts as one job. Booking one more is worth any
@@ -57,8 +58,10 @@
   duration, or if the comma before its duration has a digit directly on each side.
 - A `season` line is refused if what follows the last comma in its name is a date.
 - If a `season`, `job` or `then` line is commented out, the sailings, follow-up, `done` or `not-on` that
-  would belong to it are refused. A comment counts as such a line if it begins with that word and has a
-  comma. A `not-on` belongs to the job, so it may be below a `then` that's commented out.
+  would belong to it are refused. A `not-on` belongs to the job, so it may be below a `then` that's
+  commented out.
+- One comment can count as several of those lines. A word in it ends at anything but a letter, a digit or
+  an accent, so `off-season` has the word `season`.
 - Both commands refuse a `done` that's misplaced, repeated, not before `start`, or for a follow-up whose
   first visit isn't done. The first visit of a pair in hours needs its time even if both are done.
 - Both commands refuse a file that has a `done` line and no `start`.

@@ -111,6 +111,19 @@ any of them, and she may need a later boat, a night or another trip.
 **Clock changes are ignored.** If the clocks change between the two visits, a gap in hours is really an hour
 shorter than the printed times say in spring, and an hour longer in autumn.
 
+### Slips that are refused
+Both commands refuse a bad line, by its number.
+
+The lines that belong to a commented-out `season`, `job` or `then` are refused, so comment them out too. In a
+comment, every kind of space is a space. It counts as such a line if either:
+
+- it begins with that word, in small letters, and has a comma, or
+- it has that whole word anywhere, in any capitals, and later a comma and then a digit, with at most spaces
+  between those two, as in `# finished: Job B, 1h, 2027-10-04`.
+
+**Any other comment is only a note.** Below `# finished: B, 1h, 2027-10-04`, a `done` still goes to the job
+above. And a note such as `# a big job, 40 head` does count, so reword it if the line below is refused.
+
 ## What's proved, checked and tested
 ### Proved
 In every plan (src/plan.stet):

@@ -1,5 +1,6 @@
 // Reads the vet's file, in which each line begins with a keyword. README.md describes it.
 import unicode
+import ./comments
 import ./dates { Day, DayCount, Hours, Period, Weekday }
 import ./fields { BadLine }
 import ./request { Done, FollowUp, Job, Request, Vet }
@@ -95,21 +96,16 @@ fn Reader.add_line(edit self, number: Int, line: Str) {
   @is_follow_up_commented_out = false
 }
 
-const comment_marks = ascii_set("# \t")
-
 fn Reader.add_comment(edit self, line: Str) {
   if line.chars.any(is_line_break) {
     fail BadLine { message: "this comment has an unusual line break in it, which may hide a line" }
   }
 
   // The lines below a season, a job or a follow-up that's commented out mustn't go to what's above
-  // it. Each has a comma, which tells it from most notes that begin with the same word.
-  if not line.has(',') { return }
-
-  keyword = line.trim_chars(comment_marks).words().first()
-  if keyword == "season" { @is_season_commented_out = true }
-  if keyword == "job" { @is_job_commented_out = true }
-  if keyword == "then" { @is_follow_up_commented_out = true }
+  // it.
+  if comments.counts_as(line, "season") { @is_season_commented_out = true }
+  if comments.counts_as(line, "job") { @is_job_commented_out = true }
+  if comments.counts_as(line, "then") { @is_follow_up_commented_out = true }
 }
 
 // An editor may start a new line at any of these, though the file is only split at LF.
