@@ -40,9 +40,9 @@ line, and 3 if the output was lost or Python gave wrong dates.
 
 Its aims, in order, are the most owed follow-ups, the most jobs, and the fewest moved visits, crossings and
 nights. The search is a heuristic, so a better plan may exist. A file always gets the same plan, and a
-year's work takes a few seconds, or up to about ten if it's overbooked. A timetable of many decades can
-take minutes or more if `nights` is in the thousands too. So can a week with hundreds of visits of a few
-minutes each, if many have gaps in hours.
+year's work takes a few seconds. If some job has no room, it looks for up to about as long again, so an
+overbooked year can take about twenty. A timetable of many decades can take minutes or more if `nights` is
+in the thousands too. So can a week with hundreds of visits of a few minutes each, if many have gaps in hours.
 
 ## Replanning
 In the middle of the year, add a `start` line, and a `done` line for each visit that she has made, as
@@ -78,7 +78,8 @@ Moved
   longer in the file. A new time on the same day isn't a move. Moves don't affect the exit code.
 - An old plan that's unreadable, empty, cut short or not a plan is refused.
 
-A replan takes about as long as a plan, or two or three times that if some job has no room.
+A replan takes about as long as a plan. If some job has no room it usually takes two or three times that, and
+more with many short visits.
 
 ## The file
 [examples/autumn.txt](examples/autumn.txt) is a whole one. A line that begins with `#` is a comment,
@@ -187,7 +188,9 @@ finds an order and times that keep a gap in hours, and prints the earliest times
 - **Listed jobs.** Each reason is compared with a brute-force model, on generated requests and on those
   21 files. So is that a job with no room can't be added, on any stays, while the booked visits keep their
   days, and their times too on a day that has half of a pair in hours. Moving other visits might still make
-  room for it, if the days are nearly full.
+  room for it.
+- **Full weeks.** Every job is booked in a fixed sample of 68 files of TB tests that all fit, with boats that
+  leave few ways to do them (test/tb_weeks.py).
 - **Few crossings.** The search matches a brute-force model on generated requests with one job, and on
   fixed samples of 300 with five jobs, 300 with three pairs whose gaps are wide, and 500 with three or five
   jobs where most gaps are in hours. On four years of 30 to 150 jobs that are built around a known plan, it

@@ -24,6 +24,9 @@ const seed: u64 = 1
 const max_stays_cleared = 3
 const max_waiting_tried = 4
 
+// How many booked jobs are moved aside, in most tries at squeezing in another.
+const max_moved_aside = 3
+
 // `outcomes` has one for each job, and `work` for each day of the timetable.
 pub data Schedule {
   stays: List<Period>,
@@ -96,8 +99,14 @@ pub fn find(asked: Request, shore: Shore, promised: [Visit]) -> Schedule {
   }
 
   var search = Search { jobs: asked.jobs, diary, outcomes }
-  search.owed = search.waiting().filter(id => asked.jobs[id].is_owed())
-  if promised.is_empty() { search.plan_afresh() } else { search.replan(promised) }
+  hopeful = search.waiting()
+  search.owed = hopeful.filter(id => asked.jobs[id].is_owed())
+  if promised.is_empty() {
+    search.plan_afresh(hopeful)
+    search.squeeze_in_more(hopeful)
+  } else {
+    search.replan(hopeful, promised)
+  }
 
   Schedule {
     stays: search.diary.stays,
@@ -117,36 +126,46 @@ fn Search.waiting(self) -> List<Size> {
   ids
 }
 
-fn Search.plan_afresh(edit self) {
+fn Search.plan_afresh(edit self, hopeful: [Size]) {
   proved require @is_sound()
   claim @continues(old self)
 
-  hopeful = @waiting()
   @book_waiting(@owed)
-  @improve(@owed)
+  @improve(@owed, max_effort)
   @complete(hopeful)
 }
 
-fn Search.replan(edit self, promised: [Visit]) {
+fn Search.replan(edit self, hopeful: [Size], promised: [Visit]) {
   from promised
 
   proved require @is_sound()
   claim @continues(old self)
 
-  hopeful = @waiting()
   var fresh = copy self
   @promised = promised
   @restore(hopeful)
   @complete(hopeful)
   if @waiting().is_empty() { return }
 
-  // Making room may take a run of moves, each of which looks like a loss. So if a plan with no
-  // promises books more, it works back from that one.
-  fresh.plan_afresh()
-  if (fresh.missed_count(), fresh.listed_count()) < (@missed_count(), @listed_count()) {
-    self = Search { ..fresh, promised }
-    @complete(hopeful)
-  }
+  fresh.plan_afresh(hopeful)
+  @work_back_from(fresh, hopeful, max_effort)
+  if @waiting().is_empty() { return }
+
+  fresh.squeeze_in_more(hopeful)
+  @work_back_from(fresh, hopeful, fresh.extra_effort())
+}
+
+// Making room may take a run of moves, each of which looks like a loss. So if a plan with no
+// promises books more, it works back from that one.
+fn Search.work_back_from(edit self, fresh: Search, hopeful: [Size], effort_limit: Int) {
+  proved require @is_sound() and fresh.continues(self)
+  claim @continues(old self)
+
+  if fresh.shortfall() >= @shortfall() { return }
+
+  @diary = fresh.diary
+  @outcomes = fresh.outcomes
+  @complete(hopeful, effort_limit)
 }
 
 // Books each job on the day that it was promised, if it can. That puts back the whole of a plan
@@ -174,14 +193,14 @@ fn Search.wish(self, id: Size) -> Booking {
 }
 
 // Books what it can of these jobs, and makes the best plan of them that it finds.
-fn Search.complete(edit self, hopeful: [Size]) {
+fn Search.complete(edit self, hopeful: [Size], effort_limit: Int = max_effort) {
   proved require @is_sound()
   claim @continues(old self)
 
   // It only starts again once it has booked another of those that are owed.
   for _ in 0..@owed.size + 1 {
     @book_waiting(hopeful)
-    @improve(hopeful)
+    @improve(hopeful, effort_limit)
     @bring_forward(hopeful)
     @finish(hopeful)
     if not @make_way_for_owed() { return }
@@ -221,7 +240,7 @@ fn Search.book_waiting(edit self, hopeful: [Size]) {
 }
 
 // Keeps a round that's no better, too, since moving among equal plans is what finds the savings.
-fn Search.improve(edit self, hopeful: [Size]) {
+fn Search.improve(edit self, hopeful: [Size], effort_limit: Int) {
   proved require @is_sound()
   claim @continues(old self)
 
@@ -230,7 +249,7 @@ fn Search.improve(edit self, hopeful: [Size]) {
   for _ in 0..rounds_per_job * hopeful.size {
     invariant @continues(old self)
 
-    if @effort() - effort_before > max_effort { break }
+    if @effort() - effort_before > effort_limit { break }
 
     start = @diary.mark()
     score = @score()
@@ -286,10 +305,16 @@ fn Search.finish(edit self, hopeful: [Size]) {
 
 fn Search.effort(self) -> Int { @diary.effort + @effort_outside_diary }
 
+// The limit on each further step once a plan has been made, so that they about double its time.
+fn Search.extra_effort(self) -> Int { min(@effort(), max_effort) / 2 }
+
 // Lower is better.
 fn Search.score(self) -> (Int, Int, Int, Cost) {
   (@missed_count(), @listed_count(), @moved_count(), @diary.cost)
 }
+
+// The part of the score that comes before all else.
+fn Search.shortfall(self) -> (Int, Int) { (@missed_count(), @listed_count()) }
 
 fn Search.moved_count(self) -> Int {
   @promised.count(
@@ -343,6 +368,102 @@ fn Search.rebook_around(edit self, leader: Size, hopeful: [Size], edit rng: Rng)
     rng.shuffle(edit days)
     @effort_outside_diary += days.size
     @book(id, days, if is_shuffled { :shuffled(rng.next()) } else { :latest })
+  }
+}
+
+// The way to one more job may lead through dearer stays, which `improve` never keeps. So this looks
+// on at any cost, and leaves the plan as it was unless it books more.
+fn Search.squeeze_in_more(edit self, hopeful: [Size]) {
+  proved require @is_sound()
+  claim @continues(old self)
+
+  effort_limit = @extra_effort()
+  var trial = copy self, rng = random.new(seed)
+  for _ in 0..rounds_per_job * hopeful.size {
+    invariant trial.continues(self)
+
+    leader = rng.choice(trial.waiting()) else break
+    if trial.effort() - @effort() > effort_limit { break }
+
+    start = trial.diary.mark()
+    shortfall = trial.shortfall()
+    outcomes = copy trial.outcomes
+    trial.squeeze_in(leader, hopeful, edit rng)
+    if trial.shortfall() > shortfall {
+      trial.diary.undo_to(start)
+      trial.outcomes = outcomes
+    }
+
+    trial.diary.keep_changes()
+  }
+
+  if trial.shortfall() >= @shortfall() { return }
+
+  self = trial
+  @complete(hopeful, effort_limit)
+}
+
+// Picks a day when this waiting job is due, moves aside some work near it, and books them all
+// wherever there's room.
+fn Search.squeeze_in(edit self, leader: Size, hopeful: [Size], edit rng: Rng) {
+  proved require @is_sound()
+  claim @continues(old self) and @diary.follows(old @diary)
+
+  day = rng.choice(booking.due_days(@diary, @jobs[leader]))
+    else panic("a hopeful job has a due day")
+  area = @area_around(day, edit rng)
+  @effort_outside_diary += @jobs.size
+
+  var ids = hopeful.filter(id => @outcomes[id] is :booked(made) and made.has_visit_in(area))
+  rng.shuffle(edit ids)
+
+  // Going ahead of them all is slower, so it's just rare enough to get a like share of the effort.
+  if rng.below(ids.size + 1) < max_moved_aside {
+    if not @book_ahead_of(ids, leader, day, edit rng) { return }
+  } else {
+    ids.truncate(rng.between(1, max_moved_aside))
+    for id in ids { @cancel(id) }
+  }
+
+  ids.push(leader)
+  rng.shuffle(edit ids)
+  for id in ids { @book_anywhere(id, edit rng) }
+}
+
+// Cancels the others, books the leader on this day, and puts back those that can keep their days.
+// That can move the ends of stays which many short visits hold in place. If the leader has no room
+// even then, it returns false and leaves them canceled.
+fn Search.book_ahead_of(edit self, others: [Size], leader: Size, day: Day, edit rng: Rng) -> Bool {
+  proved require @is_sound() and leader < @jobs.size
+  proved require @jobs[leader].is_due(day) and @diary.shore.period.has(day)
+  claim @continues(old self) and @diary.follows(old @diary)
+
+  before = copy @outcomes
+  for id in others { @cancel(id) }
+  if @outcomes[leader] is :listed(_) { @book_at_any_cost(leader, day, edit rng) }
+  if @outcomes[leader] is :listed(_) { return false }
+
+  for id in others {
+    :booked(was) = before[id] else continue
+    days = booking.due_days(@diary, @jobs[id])
+    @effort_outside_diary += days.size
+    @book(id, days.filter(each => each == was.next_day()))
+  }
+
+  true
+}
+
+// Books the job on a random one of the days that have room for it, unless it's booked already.
+fn Search.book_anywhere(edit self, id: Size, edit rng: Rng) {
+  proved require @is_sound()
+  claim @continues(old self) and @diary.follows(old @diary)
+
+  var days = booking.due_days(@diary, @jobs[id])
+  rng.shuffle(edit days)
+  @effort_outside_diary += days.size
+  for day in days {
+    if @outcomes[id] is :booked(_) { return }
+    @book(id, [day], :shuffled(rng.next()))
   }
 }
 

@@ -42,3 +42,24 @@ test "every visit of a full plan is put back on its day, before any search" (see
   search.restore(search.waiting())
   expect search.moved_count() == 0
 }
+
+test "squeezing in more leaves a plan just as it was, unless it books more" (seed: u64) {
+  set_time_limit(120s)
+  asked = under_way(seed, with_hours(seed, tight_request(seed, 10)))
+  var diary = Diary.new(shore_for(asked)), outcomes = List<Outcome>()
+  for job in asked.jobs {
+    outcomes.push(:listed(booking.obstacle(edit diary, asked.vet, job) else Reason.crowded_out))
+  }
+
+  // A finished search would seldom leave it anything to find.
+  var search = Search { jobs: asked.jobs, diary, outcomes }
+  hopeful = search.waiting()
+  search.owed = hopeful.filter(id => asked.jobs[id].is_owed())
+  search.book_waiting(hopeful)
+  before = copy search
+  search.squeeze_in_more(hopeful)
+  if search.shortfall() >= before.shortfall() {
+    expect search.outcomes == before.outcomes and search.diary.stays == before.diary.stays
+    expect search.diary.agenda == before.diary.agenda
+  }
+}

@@ -44,11 +44,11 @@ def check(case):
 # The limits are on jobs booked and visits moved. They're the search's own results, and not known to be the best.
 if __name__ == "__main__":
     cases = [
+        (crowded_fortnight(), {with_extra_job: (123, 114), after_a_storm: (17, 49)}),
         (year(150, 3, 68, 76), {with_extra_job: (149, 1), after_a_storm: (97, 4)}),
         (year(150, 4, 72, 72), {with_extra_job: (150, 2), after_a_storm: (93, 11)}),
         (random_year(150, 3), {with_extra_job: (150, 1), after_a_storm: (95, 5)}),
         (random_year(60, 4), {with_extra_job: (61, 1), after_a_storm: (40, 5)}),
-        (crowded_fortnight(), {with_extra_job: (120, 0), after_a_storm: (10, 21)}),
     ]
     with ProcessPoolExecutor(4) as pool:
         list(pool.map(check, cases))

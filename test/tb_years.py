@@ -54,7 +54,7 @@ if __name__ == "__main__":
         (year(60, 0, 68, 76), Score(booked=55, crossings=58, nights=0)),
         (year(150, 3, 68, 76), Score(booked=148, crossings=42, nights=50)),
         (year(150, 4, 72, 72), Score(booked=149, crossings=38, nights=56)),
-        (crowded_fortnight(), Score(booked=119, crossings=8, nights=8)),
+        (crowded_fortnight(), Score(booked=122, crossings=8, nights=8)),
         (overbooked_summer(), Score(booked=196, crossings=110, nights=94)),
     ]
     with ProcessPoolExecutor(4) as pool:
