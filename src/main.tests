@@ -875,3 +875,37 @@ test "a no-break space doesn't hide a season that's commented out" with scenario
 
   expect_both_refuse(file, "line 5: this sailing is below a season that's commented out")
 }
+
+test "an old plan that has lost a visit's line is refused" with scenarios {
+  lines = """
+    nights 0
+    job Balnahard vaccine, 90m, 2027-10-04
+      then booster, 1h, 21 days later
+    job North Croft dehorning, 2h, 2027-10-25
+    """
+
+  printed = """
+    Day trip
+      Mon 2027-10-04  07:00-09:00  Ferry out
+      Mon 2027-10-04  09:00-10:30  Balnahard vaccine (booster on Mon 2027-10-25)
+      Mon 2027-10-04  16:00-18:00  Ferry back
+
+    Day trip
+      Mon 2027-10-25  07:00-09:00  Ferry out
+      Mon 2027-10-25  09:00-10:00  Balnahard vaccine: booster (follows Mon 2027-10-04)
+      Mon 2027-10-25  10:00-12:00  North Croft dehorning
+      Mon 2027-10-25  16:00-18:00  Ferry back
+
+    2 of 2 jobs booked, with 4 crossings and 0 nights on the island.
+
+    """
+
+  (lost, mistake) = each(
+    ("North Croft", "line 11: expected a plan's trip, or totals that go with the lines above"),
+    ("follows", "line 3: the other half of this pair is missing"),
+  )
+
+  left = printed.lines().filter(line => not line.contains(lost)).join("\n")
+  stderr = "vetcross: can't keep \"old.txt\": {mistake}\n"
+  expect_replan(in_october(lines), left, CommandResult { exit_code: 2, stderr })
+}
