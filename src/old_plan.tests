@@ -1,4 +1,8 @@
-import ./samples { autumn_lines, hours, october }
+import random
+import ./plan { Plan }
+import ./planner
+import ./report
+import ./samples { autumn_lines, autumn_request, hours, october }
 
 const whole = """
   Stay of 3 nights
@@ -87,4 +91,71 @@ test "a damaged plan is refused or has all of its visits" (position: u16, new_by
   if was_line_break and new_byte is ' '..='~' and visits.size == 3 { return }
 
   expect visits.map(visit => visit.day) == read_visits(whole).map(visit => visit.day)
+}
+
+// Some of its jobs are pairs, and some of those are owed.
+fn plan_with_names(seed: u64, names: [Str]) -> Plan {
+  var rng = random.new(seed), lines = "nights {3 * rng.below(2)}\nstart 2027-10-18\n"
+  for name in rng.sample(names, rng.between(1, names.size)) {
+    lines.add("job {name}, 20m, 2027-10-{[18, 18, 21][rng.below(3)]}\n")
+    if rng.chance(0.5) { continue }
+
+    if rng.chance(0.3) { lines.add("done 2027-10-17\n") }
+    lines.add("then {["b", "b", "c", "b: c", "b (c"][rng.below(5)]}, 20m, 3 to 4 days later\n")
+  }
+
+  planner.make_plan(autumn_request(lines))
+}
+
+// Returns whether these lines are accepted, with totals that have so many more jobs booked.
+fn is_accepted(made: Plan, lines: [Str], more_booked: Int = 0) -> Bool {
+  job_count = made.asked.jobs.size + more_booked
+  booked = job_count - made.draft.unplaced.size
+  travel = lines[lines.size - 1].cut(',').1 else panic("the totals come last")
+  totals = "{booked} of {job_count.with_noun("job")} booked,{travel}"
+  _ = read_visits("{lines[..lines.size - 1].join("\n")}\n{totals}") catch _ { return false }
+  true
+}
+
+test "a plan is refused if any visit is lost or doubled, or its count is wrong" (seed: u64) {
+  made = plan_with_names(seed, [
+    "A",
+    "B",
+    "C (top)",
+    "D: top",
+    "E (b on Thu 2027-10-21)",
+    "F: b (follows Mon 2027-10-18)",
+  ])
+
+  printed = report.plan_text(made)
+  lines = printed.lines()
+  for more in -2..=2 { expect is_accepted(made, lines, more) == (more == 0) }
+
+  for visit in made.draft.visits() {
+    at = lines.find_where(line => line.starts_with("  {dates.day_text(visit.day)}  {visit.hours}"))
+      else panic("every visit is printed")
+    expect not is_accepted(made, lines[..at + 1] + lines[at..])
+
+    // No count makes up for half of a pair.
+    left = lines[..at] + lines[at + 1..]
+    leeway = if made.asked.jobs[visit.job].second_visit() is none { 0 } else { 2 }
+    for more in -leeway..=leeway { expect not is_accepted(made, left, more) }
+  }
+}
+
+test "a plan is accepted with its own file, even if jobs are named like its pairs" (seed: u64) {
+  made = plan_with_names(seed, [
+    "A",
+    "A: b",
+    "A (b",
+    "A (b on Thu 2027-10-21)",
+    "A (b: c on Thu 2027-10-21)",
+    "A (b (c on Thu 2027-10-21)",
+    "A (b on Mon 2027-10-18)",
+    "A: b (follows Mon 2027-10-18)",
+    "A: b: c (follows Mon 2027-10-18)",
+    "A: b (follows Sun 2027-10-17)",
+  ])
+
+  expect is_accepted(made, report.plan_text(made).lines())
 }
