@@ -28,6 +28,7 @@
     or more jobs.
 11. No visit is booked on one of its job's `not-on` days. A done visit is a fact, whatever they say.
 12. A line below what counts as a commented-out job or season never goes to another.
+13. Every plan that the program prints can be kept with its own file.
 
 ## Other rules that a user would notice
 - Every job that isn't owed counts the same, and a pair counts as one job. Booking one more is worth any
@@ -79,3 +80,6 @@
 - `Moved` spells a name as the file now does. The old plan's own `Not placed` and `Moved` change nothing.
 - An old plan is refused if its totals don't go with the rest of it. Its indenting, its blank lines and
   how its lines end don't matter.
+- An old plan's line that reads as half of a pair, such as `Glebe (sale on Thu 2027-10-21)` on an earlier day,
+  is taken for one unless the file has a job with that whole name, done or not. So the plan is refused once
+  such a job is renamed or deleted.

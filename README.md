@@ -76,7 +76,9 @@ Moved
   moves, so an overbooked year may have many.
 - Visits are matched by name. One has **moved** if it now has another day, or none, unless it's done or no
   longer in the file. A new time on the same day isn't a move. Moves don't affect the exit code.
-- An old plan that's unreadable, empty, cut short or not a plan is refused.
+- An old plan that's unreadable, empty, cut short or not a plan is refused. So is one whose count of booked jobs
+  doesn't match its visits, or that has lost either half of a pair. A follow-up may stand alone only if it
+  follows a day before the plan's first trip.
 
 A replan takes about as long as a plan. If some job has no room it usually takes two or three times that, and
 more with many short visits.

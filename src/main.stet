@@ -42,7 +42,7 @@ fn read_promised(asked: Request, keep: cli.File?) -> List<Visit> {
   claim if keep is none { succeeds and result.size == 0 }
 
   file = keep else return []
-  visits = old_plan.read_visits(io.read_text(file.path())) catch BadFile(mistake) {
+  visits = old_plan.read_visits(io.read_text(file.path()), asked) catch BadFile(mistake) {
     fail BadOldPlan { file: "{file.path()}", mistake }
   }
 

@@ -1,5 +1,6 @@
 import random
 import ./planner
+import ./reader { BadFile }
 import ./report
 import ./samples { autumn_request }
 
@@ -7,7 +8,7 @@ import ./samples { autumn_request }
 fn matched(before: Str, after: Str) -> List<(Size, Part)> {
   printed = report.plan_text(planner.make_plan(autumn_request("nights 0\n{before}")))
   asked = autumn_request("nights 0\nstart 2027-10-19\n{after}")
-  still_due(asked, old_plan.read_visits(printed)).map(visit => (visit.job, visit.part))
+  still_due(asked, old_plan.read_visits(printed, asked)).map(visit => (visit.job, visit.part))
 }
 
 fn job_line(name: Str) -> Text { "job {name}, 1h, 2027-10-18\n" }
@@ -29,7 +30,15 @@ test "a visit that's done or no longer in the file is left out" {
   expect matched(pair, job_line("A")) == [(0, :first)]
   expect matched(pair, job_line("B") + then_line("a")) == []
   expect matched(job_line("A"), pair) == [(0, :first)]
-  expect matched(job_line("A (a on Thu 2027-10-21)"), pair) == []
+  expect matched(job_line("A (a on Thu 2027-10-14)"), pair) == []
+}
+
+test "a job that's named like half of a pair is taken for one, once it's no longer in the file" {
+  pair = job_line("A") + then_line("a")
+  name = each("A (a on Thu 2027-10-21)", "A: a (follows Mon 2027-10-18)")
+  expect matched(job_line(name), pair + job_line(name.upper_ascii())) == [(1, :first)]
+  expect matched(job_line(name), pair + job_line(name) + done_line) == []
+  expect matched(job_line(name), pair) fails BadFile { line: 3, .. }
 }
 
 test "a job that's named like a follow-up is only taken for it if it has no visit of its own" {
@@ -66,5 +75,6 @@ test "a printed plan gives back its own visits, however odd their names" (seed: 
   }
 
   made = planner.make_plan(autumn_request(lines))
-  expect still_due(made.asked, old_plan.read_visits(report.plan_text(made))) == made.draft.visits()
+  visits = old_plan.read_visits(report.plan_text(made), made.asked)
+  expect still_due(made.asked, visits) == made.draft.visits()
 }

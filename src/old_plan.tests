@@ -27,15 +27,17 @@ const whole = """
   3 of 4 jobs booked, with 4 crossings and 3 nights on the island.
   """
 
+fn visits_in(text: Str) -> List<OldVisit> { read_visits(text, autumn_request("nights 0")) }
+
 fn mistake_in(text: Str) -> Text {
-  _ = read_visits(text) catch e { return "{e}" }
+  _ = visits_in(text) catch e { return "{e}" }
   "nothing"
 }
 
-expect read_visits("0 of 0 jobs booked, with 0 crossings and 0 nights on the island.\n") == []
+expect visits_in("0 of 0 jobs booked, with 0 crossings and 0 nights on the island.\n") == []
 
 test "a plan's visits are read, with what each may mean" {
-  visits = read_visits(whole)
+  visits = visits_in(whole)
   expect visits.map(visit => (visit.day, visit.hours)) == [
     (october(18), hours(9, 11)),
     (october(19), hours(8, 9)),
@@ -52,13 +54,13 @@ test "a plan's visits are read, with what each may mean" {
 }
 
 test "a Windows editor's habits make no difference" {
-  expect read_visits("\u{feff}{whole}\n\n".replace("\n", " \r\n")) == read_visits(whole)
+  expect visits_in("\u{feff}{whole}\n\n".replace("\n", " \r\n")) == visits_in(whole)
 }
 
 test "a plan is refused wherever it's cut short, at either end" {
   for size in 0..whole.size {
-    expect read_visits(whole.first_bytes(size)) fails BadFile { .. }
-    expect read_visits(whole.last_bytes(size)) fails BadFile { .. }
+    expect visits_in(whole.first_bytes(size)) fails BadFile { .. }
+    expect visits_in(whole.last_bytes(size)) fails BadFile { .. }
   }
 }
 
@@ -77,20 +79,26 @@ test "what isn't a plan is refused" {
   expect mistake_in(whole.replace(right, wrong)) == "line 1: this isn't a whole trip"
 }
 
+test "a follow-up may stand alone only if it follows a day before the first trip" {
+  // The first visit is now a day after the first boat.
+  later = whole
+    .replace("Mon 2027-10-18  09:00", "Tue 2027-10-19  06:00")
+    .replace("follows Mon 2027-10-18", "follows Tue 2027-10-19")
+  date = each(16..=26)
+  expect mistake_in(later.replace("Fri 2027-10-01", dates.day_text(october(date))))
+    == if date < 18 { "nothing" } else { "line 10: the other half of this pair is missing" }
+}
+
 test "a visit can't hide behind a control character" {
-  expect read_visits(whole.replace("back\n  Thu", "back\x00  Thu")) fails BadFile { line: 1, .. }
+  expect visits_in(whole.replace("back\n  Thu", "back\x00  Thu")) fails BadFile { line: 1, .. }
 }
 
 test "a damaged plan is refused or has all of its visits" (position: u16, new_byte: u8) {
   var bytes = copy whole.bytes
-  was_line_break = replace(edit bytes[Int(position) % whole.size], new_byte) == '\n'
+  bytes[Int(position) % whole.size] = new_byte
   text = bytes.utf8() else return  // The command refuses such a file as unreadable.
-  visits = read_visits(text) catch _ { return }
-
-  // Two lines that run together are just what's printed for a job with that long name.
-  if was_line_break and new_byte is ' '..='~' and visits.size == 3 { return }
-
-  expect visits.map(visit => visit.day) == read_visits(whole).map(visit => visit.day)
+  visits = visits_in(text) catch _ { return }
+  expect visits.map(visit => visit.day) == visits_in(whole).map(visit => visit.day)
 }
 
 // Some of its jobs are pairs, and some of those are owed.
@@ -113,7 +121,10 @@ fn is_accepted(made: Plan, lines: [Str], more_booked: Int = 0) -> Bool {
   booked = job_count - made.draft.unplaced.size
   travel = lines[lines.size - 1].cut(',').1 else panic("the totals come last")
   totals = "{booked} of {job_count.with_noun("job")} booked,{travel}"
-  _ = read_visits("{lines[..lines.size - 1].join("\n")}\n{totals}") catch _ { return false }
+  _ = read_visits("{lines[..lines.size - 1].join("\n")}\n{totals}", made.asked) catch _ {
+    return false
+  }
+
   true
 }
 
