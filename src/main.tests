@@ -909,3 +909,19 @@ test "an old plan that has lost a visit's line is refused" with scenarios {
   stderr = "vetcross: can't keep \"old.txt\": {mistake}\n"
   expect_replan(in_october(lines), left, CommandResult { exit_code: 2, stderr })
 }
+
+test "extra values on a line don't replace the real ones" with scenarios {
+  (line, mistake) = each(
+    (
+      "then reading, 1h, 68 to 76 hours later, then booster, 1h, 21 to 28 days later",
+      `the name has the duration "1h" in it, so write one duration, such as 2h30m`,
+    ),
+    (
+      "season winter, 2027-01-01 to 2027-03-25, 2027-11-01 to 2027-12-31",
+      `the name has "2027-01-01 to 2027-03-25" in it, so write the season's days as one DATE to DATE`,
+    ),
+  )
+
+  file = in_october("nights 0\njob Glebe TB test, 2h, 2027-10-04\n  {line}")
+  expect_both_refuse(file, "line 7: {mistake}")
+}
