@@ -295,7 +295,7 @@ test "however a duration is written, a visit gets its own name and length, or is
   whole: WholeHours,
   tenths: Tenths,
 ) {
-  name = each("Ardmore", "Ardmore, top field", "Croft 2", "Croft, 12", "Croft, 0", "2h", "A, 2h, B")
+  name = each("Ardmore", "Ardmore, top field", "Croft 2", "Croft, 12", "Croft, 0", "2h", "2h, B")
   (duration, is_plain) = each(
     ("{whole}h{6 * tenths}m", true),
     ("{whole}h {6 * tenths}m", true),
@@ -352,9 +352,48 @@ test "a season's first day isn't read as a part of its name" {
   expect read_timetable("season {name}, 2027-10-24 to 2027-10-25") fails BadFile { line: 1, .. }
 }
 
-test "a season's name may have a date anywhere else" {
-  name = each("2027-03-26", "summer, 2027", "summer, from 2027-03-26", "a, 2027-03-26, b")
+test "a season's name may begin with a date, or have one among other words" {
+  name = each("2027-03-26", "summer, 2027", "summer, from 2027-03-26", "2027-03-26, b")
   expect read_timetable("season {name}, 2027-10-24").seasons[0].name == name
+}
+
+type NamePart = words | duration | days
+
+fn NamePart.examples(self) -> List<Str> {
+  match self {
+    :words => ["top field", "12", "3 days later", "2h from the pier", "due 2027-10-11", "then b"]
+    :duration => ["1h", "45m", "2h 30m", "1.5 hours", "2\u{a0}hours"]
+    :days => [
+      "2027-01-01",
+      "2027-01-01 to 2027-03-25",
+      "2027-10-25 to 2027-03-25",
+      "2027-01-01\u{a0}to  2027-03-25",
+    ]
+  }
+}
+
+test "a line that has two of its values is refused, and any other keeps its whole name" (
+  first: NamePart,
+  others: List<NamePart>,
+  seed: u64,
+) {
+  var rng = random.new(seed)
+  parts = [first] + others.first_items(4)
+  texts = parts.map(part => rng.choice(part.examples()) else panic("each has examples"))
+  name = texts.join(each(", ", ",", " ,\u{a0}"))
+  (lines, value) = each(
+    ("season {name}, 2027-10-11 to 2027-10-24", NamePart.days),
+    ("job {name}, 3h, 2027-10-11", NamePart.duration),
+    ("job A, 1h, 2027-10-11\nthen {name}, 3h, 3 days later", NamePart.duration),
+  )
+
+  if parts[1..].has(value) {
+    expect read_lines(lines) fails BadFile { line, .. } and line == lines.lines().size
+  } else {
+    reader = read_lines(lines)
+    job = reader.jobs.first()
+    expect (reader.seasons.first()?.name else job?.follow_up?.name else job?.name) == name
+  }
 }
 
 test "a start may be given once, on any line" {
