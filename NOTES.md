@@ -55,9 +55,7 @@
 - A time with no ferry between two seasons is written as a season with no sailings, or as `no-ferry`.
 - Two jobs can't have the same name, even with other capitals or an accent that was typed another way.
   A name may have commas, but no control characters.
-- A `job` or `then` line is refused if what follows the last comma in its name would do as a visit's
-  duration, or if the comma before its duration has a digit directly on each side.
-- A `season` line is refused if what follows the last comma in its name is a date.
+- A `job` or `then` line is refused if the comma before its duration has a digit directly on each side.
 - If a `season`, `job` or `then` line is commented out, the sailings, follow-up, `done` or `not-on` that
   would belong to it are refused. A `not-on` belongs to the job, so it may be below a `then` that's
   commented out.

@@ -127,6 +127,9 @@ comment, every kind of space is a space. It counts as such a line if either:
 **Any other comment is only a note.** Below `# finished: B, 1h, 2027-10-04`, a `done` still goes to the job
 above. And a note such as `# a big job, 40 head` does count, so reword it if the line below is refused.
 
+A name may have commas. But a `job` or `then` is refused if any part of its name but the first is a duration,
+and a `season` if one is a date or a range of dates.
+
 ## What's proved, checked and tested
 ### Proved
 In every plan (src/plan.stet):

@@ -16,25 +16,25 @@ pub fn split_last(text: Str, form: Str) -> (Str, Str) {
   (before.trim(), after.trim())
 }
 
-// Splits "NAME, WHEN", unless the season's first day might end up in the name.
+// Splits "NAME, WHEN", unless some of the season's days might end up in the name.
 pub fn split_season(text: Str) -> (Str, Str) {
   (title, when) = split_last(text, "season NAME, DATE to DATE")
-  if title.cut_last(',') is (_, some(tail)) and parse_day(unicode.trim(tail)) is not none {
+  if later_parts(title).first_where(part => is_date_or_range(part)) is some(days) {
     fail BadLine {
-      message: "the name ends in the date \"{tail.trim()}\", so write the season's days as DATE to DATE",
+      message: "the name has \"{days}\" in it, so write the season's days as one DATE to DATE",
     }
   }
 
   (title, when)
 }
 
-// Splits "NAME, DURATION, WHEN", unless a part of the duration might end up in the name.
+// Splits "NAME, DURATION, WHEN", unless the duration or a part of it might end up in the name.
 pub fn split_visit(text: Str, form: Str) -> (Str, Str, Str) {
   (front, when) = split_last(text, form)
   (title, length) = split_last(front, form)
-  if title.cut_last(',') is (_, some(tail)) and parse_duration(unicode.trim(tail)) is not none {
+  if later_parts(title).first_where(part => parse_duration(part) is not none) is some(extra) {
     fail BadLine {
-      message: "the name ends in the duration \"{tail.trim()}\", so write one duration, such as 2h30m",
+      message: "the name has the duration \"{extra}\" in it, so write one duration, such as 2h30m",
     }
   }
 
@@ -45,6 +45,15 @@ pub fn split_visit(text: Str, form: Str) -> (Str, Str, Str) {
   }
 
   (title, length, when)
+}
+
+// Returns each comma-separated part of a name but the first, with plain spaces between its words.
+fn later_parts(title: Str) -> List<Text> {
+  title.split(',').list()[1..].map(part => unicode.words(part).join(" "))
+}
+
+fn is_date_or_range(text: Str) -> Bool {
+  ends(text) is some((from, to)) and parse_day(from) is not none and parse_day(to) is not none
 }
 
 fn is_last_comma_between_digits(text: Str) -> Bool {

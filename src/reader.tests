@@ -279,7 +279,7 @@ test "a job's name is the same however its letters were typed" {
 
 test "a duration with a comma in it isn't read as a name and a shorter or longer one" {
   (duration, message) = each(
-    ("2h, 30m", `the name ends in the duration "2h", so write one duration, such as 2h30m`),
+    ("2h, 30m", `the name has the duration "2h" in it, so write one duration, such as 2h30m`),
     ("1,5h", `the comma before "5h" is between digits, so write 1.5h for 1,5h, or add a space`),
   )
 
@@ -346,7 +346,7 @@ test "the first line of days off that misses the timetable is the one that's rep
 
 test "a season's first day isn't read as a part of its name" {
   expect mistake_in("season spring, 2027-11-08, 2027-12-01")
-    == `line 8: the name ends in the date "2027-11-08", so write the season's days as DATE to DATE`
+    == `line 8: the name has "2027-11-08" in it, so write the season's days as one DATE to DATE`
 
   name = each("summer,2027-03-26", "a, b , 2027-03-26 ", "summer,\u{a0}2027-03-26", ", 2027-03-26")
   expect read_timetable("season {name}, 2027-10-24 to 2027-10-25") fails BadFile { line: 1, .. }
