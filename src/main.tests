@@ -925,3 +925,9 @@ test "extra values on a line don't replace the real ones" with scenarios {
   file = in_october("nights 0\njob Glebe TB test, 2h, 2027-10-04\n  {line}")
   expect_both_refuse(file, "line 7: {mistake}")
 }
+
+test "2.30h isn't booked as 2h18m" with scenarios {
+  file = in_october("nights 0\njob Ardmore scanning, 2.30h, 2027-10-18")
+  mistake = `"2.30h" might mean hours and minutes, so write a duration such as 2h30m or 2.5h`
+  expect_both_refuse(file, "line 6: {mistake}")
+}
