@@ -317,6 +317,30 @@ test "however a duration is written, a visit gets its own name and length, or is
   expect follow_up.map(it => (it.name[..], Int(it.minutes))) == meant
 }
 
+// Returns the minutes of the last visit in these lines, or none if they're refused.
+fn last_minutes(lines: Str) -> Int? {
+  job = (try seasons_and_jobs(lines)).1[0]
+  job.follow_up?.minutes else job.minutes
+}
+
+test "hours that might be hours and minutes are neither booked nor lost in a name" {
+  (front, unit) = each(("2", "h"), ("2", " hours"), ("02", "hr"), ("PT2", "H"), ("2", "h 0m"))
+  (start, end) = each(("job A", "2027-10-18"), ("job A, 1h, 2027-10-18\nthen a", "3 days later"))
+  for hundredths in 0..100 {
+    duration = "{front}.{hundredths.zero_pad(2)}{unit}"
+    meant = Map.of_pairs([(0, 120), (25, 135), (75, 165)]).get(hundredths)
+    expect last_minutes("{start}, {duration}, {end}") == meant
+    expect last_minutes("{start}, {duration}, top field, 1h, {end}") is none
+    expect last_minutes("{start}, {duration} from the pier, 1h, {end}") == 60
+  }
+}
+
+test "any other number with a point is a decimal" {
+  (duration, minutes) =
+    each(("2.3h", 138), ("2.300h", 138), ("0.10d", 144), ("1h 1.50m 30s", 62), ("2.5h 10m", 160))
+  expect fields.duration(duration) == minutes
+}
+
 // Days from the timetable's first, which has 28.
 type NearbyDay = Int where -3 <= it <= 30
 
