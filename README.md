@@ -130,6 +130,10 @@ above. And a note such as `# a big job, 40 head` does count, so reword it if the
 A name may have commas. But a `job` or `then` is refused if any part of its name but the first is a duration,
 and a `season` if one is a date or a range of dates.
 
+Hours with exactly two digits after the point are refused, unless those are 00, 25 or 75. So write `2h30m` or
+`2.5h`, and not `2.30h` or `2.50h`. Those still count as durations in a name. **Any others are read as decimals:**
+`2.25h` is 2h15m, and `2.3h` is 2h18m.
+
 ## What's proved, checked and tested
 ### Proved
 In every plan (src/plan.stet):

@@ -32,7 +32,7 @@ pub fn split_season(text: Str) -> (Str, Str) {
 pub fn split_visit(text: Str, form: Str) -> (Str, Str, Str) {
   (front, when) = split_last(text, form)
   (title, length) = split_last(front, form)
-  if later_parts(title).first_where(part => parse_duration(part) is not none) is some(extra) {
+  if later_parts(title).first_where(part => is_duration(part)) is some(extra) {
     fail BadLine {
       message: "the name has the duration \"{extra}\" in it, so write one duration, such as 2h30m",
     }
@@ -129,12 +129,33 @@ pub fn weekdays(text: Str) -> List<Weekday> {
 }
 
 pub fn duration(text: Str) -> Minutes {
+  if is_ambiguous_duration(text) {
+    fail BadLine {
+      message: "\"{text}\" might mean hours and minutes, so write a duration such as 2h30m or 2.5h",
+    }
+  }
+
   parse_duration(text) else fail expected("a duration such as 45m or 2h30m", text)
 }
 
 fn parse_duration(text: Str) -> Minutes? {
   micros = (try time.parse_duration(text)).micros()
   if micros % 1m.micros() == 0 { Minutes.of(micros / 1m.micros()) } else { none }
+}
+
+fn is_duration(text: Str) -> Bool {
+  parse_duration(text) is not none or is_ambiguous_duration(text)
+}
+
+// 2.30h is likelier to mean 2h30m than 2h18m.
+fn is_ambiguous_duration(text: Str) -> Bool {
+  if time.parse_duration(text) is none { return false }
+
+  text.split('.').list()[1..].any(after_point => {
+    (digits, unit) = unicode.split_prefix_where(after_point, char => char.is_digit())
+    is_hours = unit.trim_start().lower_ascii().starts_with("h")
+    is_hours and digits.size == 2 and digits is not "00" | "25" | "75"
+  })
 }
 
 pub fn day_count(text: Str) -> DayCount {
