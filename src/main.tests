@@ -931,3 +931,49 @@ test "2.30h isn't booked as 2h18m" with scenarios {
   mistake = `"2.30h" might mean hours and minutes, so write a duration such as 2h30m or 2.5h`
   expect_both_refuse(file, "line 6: {mistake}")
 }
+
+test "a reading can't be done before its test" with scenarios {
+  lines = """
+    nights 0
+    start 2027-10-25
+    job Kilbride TB test, 3h, 2027-10-18
+      done 2027-10-18, 09:00
+      then reading, 2h, 68 to 76 hours later
+      done 2027-10-11
+    """
+
+  mistake = "this follow-up can't be done before its job's first visit, which was on 2027-10-18"
+  expect_both_refuse(in_october(lines), "line 10: {mistake}")
+}
+
+test "a late reading, a name with commas, decimal hours and notes aren't slips" with scenarios {
+  lines = """
+    nights 0
+    start 2027-10-15
+    job Kilbride TB test, 3h, 2027-10-04
+      done 2027-10-04, 09:00
+      then reading, 2h, 68 to 76 hours later
+      done 2027-10-14
+    job Ardmore, top field, 12, 1.25h, 2027-10-18
+    # a big job, so phone first
+    # two jobs last year, 40 head
+      then check, 1.5h, 3 days later
+    """
+
+  stdout = """
+    Day trip
+      Mon 2027-10-18  07:00-09:00  Ferry out
+      Mon 2027-10-18  09:00-10:15  Ardmore, top field, 12 (check on Thu 2027-10-21)
+      Mon 2027-10-18  16:00-18:00  Ferry back
+
+    Day trip
+      Thu 2027-10-21  07:00-09:00  Ferry out
+      Thu 2027-10-21  09:00-10:30  Ardmore, top field, 12: check (follows Mon 2027-10-18)
+      Thu 2027-10-21  16:00-18:00  Ferry back
+
+    1 of 1 job booked, with 4 crossings and 0 nights on the island.
+
+    """
+
+  expect_run("plan in", in_october(lines), CommandResult { stdout })
+}
