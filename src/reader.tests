@@ -439,9 +439,9 @@ test "a job whose visits are all done is set aside, and a follow-up that isn't d
       done 2027-10-18,14:00
       then b, 1h, 72 hours later
     job C, 1h, 2027-10-11
-      done 2027-10-18
-      then c, 1h, 3 days later
       done 2027-10-12
+      then c, 1h, 3 days later
+      done 2027-10-18
     job D, 1h, 2027-10-11
       then d, 1h, 3 days later
     start 2027-10-19
@@ -484,6 +484,30 @@ test "both commands refuse a wrong done line, by its number" {
   expect read_request(file) fails BadFile { line, message }
     and line == number
     and message.contains(words)
+}
+
+test "a pair that's done is a fact whatever its gap, unless its days are out of order" (
+  first: NearbyDay,
+) {
+  days_later = each(-8..=8)
+  lines = """
+    work mon, 08:00 to 18:00
+    nights 0
+    start 2028-01-01
+    job A, 1h, 2027-10-11
+      done 2027-12-31
+    job B, 1h, 2027-10-11
+      done {dates.date(day("2027-10-11") + first)}, 14:00
+      then b, 1h, {each("3 days", "68 to 76 hours")} later
+      done {dates.date(day("2027-10-11") + first + days_later)}{each("", ", 09:00", ", 23:59")}
+    """
+
+  file = "{lines}\n{autumn_lines}"
+  if days_later >= 0 {
+    expect read_request(file).finished.size == 2
+  } else {
+    expect read_request(file) fails BadFile { line: 9, .. }
+  }
 }
 
 test "a done line needs a start" {
