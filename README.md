@@ -134,6 +134,9 @@ Hours with exactly two digits after the point are refused, unless those are 00, 
 `2.5h`, and not `2.30h` or `2.50h`. Those still count as durations in a name. **Any others are read as decimals:**
 `2.25h` is 2h15m, and `2.3h` is 2h18m.
 
+A follow-up's `done` is refused if it's on an earlier day than its first visit's. **Any other is taken as a fact,**
+even if it misses its gap.
+
 ## What's proved, checked and tested
 ### Proved
 In every plan (src/plan.stet):

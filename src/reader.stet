@@ -210,7 +210,16 @@ fn Reader.add_follow_up(edit self, number: Int, text: Str) {
 fn Reader.add_done(edit self, number: Int, text: Str) {
   if @objection_to_done() is some(message) { fail BadLine { message } }
   @refuse_not_on_above(number)
-  @done.get_or_insert(@jobs.size - 1, []).push(DoneLine { number, began: fields.done(text) })
+  began = fields.done(text)
+  edit lines = @done.get_or_insert(@jobs.size - 1, [])
+  if lines is [first] and began.day < first.began.day {
+    fail BadLine {
+      message: "this follow-up can't be done before its job's first visit, "
+        + "which was on {dates.date(first.began.day)}",
+    }
+  }
+
+  lines.push(DoneLine { number, began })
 }
 
 fn Reader.objection_to_done(self) -> Text? {
