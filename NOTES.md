@@ -1,9 +1,7 @@
 # Notes
 
 ## Open questions about the spec
-- **If `not-on` lines leave just one half of a pair with no day, is the other half booked?** The ticket
-  drops the visit that has no day, and plans "every other visit" as usual. That would book a test with no
-  reading, against rule 1, and book a job that's listed, against rule 4. So neither half is booked.
+None.
 
 ## Rules that must always hold
 1. The first half of a paired job is never booked without its follow-up at the required gap. A gap in

@@ -195,6 +195,9 @@ finds an order and times that keep a gap in hours, and prints the earliest times
   also check every line that's printed for 21 files of 30 to 1,500 jobs, with their own calendar
   (test/audit.py). All but two have `no-ferry` and `away` days, six have gaps in hours, and two have
   thousands of `not-on` lines.
+- **Slips and old plans.** The refusals under "Slips that are refused" are tried on generated comments, names,
+  durations and dates. Generated plans are accepted with their own files, even if jobs are named like halves
+  of pairs, and others are refused with any visit lost or doubled.
 - **Order and waits.** Each visit's start is compared with the earliest that the rules allow, on generated
   requests and on those 21 files. A day with no half of a pair in hours has to keep the file's order.
 - **Listed jobs.** Each reason is compared with a brute-force model, on generated requests and on those
