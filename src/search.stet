@@ -377,6 +377,8 @@ fn Search.squeeze_in_more(edit self, hopeful: [Size]) {
   proved require @is_sound()
   claim @continues(old self)
 
+  if @waiting().is_empty() { return }
+
   effort_limit = @extra_effort()
   var trial = copy self, rng = random.new(seed)
   for _ in 0..rounds_per_job * hopeful.size {
