@@ -29,53 +29,50 @@ None.
 13. Every plan that the program prints can be kept with its own file.
 
 ## Other rules that a user would notice
-- Every job that isn't owed counts the same, and a pair counts as one job. Booking one more is worth any
-  number of moves and crossings.
-- She has a night at home between two stays, so a job that would need her to go back and come out again
-  on the same day is listed.
+### Planning
+- Every job that isn't owed counts the same, and a pair counts as one job.
 - A job's window is for its first visit. The follow-up may fall after it, but has to be inside the
   timetable's seasons.
-- A job has at most one follow-up, which is at least one day or 24 hours later.
 - A visit isn't split across days, so one that's longer than a working day is listed.
+- She has a night at home between two stays, so a job that would need her to go back and come out again
+  on the same day is listed.
+- She takes the boat that lands first on her first day, and the first boat back that her work allows. No
+  time is allowed for boarding. To leave some, give an earlier time on the `back` line.
+- Given the stays, the days and each day's order, every visit starts as early as the rules allow. A day's
+  visits are in the order of the file, unless it has half of a pair with a gap in hours.
+- At the end, each job in turn is moved earlier in its window if that adds no moves, crossings or nights.
 - If several reasons fit a listed job, it gets the first of these: due before the plan starts, a visit
   that's too long, a window outside the timetable, no stay for its first visit, no stay for its follow-up,
   no day that its farm can take, and no room. The first five are judged without its `not-on` lines. A pair
   that can't keep its hours even alone has no stay for its follow-up, and nor has an owed follow-up whose
   gap is outside the timetable.
-- On a day that has half of a pair with a gap in hours, the visits may come in any order, and she may wait
-  before any of them. Given the stays, the days and each day's order, every visit starts as early as the
-  rules allow. On other days, the visits are in the order of the file, with no break between them.
-- No time is allowed for boarding. To leave some, give an earlier time on the `back` line.
-- She takes the boat that lands first on her first day, and the first boat back that her work allows.
-- At the end, each job in turn is moved earlier in its window if that adds no moves, crossings or nights.
-- A sailing lands on the day that it leaves, and working hours end by 23:59. Times are by the local
-  clock, and the clock changes in spring and autumn are ignored.
-- A time with no ferry between two seasons is written as a season with no sailings, or as `no-ferry`.
-- Two jobs can't have the same name, even with other capitals or an accent that was typed another way.
-  A name may have commas, but no control characters.
-- A `job` or `then` line is refused if the comma before its duration has a digit directly on each side.
-- If a `season`, `job` or `then` line is commented out, the sailings, follow-up, `done` or `not-on` that
-  would belong to it are refused. A `not-on` belongs to the job, so it may be below a `then` that's
-  commented out.
-- One comment can count as several of those lines. A word in it ends at anything but a letter, a digit or
-  an accent, so `off-season` has the word `season`.
-- Both commands refuse a `done` that's misplaced, repeated, not before `start`, or for a follow-up whose
-  first visit isn't done. The first visit of a pair in hours needs its time even if both are done.
-- Both commands refuse a file that has a `done` line and no `start`.
-- Both commands refuse a misplaced `not-on`. If it's above its job's `then` or `done`, it's the `not-on`
-  that's reported.
-- `start` may be outside the seasons.
+
+### The file
+- Both commands refuse the same mistakes, except that `sailings` doesn't need the `work` and `nights` lines.
+- Only the first mistake is reported. Dates are compared with the seasons and with `start` once every line
+  has been read, so a line that can't be read is reported before them.
 - A line ends with LF or CR LF. A comment with any other line break in it is refused.
-- Both commands refuse a `no-ferry`, `away` or `not-on` line that has no day inside the timetable's
-  seasons, even if its job is done. A `not-on` needn't touch its job's window.
-- Only the first mistake in a file is reported. Those days are compared with the seasons, and `done` with
-  `start`, once every line has been read, so a line that can't be read is reported before them.
-- `sailings` doesn't need the `work` and `nights` lines.
+- Times are by the local clock. A sailing lands on the day that it leaves, and working hours end by 23:59.
+- A time with no ferry between two seasons is written as a season with no sailings, or as `no-ferry`.
+- A `no-ferry`, `away` or `not-on` line is refused if it has no day inside the seasons, even if its job is
+  done. But `start` may be outside the seasons, and a `not-on` needn't touch its job's window.
+- Two jobs can't have the same name, even with other capitals or an accent that was typed another way.
+  No name may have a control character.
+- A `job` or `then` line is refused if the comma before its duration has a digit directly on each side.
+- A job has at most one follow-up, which is at least one day or 24 hours later.
+- A visit has at most one `done`, and a follow-up can only be done if its first visit is. The first visit
+  of a pair in hours needs its time even if both are done.
+- A misplaced `then`, `done` or `not-on` is refused. If a `not-on` is above its job's `then` or `done`, it's
+  the `not-on` that's reported. It belongs to the job, so it may be below a `then` that's commented out.
+- One comment can count as several of `season`, `job` and `then`. A word in it ends at anything but a
+  letter, a digit or an accent, so `off-season` has the word `season`.
+
+### The old plan
 - A follow-up's name is `JOB: FOLLOW-UP`, so renaming either makes it a new visit. If several visits have
   one name, the old plan's brackets and then its durations tell them apart, or else they're matched in order.
 - `Moved` spells a name as the file now does. The old plan's own `Not placed` and `Moved` change nothing.
-- An old plan is refused if its totals don't go with the rest of it. Its indenting, its blank lines and
-  how its lines end don't matter.
-- An old plan's line that reads as half of a pair, such as `Glebe (sale on Thu 2027-10-21)` on an earlier day,
-  is taken for one unless the file has a job with that whole name, done or not. So the plan is refused once
-  such a job is renamed or deleted.
+- An old plan is refused if any of its totals doesn't go with the rest of it. Its indenting, its blank lines
+  and how its lines end don't matter.
+- A line that reads as half of a pair, such as `Glebe (sale on Thu 2027-10-21)` on an earlier day, is taken
+  for one unless the file has a job with that whole name, done or not. So the plan is refused once such a
+  job is renamed or deleted.
