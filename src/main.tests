@@ -977,3 +977,199 @@ test "a late reading, a name with commas, decimal hours and notes aren't slips" 
 
   expect_run("plan in", in_october(lines), CommandResult { stdout })
 }
+
+// Winter's lines come first, though summer is the earlier. That ends on October 24.
+fn winter_above_summer(winter_starts: Str) -> Text {
+  """
+    season winter, {winter_starts} to 2027-10-31
+      out tue fri, 09:00 to 11:15
+      back tue fri, 14:30 to 16:45
+    season summer, 2027-10-18 to 2027-10-24
+      out mon sun, 07:15 to 09:30
+      back mon sun, 16:45 to 19:00
+    """
+}
+
+test "the seasons may be in any order" with scenarios {
+  stdout = """
+    Mon 2027-10-18  07:15-09:30  Ferry out
+    Mon 2027-10-18  16:45-19:00  Ferry back
+    Sun 2027-10-24  07:15-09:30  Ferry out
+    Sun 2027-10-24  16:45-19:00  Ferry back
+    Tue 2027-10-26  09:00-11:15  Ferry out
+    Tue 2027-10-26  14:30-16:45  Ferry back
+
+    """
+
+  file = "{winter_above_summer(winter_starts: "2027-10-25")}\nno-ferry 2027-10-29\n"
+  expect_run("sailings in", file, CommandResult { stdout })
+}
+
+test "a day between two seasons is reported" with scenarios {
+  stderr = "vetcross: Mon 2027-10-25 is in no season, between summer and winter\n"
+  file = winter_above_summer(winter_starts: "2027-10-26")
+  expect_run("sailings in", file, CommandResult { exit_code: 2, stderr })
+}
+
+test "a stay may span two seasons and a day with no ferry, to give a job a whole working day"
+    with scenarios {
+  file = """
+    {winter_above_summer(winter_starts: "2027-10-25")}
+    no-ferry 2027-10-25
+    work mon tue wed thu fri, 08:00 to 18:00
+    nights 2
+    job Ardmore scanning, 10h, 2027-10-25
+    job Kilbride scanning, 10h1m, 2027-11-01
+    job North Croft dehorning, 2h, 2027-11-01 to 2027-11-30
+    """
+
+  stdout = """
+    Stay of 2 nights
+      Sun 2027-10-24  07:15-09:30  Ferry out
+      Mon 2027-10-25  08:00-18:00  Ardmore scanning
+      Tue 2027-10-26  14:30-16:45  Ferry back
+
+    Not placed
+      Kilbride scanning: it has a visit that's longer than a working day
+      North Croft dehorning: its window is outside the timetable's seasons
+
+    1 of 3 jobs booked, with 2 crossings and 2 nights on the island.
+
+    """
+
+  expect_run("plan in", file, CommandResult { exit_code: 1, stdout })
+}
+
+test "the first not-on line above its job's follow-up is the one that's reported" with scenarios {
+  lines = """
+    nights 0
+    job Kilbride TB test, 3h, 2027-10-04 to 2027-10-18
+      not-on 2027-10-04
+      not-on 2027-10-11
+      then reading, 2h, 68 to 76 hours later
+    """
+
+  rule = "a not-on line has to be directly below the last of its job's job, then and done lines"
+  expect_both_refuse(in_october(lines), "line 7: {rule}, but it's above line 9")
+}
+
+test "a visit that's done on the start day is reported before a stray day below it" with scenarios {
+  lines = """
+    nights 0
+    job Ardmore scanning, 3h, 2027-10-04 to 2027-10-18
+      done 2027-10-11
+    away 2026-10-20
+    start 2027-10-11
+    """
+
+  mistake = "a done visit has to be before the start, which is 2027-10-11"
+  expect_both_refuse(in_october(lines), "line 7: {mistake}")
+}
+
+test "both halves of a pair have moved if its farm can no longer take the reading" with scenarios {
+  lines = """
+    nights 0
+    job Kilbride TB test, 3h, 2027-10-04
+      then reading, 2h, 68 to 76 hours later
+      not-on 2027-10-07
+    """
+
+  printed = """
+    Day trip
+      Mon 2027-10-04  07:00-09:00  Ferry out
+      Mon 2027-10-04  09:00-12:00  Kilbride TB test (reading on Thu 2027-10-07)
+      Mon 2027-10-04  16:00-18:00  Ferry back
+
+    Day trip
+      Thu 2027-10-07  07:00-09:00  Ferry out
+      Thu 2027-10-07  09:00-11:00  Kilbride TB test: reading (follows Mon 2027-10-04)
+      Thu 2027-10-07  16:00-18:00  Ferry back
+
+    1 of 1 job booked, with 4 crossings and 0 nights on the island.
+
+    """
+
+  stdout = """
+    Not placed
+      Kilbride TB test: its farm can't take it on any day that would do
+
+    Moved
+      Kilbride TB test (was Mon 2027-10-04, now not placed)
+      Kilbride TB test: reading (was Thu 2027-10-07, now not placed)
+
+    0 of 1 job booked, with 0 crossings and 0 nights on the island.
+
+    """
+
+  expect_replan(in_october(lines), printed, CommandResult { exit_code: 1, stdout })
+}
+
+test "an owed follow-up that has moved is spelled as the file now does" with scenarios {
+  lines = """
+    nights 0
+    start 2027-10-05
+    no-ferry 2027-10-25
+    job Balnahard Vaccine, 90m, 2027-10-04
+      done 2027-10-04
+      then Booster, 1h, 21 to 24 days later
+    """
+
+  printed = """
+    Day trip
+      Mon 2027-10-25  07:00-09:00  Ferry out
+      Mon 2027-10-25  09:00-10:00  Balnahard vaccine: booster (follows Mon 2027-10-04)
+      Mon 2027-10-25  16:00-18:00  Ferry back
+
+    1 of 1 job booked, with 2 crossings and 0 nights on the island.
+
+    """
+
+  stdout = """
+    Day trip
+      Thu 2027-10-28  07:00-09:00  Ferry out
+      Thu 2027-10-28  09:00-10:00  Balnahard Vaccine: Booster (follows Mon 2027-10-04)
+      Thu 2027-10-28  16:00-18:00  Ferry back
+
+    Moved
+      Balnahard Vaccine: Booster (was Mon 2027-10-25, now Thu 2027-10-28)
+
+    1 of 1 job booked, with 2 crossings and 0 nights on the island.
+
+    """
+
+  expect_replan(in_october(lines), printed.replace("\n", "\r\n"), CommandResult { stdout })
+}
+
+test "a job that's named like half of a pair moves under its whole name" with scenarios {
+  lines = """
+    nights 0
+    job Glebe (sale on Thu 2027-10-21), 2h, 2027-10-11 to 2027-10-14
+      # then check, 1h, 3 days later
+      not-on 2027-10-11
+    """
+
+  printed = """
+    Day trip
+      Mon 2027-10-11  07:00-09:00  Ferry out
+      Mon 2027-10-11  09:00-11:00  Glebe (sale on Thu 2027-10-21)
+      Mon 2027-10-11  16:00-18:00  Ferry back
+
+    1 of 1 job booked, with 2 crossings and 0 nights on the island.
+
+    """
+
+  stdout = """
+    Day trip
+      Thu 2027-10-14  07:00-09:00  Ferry out
+      Thu 2027-10-14  09:00-11:00  Glebe (sale on Thu 2027-10-21)
+      Thu 2027-10-14  16:00-18:00  Ferry back
+
+    Moved
+      Glebe (sale on Thu 2027-10-21) (was Mon 2027-10-11, now Thu 2027-10-14)
+
+    1 of 1 job booked, with 2 crossings and 0 nights on the island.
+
+    """
+
+  expect_replan(in_october(lines), printed, CommandResult { stdout })
+}
