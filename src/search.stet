@@ -35,10 +35,19 @@ pub data Schedule {
   work: ProofOnly<List<Work>>,
 }
 
+// The jobs that a plan leaves out. Here and in Score, lower is better, and each field counts for
+// more than all of those after it.
+data Shortfall { owed_follow_ups: Int, jobs: Int }
+data Score { shortfall: Shortfall, moved_visits: Int, cost: Cost }
+
+Shortfall is Ordered
+Score is Ordered
+
 type Search {
   jobs: [Job],
-  owed: List<Size> = [],
-  promised: [Visit] = [],  // an old plan's visits
+  hopeful: List<Size> = [],  // the jobs that could be booked if they had the diary to themselves
+  owed: List<Size> = [],     // those of them that are owed follow-ups
+  promised: [Visit] = [],    // an old plan's visits
   diary: Diary,
   outcomes: List<Outcome>,
   effort_outside_diary: Int = 0,
@@ -88,6 +97,27 @@ pub fn find(asked: Request, shore: Shore, promised: [Visit]) -> Schedule {
   claim result.is_workable(asked.jobs, shore)
   claim terminates
 
+  var search = Search.new(asked, shore)
+  if promised.is_empty() {
+    search.plan_afresh()
+    search.squeeze_in_more()
+  } else {
+    search.replan(promised)
+  }
+
+  Schedule {
+    stays: search.diary.stays,
+    outcomes: search.outcomes,
+    agenda: search.diary.agenda,
+    work: proof_only(search.diary.work),
+  }
+}
+
+// Nothing is booked yet, and each job that couldn't be booked even alone is listed with its reason.
+fn Search.new(asked: Request, shore: Shore) -> Search {
+  claim result.is_sound() and identical(result.jobs, asked.jobs[..])
+  claim identical(result.diary.shore, shore)
+
   var diary = Diary.new(shore)
   var outcomes = List<Outcome>()
   for id, job in asked.jobs {
@@ -99,24 +129,12 @@ pub fn find(asked: Request, shore: Shore, promised: [Visit]) -> Schedule {
   }
 
   var search = Search { jobs: asked.jobs, diary, outcomes }
-  hopeful = search.waiting()
-  search.owed = hopeful.filter(id => asked.jobs[id].is_owed())
-  if promised.is_empty() {
-    search.plan_afresh(hopeful)
-    search.squeeze_in_more(hopeful)
-  } else {
-    search.replan(hopeful, promised)
-  }
-
-  Schedule {
-    stays: search.diary.stays,
-    outcomes: search.outcomes,
-    agenda: search.diary.agenda,
-    work: proof_only(search.diary.work),
-  }
+  search.hopeful = search.waiting()
+  search.owed = search.hopeful.filter(id => asked.jobs[id].is_owed())
+  search
 }
 
-// Returns the jobs that aren't booked, but could be if they had the diary to themselves.
+// Returns the hopeful jobs that aren't booked.
 fn Search.waiting(self) -> List<Size> {
   var ids = List<Size>()
   for id, outcome in @outcomes {
@@ -126,16 +144,19 @@ fn Search.waiting(self) -> List<Size> {
   ids
 }
 
-fn Search.plan_afresh(edit self, hopeful: [Size]) {
+// The owed follow-ups get the first choice of days.
+fn Search.plan_afresh(edit self) {
   proved require @is_sound()
   claim @continues(old self)
 
   @book_waiting(@owed)
   @improve(@owed, max_effort)
-  @complete(hopeful)
+  @book_and_improve()
 }
 
-fn Search.replan(edit self, hopeful: [Size], promised: [Visit]) {
+// Starts from the old plan. If that leaves a job waiting, making room may take a run of moves, each
+// of which looks like a loss. So it then sees whether a plan with no promises books more.
+fn Search.replan(edit self, promised: [Visit]) {
   from promised
 
   proved require @is_sound()
@@ -143,21 +164,22 @@ fn Search.replan(edit self, hopeful: [Size], promised: [Visit]) {
 
   var fresh = copy self
   @promised = promised
-  @restore(hopeful)
-  @complete(hopeful)
+  @restore(@hopeful)
+  @book_and_improve()
   if @waiting().is_empty() { return }
 
-  fresh.plan_afresh(hopeful)
-  @work_back_from(fresh, hopeful, max_effort)
+  fresh.plan_afresh()
+  @work_back_from(fresh, max_effort)
   if @waiting().is_empty() { return }
 
-  fresh.squeeze_in_more(hopeful)
-  @work_back_from(fresh, hopeful, fresh.extra_effort())
+  // Squeezing is slow and scatters the visits, so it's a last resort. Its plan has to book more
+  // than the one that was just worked back, which may itself have found room for more.
+  fresh.squeeze_in_more()
+  @work_back_from(fresh, fresh.extra_effort())
 }
 
-// Making room may take a run of moves, each of which looks like a loss. So if a plan with no
-// promises books more, it works back from that one.
-fn Search.work_back_from(edit self, fresh: Search, hopeful: [Size], effort_limit: Int) {
+// If the fresh plan books more, takes it over, and moves what it can back to the promised days.
+fn Search.work_back_from(edit self, fresh: Search, effort_limit: Int) {
   proved require @is_sound() and fresh.continues(self)
   claim @continues(old self)
 
@@ -165,7 +187,7 @@ fn Search.work_back_from(edit self, fresh: Search, hopeful: [Size], effort_limit
 
   @diary = fresh.diary
   @outcomes = fresh.outcomes
-  @complete(hopeful, effort_limit)
+  @book_and_improve(effort_limit)
 }
 
 // Books each job on the day that it was promised, if it can. That puts back the whole of a plan
@@ -192,17 +214,17 @@ fn Search.wish(self, id: Size) -> Booking {
   wish
 }
 
-// Books what it can of these jobs, and makes the best plan of them that it finds.
-fn Search.complete(edit self, hopeful: [Size], effort_limit: Int = max_effort) {
+// Books what jobs it can, and makes the best plan of them that it finds.
+fn Search.book_and_improve(edit self, effort_limit: Int = max_effort) {
   proved require @is_sound()
   claim @continues(old self)
 
   // It only starts again once it has booked another of those that are owed.
   for _ in 0..@owed.size + 1 {
-    @book_waiting(hopeful)
-    @improve(hopeful, effort_limit)
-    @bring_forward(hopeful)
-    @finish(hopeful)
+    @book_waiting(@hopeful)
+    @improve(@hopeful, effort_limit)
+    @bring_forward(@hopeful)
+    @settle_times()
     if not @make_way_for_owed() { return }
   }
 }
@@ -212,8 +234,8 @@ fn Search.make_way_for_owed(edit self) -> Bool {
   proved require @is_sound()
   claim @continues(old self)
 
-  missed = @missed_count()
-  if missed == 0 { return false }
+  listed = @listed_owed_count()
+  if listed == 0 { return false }
 
   var trial = copy self
   for id, job in @jobs {
@@ -221,7 +243,7 @@ fn Search.make_way_for_owed(edit self) -> Bool {
   }
 
   trial.book_waiting(@owed)
-  if trial.missed_count() == missed { return false }
+  if trial.listed_owed_count() == listed { return false }
 
   self = trial
   true
@@ -229,11 +251,11 @@ fn Search.make_way_for_owed(edit self) -> Bool {
 
 // Takes the windows that open last first, and books each job as early as it can. That's the day
 // that the most of the remaining windows share.
-fn Search.book_waiting(edit self, hopeful: [Size]) {
+fn Search.book_waiting(edit self, ids: [Size]) {
   proved require @is_sound()
   claim @continues(old self) and @listed_count() <= old @listed_count()
 
-  for id in hopeful.sorted_by(id => -@jobs[id].days_due().0) {
+  for id in ids.sorted_by(id => -@jobs[id].days_due().0) {
     @book(id, booking.due_days(@diary, @jobs[id]))
     @diary.keep_changes()
   }
@@ -265,11 +287,11 @@ fn Search.improve(edit self, hopeful: [Size], effort_limit: Int) {
 }
 
 // Moves each job to an earlier day if that costs nothing, to leave some slack for bad weather.
-fn Search.bring_forward(edit self, hopeful: [Size]) {
+fn Search.bring_forward(edit self, ids: [Size]) {
   proved require @is_sound()
   claim @continues(old self)
 
-  for id in hopeful {
+  for id in ids {
     :booked(made) = @outcomes[id] else continue
     start = @diary.mark()
     score = @score()
@@ -288,7 +310,7 @@ fn Search.bring_forward(edit self, hopeful: [Size]) {
 
 // Gives the visits their final times. Those may leave room for another job, and booking that may
 // change the stays, so it goes on until no more are booked.
-fn Search.finish(edit self, hopeful: [Size]) {
+fn Search.settle_times(edit self) {
   proved require @is_sound()
   claim @continues(old self)
 
@@ -298,7 +320,7 @@ fn Search.finish(edit self, hopeful: [Size]) {
 
     listed = @listed_count()
     @diary.start_early(@jobs)
-    @book_waiting(hopeful)
+    @book_waiting(@hopeful)
     if @listed_count() == listed { return }
   }
 }
@@ -308,13 +330,13 @@ fn Search.effort(self) -> Int { @diary.effort + @effort_outside_diary }
 // The limit on each further step once a plan has been made, so that they about double its time.
 fn Search.extra_effort(self) -> Int { min(@effort(), max_effort) / 2 }
 
-// Lower is better.
-fn Search.score(self) -> (Int, Int, Int, Cost) {
-  (@missed_count(), @listed_count(), @moved_count(), @diary.cost)
+fn Search.score(self) -> Score {
+  Score { shortfall: @shortfall(), moved_visits: @moved_count(), cost: @diary.cost }
 }
 
-// The part of the score that comes before all else.
-fn Search.shortfall(self) -> (Int, Int) { (@missed_count(), @listed_count()) }
+fn Search.shortfall(self) -> Shortfall {
+  Shortfall { owed_follow_ups: @listed_owed_count(), jobs: @listed_count() }
+}
 
 fn Search.moved_count(self) -> Int {
   @promised.count(
@@ -322,7 +344,7 @@ fn Search.moved_count(self) -> Int {
   )
 }
 
-fn Search.missed_count(self) -> Int { @owed.count(id => @outcomes[id] is :listed(_)) }
+fn Search.listed_owed_count(self) -> Int { @owed.count(id => @outcomes[id] is :listed(_)) }
 
 fn Search.listed_count(self) -> Int { @outcomes.count(outcome => outcome is :listed(_)) }
 
@@ -373,7 +395,7 @@ fn Search.rebook_around(edit self, leader: Size, hopeful: [Size], edit rng: Rng)
 
 // The way to one more job may lead through dearer stays, which `improve` never keeps. So this looks
 // on at any cost, and leaves the plan as it was unless it books more.
-fn Search.squeeze_in_more(edit self, hopeful: [Size]) {
+fn Search.squeeze_in_more(edit self) {
   proved require @is_sound()
   claim @continues(old self)
 
@@ -381,7 +403,7 @@ fn Search.squeeze_in_more(edit self, hopeful: [Size]) {
 
   effort_limit = @extra_effort()
   var trial = copy self, rng = random.new(seed)
-  for _ in 0..rounds_per_job * hopeful.size {
+  for _ in 0..rounds_per_job * @hopeful.size {
     invariant trial.continues(self)
 
     leader = rng.choice(trial.waiting()) else break
@@ -390,7 +412,7 @@ fn Search.squeeze_in_more(edit self, hopeful: [Size]) {
     start = trial.diary.mark()
     shortfall = trial.shortfall()
     outcomes = copy trial.outcomes
-    trial.squeeze_in(leader, hopeful, edit rng)
+    trial.squeeze_in(leader, @hopeful, edit rng)
     if trial.shortfall() > shortfall {
       trial.diary.undo_to(start)
       trial.outcomes = outcomes
@@ -402,7 +424,7 @@ fn Search.squeeze_in_more(edit self, hopeful: [Size]) {
   if trial.shortfall() >= @shortfall() { return }
 
   self = trial
-  @complete(hopeful, effort_limit)
+  @book_and_improve(effort_limit)
 }
 
 // Picks a day when this waiting job is due, moves aside some work near it, and books them all

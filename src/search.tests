@@ -16,14 +16,7 @@ test "other jobs make way for an owed follow-up, but another that's owed doesn't
     """
 
   asked = autumn_request(lines)
-  outcomes = asked.jobs.map(_ => Outcome.listed(:crowded_out))
-  var search = Search {
-    jobs: asked.jobs,
-    owed: [1, 2],
-    diary: Diary.new(shore_for(asked)),
-    outcomes,
-  }
-
+  var search = Search.new(asked, shore_for(asked))
   search.book_waiting([0])
   expect search.make_way_for_owed() and search.waiting() == [0, 2]
   expect not search.make_way_for_owed() and search.waiting() == [0, 2]
@@ -37,27 +30,21 @@ test "every visit of a full plan is put back on its day, before any search" (see
   if seed % 3 == 0 { asked = under_way(seed, asked) }
 
   promised = planner.make_plan(asked).draft.visits()
-  outcomes = asked.jobs.map(_ => Outcome.listed(:crowded_out))
-  var search = Search { jobs: asked.jobs, promised, diary: Diary.new(shore_for(asked)), outcomes }
-  search.restore(search.waiting())
+  var search = Search.new(asked, shore_for(asked))
+  search.promised = promised
+  search.restore(search.hopeful)
   expect search.moved_count() == 0
 }
 
 test "squeezing in more leaves a plan just as it was, unless it books more" (seed: u64) {
   set_time_limit(120s)
   asked = under_way(seed, with_hours(seed, tight_request(seed, 10)))
-  var diary = Diary.new(shore_for(asked)), outcomes = List<Outcome>()
-  for job in asked.jobs {
-    outcomes.push(:listed(booking.obstacle(edit diary, asked.vet, job) else Reason.crowded_out))
-  }
+  var search = Search.new(asked, shore_for(asked))
 
   // A finished search would seldom leave it anything to find.
-  var search = Search { jobs: asked.jobs, diary, outcomes }
-  hopeful = search.waiting()
-  search.owed = hopeful.filter(id => asked.jobs[id].is_owed())
-  search.book_waiting(hopeful)
+  search.book_waiting(search.hopeful)
   before = copy search
-  search.squeeze_in_more(hopeful)
+  search.squeeze_in_more()
   if search.shortfall() >= before.shortfall() {
     expect search.outcomes == before.outcomes and search.diary.stays == before.diary.stays
     expect search.diary.agenda == before.diary.agenda
