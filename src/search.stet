@@ -1,7 +1,7 @@
 // Chooses the day of each visit. It tries to book the most owed follow-ups, then the most jobs,
 // then to move the fewest of an old plan's visits, then to make the fewest crossings, and then to
 // spend the fewest nights. It doesn't always find the best plan.
-part proofs/search
+part rounds, proofs/search
 
 import random { Rng }
 import ./agenda { Agenda }
@@ -13,19 +13,6 @@ import ./draft { Reason, Visit }
 import ./request { Job, Request }
 import ./shore { Shore, Work }
 import ./timing { Preference }
-
-// The search stops after so many rounds or so much effort, and never by the clock, so that a file
-// always gets the same plan.
-const rounds_per_job = 500
-const max_effort = 1_000_000_000
-const seed: u64 = 1
-
-// How much one round takes apart, and how many waiting jobs it tries to fit in.
-const max_stays_cleared = 3
-const max_waiting_tried = 4
-
-// How many booked jobs are moved aside, in most tries at squeezing in another.
-const max_moved_aside = 3
 
 // `outcomes` has one for each job, and `work` for each day of the timetable.
 pub data Schedule {
@@ -42,6 +29,10 @@ data Score { shortfall: Shortfall, moved_visits: Int, cost: Cost }
 
 Shortfall is Ordered
 Score is Ordered
+
+// What a change is judged by. The way to one more job may lead through dearer stays, so `most_jobs`
+// looks only at the shortfall.
+type Aim = best_score | most_jobs
 
 type Search {
   jobs: [Job],
@@ -150,7 +141,7 @@ fn Search.plan_afresh(edit self) {
   claim @continues(old self)
 
   @book_waiting(@owed)
-  @improve(@owed, max_effort)
+  @run_rounds(:best_score, @owed, max_effort)
   @book_and_improve()
 }
 
@@ -199,7 +190,7 @@ fn Search.restore(edit self, ids: [Size]) {
 
   for id in ids.sorted_by(id => not @jobs[id].is_hourly()) {
     promised_day = @wish(id).next_day() else continue
-    days = booking.due_days(@diary, @jobs[id]).filter(day => day == promised_day)
+    days = @due_days(id).filter(day => day == promised_day)
     @book(id, days, :as_in(@promised))
   }
 }
@@ -222,7 +213,7 @@ fn Search.book_and_improve(edit self, effort_limit: Int = max_effort) {
   // It only starts again once it has booked another of those that are owed.
   for _ in 0..@owed.size + 1 {
     @book_waiting(@hopeful)
-    @improve(@hopeful, effort_limit)
+    @run_rounds(:best_score, @hopeful, effort_limit)
     @bring_forward(@hopeful)
     @settle_times()
     if not @make_way_for_owed() { return }
@@ -256,32 +247,7 @@ fn Search.book_waiting(edit self, ids: [Size]) {
   claim @continues(old self) and @listed_count() <= old @listed_count()
 
   for id in ids.sorted_by(id => -@jobs[id].days_due().0) {
-    @book(id, booking.due_days(@diary, @jobs[id]))
-    @diary.keep_changes()
-  }
-}
-
-// Keeps a round that's no better, too, since moving among equal plans is what finds the savings.
-fn Search.improve(edit self, hopeful: [Size], effort_limit: Int) {
-  proved require @is_sound()
-  claim @continues(old self)
-
-  var rng = random.new(seed)
-  effort_before = @effort()
-  for _ in 0..rounds_per_job * hopeful.size {
-    invariant @continues(old self)
-
-    if @effort() - effort_before > effort_limit { break }
-
-    start = @diary.mark()
-    score = @score()
-    outcomes = copy @outcomes
-    @rebook_around(hopeful[rng.below(hopeful.size)], hopeful, edit rng)
-    if @score() > score {
-      @diary.undo_to(start)
-      @outcomes = outcomes
-    }
-
+    @book(id, @due_days(id))
     @diary.keep_changes()
   }
 }
@@ -292,19 +258,12 @@ fn Search.bring_forward(edit self, ids: [Size]) {
   claim @continues(old self)
 
   for id in ids {
-    :booked(made) = @outcomes[id] else continue
-    start = @diary.mark()
-    score = @score()
-    spec before = self
-    @cancel(id)
-    @book(id, booking.due_days(@diary, @jobs[id]))
-    if @score() > score {
-      @diary.undo_to(start)
-      @outcomes[id] = :booked(made)
-      prove @diary.is_back_at(before.diary)
-    }
+    if @outcomes[id] is :listed(_) { continue }
 
-    @diary.keep_changes()
+    @try_change(:best_score, (edit search) => {
+      search.cancel(id)
+      search.book(id, search.due_days(id))
+    })
   }
 }
 
@@ -323,6 +282,43 @@ fn Search.settle_times(edit self) {
     @book_waiting(@hopeful)
     if @listed_count() == listed { return }
   }
+}
+
+// Looks on for room for the waiting jobs at any cost, and leaves the plan as it was unless that
+// books more.
+fn Search.squeeze_in_more(edit self) {
+  proved require @is_sound()
+  claim @continues(old self)
+
+  if @waiting().is_empty() { return }
+
+  effort_limit = @extra_effort()
+  var trial = copy self
+  trial.run_rounds(:most_jobs, @hopeful, effort_limit)
+  if trial.shortfall() >= @shortfall() { return }
+
+  self = trial
+  @book_and_improve(effort_limit)
+}
+
+// Makes the change, and undoes it if the plan is then worse. One that's no better is kept, since
+// moving among equal plans is what finds the savings.
+inline fn Search.try_change(edit self, aim: Aim, change: fn(edit Search)) {
+  start = @diary.mark()
+  outcomes = copy @outcomes
+  before = @score()
+  change(edit self)
+  is_worse = match aim {
+    :best_score => @score() > before
+    :most_jobs => @shortfall() > before.shortfall
+  }
+
+  if is_worse {
+    @diary.undo_to(start)
+    @outcomes = outcomes
+  }
+
+  @diary.keep_changes()
 }
 
 fn Search.effort(self) -> Int { @diary.effort + @effort_outside_diary }
@@ -348,174 +344,7 @@ fn Search.listed_owed_count(self) -> Int { @owed.count(id => @outcomes[id] is :l
 
 fn Search.listed_count(self) -> Int { @outcomes.count(outcome => outcome is :listed(_)) }
 
-// Picks a day when this job is due, cancels the work near it, and books that again in a random
-// order.
-fn Search.rebook_around(edit self, leader: Size, hopeful: [Size], edit rng: Rng) {
-  proved require @is_sound()
-  claim @continues(old self) and @diary.follows(old @diary)
-
-  day = rng.choice(booking.due_days(@diary, @jobs[leader]))
-    else panic("a hopeful job has a due day")
-  area = @area_around(day, edit rng)
-  @effort_outside_diary += @jobs.size + @promised.size
-
-  waiting = hopeful.filter(
-    id => id != leader and @outcomes[id] is :listed(_) and could_use(@jobs[id], area)
-  )
-  var ids = rng.sample(waiting, min(waiting.size, max_waiting_tried))
-  for id in 0..@jobs.size {
-    if id != leader and @outcomes[id] is :booked(made) and made.has_visit_in(area) { ids.push(id) }
-  }
-
-  for was in @promised {
-    if was.job != leader and area.has(was.day) and @outcomes[was.job] is :booked(_) {
-      ids.push_unique(was.job)
-    }
-  }
-
-  @cancel(leader)
-  for id in ids { @cancel(id) }
-
-  // A day that isn't the cheapest for one job may be the only one that several can share.
-  if rng.chance(0.5) { @book_at_any_cost(leader, day, edit rng) }
-  if @outcomes[leader] is :listed(_) { ids.push(leader) }
-
-  // Going last whenever that fits would never put two pairs in opposite orders on their two days.
-  is_shuffled = @jobs[leader].is_hourly() and rng.chance(0.5)
-  rng.shuffle(edit ids)
-  if not @promised.is_empty() and rng.chance(0.5) { @restore(ids) }
-
-  for id in ids {
-    var days = booking.due_days(@diary, @jobs[id])
-    rng.shuffle(edit days)
-    @effort_outside_diary += days.size
-    @book(id, days, if is_shuffled { :shuffled(rng.next()) } else { :latest })
-  }
-}
-
-// The way to one more job may lead through dearer stays, which `improve` never keeps. So this looks
-// on at any cost, and leaves the plan as it was unless it books more.
-fn Search.squeeze_in_more(edit self) {
-  proved require @is_sound()
-  claim @continues(old self)
-
-  if @waiting().is_empty() { return }
-
-  effort_limit = @extra_effort()
-  var trial = copy self, rng = random.new(seed)
-  for _ in 0..rounds_per_job * @hopeful.size {
-    invariant trial.continues(self)
-
-    leader = rng.choice(trial.waiting()) else break
-    if trial.effort() - @effort() > effort_limit { break }
-
-    start = trial.diary.mark()
-    shortfall = trial.shortfall()
-    outcomes = copy trial.outcomes
-    trial.squeeze_in(leader, @hopeful, edit rng)
-    if trial.shortfall() > shortfall {
-      trial.diary.undo_to(start)
-      trial.outcomes = outcomes
-    }
-
-    trial.diary.keep_changes()
-  }
-
-  if trial.shortfall() >= @shortfall() { return }
-
-  self = trial
-  @book_and_improve(effort_limit)
-}
-
-// Picks a day when this waiting job is due, moves aside some work near it, and books them all
-// wherever there's room.
-fn Search.squeeze_in(edit self, leader: Size, hopeful: [Size], edit rng: Rng) {
-  proved require @is_sound()
-  claim @continues(old self) and @diary.follows(old @diary)
-
-  day = rng.choice(booking.due_days(@diary, @jobs[leader]))
-    else panic("a hopeful job has a due day")
-  area = @area_around(day, edit rng)
-  @effort_outside_diary += @jobs.size
-
-  var ids = hopeful.filter(id => @outcomes[id] is :booked(made) and made.has_visit_in(area))
-  rng.shuffle(edit ids)
-
-  // Going ahead of them all is slower, so it's just rare enough to get a like share of the effort.
-  if rng.below(ids.size + 1) < max_moved_aside {
-    if not @book_ahead_of(ids, leader, day, edit rng) { return }
-  } else {
-    ids.truncate(rng.between(1, max_moved_aside))
-    for id in ids { @cancel(id) }
-  }
-
-  ids.push(leader)
-  rng.shuffle(edit ids)
-  for id in ids { @book_anywhere(id, edit rng) }
-}
-
-// Cancels the others, books the leader on this day, and puts back those that can keep their days.
-// That can move the ends of stays which many short visits hold in place. If the leader has no room
-// even then, it returns false and leaves them canceled.
-fn Search.book_ahead_of(edit self, others: [Size], leader: Size, day: Day, edit rng: Rng) -> Bool {
-  proved require @is_sound() and leader < @jobs.size
-  proved require @jobs[leader].is_due(day) and @diary.shore.period.has(day)
-  claim @continues(old self) and @diary.follows(old @diary)
-
-  before = copy @outcomes
-  for id in others { @cancel(id) }
-  if @outcomes[leader] is :listed(_) { @book_at_any_cost(leader, day, edit rng) }
-  if @outcomes[leader] is :listed(_) { return false }
-
-  for id in others {
-    :booked(was) = before[id] else continue
-    days = booking.due_days(@diary, @jobs[id])
-    @effort_outside_diary += days.size
-    @book(id, days.filter(each => each == was.next_day()))
-  }
-
-  true
-}
-
-// Books the job on a random one of the days that have room for it, unless it's booked already.
-fn Search.book_anywhere(edit self, id: Size, edit rng: Rng) {
-  proved require @is_sound()
-  claim @continues(old self) and @diary.follows(old @diary)
-
-  var days = booking.due_days(@diary, @jobs[id])
-  rng.shuffle(edit days)
-  @effort_outside_diary += days.size
-  for day in days {
-    if @outcomes[id] is :booked(_) { return }
-    @book(id, [day], :shuffled(rng.next()))
-  }
-}
-
-// Returns a period that holds the day, and a few of the stays on one side of it or both.
-fn Search.area_around(self, day: Day, edit rng: Rng) -> Period {
-  stays = @diary.stays
-  count = rng.between(1, max_stays_cleared)
-  from = max(stays.partition_point(stay => stay.last < day) - rng.between(0, count), 0)
-
-  var first = day, last = day
-  for stay in stays[from..].first_items(count) {
-    first = min(first, stay.first)
-    last = max(last, stay.last)
-  }
-
-  Period { first, last }
-}
-
-fn could_use(job: Job, area: Period) -> Bool {
-  reach = if job.second_visit() is some(follow_up) {
-    follow_up.gap.in_days(24 * 60 - 1).1
-  } else {
-    0
-  }
-
-  (first, last) = job.days_due()
-  first <= area.last and area.first <= last + reach
-}
+fn Search.due_days(self, id: Size) -> List<Day> { booking.due_days(@diary, @jobs[id]) }
 
 fn Search.cancel(edit self, id: Size) {
   proved require @is_sound()
