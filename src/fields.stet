@@ -6,8 +6,39 @@ import ./request { DayGap, Done, Gap, HourGap, Minutes }
 
 pub data BadLine { message: Text }
 
+// `line` is none for a mistake in the file as a whole.
+pub data BadFile { line: Int?, message: Text }
+
+BadFile is Shown {
+  fn text(self) -> Text {
+    if @line is some(line) { "line {line}: {@message}" } else { @message }
+  }
+}
+
 pub fn expected(what: Str, found: Str) -> BadLine {
   BadLine { message: "expected {what}, but found \"{found.trim()}\"" }
+}
+
+pub table Keyword | word: Str {
+  season          | "season"
+  out             | "out"
+  back            | "back"
+  no_ferry        | "no-ferry"
+  work            | "work"
+  nights          | "nights"
+  away            | "away"
+  start           | "start"
+  job             | "job"
+  then            | "then"
+  done            | "done"
+  not_on          | "not-on"
+}
+
+pub fn keyword(word: Str) -> Keyword {
+  Keyword.all.first_where(each => each.word == word) else fail expected(
+    "season, out, back, no-ferry, work, nights, away, start, job, then, done or not-on",
+    word,
+  )
 }
 
 // Splits off what follows the last comma, so that a name, which comes first, may have commas in it.

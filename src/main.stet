@@ -3,11 +3,12 @@ import cli
 import io
 import system
 import ./draft { Visit }
+import ./fields { BadFile }
 import ./layout
 import ./matching
 import ./old_plan
 import ./planner
-import ./reader { BadFile }
+import ./reader
 import ./report
 import ./request { Request }
 import ./sailings { WrongCalendar }

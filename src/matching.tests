@@ -1,6 +1,6 @@
 import random
+import ./fields { BadFile }
 import ./planner
-import ./reader { BadFile }
 import ./report
 import ./samples { autumn_request }
 

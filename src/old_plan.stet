@@ -2,8 +2,7 @@
 import unicode
 import ./dates { Day, Hours, Period }
 import ./draft { Part, Reason }
-import ./fields
-import ./reader { BadFile }
+import ./fields { BadFile }
 import ./request { Request }
 
 // A line of an itinerary.

@@ -1,19 +1,10 @@
 // Reads the vet's file, in which each line begins with a keyword. README.md describes it.
 import unicode
-import ./comments
 import ./dates { Day, DayCount, Hours, Period, Weekday }
-import ./fields { BadLine }
+import ./fields { BadFile, BadLine }
+import ./outline { Place }
 import ./request { Done, FollowUp, Job, Request, Vet }
 import ./timetable { Direction, Season, Service, Timetable }
-
-// `line` is none for a mistake in the file as a whole.
-pub data BadFile { line: Int?, message: Text }
-
-BadFile is Shown {
-  fn text(self) -> Text {
-    if @line is some(line) { "line {line}: {@message}" } else { @message }
-  }
-}
 
 data DoneLine { number: Int, began: Done }
 
@@ -29,11 +20,7 @@ type Reader {
   jobs: List<Job> = [],
   done: Map<Size, List<DoneLine>> = Map(),  // by the job's position
   job_name_keys: Set<Text> = Set(),
-  previous_keyword: Text = "",  // other than not-on
-  first_not_on: Int? = none,    // the number of the latest job's first not-on line
-  is_season_commented_out: Bool = false,
-  is_job_commented_out: Bool = false,
-  is_follow_up_commented_out: Bool = false,
+  place: Place = Place.new(),
 }
 
 pub fn read_timetable(text: Str) -> Timetable { read_lines(text).timetable() }
@@ -66,34 +53,30 @@ fn read_lines(text: Str) -> Reader {
 }
 
 fn Reader.add_line(edit self, number: Int, line: Str) {
-  keyword = line.words().first() else return
-  if keyword.starts_with("#") {
+  word = line.words().first() else return
+  if word.starts_with("#") {
     @add_comment(line)
     return
   }
 
-  rest = line.trim_prefix(keyword).trim()
-  match keyword {
-    "season" => @add_season(rest)
-    "out" => @add_service(:out, rest)
-    "back" => @add_service(:back, rest)
-    "no-ferry" => @canceled.push(@note_days_off(number, rest))
-    "work" => @set_work(rest)
-    "nights" => @set_nights(rest)
-    "away" => @away.push(@note_days_off(number, rest))
-    "start" => @set_start(rest)
-    "job" => @add_job(rest)
-    "then" => @add_follow_up(number, rest)
-    "done" => @add_done(number, rest)
-    "not-on" => @add_not_on(number, rest)
-    else => fail fields.expected(
-      "season, out, back, no-ferry, work, nights, away, start, job, then, done or not-on",
-      keyword,
-    )
-  }
+  keyword = fields.keyword(word)
+  @place.pass_line(number, keyword)
 
-  if keyword != "not-on" { @previous_keyword = keyword }
-  @is_follow_up_commented_out = false
+  rest = line.trim_prefix(word).trim()
+  match keyword {
+    :season => @add_season(rest)
+    :out => @add_service(:out, rest)
+    :back => @add_service(:back, rest)
+    :no_ferry => @canceled.push(@note_days_off(number, rest))
+    :work => @set_work(rest)
+    :nights => @set_nights(rest)
+    :away => @away.push(@note_days_off(number, rest))
+    :start => @set_start(rest)
+    :job => @add_job(rest)
+    :then => @add_follow_up(rest)
+    :done => @add_done(number, rest)
+    :not_on => @add_not_on(number, rest)
+  }
 }
 
 fn Reader.add_comment(edit self, line: Str) {
@@ -101,11 +84,7 @@ fn Reader.add_comment(edit self, line: Str) {
     fail BadLine { message: "this comment has an unusual line break in it, which may hide a line" }
   }
 
-  // The lines below a season, a job or a follow-up that's commented out mustn't go to what's above
-  // it.
-  if comments.counts_as(line, "season") { @is_season_commented_out = true }
-  if comments.counts_as(line, "job") { @is_job_commented_out = true }
-  if comments.counts_as(line, "then") { @is_follow_up_commented_out = true }
+  @place.pass_comment(line)
 }
 
 // An editor may start a new line at any of these, though the file is only split at LF.
@@ -114,14 +93,9 @@ fn is_line_break(char: Char) -> Bool { char is '\n'..='\r' | '\u{85}' | '\u{2028
 fn Reader.add_season(edit self, text: Str) {
   (name, period) = fields.split_season(text)
   @seasons.push(Season { name: fields.name(name), period: fields.period(period), services: [] })
-  @is_season_commented_out = false
 }
 
 fn Reader.add_service(edit self, direction: Direction, text: Str) {
-  if @is_season_commented_out {
-    fail BadLine { message: "this sailing is below a season that's commented out" }
-  }
-
   edit season = @seasons.last() else fail BadLine { message: "a sailing has to be below a season" }
   (weekdays, hours) = fields.split_last(text, "{direction.name} WEEKDAYS, HH:MM to HH:MM")
   season.services.push(Service {
@@ -167,25 +141,9 @@ fn Reader.add_job(edit self, text: Str) {
     minutes: fields.duration(duration),
     window: fields.period(window),
   })
-
-  @is_job_commented_out = false
-  @first_not_on = none
 }
 
-// A `then` anywhere else might be meant for a job that was deleted, so it isn't given to an earlier
-// one.
-fn Reader.add_follow_up(edit self, number: Int, text: Str) {
-  if @is_job_commented_out {
-    fail BadLine { message: "this follow-up is below a job that's commented out" }
-  }
-
-  if @previous_keyword is not "job" | "done" or @jobs[@jobs.size - 1].follow_up is not none {
-    fail BadLine {
-      message: "a follow-up has to be directly below its job, which can have just one",
-    }
-  }
-
-  @refuse_not_on_above(number)
+fn Reader.add_follow_up(edit self, text: Str) {
   (name, duration, gap) = fields.split_visit(text, "then NAME, DURATION, N days later")
   var follow_up = FollowUp {
     name: fields.name(name),
@@ -208,8 +166,6 @@ fn Reader.add_follow_up(edit self, number: Int, text: Str) {
 }
 
 fn Reader.add_done(edit self, number: Int, text: Str) {
-  if @objection_to_done() is some(message) { fail BadLine { message } }
-  @refuse_not_on_above(number)
   began = fields.done(text)
   edit lines = @done.get_or_insert(@jobs.size - 1, [])
   if lines is [first] and began.day < first.began.day {
@@ -222,40 +178,9 @@ fn Reader.add_done(edit self, number: Int, text: Str) {
   lines.push(DoneLine { number, began })
 }
 
-fn Reader.objection_to_done(self) -> Text? {
-  if @is_job_commented_out { return "this done line is below a job that's commented out" }
-  if @is_follow_up_commented_out {
-    return "this done line is below a follow-up that's commented out"
-  }
-
-  match @previous_keyword {
-    "job" => none
-    "then" if @done.has(@jobs.size - 1) => none
-    "then" => "this follow-up can't be done, since its job's first visit isn't"
-    "done" => "there's already a done line for this visit"
-    else => "a done line has to be directly below its job or its follow-up"
-  }
-}
-
 fn Reader.add_not_on(edit self, number: Int, text: Str) {
-  if @is_job_commented_out {
-    fail BadLine { message: "this not-on line is below a job that's commented out" }
-  }
-
-  if @previous_keyword is not "job" | "then" | "done" { fail BadLine { message: misplaced_not_on } }
-
   days = @note_days_off(number, text)
   @jobs[@jobs.size - 1].not_on.push(days)
-  if @first_not_on is none { @first_not_on = number }
-}
-
-const misplaced_not_on =
-  "a not-on line has to be directly below the last of its job's job, then and done lines"
-
-// A not-on line is only found to be too early when its job turns out to have another line.
-fn Reader.refuse_not_on_above(self, number: Int) {
-  line = @first_not_on else return
-  fail BadFile { line, message: "{misplaced_not_on}, but it's above line {number}" }
 }
 
 fn Reader.vet(self) -> Vet {
@@ -270,6 +195,7 @@ fn missing_line(example: Str) -> BadFile {
 
 fn Reader.timetable(self) -> Timetable {
   ferry = Timetable.new(@seasons, @canceled) catch e { fail BadFile { line: none, message: "{e}" } }
+
   mistakes = [@stray_days_off(ferry.period()), @done_too_late()].filter_map(mistake => mistake)
   if mistakes.min_by(mistake => mistake.0) is some((line, message)) {
     fail BadFile { line, message }
