@@ -6,7 +6,13 @@ import ./outline { Place }
 import ./request { Done, FollowUp, Job, Request, Vet }
 import ./timetable { Direction, Season, Service, Timetable }
 
+// A no-ferry, away or not-on line.
+data DaysOffLine { number: Int, days: Period }
 data DoneLine { number: Int, began: Done }
+
+// What a job's own lines say. `done` has the first visit's line and then the follow-up's, and is
+// all that records those visits until `to_job` is called.
+data JobLines { job: Job, done: List<DoneLine> = [] }
 
 // What the lines so far have said.
 type Reader {
@@ -16,28 +22,34 @@ type Reader {
   max_nights: DayCount? = none,
   away: List<Period> = [],
   start: Day? = none,
-  days_off: List<(Int, Period)> = [],  // each no-ferry, away or not-on line, with its number
-  jobs: List<Job> = [],
-  done: Map<Size, List<DoneLine>> = Map(),  // by the job's position
+  days_off: List<DaysOffLine> = [],
+  jobs: List<JobLines> = [],
   job_name_keys: Set<Text> = Set(),
   place: Place = Place.new(),
 }
 
-pub fn read_timetable(text: Str) -> Timetable { read_lines(text).timetable() }
+pub fn read_timetable(text: Str) -> Timetable {
+  (_, ferry) = read_and_check(text)
+  ferry
+}
 
 pub fn read_request(text: Str) -> Request {
-  reader = read_lines(text)
-  var asked = Request { ferry: reader.timetable(), vet: reader.vet(), jobs: [] }
-  for id, job in reader.jobs {
-    visit_count = if job.follow_up is none { 1 } else { 2 }
-    if reader.done.get(id)?.size == visit_count {
-      asked.finished.push(job)
-    } else {
-      asked.jobs.push(job)
-    }
+  (reader, ferry) = read_and_check(text)
+  var asked = Request { ferry, vet: reader.vet(), jobs: [] }
+  for lines in reader.jobs {
+    job = lines.to_job()
+    if lines.is_finished() { asked.finished.push(job) } else { asked.jobs.push(job) }
   }
 
   asked
+}
+
+// Makes the checks that both commands share, in the order that their mistakes are reported.
+fn read_and_check(text: Str) -> (Reader, Timetable) {
+  reader = read_lines(text)
+  ferry = reader.timetable()
+  reader.refuse_wrong_dates(ferry.period())
+  (reader, ferry)
 }
 
 fn read_lines(text: Str) -> Reader {
@@ -73,8 +85,8 @@ fn Reader.add_line(edit self, number: Int, line: Str) {
     :away => @away.push(@note_days_off(number, rest))
     :start => @set_start(rest)
     :job => @add_job(rest)
-    :then => @add_follow_up(rest)
-    :done => @add_done(number, rest)
+    :then => @job_above().add_follow_up(rest)
+    :done => @job_above().add_done(number, rest)
     :not_on => @add_not_on(number, rest)
   }
 }
@@ -108,7 +120,7 @@ fn Reader.add_service(edit self, direction: Direction, text: Str) {
 // They're compared with the seasons at the end, since those may be further down.
 fn Reader.note_days_off(edit self, number: Int, text: Str) -> Period {
   days = fields.period(text)
-  @days_off.push((number, days))
+  @days_off.push(DaysOffLine { number, days })
   days
 }
 
@@ -136,51 +148,62 @@ fn Reader.add_job(edit self, text: Str) {
     fail BadLine { message: "there's already a job named {name}" }
   }
 
-  @jobs.push(Job {
+  job = Job {
     name: fields.name(name),
     minutes: fields.duration(duration),
     window: fields.period(window),
-  })
+  }
+
+  @jobs.push(JobLines { job })
 }
 
-fn Reader.add_follow_up(edit self, text: Str) {
+fn Reader.job_above(self) -> edit JobLines {
+  @jobs.last() else panic("a job's lines are refused unless they're below one")
+}
+
+fn Reader.add_not_on(edit self, number: Int, text: Str) {
+  days = @note_days_off(number, text)
+  @job_above().job.not_on.push(days)
+}
+
+fn JobLines.add_follow_up(edit self, text: Str) {
   (name, duration, gap) = fields.split_visit(text, "then NAME, DURATION, N days later")
-  var follow_up = FollowUp {
+  follow_up = FollowUp {
     name: fields.name(name),
     minutes: fields.duration(duration),
     gap: fields.gap(gap),
   }
 
-  if @done.get(@jobs.size - 1) is some([first]) {
-    if follow_up.gap is :hours(_) and first.began.time is none {
-      fail BadFile {
-        line: first.number,
-        message: `this visit's follow-up has a gap in hours, so write "done DATE, HH:MM"`,
-      }
+  if follow_up.gap is :hours(_) and @done is [first] and first.began.time is none {
+    fail BadFile {
+      line: first.number,
+      message: `this visit's follow-up has a gap in hours, so write "done DATE, HH:MM"`,
     }
-
-    follow_up.first_done = first.began
   }
 
-  @jobs[@jobs.size - 1].follow_up = follow_up
+  @job.follow_up = follow_up
 }
 
-fn Reader.add_done(edit self, number: Int, text: Str) {
+fn JobLines.add_done(edit self, number: Int, text: Str) {
   began = fields.done(text)
-  edit lines = @done.get_or_insert(@jobs.size - 1, [])
-  if lines is [first] and began.day < first.began.day {
+  if @done is [first] and began.day < first.began.day {
     fail BadLine {
       message: "this follow-up can't be done before its job's first visit, "
         + "which was on {dates.date(first.began.day)}",
     }
   }
 
-  lines.push(DoneLine { number, began })
+  @done.push(DoneLine { number, began })
 }
 
-fn Reader.add_not_on(edit self, number: Int, text: Str) {
-  days = @note_days_off(number, text)
-  @jobs[@jobs.size - 1].not_on.push(days)
+fn JobLines.is_finished(self) -> Bool {
+  @done.size == if @job.follow_up is none { 1 } else { 2 }
+}
+
+fn JobLines.to_job(self) -> Job {
+  var job = @job
+  if edit job.follow_up is some(follow_up) { follow_up.first_done = @done.first()?.began }
+  job
 }
 
 fn Reader.vet(self) -> Vet {
@@ -194,31 +217,32 @@ fn missing_line(example: Str) -> BadFile {
 }
 
 fn Reader.timetable(self) -> Timetable {
-  ferry = Timetable.new(@seasons, @canceled) catch e { fail BadFile { line: none, message: "{e}" } }
-
-  mistakes = [@stray_days_off(ferry.period()), @done_too_late()].filter_map(mistake => mistake)
-  if mistakes.min_by(mistake => mistake.0) is some((line, message)) {
-    fail BadFile { line, message }
-  }
-
-  ferry
+  Timetable.new(@seasons, @canceled) catch e { fail BadFile { line: none, message: "{e}" } }
 }
 
-// Returns the first such line's number, and what's wrong with it.
-fn Reader.stray_days_off(self, seasons: Period) -> (Int, Text)? {
+// Fails at the first line whose dates don't go with the seasons or the start.
+fn Reader.refuse_wrong_dates(self, seasons: Period) {
+  mistakes = [@stray_days_off(seasons), @done_too_late()].filter_map(mistake => mistake)
+  first = mistakes.min_by(mistake => mistake.line else panic("each is in a line")) else return
+  fail first
+}
+
+fn Reader.stray_days_off(self, seasons: Period) -> BadFile? {
   Period { first, last } = seasons
-  (number, _) = try @days_off.first_where(((_, days)) => days.last < first or last < days.first)
+  stray = try @days_off.first_where(line => line.days.last < first or last < line.days.first)
   message = "this line has no day inside the timetable's seasons, "
     + "which run from {dates.date(first)} to {dates.date(last)}"
 
-  (number, message)
+  BadFile { line: stray.number, message }
 }
 
-fn Reader.done_too_late(self) -> (Int, Text)? {
-  for line in @done.values().flat_map(lines => lines) {
-    start = @start else return (line.number, "a file with a done line needs a start line too")
-    if line.began.day >= start {
-      return (line.number, "a done visit has to be before the start, which is {dates.date(start)}")
+fn Reader.done_too_late(self) -> BadFile? {
+  for DoneLine { number: line, began } in @jobs.flat_map(lines => lines.done) {
+    start = @start
+      else return BadFile { line, message: "a file with a done line needs a start line too" }
+    if began.day >= start {
+      message = "a done visit has to be before the start, which is {dates.date(start)}"
+      return BadFile { line, message }
     }
   }
 

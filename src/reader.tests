@@ -177,7 +177,7 @@ const blocks = """
 // Returns none if they're refused.
 fn seasons_and_jobs(lines: Str) -> (List<Season>, List<Job>)? {
   reader = read_lines(lines) catch _ { return none }
-  (reader.seasons, reader.jobs)
+  (reader.seasons, reader.jobs.map(each => each.to_job()))
 }
 
 test "whichever lines are commented out, each of the rest stays with its own job or season" (
@@ -198,7 +198,7 @@ test "whichever lines are commented out, each of the rest stays with its own job
     if is_heading_kept {
       alone = read_lines(kept)
       seasons.append(alone.seasons)
-      jobs.append(alone.jobs)
+      jobs.append(alone.jobs.map(each => each.to_job()))
     } else if not kept.is_empty() {
       has_orphan = true
     }
@@ -415,7 +415,7 @@ test "a line that has two of its values is refused, and any other keeps its whol
     expect read_lines(lines) fails BadFile { line, .. } and line == lines.lines().size
   } else {
     reader = read_lines(lines)
-    job = reader.jobs.first()
+    job = reader.jobs.first()?.job
     expect (reader.seasons.first()?.name else job?.follow_up?.name else job?.name) == name
   }
 }
