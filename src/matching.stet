@@ -1,7 +1,7 @@
 // Finds which of the file's visits each visit of an old plan is.
 import unicode
 import ./draft { Part, Visit }
-import ./old_plan { Meaning, OldVisit }
+import ./old_plan { Entry, Meaning, OldVisit }
 import ./request { Job, Minutes, Request }
 
 // A visit of the file. `id` counts on from its jobs into those that are finished.
@@ -19,7 +19,8 @@ pub fn still_due(asked: Request, visits: [OldVisit]) -> List<Visit> {
     for meaning in visit.meanings {
       named = targets.get(name_key(meaning.job, meaning.follow_up?.0)) else continue
       for target in named {
-        doubt = (doubt_about(meaning, jobs[target.id]), visit.hours.minutes() != target.minutes)
+        doubt =
+          (doubt_about(meaning, jobs[target.id]), visit.entry.hours.minutes() != target.minutes)
         matches.push(Match { at, target, doubt })
       }
     }
@@ -28,12 +29,8 @@ pub fn still_due(asked: Request, visits: [OldVisit]) -> List<Visit> {
   var found = List<Visit?>.filled(visits.size, none), taken = Set<Target>()
   for Match { at, target, .. } in matches.sorted_by(each => each.doubt) {
     if found[at] is none and taken.add(target) {
-      found[at] = Visit {
-        job: target.id,
-        part: target.part,
-        day: visits[at].day,
-        hours: visits[at].hours,
-      }
+      Entry { day, hours, .. } = visits[at].entry
+      found[at] = Visit { job: target.id, part: target.part, day, hours }
     }
   }
 

@@ -13,39 +13,53 @@ pub data Entry { number: Int, day: Day, hours: Hours, what: Text }
 pub data Meaning { job: Text, follow_up: (Text, Day)? = none, is_paired: Bool = false }
 
 // A name may have brackets and colons of its own, so an entry can have several meanings.
-pub data OldVisit { day: Day, hours: Hours, meanings: List<Meaning> }
+pub data OldVisit { entry: Entry, meanings: List<Meaning> }
 
-// `lines` are those still to be read, with their numbers. The rest is what the others have said.
-type Parser { lines: Deque<(Int, Text)>, visits: List<Entry> = [], stays: List<Period> = [] }
+// `lines` are those still to be read, with their numbers.
+type Parser { lines: Deque<(Int, Text)> }
 
-// The fewest and the most pairs that a plan may have. They're the same, unless a job is named like
-// half of a pair.
-data PairCount { least: Int = 0, most: Int = 0 }
+// `work` has its entries other than the two sailings.
+data Trip { days: Period, work: List<Entry> }
+
+// The plan's last line. `job_counts` is the start of it, such as "4 of 5 jobs".
+data Totals { number: Int, job_counts: Text }
+
+// What an entry says, if it ends as half of a pair does. `names` has each way to read the names of
+// the job and its follow-up.
+data Brackets { part: Part, names: List<(Text, Text)>, other_day: Day }
+
+// The entries that have one text, which reads as half of a pair. They're for different jobs, so
+// each needs a meaning of its own: either one whose other half is in the plan, or one that may
+// stand alone.
+data Halves { part: Part, line_numbers: List<Int>, paired_meanings: Int, lone_meanings: Int }
 
 const day_size = "Mon 2027-10-18".size
 
 // Returns its visits, in order. Only the request can tell a job that's named like half of a pair
 // from a pair that has lost its other half.
 pub fn read_visits(text: Str, asked: Request) -> List<OldVisit> {
-  var parser = Parser { lines: Deque() }
-  for index, line in text.trim_prefix("\u{feff}").lines() {
-    if not line.is_blank() { parser.lines.push_back((index + 1, line.trim())) }
-  }
-
-  if parser.lines.is_empty() { fail BadFile { line: none, message: "it's empty" } }
-
-  while parser.peek() == "Day trip" or parser.peek().starts_with("Stay of ") { parser.read_stay() }
+  var parser = Parser.new(text)
+  trips = parser.read_trips()
   listed = parser.skip_section("Not placed", is_listed_job)
   _ = parser.skip_section("Moved", is_move)
+  totals = parser.read_totals(trips)
 
-  printed = Set.of(parser.visits.map(entry => (entry.day, entry.what)))
-  visits = parser.visits.map(entry => {
-    OldVisit { day: entry.day, hours: entry.hours, meanings: meanings(entry, printed) }
-  })
-
-  job_keys = Set.of((asked.jobs + asked.finished).map(job => unicode.name_key(job.name)))
-  parser.read_totals(visits, listed, job_keys)
+  visits = visits_of(trips)
+  halves = group_halves(visits, trips, asked)
+  refuse_lost_half(halves)
+  refuse_wrong_job_counts(totals, visits.size, halves, listed)
+  parser.advance(parser.lines.is_empty(), "nothing after the totals")
   visits
+}
+
+fn Parser.new(text: Str) -> Parser {
+  var lines = Deque<(Int, Text)>()
+  for index, line in text.trim_prefix("\u{feff}").lines() {
+    if not line.is_blank() { lines.push_back((index + 1, line.trim())) }
+  }
+
+  if lines.is_empty() { fail BadFile { line: none, message: "it's empty" } }
+  Parser { lines }
 }
 
 fn Parser.peek(self) -> Text {
@@ -59,7 +73,13 @@ fn Parser.advance(edit self, is_right: Bool, what: Str) {
   if not is_right { fail BadFile { line, message: "expected {what}" } }
 }
 
-fn Parser.read_stay(edit self) {
+fn Parser.read_trips(edit self) -> List<Trip> {
+  var trips = List<Trip>()
+  while @peek() == "Day trip" or @peek().starts_with("Stay of ") { trips.push(@read_trip()) }
+  trips
+}
+
+fn Parser.read_trip(edit self) -> Trip {
   title = @peek()
   line = @lines.pop_front()?.0
   var entries = List<Entry>()
@@ -69,8 +89,7 @@ fn Parser.read_stay(edit self) {
   }
 
   days = days_of(title, entries) else fail BadFile { line, message: "this isn't a whole trip" }
-  @visits.extend(entries[1..entries.size - 1])
-  @stays.push(days)
+  Trip { days, work: entries[1..entries.size - 1] }
 }
 
 // Returns none unless they make a stay with this title. A job may be named like a sailing, so those
@@ -126,86 +145,123 @@ fn is_move(line: Str) -> Bool {
   cut_day(front, " (was ", "") is not none
 }
 
-// They have to add up, which shows that no part of the plan was lost.
-fn Parser.read_totals(edit self, visits: [OldVisit], listed: Int, job_keys: Set<Text>) {
-  crossings = (2 * @stays.size).with_noun("crossing")
-  nights = @stays.sum(stay => stay.last - stay.first).with_noun("night")
+// Fails unless their crossings and nights are those of the trips.
+fn Parser.read_totals(edit self, trips: [Trip]) -> Totals {
+  crossings = (2 * trips.size).with_noun("crossing")
+  nights = trips.sum(trip => trip.days.last - trip.days.first).with_noun("night")
   line = @peek()
-  var adds_up = false
-  if line.strip_suffix(" booked, with {crossings} and {nights} on the island.") is some(counts) {
-    pairs = @count_pairs(visits, job_keys)
-    adds_up = any booked in visits.size - pairs.most..=visits.size - pairs.least {
-      counts == "{booked.with_commas()} of {(booked + listed).with_noun("job")}"
+  number = @lines[0].0
+  job_counts = line.strip_suffix(" booked, with {crossings} and {nights} on the island.")
+    else fail wrong_totals(number)
+
+  _ = @lines.pop_front()
+  Totals { number, job_counts }
+}
+
+fn wrong_totals(line: Int) -> BadFile {
+  BadFile { line, message: "expected a plan's trip, or totals that go with the lines above" }
+}
+
+// An entry that no meaning is left for has lost its other half.
+fn refuse_lost_half(halves: [Halves]) {
+  for alike in halves {
+    if alike.line_numbers.get(alike.paired_meanings + alike.lone_meanings) is some(line) {
+      fail BadFile { line, message: "the other half of this pair is missing" }
     }
   }
-
-  @advance(adds_up, "a plan's trip, or totals that go with the lines above")
-  @advance(@lines.is_empty(), "nothing after the totals")
 }
 
-// Fails if a pair has lost either half. `job_keys` has the names of the file's jobs.
-fn Parser.count_pairs(self, visits: [OldVisit], job_keys: Set<Text>) -> PairCount {
-  var halves = Map<(Part, Text), List<Size>>()
-  for at, entry in @visits {
-    part = entry.apparent_half() else continue
-    halves.get_or_insert((part, entry.what), []).push(at)
+// This shows that no other visit was lost. A pair is two visits but one job, and has one half of
+// each kind. The number of pairs is exact, unless a job is named like half of one.
+fn refuse_wrong_job_counts(totals: Totals, visit_count: Int, halves: [Halves], listed: Int) {
+  firsts = halves.filter(alike => alike.part is :first)
+  follow_ups = halves.filter(alike => alike.part is :follow_up)
+  fewest_pairs = max(fewest_paired(firsts), fewest_paired(follow_ups))
+  most_pairs = min(most_paired(firsts), most_paired(follow_ups))
+  for pairs in fewest_pairs..=most_pairs {
+    booked = visit_count - pairs
+    job_counts = "{booked.with_commas()} of {(booked + listed).with_noun("job")}"
+    if totals.job_counts == job_counts { return }
   }
 
-  var firsts = PairCount {}, follow_ups = PairCount {}
-  for (part, _), alike in halves {
-    // Entries that read alike are for different jobs, so each needs a meaning of its own.
-    possible = Set.of(alike.flat_map(at => visits[at].meanings))
-    paired = possible.count(meaning => meaning.is_paired)
-    alone = possible.count(meaning => @may_stand_alone(meaning, job_keys))
-    if alike.get(paired + alone) is some(at) {
-      fail BadFile { line: @visits[at].number, message: "the other half of this pair is missing" }
+  fail wrong_totals(totals.number)
+}
+
+// Those that can't stand alone have to be in pairs.
+fn fewest_paired(halves: [Halves]) -> Int {
+  halves.sum(alike => max(alike.line_numbers.size - alike.lone_meanings, 0))
+}
+
+fn most_paired(halves: [Halves]) -> Int {
+  halves.sum(alike => min(alike.line_numbers.size, alike.paired_meanings))
+}
+
+// They're in the order of their first lines.
+fn group_halves(visits: [OldVisit], trips: [Trip], asked: Request) -> List<Halves> {
+  var groups = Map<(Part, Text), List<OldVisit>>()
+  for visit in visits {
+    part = visit.entry.apparent_half() else continue
+    groups.get_or_insert((part, visit.entry.what), []).push(visit)
+  }
+
+  job_keys = Set.of((asked.jobs + asked.finished).map(job => unicode.name_key(job.name)))
+  groups.map(((part, _), alike) => {
+    possible = Set.of(alike.flat_map(visit => visit.meanings))
+    Halves {
+      part,
+      line_numbers: alike.map(visit => visit.entry.number),
+      paired_meanings: possible.count(meaning => meaning.is_paired),
+      lone_meanings: possible.count(meaning => meaning.may_stand_alone(trips, job_keys)),
     }
-
-    edit count = if part is :first { firsts } else { follow_ups }
-    count.least += max(alike.size - alone, 0)
-    count.most += min(alike.size, paired)
-  }
-
-  PairCount { least: max(firsts.least, follow_ups.least), most: min(firsts.most, follow_ups.most) }
+  })
 }
 
-// Returns which half of a pair it reads as, if either.
-fn Entry.apparent_half(self) -> Part? {
-  if cut_day(@what, " on ", ")") is some((names, later)) and names.contains(" (") and later > @day {
-    :first
-  } else if cut_day(@what, " (follows ", ")") is some((names, _)) and names.contains(": ") {
-    :follow_up
-  } else {
-    none
-  }
+// What reads as half of a pair may be a job's whole name, or a follow-up that was owed. `job_keys`
+// has the names of the file's jobs.
+fn Meaning.may_stand_alone(self, trips: [Trip], job_keys: Set<Text>) -> Bool {
+  (_, follows) = @follow_up else return job_keys.has(unicode.name_key(@job))
+  trips.all(trip => follows < trip.days.first)
 }
 
-// What reads as half of a pair may be a job's whole name, or a follow-up that was owed.
-fn Parser.may_stand_alone(self, meaning: Meaning, job_keys: Set<Text>) -> Bool {
-  (_, follows) = meaning.follow_up else return job_keys.has(unicode.name_key(meaning.job))
-  @stays.all(stay => follows < stay.first)
+fn visits_of(trips: [Trip]) -> List<OldVisit> {
+  entries = trips.flat_map(trip => trip.work)
+  printed = Set.of(entries.map(entry => (entry.day, entry.what)))
+  entries.map(entry => OldVisit { entry, meanings: entry.meanings(printed) })
 }
 
 // `printed` has the day and the text of each of the plan's visits.
-fn meanings(entry: Entry, printed: Set<(Day, Text)>) -> List<Meaning> {
-  today = dates.day_text(entry.day)
-  var found: List<Meaning> = [Meaning { job: entry.what }]
-  if cut_day(entry.what, " on ", ")") is some((names, later)) {
-    for (job, follow_up) in splits(names, " (") {
-      if printed.has((later, "{job}: {follow_up} (follows {today})")) {
+fn Entry.meanings(self, printed: Set<(Day, Text)>) -> List<Meaning> {
+  var found: List<Meaning> = [Meaning { job: @what }]
+  Brackets { part, names, other_day } = @brackets() else return found
+  today = dates.day_text(@day)
+  for (job, follow_up) in names {
+    match part {
+      :first => if printed.has((other_day, "{job}: {follow_up} (follows {today})")) {
         found.push(Meaning { job, is_paired: true })
+      }
+      :follow_up => {
+        is_paired = printed.has((other_day, "{job} ({follow_up} on {today})"))
+        found.push(Meaning { job, follow_up: (follow_up, other_day), is_paired })
       }
     }
   }
 
-  if cut_day(entry.what, " (follows ", ")") is some((names, earlier)) {
-    for (job, follow_up) in splits(names, ": ") {
-      is_paired = printed.has((earlier, "{job} ({follow_up} on {today})"))
-      found.push(Meaning { job, follow_up: (follow_up, earlier), is_paired })
-    }
+  found
+}
+
+// Returns which half of a pair it reads as, if either. A first visit always names a later day.
+fn Entry.apparent_half(self) -> Part? {
+  Brackets { part, names, other_day } = try @brackets()
+  if names.is_empty() or (part is :first and other_day <= @day) { none } else { part }
+}
+
+fn Entry.brackets(self) -> Brackets? {
+  if cut_day(@what, " on ", ")") is some((front, other_day)) {
+    return Brackets { part: :first, names: splits(front, " ("), other_day }
   }
 
-  found
+  (front, other_day) = try cut_day(@what, " (follows ", ")")
+  Brackets { part: :follow_up, names: splits(front, ": "), other_day }
 }
 
 // If the text ends with `before`, a day and `after`, returns what's in front of those, and the day.

@@ -38,7 +38,7 @@ expect visits_in("0 of 0 jobs booked, with 0 crossings and 0 nights on the islan
 
 test "a plan's visits are read, with what each may mean" {
   visits = visits_in(whole)
-  expect visits.map(visit => (visit.day, visit.hours)) == [
+  expect visits.map(visit => (visit.entry.day, visit.entry.hours)) == [
     (october(18), hours(9, 11)),
     (october(19), hours(8, 9)),
     (october(21), hours(8, 9)),
@@ -98,7 +98,7 @@ test "a damaged plan is refused or has all of its visits" (position: u16, new_by
   bytes[Int(position) % whole.size] = new_byte
   text = bytes.utf8() else return  // The command refuses such a file as unreadable.
   visits = visits_in(text) catch _ { return }
-  expect visits.map(visit => visit.day) == visits_in(whole).map(visit => visit.day)
+  expect visits.map(visit => visit.entry.day) == visits_in(whole).map(visit => visit.entry.day)
 }
 
 // Some of its jobs are pairs, and some of those are owed.
