@@ -7,8 +7,15 @@ import ./request { Job, Minutes, Request }
 // A visit of the file. `id` counts on from its jobs into those that are finished.
 data Target { id: Size, part: Part, minutes: Minutes }
 
-// The old plan's visit at this position has the target's name. The least doubt is the best match.
-data Match { at: Size, target: Target, doubt: (Int, Bool) }
+// Why an old visit seems to be a target that has its name, from the surest reason to the weakest.
+type Evidence =
+  | other_half_agrees  // That half is in the old plan, or was done on the day in brackets.
+  | whole_name         // The line is just the job's name.
+  | lone_follow_up     // Nothing bears out the day that it follows.
+  | other_job          // Only the joined names agree, as job "A: b" does with A's follow-up b.
+
+// The old plan's visit at this position has the target's name.
+data Match { at: Size, target: Target, evidence: Evidence, has_other_duration: Bool }
 
 // Returns the old visits that have still to be made, in their order.
 pub fn still_due(asked: Request, visits: [OldVisit]) -> List<Visit> {
@@ -19,15 +26,18 @@ pub fn still_due(asked: Request, visits: [OldVisit]) -> List<Visit> {
     for meaning in visit.meanings {
       named = targets.get(name_key(meaning.job, meaning.follow_up?.0)) else continue
       for target in named {
-        doubt =
-          (doubt_about(meaning, jobs[target.id]), visit.entry.hours.minutes() != target.minutes)
-        matches.push(Match { at, target, doubt })
+        evidence = evidence_for(meaning, jobs[target.id])
+        has_other_duration = visit.entry.hours.minutes() != target.minutes
+        matches.push(Match { at, target, evidence, has_other_duration })
       }
     }
   }
 
+  // The surest go first. A duration only breaks a tie, and after that the order of the lines does.
+  matches.sort_by(each => (Int(each.evidence), each.has_other_duration))
+
   var found = List<Visit?>.filled(visits.size, none), taken = Set<Target>()
-  for Match { at, target, .. } in matches.sorted_by(each => each.doubt) {
+  for Match { at, target, .. } in matches {
     if found[at] is none and taken.add(target) {
       Entry { day, hours, .. } = visits[at].entry
       found[at] = Visit { job: target.id, part: target.part, day, hours }
@@ -57,14 +67,12 @@ fn name_key(job: Str, follow_up: Str?) -> Text {
   if follow_up is some(name) { "{key}: {unicode.name_key(name)}" } else { key }
 }
 
-// The surest match is half of a pair whose other half agrees, and then a line that's a job's whole
-// name.
-fn doubt_about(meaning: Meaning, job: Job) -> Int {
-  if unicode.name_key(meaning.job) != unicode.name_key(job.name) { return 3 }
-  if meaning.is_paired { return 0 }
+fn evidence_for(meaning: Meaning, job: Job) -> Evidence {
+  if unicode.name_key(meaning.job) != unicode.name_key(job.name) { return :other_job }
+  if meaning.is_paired { return :other_half_agrees }
 
-  (_, follows) = meaning.follow_up else return 1
-  if job.first_done()?.day == follows { 0 } else { 2 }
+  (_, follows) = meaning.follow_up else return :whole_name
+  if job.first_done()?.day == follows { :other_half_agrees } else { :lone_follow_up }
 }
 
 fn is_done(visit: Visit, unfinished: [Job]) -> Bool {
