@@ -1,4 +1,5 @@
-// Puts one job into a diary. Both halves of a pair go in together, or neither does.
+// Books or cancels one job in a diary, and decides why a job is listed if it can't be booked even
+// alone. Both halves of a pair go in together, or neither does.
 part proofs/booking
 
 import ./agenda { Agenda, Call }
@@ -302,26 +303,27 @@ fn cheapest(edit diary: Diary, candidate: Candidate, days: [Day]) -> Offer? {
   best
 }
 
-// Finds the best day for any follow-up to the job's next visit, which is already in the diary.
-fn complete(edit diary: Diary, candidate: Candidate, first: Day) -> Offer? {
+// The job's next visit, which may be an owed follow-up, is already in the diary. This finds the
+// best day for any visit after that.
+fn complete(edit diary: Diary, candidate: Candidate, next_day: Day) -> Offer? {
   proved require diary.is_sound() and candidate.is_missing_from(diary)
   claim diary.is_back_at(old diary)
   claim if result is some(offer) {
-    offer.booking.next_day() == first
+    offer.booking.next_day() == next_day
       and offer.is_good(old diary, candidate.job(), already: candidate.job().minutes_due())
   }
 
   cost_before = diary.cost
   job = candidate.job()
   follow_up =
-    job.second_visit() else return offer_for(edit diary, candidate, Booking.of_next(job, first))
+    job.second_visit() else return offer_for(edit diary, candidate, Booking.of_next(job, next_day))
 
   start = diary.mark()
   var best: Offer? = none
-  for day in follow_up_days(diary, job, follow_up.gap, first) {
+  for day in follow_up_days(diary, job, follow_up.gap, next_day) {
     invariant diary.is_back_at(old diary)
 
-    booking = Booking { first, follow_up: day }
+    booking = Booking { first: next_day, follow_up: day }
     moves = candidate.moves(booking)
     if not beats((moves, cost_before), best) or not diary.add_work(day, follow_up.minutes) {
       continue

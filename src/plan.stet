@@ -1,5 +1,6 @@
-// A plan that the vet can rely on. Its claims are the rules of NOTES.md, and the only way to make a
-// Plan is to pass the checks that they follow from.
+// A plan that the vet can rely on. Its claims are those rules of NOTES.md that say what may be
+// booked, and the only way to make a Plan is to pass the checks that they follow from. They don't
+// cover why a job is listed, what has moved, or how the files are read.
 import ./checks
 import ./dates
 import ./draft { Draft, Part, Stay, Visit }

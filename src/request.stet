@@ -132,6 +132,7 @@ pub fn Vet.works_on(self, day: Day) -> Bool { @weekdays.has(dates.weekday(day)) 
 
 pub fn Vet.starts_after(self, day: Int) -> Bool { @start is some(start) and day < start }
 
-pub fn Vet.is_away(self, day: Day) -> Bool {
+// Returns whether the day is before the plan starts, or she's away on it.
+pub fn Vet.is_unavailable(self, day: Day) -> Bool {
   @starts_after(day) or @away.any(away => away.has(day))
 }

@@ -181,13 +181,11 @@ fn Search.days_to_try(edit self, id: Size) -> List<Day> {
   days
 }
 
+// Returns whether either of the job's visits might be in the area.
 fn could_use(job: Job, area: Period) -> Bool {
-  reach = if job.second_visit() is some(follow_up) {
-    follow_up.gap.in_days(24 * 60 - 1).1
-  } else {
-    0
-  }
-
+  // No times have been chosen, so a gap in hours may run from any time of day to any other.
+  leeway = 24 * 60 - 1
+  reach = if job.second_visit() is some(follow_up) { follow_up.gap.in_days(leeway).1 } else { 0 }
   (first, last) = job.days_due()
   first <= area.last and area.first <= last + reach
 }

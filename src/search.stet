@@ -375,14 +375,14 @@ fn Search.book(edit self, id: Size, days: [Day], preference: Preference = :lates
 
 // Books the next visit on this day, and any follow-up on a random day of its gap, if they have
 // room.
-fn Search.book_at_any_cost(edit self, id: Size, first: Day, edit rng: Rng) {
+fn Search.book_at_any_cost(edit self, id: Size, next_day: Day, edit rng: Rng) {
   proved require @is_sound() and id < @jobs.size and @outcomes[id] is :listed(_)
-  proved require @jobs[id].is_due(first) and @diary.shore.period.has(first)
+  proved require @jobs[id].is_due(next_day) and @diary.shore.period.has(next_day)
   claim @continues(old self) and @diary.follows(old @diary)
 
-  var made = Booking.of_next(@jobs[id], first)
+  var made = Booking.of_next(@jobs[id], next_day)
   if @jobs[id].second_visit() is some(follow_up) {
-    day = rng.choice(booking.follow_up_days(@diary, @jobs[id], follow_up.gap, first)) else return
+    day = rng.choice(booking.follow_up_days(@diary, @jobs[id], follow_up.gap, next_day)) else return
     made.follow_up = day
   }
 

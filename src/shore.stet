@@ -4,7 +4,7 @@ import ./request { Request, Vet }
 import ./timetable { Sailing }
 
 pub data ShoreDay {
-  is_away: Bool = false,
+  is_unavailable: Bool = false,  // She's away, or the plan hasn't started.
   work: Hours?,                  // none on her days off
   boat_out: Hours? = none,       // the one that lands first
   boats_back: List<Hours> = [],  // in the order that they leave
@@ -28,7 +28,7 @@ pub spec fn Shore.is_true_to(self, asked: Request) -> Bool {
 }
 
 pub spec fn ShoreDay.is_true_to(self, asked: Request, day: Day) -> Bool {
-  @is_away == asked.vet.is_away(day)
+  @is_unavailable == asked.vet.is_unavailable(day)
     and (if @work is some(hours) { hours == asked.vet.hours and asked.vet.works_on(day) })
     and (if @boat_out is some(hours) {
       asked.ferry.is_real(Sailing { direction: :out, day, hours })
@@ -38,8 +38,8 @@ pub spec fn ShoreDay.is_true_to(self, asked: Request, day: Day) -> Bool {
     }
 }
 
-// Unless she's away, a day has room for all of her working time, between any of these boats that
-// lands on it and any that leaves.
+// Unless she's unavailable, a day has room for all of her working time, between any of these boats
+// that lands on it and any that leaves.
 spec fn Shore.wastes_no_time(self, vet: Vet, sailings: [Sailing], day: Day) -> Bool {
   midnight = 24 * 60
   @room(day, arrives: false, leaves: false) >= working_time(vet, day, 0, midnight)
@@ -82,7 +82,10 @@ pub spec fn Shore.room(self, day: Int, arrives: Bool, leaves: Bool) -> Int {
 }
 
 pub spec fn ShoreDay.room(self, arrives: Bool, leaves: Bool) -> Int {
-  if @is_away or (arrives and @boat_out is none) or (leaves and @boats_back.size == 0) { return -1 }
+  if @is_unavailable or (arrives and @boat_out is none) or (leaves and @boats_back.size == 0) {
+    return -1
+  }
+
   if @working_hours(arrives, leaves) is some(hours) { hours.until - hours.from } else { 0 }
 }
 
@@ -115,7 +118,10 @@ pub fn Shore.new(asked: Request, sailings: [Sailing]) -> Shore {
   vet = asked.vet
   var days = List.filled_by(period.size(), offset => {
     day = period.first + offset
-    ShoreDay { is_away: vet.is_away(day), work: if vet.works_on(day) { vet.hours } else { none } }
+    ShoreDay {
+      is_unavailable: vet.is_unavailable(day),
+      work: if vet.works_on(day) { vet.hours } else { none },
+    }
   })
 
   for at, sailing in sailings {
@@ -143,7 +149,7 @@ fn ShoreDay.add_boat(edit self, sailing: Sailing) {
 
 // Returns when she can work, if she arrives on this day, leaves on it, or does both or neither.
 pub fn ShoreDay.working_hours(self, arrives: Bool, leaves: Bool) -> Hours? {
-  if @is_away { return none }
+  if @is_unavailable { return none }
 
   work = try @work
   from = if arrives { max(work.from, (try @boat_out).until) } else { work.from }
@@ -155,7 +161,7 @@ pub fn ShoreDay.working_hours(self, arrives: Bool, leaves: Bool) -> Hours? {
 pub fn ShoreDay.allows(self, work: Work, arrives: Bool, leaves: Bool) -> Bool {
   claim if work.minutes >= 0 { result == @fits(work, arrives, leaves) }
 
-  if @is_away or (arrives and @boat_out is none) or (leaves and @boats_back.is_empty()) {
+  if @is_unavailable or (arrives and @boat_out is none) or (leaves and @boats_back.is_empty()) {
     return false
   }
 

@@ -237,12 +237,14 @@ proof fn stay_is_sound(
   claim checks.is_sound_stay(asked, stay)
 
   prove every day in days.first..days.last + 1 {
-    shore.period.has(day) and shore.on(day).is_true_to(asked, day) and not shore.on(day).is_away
+    shore.period.has(day)
+      and shore.on(day).is_true_to(asked, day)
+      and not shore.on(day).is_unavailable
   }
 
   prove every away in asked.vet.away { away.last < days.first or days.last < away.first } by {
     prove if away.first <= days.last and days.first <= away.last {
-      shore.on(max(away.first, days.first)).is_away
+      shore.on(max(away.first, days.first)).is_unavailable
     }
   }
 
