@@ -10,6 +10,68 @@ fn expect_run(arguments: Str, file: Str, expected: CommandResult) {
   })
 }
 
+fn expect_replan(file: Str, printed: [u8], expected: CommandResult) {
+  scenarios.run(main, autostart: false, () => {
+    write_file("in", file)
+    write_file("old.txt", printed)
+    expect run_command("plan in --keep old.txt") == expected
+  })
+}
+
+fn expect_both_refuse(file: Str, mistake: Str) {
+  command = each("plan", "sailings")
+  expect_run("{command} in", file, CommandResult { exit_code: 2, stderr: "vetcross: {mistake}\n" })
+}
+
+fn expect_same_sailings_with(lines: Str) {
+  scenarios.run(main, autostart: false, () => {
+    write_file("before", autumn_lines)
+    write_file("after", in_two_seasons(lines))
+    expect run_command("sailings after") == run_command("sailings before")
+  })
+}
+
+// A whole file, for a vet who works from 08:00 to 18:00 on weekdays.
+fn with_work(timetable: Str, lines: Str) -> Text {
+  "{timetable}\nwork mon tue wed thu fri, 08:00 to 18:00\n{lines}"
+}
+
+// She may stay one night. These lines start at line 10.
+fn in_two_seasons(lines: Str) -> Text { with_work(autumn_lines, "nights 1\n{lines}") }
+
+// These lines start at line 5.
+fn in_october(lines: Str) -> Text {
+  timetable = """
+    season autumn, 2027-10-01 to 2027-10-31
+      out mon thu, 07:00 to 09:00
+      back mon thu, 16:00 to 18:00
+    """
+
+  with_work(timetable, lines)
+}
+
+const usual_boats: List<Text> = ["out mon thu, 07:15 to 09:30", "back mon thu, 16:45 to 19:00"]
+
+// With the usual boats, these lines start at line 5.
+fn until_january(lines: Str, boats: [Text] = usual_boats) -> Text {
+  with_work("season autumn, 2027-10-01 to 2028-01-31\n  {boats.join("\n  ")}", lines)
+}
+
+// Winter's lines come first, though summer is the earlier. That ends on October 24.
+fn winter_above_summer(winter_starts: Str) -> Text {
+  """
+    season winter, {winter_starts} to 2027-10-31
+      out tue fri, 09:00 to 11:15
+      back tue fri, 14:30 to 16:45
+    season summer, 2027-10-18 to 2027-10-24
+      out mon sun, 07:15 to 09:30
+      back mon sun, 16:45 to 19:00
+    """
+}
+
+const example: [u8] = embed "../examples/autumn.txt"
+const replan_example: [u8] = embed "../examples/replan.txt"
+
 test "the sailings are listed in order" with scenarios {
   stdout = """
     Mon 2027-10-11  07:00-09:00  Ferry out
@@ -32,10 +94,6 @@ test "a mistake in the file is reported" with scenarios {
 test "a missing file is reported" with scenarios {
   stderr = "vetcross: \"other\": no such file or folder\n"
   expect_run("sailings other", "", CommandResult { exit_code: 2, stderr })
-}
-
-fn with_terms(jobs: Str) -> Text {
-  "{autumn_lines}\nwork mon tue wed thu fri, 08:00 to 18:00\nnights 1\n{jobs}"
 }
 
 test "the itineraries are printed, and then the jobs that weren't placed" with scenarios {
@@ -72,15 +130,13 @@ test "the itineraries are printed, and then the jobs that weren't placed" with s
 
     """
 
-  expect_run("plan in", with_terms(jobs), CommandResult { exit_code: 1, stdout })
+  expect_run("plan in", in_two_seasons(jobs), CommandResult { exit_code: 1, stdout })
 }
 
 test "the exit code is 0 if no job is left over" with scenarios {
   stdout = "0 of 0 jobs booked, with 0 crossings and 0 nights on the island.\n"
-  expect_run("plan in", with_terms(""), CommandResult { stdout })
+  expect_run("plan in", in_two_seasons(""), CommandResult { stdout })
 }
-
-const example: [u8] = embed "../examples/autumn.txt"
 
 test "the README's example takes four crossings" with scenarios {
   scenarios.run(main, autostart: false, () => {
@@ -91,20 +147,16 @@ test "the README's example takes four crossings" with scenarios {
 }
 
 test "both commands refuse a no-ferry day in the wrong year" with scenarios {
-  command = each("plan", "sailings")
-  stderr = "vetcross: line 10: this line has no day inside the timetable's seasons, "
-    + "which run from 2027-10-11 to 2027-11-07\n"
+  file = in_two_seasons("no-ferry 2026-10-18\njob Ardmore, 1h, 2027-10-18 to 2027-10-21")
+  mistake = "this line has no day inside the timetable's seasons, "
+    + "which run from 2027-10-11 to 2027-11-07"
 
-  file = with_terms("no-ferry 2026-10-18\njob Ardmore, 1h, 2027-10-18 to 2027-10-21")
-  expect_run("{command} in", file, CommandResult { exit_code: 2, stderr })
+  expect_both_refuse(file, "line 10: {mistake}")
 }
 
 test "a reading waits until it's due" with scenarios {
-  file = """
-    season autumn, 2027-10-01 to 2028-01-31
-      out mon, 11:45 to 14:00
-      back thu, 16:45 to 19:00
-    work mon tue wed thu fri, 08:00 to 18:00
+  boats: List<Text> = ["out mon, 11:45 to 14:00", "back thu, 16:45 to 19:00"]
+  lines = """
     nights 3
     away 2027-01-01 to 2027-10-01
     job Kilbride TB test, 3h, 2027-10-18
@@ -122,18 +174,18 @@ test "a reading waits until it's due" with scenarios {
 
     """
 
-  expect_run("plan in", file, CommandResult { stdout })
+  expect_run("plan in", until_january(lines, boats), CommandResult { stdout })
 }
 
 test "a test waits for the boat that its reading needs, and so takes a later boat back"
     with scenarios {
-  file = """
-    season autumn, 2027-10-01 to 2028-01-31
-      out mon, 06:00 to 08:15
-      out thu, 11:15 to 13:30
-      back mon thu, 10:30 to 12:45
-      back mon thu, 16:45 to 19:00
-    work mon tue wed thu fri, 08:00 to 18:00
+  boats: List<Text> = [
+    "out mon, 06:00 to 08:15",
+    "out thu, 11:15 to 13:30",
+    "back mon thu, 10:30 to 12:45",
+    "back mon thu, 16:45 to 19:00",
+  ]
+  lines = """
     nights 0
     job Kilbride TB test, 2h, 2027-10-18
       then reading, 1h, 72 hours later
@@ -154,15 +206,12 @@ test "a test waits for the boat that its reading needs, and so takes a later boa
 
     """
 
-  expect_run("plan in", file, CommandResult { stdout })
+  expect_run("plan in", until_january(lines, boats), CommandResult { stdout })
 }
 
 test "a day's visits change places to keep a reading in time" with scenarios {
-  file = """
-    season autumn, 2027-10-01 to 2028-01-31
-      out mon, 11:45 to 14:00
-      back thu, 14:00 to 16:15
-    work mon tue wed thu fri, 08:00 to 18:00
+  boats: List<Text> = ["out mon, 11:45 to 14:00", "back thu, 14:00 to 16:15"]
+  lines = """
     nights 3
     job Kilbride TB test, 3h, 2027-10-18
       then reading, 2h, 68 to 76 hours later
@@ -181,15 +230,12 @@ test "a day's visits change places to keep a reading in time" with scenarios {
 
     """
 
-  expect_run("plan in", file, CommandResult { stdout })
+  expect_run("plan in", until_january(lines, boats), CommandResult { stdout })
 }
 
 test "a pair that can't keep its hours even alone is listed" with scenarios {
-  file = """
-    season autumn, 2027-10-01 to 2028-01-31
-      out mon, 11:45 to 14:00
-      back thu, 11:59 to 14:15
-    work mon tue wed thu fri, 08:00 to 18:00
+  boats: List<Text> = ["out mon, 11:45 to 14:00", "back thu, 11:59 to 14:15"]
+  lines = """
     nights 3
     job Kilbride TB test, 3h, 2027-10-18
       then reading, 2h, 68 to 76 hours later
@@ -209,15 +255,12 @@ test "a pair that can't keep its hours even alone is listed" with scenarios {
 
     """
 
-  expect_run("plan in", file, CommandResult { exit_code: 1, stdout })
+  expect_run("plan in", until_january(lines, boats), CommandResult { exit_code: 1, stdout })
 }
 
 test "keeping the hours costs a night" with scenarios {
-  file = """
-    season autumn, 2027-10-01 to 2028-01-31
-      out mon, 11:45 to 14:00
-      back thu fri, 11:59 to 14:15
-    work mon tue wed thu fri, 08:00 to 18:00
+  boats: List<Text> = ["out mon, 11:45 to 14:00", "back thu fri, 11:59 to 14:15"]
+  lines = """
     nights 4
     job Kilbride TB test, 3h, 2027-10-18
       then reading, 2h, 68 to 76 hours later
@@ -234,21 +277,18 @@ test "keeping the hours costs a night" with scenarios {
 
     """
 
-  expect_run("plan in", file, CommandResult { stdout })
+  expect_run("plan in", until_january(lines, boats), CommandResult { stdout })
 }
 
 test "a gap of less than 24 hours is refused" with scenarios {
   stderr = "vetcross: line 11: a follow-up has to be at least 24 hours later\n"
-  file = with_terms("job Kilbride TB test, 3h, 2027-10-18\nthen reading, 2h, 23 to 76 hours later")
+  file =
+    in_two_seasons("job Kilbride TB test, 3h, 2027-10-18\nthen reading, 2h, 23 to 76 hours later")
   expect_run("plan in", file, CommandResult { exit_code: 2, stderr })
 }
 
 test "an owed reading is booked alone, and a job that's done is left out" with scenarios {
-  file = """
-    season autumn, 2027-10-01 to 2028-01-31
-      out mon thu, 07:15 to 09:30
-      back mon thu, 16:45 to 19:00
-    work mon tue wed thu fri, 08:00 to 18:00
+  lines = """
     nights 3
     start 2027-10-19
     job Kilbride TB test, 3h, 2027-10-01 to 2027-10-15
@@ -268,15 +308,12 @@ test "an owed reading is booked alone, and a job that's done is left out" with s
 
     """
 
-  expect_run("plan in", file, CommandResult { stdout })
+  expect_run("plan in", until_january(lines), CommandResult { stdout })
 }
 
 test "an owed booster comes before two other jobs" with scenarios {
-  file = """
-    season autumn, 2027-10-01 to 2028-01-31
-      out thu, 07:15 to 09:30
-      back thu, 16:45 to 19:00
-    work mon tue wed thu fri, 08:00 to 18:00
+  boats: List<Text> = ["out thu, 07:15 to 09:30", "back thu, 16:45 to 19:00"]
+  lines = """
     nights 0
     start 2027-10-19
     job Ardmore scanning, 210m, 2027-10-21 to 2027-10-22
@@ -300,15 +337,11 @@ test "an owed booster comes before two other jobs" with scenarios {
 
     """
 
-  expect_run("plan in", file, CommandResult { exit_code: 1, stdout })
+  expect_run("plan in", until_january(lines, boats), CommandResult { exit_code: 1, stdout })
 }
 
 test "what was due before the start is listed, to the minute" with scenarios {
-  file = """
-    season autumn, 2027-10-01 to 2028-01-31
-      out mon thu, 07:15 to 09:30
-      back mon thu, 16:45 to 19:00
-    work mon tue wed thu fri, 08:00 to 18:00
+  lines = """
     nights 3
     start 2027-10-21
     job Kilbride TB test, 3h, 2027-10-01 to 2027-10-22
@@ -336,15 +369,11 @@ test "what was due before the start is listed, to the minute" with scenarios {
 
     """
 
-  expect_run("plan in", file, CommandResult { exit_code: 1, stdout })
+  expect_run("plan in", until_january(lines), CommandResult { exit_code: 1, stdout })
 }
 
 test "a done test needs its time if its gap is in hours" with scenarios {
-  file = """
-    season autumn, 2027-10-01 to 2028-01-31
-      out mon thu, 07:15 to 09:30
-      back mon thu, 16:45 to 19:00
-    work mon tue wed thu fri, 08:00 to 18:00
+  lines = """
     nights 3
     start 2027-10-19
     job Kilbride TB test, 3h, 2027-10-01 to 2027-10-22
@@ -354,15 +383,7 @@ test "a done test needs its time if its gap is in hours" with scenarios {
 
   stderr = "vetcross: line 8: this visit's follow-up has a gap in hours, "
     + "so write \"done DATE, HH:MM\"\n"
-  expect_run("plan in", file, CommandResult { exit_code: 2, stderr })
-}
-
-fn expect_replan(file: Str, printed: [u8], expected: CommandResult) {
-  scenarios.run(main, autostart: false, () => {
-    write_file("in", file)
-    write_file("old.txt", printed)
-    expect run_command("plan in --keep old.txt") == expected
-  })
+  expect_run("plan in", until_january(lines), CommandResult { exit_code: 2, stderr })
 }
 
 test "a missed visit has moved, and the old plan's own moves are ignored" with scenarios {
@@ -432,11 +453,7 @@ test "a missed visit has moved, and the old plan's own moves are ignored" with s
 }
 
 test "an old plan with no totals is refused" with scenarios {
-  file = """
-    season autumn, 2027-10-01 to 2028-01-31
-      out mon thu, 07:15 to 09:30
-      back mon thu, 16:45 to 19:00
-    work mon tue wed thu fri, 08:00 to 18:00
+  lines = """
     nights 0
     job Ardmore scanning, 4h, 2027-10-18 to 2027-10-29
     job North Croft dehorning, 2h, 2027-10-28 to 2027-10-29
@@ -451,12 +468,12 @@ test "an old plan with no totals is refused" with scenarios {
     """
 
   stderr = "vetcross: can't keep \"old.txt\": the plan is cut short\n"
-  expect_replan(file, printed, CommandResult { exit_code: 2, stderr })
+  expect_replan(until_january(lines), printed, CommandResult { exit_code: 2, stderr })
 }
 
 test "an old plan that's missing, empty, not text or not a plan is refused by name" with scenarios {
   scenarios.run(main, autostart: false, () => {
-    write_file("in", with_terms(""))
+    write_file("in", in_two_seasons(""))
     write_file("empty", "")
     write_file("binary", [u8(0xff), 0xfe])
     for name in ["missing", "empty", "binary", "in"] {
@@ -467,11 +484,7 @@ test "an old plan that's missing, empty, not text or not a plan is refused by na
 }
 
 test "a date is kept, though that costs another trip" with scenarios {
-  file = """
-    season autumn, 2027-10-01 to 2028-01-31
-      out mon thu, 07:15 to 09:30
-      back mon thu, 16:45 to 19:00
-    work mon tue wed thu fri, 08:00 to 18:00
+  lines = """
     nights 0
     job Ardmore scanning, 4h, 2027-10-18 to 2027-10-29
     job North Croft dehorning, 2h, 2027-10-28 to 2027-10-29
@@ -502,7 +515,7 @@ test "a date is kept, though that costs another trip" with scenarios {
 
     """
 
-  expect_replan(file, printed, CommandResult { stdout })
+  expect_replan(until_january(lines), printed, CommandResult { stdout })
 }
 
 test "a canceled boat moves just its own visits, which are listed in their old order"
@@ -569,8 +582,6 @@ test "a canceled boat moves just its own visits, which are listed in their old o
   expect_replan(file, printed, CommandResult { exit_code: 1, stdout })
 }
 
-const replan_example: [u8] = embed "../examples/replan.txt"
-
 test "the README's replan moves two visits, and then no more" with scenarios {
   moved = """
     Moved
@@ -593,21 +604,7 @@ test "the README's replan moves two visits, and then no more" with scenarios {
 }
 
 test "the sailings are the same with start and done lines" with scenarios {
-  scenarios.run(main, autostart: false, () => {
-    write_file("before", autumn_lines)
-    write_file("after", with_terms("start 2027-10-26\njob A, 1h, 2027-10-11\ndone 2027-10-11"))
-    expect run_command("sailings after") == run_command("sailings before")
-  })
-}
-
-fn in_october(lines: Str) -> Text {
-  """
-    season autumn, 2027-10-01 to 2027-10-31
-      out mon thu, 07:00 to 09:00
-      back mon thu, 16:00 to 18:00
-    work mon tue wed thu fri, 08:00 to 18:00
-    {lines}
-    """
+  expect_same_sailings_with("start 2027-10-26\njob A, 1h, 2027-10-11\ndone 2027-10-11")
 }
 
 test "a not-on line isn't given to the job above one that's commented out" with scenarios {
@@ -636,11 +633,7 @@ test "a not-on line in the wrong year is refused" with scenarios {
 }
 
 test "the sailings are the same with not-on lines" with scenarios {
-  scenarios.run(main, autostart: false, () => {
-    write_file("before", autumn_lines)
-    write_file("after", with_terms("job A, 1h, 2027-10-11\nnot-on 2027-10-11 to 2027-11-07"))
-    expect run_command("sailings after") == run_command("sailings before")
-  })
+  expect_same_sailings_with("job A, 1h, 2027-10-11\nnot-on 2027-10-11 to 2027-11-07")
 }
 
 test "a job keeps off its not-on days, while she sees another farm" with scenarios {
@@ -842,11 +835,6 @@ test "a test isn't booked if its farm can't take the reading" with scenarios {
   expect_run("plan in", in_october(lines), CommandResult { exit_code: 1, stdout })
 }
 
-fn expect_both_refuse(file: Str, mistake: Str) {
-  command = each("plan", "sailings")
-  expect_run("{command} in", file, CommandResult { exit_code: 2, stderr: "vetcross: {mistake}\n" })
-}
-
 test "a done line isn't given to the job above one that's commented out with a note"
     with scenarios {
   lines = """
@@ -976,18 +964,6 @@ test "a late reading, a name with commas, decimal hours and notes aren't slips" 
     """
 
   expect_run("plan in", in_october(lines), CommandResult { stdout })
-}
-
-// Winter's lines come first, though summer is the earlier. That ends on October 24.
-fn winter_above_summer(winter_starts: Str) -> Text {
-  """
-    season winter, {winter_starts} to 2027-10-31
-      out tue fri, 09:00 to 11:15
-      back tue fri, 14:30 to 16:45
-    season summer, 2027-10-18 to 2027-10-24
-      out mon sun, 07:15 to 09:30
-      back mon sun, 16:45 to 19:00
-    """
 }
 
 test "the seasons may be in any order" with scenarios {
