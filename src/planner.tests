@@ -48,22 +48,24 @@ test "of two jobs that need the same hours, one is listed" {
 type JobCount = Int where 0 <= it <= 25
 
 // `make_plan` panics if the search's plan fails the checks.
+fn expect_each_job_booked_or_listed(asked: Request, job_count: Int) {
+  made = make_plan(asked).draft
+  expect made.visits().count(visit => visit.part is :first) + made.unplaced.size == job_count
+}
+
 test "the search always finds a sound plan" (seed: u64, job_count: JobCount) {
   set_time_limit(120s)
-  made = make_plan(random_request(seed, job_count)).draft
-  expect made.visits().count(visit => visit.part is :first) + made.unplaced.size == job_count
+  expect_each_job_booked_or_listed(random_request(seed, job_count), job_count)
 }
 
 test "the search finds a sound plan for odd requests too" (seed: u64, job_count: JobCount) {
   set_time_limit(120s)
-  made = make_plan(odd_request(seed, job_count)).draft
-  expect made.visits().count(visit => visit.part is :first) + made.unplaced.size == job_count
+  expect_each_job_booked_or_listed(odd_request(seed, job_count), job_count)
 }
 
 test "the search finds a sound plan with gaps in hours too" (seed: u64, job_count: JobCount) {
   set_time_limit(120s)
-  made = make_plan(with_hours(seed, odd_request(seed, job_count))).draft
-  expect made.visits().count(visit => visit.part is :first) + made.unplaced.size == job_count
+  expect_each_job_booked_or_listed(with_hours(seed, odd_request(seed, job_count)), job_count)
 }
 
 test "a damaged file is refused or planned, and never causes a panic" (
@@ -103,15 +105,23 @@ fn score_of(asked: Request, made: Draft, promised: [Visit]) -> model.Score {
   (losses, 2 * made.stays.size, made.stays.sum(stay => stay.nights()))
 }
 
+// `label` shows which request of a fixed sample failed.
+fn expect_best_plan(asked: Request, promised: [Visit] = [], label: Str = "") {
+  expect (label, score(asked, promised)) == (label, model.best_score(asked, promised))
+}
+
+fn expect_replan_is_no_worse(made: Plan) {
+  promised = made.draft.visits()
+  expect score(made.asked, promised) <= score_of(made.asked, made.draft, promised)
+}
+
 test "a job on its own is booked if it can be, in the best way" (seed: u64) {
-  asked = random_request(seed, job_count: 1)
-  expect score(asked) == model.best_score(asked)
+  expect_best_plan(random_request(seed, job_count: 1))
 }
 
 test "a pair with a gap in hours on its own is booked if it can be, in the best way" (seed: u64) {
   for days_only in [wide_gap_request(seed, 1), tight_request(seed, 1), odd_request(seed, 1)] {
-    asked = with_hours(seed, days_only)
-    expect score(asked) == model.best_score(asked)
+    expect_best_plan(with_hours(seed, days_only))
   }
 }
 
@@ -119,27 +129,22 @@ test "a pair with a gap in hours on its own is booked if it can be, in the best 
 test "small requests get the best possible plan" {
   set_time_limit(120s)
   for seed in 0..300 {
-    asked = random_request(u64(seed), job_count: 5)
-    expect (seed, score(asked)) == (seed, model.best_score(asked))
+    expect_best_plan(random_request(u64(seed), job_count: 5), label: "seed {seed}")
   }
 }
 
 test "small requests get the best possible plan, however wide their gaps" {
   set_time_limit(120s)
-  not_best = List.filled_by(300, seed => seed).filter(seed => {
-    asked = wide_gap_request(u64(seed), job_count: 3)
-    score(asked) != model.best_score(asked)
-  })
-
-  expect not_best == []
+  for seed in 0..300 {
+    expect_best_plan(wide_gap_request(u64(seed), job_count: 3), label: "seed {seed}")
+  }
 }
 
 test "small requests get the best possible plan with gaps in hours too" {
   set_time_limit(120s)
   for seed in u64(0)..150 {
     for days_only in [random_request(seed, 5), wide_gap_request(seed, 3), tight_request(seed, 5)] {
-      asked = with_hours(seed, days_only)
-      expect (seed, score(asked)) == (seed, model.best_score(asked))
+      expect_best_plan(with_hours(seed, days_only), label: "seed {seed}")
     }
   }
 }
@@ -149,14 +154,19 @@ test "jobs that compete for two days get the best possible plan" {
 
   // Each of these once missed it, since times never moved earlier or a visit always went last.
   for seed in [127, 131, 164, 166, 378, 482, 571, 730, 909] + List.filled_by(41, seed => seed) {
-    asked = crowded_request(u64(seed), job_count: 5)
-    expect (seed, score(asked)) == (seed, model.best_score(asked))
+    expect_best_plan(crowded_request(u64(seed), job_count: 5), label: "seed {seed}")
   }
 }
 
-fn expect_true_reasons(asked: Request) {
-  made = make_plan(asked).draft
-  expect made.unplaced.map(listed => some(listed.reason)) == model.reasons(asked, made)
+fn expect_true_reasons(made: Plan) {
+  given = made.draft.unplaced.map(listed => some(listed.reason))
+  expect given == model.reasons(made.asked, made.draft)
+}
+
+fn expect_true_reasons_and_earliest_starts(made: Plan) {
+  expect_true_reasons(made)
+  starts = made.draft.visits().map(visit => (Int(visit.job), Int(visit.hours.from)))
+  expect starts == model.right_starts(made.asked, made.draft)
 }
 
 type FewJobs = Int where 1 <= it <= 12
@@ -166,8 +176,8 @@ test "a job is only listed if it can't be added, and with the true reason" (
   job_count: FewJobs,
 ) {
   set_time_limit(120s)
-  expect_true_reasons(odd_request(seed, job_count))
-  expect_true_reasons(tight_request(seed, job_count))
+  expect_true_reasons(make_plan(odd_request(seed, job_count)))
+  expect_true_reasons(make_plan(tight_request(seed, job_count)))
 }
 
 test "with gaps in hours, reasons are true, and visits are in order and as early as they can be" (
@@ -175,25 +185,15 @@ test "with gaps in hours, reasons are true, and visits are in order and as early
   job_count: FewJobs,
 ) {
   set_time_limit(120s)
-  for generated in [
-    random_request(seed, job_count),
-    odd_request(seed, job_count),
-    tight_request(seed, job_count),
-    wide_gap_request(seed, job_count),
-    crowded_request(seed, job_count),
-  ] {
-    asked = with_hours(seed, generated)
-    made = make_plan(asked).draft
-    expect made.unplaced.map(listed => some(listed.reason)) == model.reasons(asked, made)
-    expect made.visits().map(visit => (Int(visit.job), Int(visit.hours.from)))
-      == model.right_starts(asked, made)
+  for asked in every_kind(seed, job_count) {
+    expect_true_reasons_and_earliest_starts(make_plan(asked))
   }
 }
 
 // Each of these once listed a job with a false reason, or one that could have been added.
 test "a job isn't listed because a run of stays would have to move" {
   seed = each(9, 98, 363, 383, 518, 592, 719)
-  expect_true_reasons(tight_request(u64(seed), job_count: 12))
+  expect_true_reasons(make_plan(tight_request(u64(seed), job_count: 12)))
 }
 
 test "a test's stay moves a day earlier, to leave a night for its reading" {
@@ -252,11 +252,10 @@ fn every_kind(seed: u64, job_count: Int) -> List<Request> {
   ].map(asked => with_hours(seed, asked))
 }
 
+fn one_kind(seed: u64, job_count: Int) -> Request { every_kind(seed, job_count)[Int(seed % 5)] }
+
 test "an owed follow-up on its own is booked if it can be, in the best way" (seed: u64) {
-  for fresh in every_kind(seed, job_count: 1) {
-    asked = under_way(seed, fresh)
-    expect score(asked) == model.best_score(asked)
-  }
+  for fresh in every_kind(seed, job_count: 1) { expect_best_plan(under_way(seed, fresh)) }
 }
 
 test "with follow-ups owed, reasons are true, and visits are in order and as early as they can be" (
@@ -265,11 +264,7 @@ test "with follow-ups owed, reasons are true, and visits are in order and as ear
 ) {
   set_time_limit(120s)
   for fresh in every_kind(seed, job_count) {
-    asked = under_way(seed, fresh)
-    made = make_plan(asked).draft
-    expect made.unplaced.map(listed => some(listed.reason)) == model.reasons(asked, made)
-    expect made.visits().map(visit => (Int(visit.job), Int(visit.hours.from)))
-      == model.right_starts(asked, made)
+    expect_true_reasons_and_earliest_starts(make_plan(under_way(seed, fresh)))
   }
 }
 
@@ -277,8 +272,7 @@ test "small requests get the best possible plan with follow-ups owed too" {
   set_time_limit(120s)
   for seed in u64(0)..60 {
     for kind, fresh in small_requests(seed) {
-      asked = under_way(seed, fresh)
-      expect (seed, kind, score(asked)) == (seed, kind, model.best_score(asked))
+      expect_best_plan(under_way(seed, fresh), label: "seed {seed}, kind {kind}")
     }
   }
 }
@@ -299,8 +293,7 @@ test "replanning with its own plan moves nothing and costs no more, unless it bo
   set_time_limit(120s)
   for fresh in every_kind(seed, job_count) {
     asked = if seed % 2 == 0 { fresh } else { under_way(seed, fresh) }
-    made = make_plan(asked).draft
-    expect score(asked, made.visits()) <= score_of(asked, made, made.visits())
+    expect_replan_is_no_worse(make_plan(asked))
   }
 }
 
@@ -328,7 +321,7 @@ test "small replans move the fewest visits possible" {
   for seed in u64(0)..90 {
     for kind, fresh in small_requests(seed) {
       (asked, promised) = changed(seed, fresh)
-      expect (seed, kind, score(asked, promised)) == (seed, kind, model.best_score(asked, promised))
+      expect_best_plan(asked, promised, label: "seed {seed}, kind {kind}")
     }
   }
 }
@@ -338,11 +331,8 @@ test "in a replan, reasons are true, and visits are in order and as early as the
   job_count: FewJobs,
 ) {
   set_time_limit(120s)
-  (asked, promised) = changed(seed, every_kind(seed, job_count)[Int(seed % 5)])
-  made = make_plan(asked, promised).draft
-  expect made.unplaced.map(listed => some(listed.reason)) == model.reasons(asked, made)
-  expect made.visits().map(visit => (Int(visit.job), Int(visit.hours.from)))
-    == model.right_starts(asked, made)
+  (asked, promised) = changed(seed, one_kind(seed, job_count))
+  expect_true_reasons_and_earliest_starts(make_plan(asked, promised))
 }
 
 fn with_farms_closed(seed: u64, fresh: Request) -> Request {
@@ -350,10 +340,7 @@ fn with_farms_closed(seed: u64, fresh: Request) -> Request {
 }
 
 test "a job with not-on days on its own is booked if it can be, in the best way" (seed: u64) {
-  for fresh in every_kind(seed, job_count: 1) {
-    asked = with_farms_closed(seed, fresh)
-    expect score(asked) == model.best_score(asked)
-  }
+  for fresh in every_kind(seed, job_count: 1) { expect_best_plan(with_farms_closed(seed, fresh)) }
 }
 
 test "with not-on days, reasons are true, starts are earliest, and a replan moves nothing" (
@@ -361,20 +348,16 @@ test "with not-on days, reasons are true, starts are earliest, and a replan move
   job_count: FewJobs,
 ) {
   set_time_limit(120s)
-  asked = with_farms_closed(seed, every_kind(seed, job_count)[Int(seed % 5)])
-  made = make_plan(asked).draft
-  expect made.unplaced.map(listed => some(listed.reason)) == model.reasons(asked, made)
-  expect made.visits().map(visit => (Int(visit.job), Int(visit.hours.from)))
-    == model.right_starts(asked, made)
-  expect score(asked, made.visits()) <= score_of(asked, made, made.visits())
+  made = make_plan(with_farms_closed(seed, one_kind(seed, job_count)))
+  expect_true_reasons_and_earliest_starts(made)
+  expect_replan_is_no_worse(made)
 }
 
 test "small requests get the best possible plan with not-on days too" {
   set_time_limit(120s)
   for seed in u64(0)..60 {
     for kind, fresh in small_requests(seed) {
-      asked = with_farms_closed(seed, fresh)
-      expect (seed, kind, score(asked)) == (seed, kind, model.best_score(asked))
+      expect_best_plan(with_farms_closed(seed, fresh), label: "seed {seed}, kind {kind}")
     }
   }
 }
@@ -389,7 +372,7 @@ test "when a farm can't keep its day, a small replan moves the fewest visits pos
       lost = promised[Int(seed) % promised.size]
       var asked = copy fresh
       asked.jobs[lost.job].not_on.push(Period { first: lost.day, last: lost.day })
-      expect (seed, kind, score(asked, promised)) == (seed, kind, model.best_score(asked, promised))
+      expect_best_plan(asked, promised, label: "seed {seed}, kind {kind}")
     }
   }
 }
