@@ -30,6 +30,11 @@ class Plan(NamedTuple):
     score: Score
     moved: int
 
+    def test_a_third_through(self):
+        """Returns the first visit of the next pair to begin, a third of the way through the plan."""
+        visits = list(self.visits.values())
+        return next(visit for visit in visits[len(visits) // 3 :] if " (reading on " in visit.what)
+
 
 def run_plan(request, old):
     with tempfile.TemporaryDirectory(dir=".") as folder:

@@ -3,7 +3,8 @@
 import random
 from datetime import date, timedelta
 
-from audit import audited_score
+from audit import Score
+from records import check_plan
 from vet_file import DAILY, SUMMER, WINTER, Job, Period, Reading, Request, Season, period, random_period
 
 
@@ -44,8 +45,5 @@ def broken_up_year():
 
 
 # A plan that listed everything would keep every rule.
-score = audited_score(two_busy_years())
-assert score.booked >= 1400 and score.crossings <= 230 and score.nights <= 385, score
-
-score = audited_score(broken_up_year())
-assert score.booked >= 155 and score.crossings <= 164 and score.nights <= 105, score
+check_plan(two_busy_years(), Score(booked=1400, crossings=230, nights=385))
+check_plan(broken_up_year(), Score(booked=155, crossings=164, nights=105))

@@ -4,30 +4,11 @@ import random
 from concurrent.futures import ProcessPoolExecutor
 from datetime import timedelta
 
-from audit import Score, audited_score
+from audit import Score
 from reasons import Island, length
-from vet_file import SUMMER, WINTER, Job, Period, Reading, Request, Season, period, random_period
-
-
-def year_with_no_jobs(rng, max_nights):
-    seasons = [
-        Season(period("2027-03-26", "2027-10-24"), SUMMER),
-        Season(period("2027-10-25", "2028-03-23"), WINTER),
-    ]
-    request = Request(seasons, max_nights, no_ferry=[period("2027-12-24", "2028-01-02")])
-    request.away = [random_period(rng, request.period(), longest=10) for _ in range(3)]
-    return request
-
-
-def random_year(job_count, max_nights):
-    rng = random.Random(f"{job_count} {max_nights}")
-    request = year_with_no_jobs(rng, max_nights)
-    for number in range(job_count):
-        first = random_period(rng, period("2027-03-26", "2028-02-15"), longest=1).first
-        window = Period(first, first + timedelta(rng.randint(7, 60)))
-        reading = rng.choice([None, None, None, Reading(90, 3, 3), Reading(60, 21, 28)])
-        request.jobs[f"farm {number}"] = Job(15 * rng.randint(2, 16), window, reading)
-    return request
+from records import check_plan
+from vet_file import Job, Period, Reading
+from years import ordinary_year, year_with_no_jobs
 
 
 def year_with_known_plan(job_count, max_nights):
@@ -66,14 +47,6 @@ def year_with_known_plan(job_count, max_nights):
     return request, Score(job_count, 2 * len(nights), sum(nights))
 
 
-def check(case):
-    request, limit = case
-    score = audited_score(request)
-    assert (
-        score.booked >= limit.booked and score.crossings <= limit.crossings and score.nights <= limit.nights
-    ), f"{len(request.jobs)} jobs, with up to {request.max_nights} nights: got {score}, but {limit} is possible"
-
-
 # By the number of jobs and the most nights in a stay. These are the search's own results, and not known
 # to be the best. Five seeds for it agreed on the jobs and the crossings, and the nights are their most.
 RECORDS = {
@@ -88,7 +61,7 @@ RECORDS = {
 }
 
 if __name__ == "__main__":
-    cases = [(random_year(*size), record) for size, record in RECORDS.items()]
+    cases = [(ordinary_year(*size), record) for size, record in RECORDS.items()]
     cases += [year_with_known_plan(*size) for size in [(30, 1), (60, 3), (100, 4), (150, 3)]]
     with ProcessPoolExecutor(4) as pool:
-        list(pool.map(check, cases))
+        list(pool.map(check_plan, *zip(*cases)))

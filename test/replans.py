@@ -5,9 +5,9 @@ from dataclasses import replace
 from datetime import timedelta
 
 from audit import audited_plan, job_name
-from ordinary_years import random_year
-from tb_years import crowded_fortnight, year
+from records import check_replan
 from vet_file import Done, Job, Period
+from years import crowded_fortnight, ordinary_year, tb_year
 
 
 def with_extra_job(request, plan):
@@ -18,11 +18,10 @@ def with_extra_job(request, plan):
 
 def after_a_storm(request, plan):
     """She follows the plan until a test a third of the way through, and then nothing sails for two days."""
-    visits = list(plan.visits.values())
-    test = next(visit for visit in visits[len(visits) // 3 :] if " (reading on " in visit.what)
+    test = plan.test_a_third_through()
     start = test.day + timedelta(1)
     jobs = dict(request.jobs)
-    for visit in visits:
+    for visit in plan.visits.values():
         if visit.day < start:
             job = jobs[job_name(visit)]
             jobs[job_name(visit)] = job._replace(done=job.done + (Done(visit.day, visit.hours.starts),))
@@ -30,25 +29,23 @@ def after_a_storm(request, plan):
     return replace(request, jobs=jobs, start=start, no_ferry=request.no_ferry + [storm])
 
 
-def check(case):
-    request, limits = case
+def check_unchanged_and_changed(request, records):
     plan = audited_plan(request)
     again = audited_plan(request, old=plan)
     assert again.score.booked > plan.score.booked or (again.moved == 0 and again.score <= plan.score), again.score
 
-    for change, (booked, moved) in limits.items():
-        replan = audited_plan(change(request, plan), old=plan)
-        assert (-replan.score.booked, replan.moved) <= (-booked, moved), (change, replan.score, replan.moved)
+    for change, (booked, moved) in records.items():
+        check_replan(change(request, plan), plan, booked, moved)
 
 
 # The limits are on jobs booked and visits moved. They're the search's own results, and not known to be the best.
 if __name__ == "__main__":
     cases = [
         (crowded_fortnight(), {with_extra_job: (123, 114), after_a_storm: (17, 49)}),
-        (year(150, 3, 68, 76), {with_extra_job: (149, 1), after_a_storm: (97, 4)}),
-        (year(150, 4, 72, 72), {with_extra_job: (150, 2), after_a_storm: (93, 11)}),
-        (random_year(150, 3), {with_extra_job: (150, 1), after_a_storm: (95, 5)}),
-        (random_year(60, 4), {with_extra_job: (61, 1), after_a_storm: (40, 5)}),
+        (tb_year(150, 3, 68, 76), {with_extra_job: (149, 1), after_a_storm: (97, 4)}),
+        (tb_year(150, 4, 72, 72), {with_extra_job: (150, 2), after_a_storm: (93, 11)}),
+        (ordinary_year(150, 3), {with_extra_job: (150, 1), after_a_storm: (95, 5)}),
+        (ordinary_year(60, 4), {with_extra_job: (61, 1), after_a_storm: (40, 5)}),
     ]
     with ProcessPoolExecutor(4) as pool:
-        list(pool.map(check, cases))
+        list(pool.map(check_unchanged_and_changed, *zip(*cases)))
