@@ -1,18 +1,50 @@
 # Island Vet Crossing Planner
 
-`vetcross` chooses a visiting vet's ferry days, so that herd tests and their follow-ups fall inside
-their windows with few crossings. It prints her day trips and overnight stays, and then the jobs that
-it couldn't place, each with a reason.
+`vetcross` is for a vet who reaches an island by a ferry that sails on different weekdays in summer and
+winter. It chooses her ferry days, so that herd tests and their follow-ups fall inside their windows with
+few crossings. It prints her day trips and overnight stays, and then the jobs that it couldn't place, each
+with a reason.
 
-## Running it
-Building needs Stet, Python 3.11 or later, and a C compiler. Keep the folder vetcross.foreign beside
-the program, since it holds the Python that expands the sailings.
+## Making a plan
+She writes the timetable, her working hours and her jobs in one file, such as
+[examples/autumn.txt](examples/autumn.txt):
+
+```
+# The ferry
+season summer, 2027-03-26 to 2027-10-24
+  out  mon wed thu sat, 07:15 to 09:30
+  back mon wed thu sat, 16:45 to 19:00
+season winter, 2027-10-25 to 2028-03-23
+  out  tue fri, 09:00 to 11:15
+  back tue fri, 14:30 to 16:45
+no-ferry 2027-12-24 to 2028-01-02
+
+# The vet
+work mon tue wed thu fri sat, 08:00 to 18:00
+nights 3
+away 2027-10-04 to 2027-10-10
+
+# The jobs
+job Kilbride TB test, 4h, 2027-10-01 to 2027-10-22
+  then reading, 2h30m, 68 to 76 hours later
+job Ardmore scanning, 6h, 2027-10-11 to 2027-11-05
+job Balnahard calf vaccine, 1h30m, 2027-10-01 to 2027-10-31
+  then booster, 1h, 21 to 28 days later
+job North Croft dehorning, 2h, 2027-11-01 to 2027-11-30
+job Hill Farm TB test, 3h, 2027-12-20 to 2027-12-31
+  then reading, 2h, 68 to 76 hours later
+```
+
+Each `job` line has a name, how long the visit takes and the days when it's due. A `then` line makes the job a
+**pair**, by adding a follow-up at a set gap. So Kilbride's test has to be read 68 to 76 hours after it began.
+
+Building the program needs Stet, Python 3.11 or later, and a C compiler. Keep the folder vetcross.foreign
+beside the program, since it holds the Python that works out the dates of the sailings.
 
     stet build -o tmp/vetcross
-    tmp/vetcross sailings examples/autumn.txt    # lists every sailing, to check the timetable
     tmp/vetcross plan examples/autumn.txt
 
-The last of those prints:
+The second command prints:
 
 ```
 Stay of 3 nights
@@ -35,57 +67,28 @@ Not placed
 4 of 5 jobs booked, with 4 crossings and 3 nights on the island.
 ```
 
-It exits with 0 if every job is booked, 1 if some aren't, 2 for a mistake in a file or the command
-line, and 3 if the output was lost or Python gave wrong dates.
+Hill Farm's test is left out, since the ferry stops for Christmas before it could be read. To check a
+timetable, `tmp/vetcross sailings examples/autumn.txt` lists every sailing.
 
-Its aims, in order, are the most owed follow-ups, the most jobs, and the fewest moved visits, crossings and
-nights. The search is a heuristic, so a better plan may exist. A file always gets the same plan, and a
-year's work takes a few seconds. If some job has no room, it looks for up to about as long again, so an
+| Exit code | Meaning |
+|-|-|
+| 0 | Every job is booked, or the sailings were listed. |
+| 1 | The plan was printed, but some jobs are **listed** under `Not placed`, as in this example. |
+| 2 | There's a mistake in a file or the command line, or vetcross.foreign is missing. |
+| 3 | The output was lost, or Python gave wrong dates. |
+| 101 | The program panicked, as it does if Python is killed. |
+
+### What to expect of the search
+It tries to book the most jobs, then to make the fewest crossings, and then to spend the fewest nights on the
+island. It's a heuristic, so a better plan may exist, but a file always gets the same plan.
+
+A year's work takes a few seconds. If some job has no room, it looks for up to about as long again, so an
 overbooked year can take about twenty. A timetable of many decades can take minutes or more if `nights` is
 in the thousands too. So can a week with hundreds of visits of a few minutes each, if many have gaps in hours.
 
-## Replanning
-In the middle of the year, add a `start` line, and a `done` line for each visit that she has made, as
-[examples/replan.txt](examples/replan.txt) does. To keep the dates that farmers were given, pass the plan
-that was printed before. Save the new plan under another name, or the shell will empty the old one first.
-
-    tmp/vetcross plan examples/autumn.txt > tmp/old.txt
-    tmp/vetcross plan examples/replan.txt --keep tmp/old.txt
-
-```
-Day trip
-  Tue 2027-11-16  09:00-11:15  Ferry out
-  Tue 2027-11-16  11:15-12:15  Balnahard calf vaccine: booster (follows Wed 2027-10-20)
-  Tue 2027-11-16  12:15-14:15  North Croft dehorning
-  Tue 2027-11-16  14:30-16:45  Ferry back
-
-Not placed
-  Hill Farm TB test: no possible stay fits its follow-up at the required gap
-
-Moved
-  Balnahard calf vaccine: booster (was Fri 2027-11-12, now Tue 2027-11-16)
-  North Croft dehorning (was Fri 2027-11-12, now Tue 2027-11-16)
-
-2 of 3 jobs booked, with 2 crossings and 0 nights on the island.
-```
-
-- A job whose visits are all done is left out. If only a pair's first visit is done, its follow-up is
-  **owed**. That counts as one job, and only other owed follow-ups can crowd it out.
-- A job whose window ends before `start` is listed, and so is an owed follow-up whose gap runs out by then.
-- The old plan is only a wish, and the file's rules always win. Booking one more job is worth any number of
-  moves, so an overbooked year may have many.
-- Visits are matched by name. One has **moved** if it now has another day, or none, unless it's done or no
-  longer in the file. A new time on the same day isn't a move. Moves don't affect the exit code.
-- An old plan that's unreadable, empty, cut short or not a plan is refused. So is one whose count of booked jobs
-  doesn't match its visits, or that has lost either half of a pair. A follow-up may stand alone only if it
-  follows a day before the plan's first trip.
-
-A replan takes about as long as a plan. If some job has no room it usually takes two or three times that, and
-more with many short visits.
-
 ## The file
-[examples/autumn.txt](examples/autumn.txt) is a whole one. A line that begins with `#` is a comment,
-and indenting is optional. A range of dates includes both ends, and can be a single date.
+A line that begins with `#` is a comment, and indenting is optional. A range of dates includes both ends, and
+can be a single date.
 
 | Line | Meaning |
 |-|-|
@@ -137,9 +140,54 @@ Hours with exactly two digits after the point are refused, unless those are 00, 
 A follow-up's `done` is refused if it's on an earlier day than its first visit's. **Any other is taken as a fact,**
 even if it misses its gap.
 
+## Replanning
+In the middle of the year, add a `start` line, and a `done` line for each visit that she has made, as
+[examples/replan.txt](examples/replan.txt) does. To keep the dates that farmers were given, pass the plan
+that was printed before. Save the new plan under another name, or the shell will empty the old one first.
+
+    tmp/vetcross plan examples/autumn.txt > tmp/old.txt
+    tmp/vetcross plan examples/replan.txt --keep tmp/old.txt
+
+In that file she has made the first trip, and the boat on November 12 is canceled. So the second command prints:
+
+```
+Day trip
+  Tue 2027-11-16  09:00-11:15  Ferry out
+  Tue 2027-11-16  11:15-12:15  Balnahard calf vaccine: booster (follows Wed 2027-10-20)
+  Tue 2027-11-16  12:15-14:15  North Croft dehorning
+  Tue 2027-11-16  14:30-16:45  Ferry back
+
+Not placed
+  Hill Farm TB test: no possible stay fits its follow-up at the required gap
+
+Moved
+  Balnahard calf vaccine: booster (was Fri 2027-11-12, now Tue 2027-11-16)
+  North Croft dehorning (was Fri 2027-11-12, now Tue 2027-11-16)
+
+2 of 3 jobs booked, with 2 crossings and 0 nights on the island.
+```
+
+- A job whose visits are all done is left out. If only a pair's first visit is done, its follow-up is
+  **owed**. That counts as one job, and only other owed follow-ups can crowd it out.
+- A job whose window ends before `start` is listed, and so is an owed follow-up whose gap runs out by then.
+- The search's aims, in order, are then the most owed follow-ups, the most jobs, and the fewest moved visits,
+  crossings and nights.
+- The old plan is only a wish, and the file's rules always win. Booking one more job is worth any number of
+  moves, so an overbooked year may have many.
+- Visits are matched by name. One has **moved** if it now has another day, or none, unless it's done or no
+  longer in the file. A new time on the same day isn't a move. Moves don't affect the exit code.
+- An old plan that's unreadable, empty, cut short or not a plan is refused. So is one whose count of booked jobs
+  doesn't match its visits, or that has lost either half of a pair. A follow-up may stand alone only if it
+  follows a day before the plan's first trip.
+
+A replan takes about as long as a plan. If some job has no room it usually takes two or three times that, and
+more with many short visits.
+
 ## What's proved, checked and tested
+`stet prove` proves the program's claims for every input, and `stet test --scripts` runs its tests.
+
 ### Proved
-In every plan (src/plan.stet):
+These rules hold in every plan (src/plan.stet):
 
 - The first half of a pair is booked only with exactly one follow-up, at the required gap, and a
   follow-up is never booked alone unless it's owed. A gap in hours is kept from one printed start to the other.
@@ -154,7 +202,7 @@ In every plan (src/plan.stet):
 - A stay's visits never overlap, and no two stays share a day.
 - Every stay has some work, keeps to the limit on nights, and touches no `away` day.
 
-And also:
+These are proved too:
 
 - Whatever the request, the search ends, and its plan passes the check of those rules (src/planner.stet).
 - Unless it fails, the `plan` command prints just that plan, as src/layout.stet lays it out: each stay's
@@ -186,42 +234,26 @@ finds an order and times that keep a gap in hours, and prints the earliest times
   crossings, and that a listed job's reason is true, are only tested.
 
 ### Checked on every run
-- Python's dates, for any that's outside its season, on the wrong weekday, repeated or missing.
-- The plan, before it's printed. That check is proved to pass, and is kept so that the rules don't depend
-  on the search's proof.
+- The program stops if a date from Python is outside its season, on the wrong weekday, repeated or missing.
+- The plan is checked against the rules before it's printed. That check is proved to pass, and is kept so that
+  the rules don't depend on the search's proof.
 
 ### Only tested
-- **Reading the file,** weekdays, the spelling of dates and times, and what `sailings` prints. The scripts
-  also check every line that's printed for 21 files of 30 to 1,500 jobs, with their own calendar
-  (test/audit.py). All but two have `no-ferry` and `away` days, six have gaps in hours, and two have
-  thousands of `not-on` lines.
-- **Slips and old plans.** The refusals under "Slips that are refused" are tried on generated comments, names,
-  durations and dates. Generated plans are accepted with their own files, even if jobs are named like halves
-  of pairs, and others are refused with any visit lost or doubled.
-- **Order and waits.** Each visit's start is compared with the earliest that the rules allow, on generated
-  requests and on those 21 files. A day with no half of a pair in hours has to keep the file's order.
-- **Listed jobs.** Each reason is compared with a brute-force model, on generated requests and on those
-  21 files. So is that a job with no room can't be added, on any stays, while the booked visits keep their
-  days, and their times too on a day that has half of a pair in hours. Moving other visits might still make
-  room for it.
-- **Full weeks.** Every job is booked in a fixed sample of 68 files of TB tests that all fit, with boats that
-  leave few ways to do them (test/tb_weeks.py).
-- **Few crossings.** The search matches a brute-force model on generated requests with one job, and on
-  fixed samples of 300 with five jobs, 300 with three pairs whose gaps are wide, and 500 with three or five
-  jobs where most gaps are in hours. On four years of 30 to 150 jobs that are built around a known plan, it
-  makes the fewest crossings possible, with no more nights than that plan. Eight random years of that size,
-  two overbooked files and the five files with gaps in hours have limits on jobs, crossings and nights that
-  come from the search's own results. Those catch it getting worse, but don't show how near it is to the
-  best.
-- **Replanning.** An unchanged file moves nothing unless it books more, on generated requests and on five
-  files of 60 to 150 jobs. Those five are also replanned after an extra job and after a storm, with every
-  printed line checked, and with limits on jobs and moves from the search's own results (test/replans.py).
-  The search matches the brute-force model on fixed samples of 240 small requests with follow-ups owed, and
-  360 small replans. On generated ones, the model checks the reasons and the starts, and that a listed owed
-  follow-up has no room even beside just the other owed ones.
-- **Days when a farm can't have her.** With `not-on` lines, the search matches the brute-force model on
-  generated requests with one job, on 240 small requests, and on up to 160 small replans in which a visit
-  loses its day. The model checks the reasons on generated ones. Two years with many such lines, and two
-  replans after one is added, have limits from the search's own results (test/closed_farms.py).
-- **That it doesn't panic,** on generated requests of up to 25 jobs and ten weeks, with times to the
-  minute, and on damaged files.
+- **Tests of the commands** compare their output and exit codes with examples. They cover what `sailings`
+  prints, weekdays, and the spelling of dates and times.
+- **Tests of reading** try generated comments, names, durations and dates, to check that slips are refused and
+  other lines go to the right job or season. They also check that a printed plan is accepted with its own file,
+  and refused if a visit is lost or doubled.
+- **Generated requests and damaged files** check that the program doesn't panic, and that replanning an unchanged
+  file moves nothing unless it books more.
+- **A brute-force model** checks that visits are in the right order and start as early as they can, and that a
+  listed job's reason is true. A job has no room if it can't be added while the booked visits keep their days,
+  and their times too on a day that has half of a pair in hours. Moving other visits might still make room for
+  it. Only other owed follow-ups may leave an owed one with no room.
+- **The same model** finds the best possible plan or replan for small requests. The search has to match it on
+  generated requests with one job, and on fixed samples with up to five.
+- **Scripts in test/** plan files of up to 1,500 jobs with the built program, and replan some of up to 150. They
+  check every printed line against the rules, with a calendar of their own. Some files are built around a known
+  plan, and must be booked in full, some of them with the fewest crossings possible. The others have limits on
+  jobs, moves, crossings and nights that come from the search's own results. Those catch it getting worse, but
+  don't show how near it is to the best.
