@@ -163,8 +163,9 @@ fn Search.replan(edit self, promised: [Visit]) {
   @work_back_from(fresh, max_effort)
   if @waiting().is_empty() { return }
 
-  // Squeezing is slow and scatters the visits, so it's a last resort. Its plan has to book more
-  // than the one that was just worked back, which may itself have found room for more.
+  // Squeezing in is slow, so it waits until working back has failed to find room for every job.
+  // The second working back then does nothing, unless the squeezed plan books more than the first
+  // did.
   fresh.squeeze_in_more()
   @work_back_from(fresh, fresh.extra_effort())
 }
